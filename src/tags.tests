@@ -1,0 +1,50 @@
+const high_street = `High <!--auto:bce61c91--><sub alias="Street">St</sub>.`
+
+test "a tag goes around its words, after a stamp" {
+  street = Hint { start: 5, end: 7, tag: Tag { element: :sub, value: "Street" } }
+  expect insert("High St.", [street]) == high_street.bytes
+  expect remove_inserted(high_street) == "High St.".bytes
+}
+
+test "a tag that a person wrote, corrected or took over is kept" {
+  text = each(
+    `High <sub alias="Street">St</sub>.`.repeat(2),
+    high_street.replace("Street", "Saint"),
+    high_street.replace("--><", "--> <"),
+  )
+  expect remove_inserted(text) == text.bytes
+}
+
+test "a tag whose words were replaced is still removed" {
+  expect remove_inserted(high_street.replace(">St<", ">Rd<")) == "High Rd.".bytes
+}
+
+test "a tag that's cut short is kept" {
+  text = high_street.bytes[..each(0..high_street.size - 1)]
+  expect remove_inserted(text) == text
+}
+
+// Parts of tags, which could be mistaken for an inserted one. No stamp here is a valid one.
+table Fragment | text: Str {
+  word         | "Moe"
+  space        | " "
+  quote        | `">`
+  bracket      | "<"
+  stamp_start  | "<!--auto:"
+  stamp        | "<!--auto:00000000-->"
+  opening      | `<sub alias="Street">`
+  closing      | "</sub>"
+}
+
+test "removing the inserted tags gives back the text" (pieces: List<(Fragment, Tag?)>) {
+  var text = "", hints = List<Hint>()
+  for (fragment, maybe_tag) in pieces {
+    start = text.size
+    text.add(fragment.text)
+    if maybe_tag is some(tag) and not fragment.text.has('<') {
+      hints.push(Hint { start, end: text.size, tag })
+    }
+  }
+
+  expect remove_inserted(insert(text, hints)) == text.bytes
+}
