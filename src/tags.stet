@@ -6,6 +6,8 @@
 // a tag that a person has corrected no longer matches its stamp, and is theirs from then on.
 import crc
 
+part proofs/tags
+
 pub table Element | opening: Str                   | closing: Str {
   phoneme         | `<phoneme alphabet="ipa" ph="` | "</phoneme>"
   sub             | `<sub alias="`                 | "</sub>"
@@ -31,47 +33,108 @@ fn is_value(text: [u8]) -> Bool {
   text.all(byte => byte != '<' and byte != '>' and byte != '&' and byte != '"')
 }
 
+fn hex(number: u32) -> [u8; 8] {
+  claim not result.has('<')
+
+  var digits = [u8('0'); 8]
+  for place in 0..8 { digits[7 - place] = hex_digits[(number >> (4 * place)) & 15] }
+  digits
+}
+
 fn stamp(opening_tag: [u8]) -> List<u8> {
-  checksum = crc.crc32(0, opening_tag)
-  var out = copy stamp_opening.bytes
-  for place in reverse 0..8 { out.push(hex_digits[(checksum >> (4 * place)) & 15]) }
-  out.extend("-->")
-  out
+  claim result == stamp_of(opening_tag)
+
+  concat([stamp_opening, hex(crc.crc32(0, opening_tag)), "-->"])
 }
 
 fn wrap(element: Element, value: [u8], words: [u8]) -> List<u8> {
+  claim result == wrapped(element, value, words)
+
   opening_tag = concat([element.opening, value, `">`])
   concat([stamp(opening_tag), opening_tag, words, element.closing])
 }
 
 // Returns the inserted tag that the text starts with, if it's exactly as `wrap` would write it.
 fn leading_tag(text: [u8]) -> Inserted? {
+  claim (result is none) == (tag_at_start(text) is none)
+  claim if result is some(found) and tag_at_start(text) is some(tag) {
+    found.words == tag.words and found.size == size_of(tag)
+  }
+
   if text.size < stamp_size or not text.starts_with(stamp_opening) { return none }
   tagged = text[stamp_size..]
   element = try Element.all.first_where(each => tagged.starts_with(each.opening))
-  (inside, _) = tagged[element.opening.size..].cut('<')
-  (value, after_value) = inside.cut('"')
-  words = try (try after_value).strip_prefix(">")
+  rest = tagged[element.opening.size..]
+  inside = rest[..try rest.find('<')]
+  quote = try inside.find('"')
+  if quote + 2 > inside.size { return none }
+  (value, words) = (inside[..quote], inside[quote + 2..])
   whole = wrap(element, value, words)
   if text.starts_with(whole) { Inserted { words, size: whole.size } } else { none }
 }
 
-// The hints have to be in order and apart, and none may hold a `<`.
+// The hints are in order and apart, and none holds the start of another tag.
+pub spec fn are_apart(text: [u8], hints: [Hint]) -> Bool {
+  (every hint in hints {
+    hint.start <= hint.end <= text.size and not text[hint.start..hint.end].has('<')
+  }) and every i in 1..hints.size { hints[i - 1].end <= hints[i].start }
+}
+
+pub spec fn has_no_inserted(text: [u8]) -> Bool {
+  every at in 0..text.size { tag_at_start(text[at..]) is none }
+}
+
+// What `remove_inserted` returns.
+pub spec fn stripped(text: [u8]) -> [u8] {
+  decreases text.size
+
+  if text.size == 0 { return [] }
+  if tag_at_start(text) is some(tag) { return tag.words + stripped(text[size_of(tag)..]) }
+  [text[0]] + stripped(text[1..])
+}
+
+fn start_or_end(text: [u8], hints: [Hint], index: Size) -> Size {
+  if index < hints.size { hints[index].start } else { text.size }
+}
+
 pub fn insert(text: [u8], hints: [Hint]) -> List<u8> {
-  var out = List<u8>(), done = 0
-  for hint in hints {
-    out.extend(text[done..hint.start])
-    out.append(wrap(hint.tag.element, hint.tag.value, text[hint.start..hint.end]))
-    done = hint.end
+  proved require are_apart(text, hints) and has_no_inserted(text)
+  claim stripped(result) == text
+
+  var out = copy text[..start_or_end(text, hints, 0)]
+  proof part_is_kept(text, 0, start_or_end(text, hints, 0))
+  for index, hint in hints {
+    invariant stripped(out) == text[..start_or_end(text, hints, index)]
+
+    next_start = start_or_end(text, hints, index + 1)
+    words = text[hint.start..hint.end]
+    untagged = text[hint.end..next_start]
+    proof part_is_kept(text, hint.end, next_start)
+    proof added_tag_is_removed(out, hint.tag.element, hint.tag.value, words, untagged)
+    out.append(wrap(hint.tag.element, hint.tag.value, words))
+    out.extend(untagged)
   }
 
-  out.extend(text[done..])
   out
 }
 
+pub fn find_inserted(text: [u8]) -> Size? {
+  claim if result is none { has_no_inserted(text) }
+
+  for at in 0..text.size {
+    if leading_tag(text[at..]) is not none { return at }
+  }
+
+  none
+}
+
 pub fn remove_inserted(text: [u8]) -> List<u8> {
+  claim result == stripped(text)
+
   var out = List<u8>(), at = 0
   while at < text.size {
+    invariant 0 <= at <= text.size and out + stripped(text[at..]) == stripped(text)
+
     if leading_tag(text[at..]) is some(inserted) {
       out.extend(inserted.words)
       at += inserted.size

@@ -1,0 +1,145 @@
+// Why removal undoes insertion. An inserted tag starts with `<!` and has that nowhere else, so
+// nothing that comes before one can join up with it to look like another.
+part of tags
+
+spec data Parsed { element: Element, value: List<u8>, words: List<u8> }
+
+spec fn stamp_of(opening_tag: [u8]) -> [u8] {
+  opaque
+
+  claim result.size == stamp_size and result[..9] == stamp_opening.bytes
+  claim result[0] == '<' and result[1] == '!'
+  claim every at in 1..stamp_size { result[at] != '<' }
+
+  stamp_opening.bytes + hex(crc.crc32_of(0, opening_tag)) + "-->"
+}
+
+spec fn wrapped(element: Element, value: [u8], words: [u8]) -> [u8] {
+  claim result.size
+    == stamp_size + element.opening.size + value.size + 2 + words.size + element.closing.size
+  claim result[..9] == stamp_opening.bytes and result[0] == '<' and result[1] == '!'
+
+  opening_tag = element.opening.bytes + value + `">`
+  stamp_of(opening_tag) + opening_tag + words + element.closing
+}
+
+spec fn size_of(tag: Parsed) -> Int { wrapped(tag.element, tag.value, tag.words).size }
+
+spec fn can_wrap(value: [u8], words: [u8]) -> Bool {
+  (every byte in value { byte != '<' and byte != '"' }) and every byte in words { byte != '<' }
+}
+
+spec fn element_at_start(text: [u8]) -> Element? {
+  if appears_at(text, Element.phoneme.opening, 0) { return :phoneme }
+  if appears_at(text, Element.sub.opening, 0) { return :sub }
+  if appears_at(text, Element.say_as.opening, 0) { return :say_as }
+  none
+}
+
+spec fn tag_at_start(text: [u8]) -> Parsed? {
+  opaque
+
+  claim if result is some(tag) {
+    can_wrap(tag.value, tag.words)
+      and appears_at(text, wrapped(tag.element, tag.value, tag.words), 0)
+  }
+
+  if text.size < stamp_size { return none }
+  tagged = text[stamp_size..]
+  element = try element_at_start(tagged)
+  rest = tagged[element.opening.size..]
+  inside = rest[..try rest.find('<')]
+  quote = try inside.find('"')
+  if quote + 2 > inside.size { return none }
+  value = inside[..quote]
+  words = inside[quote + 2..]
+  if appears_at(text, wrapped(element, value, words), 0) {
+    Parsed { element, value, words }
+  } else {
+    none
+  }
+}
+
+proof fn tag_is_found(text: [u8], element: Element, value: [u8], words: [u8]) {
+  require can_wrap(value, words), appears_at(text, wrapped(element, value, words), 0)
+  claim tag_at_start(text) == Parsed { element, value, words }
+
+  whole = wrapped(element, value, words)
+  inside = value + `">` + words
+  rest = inside + element.closing + text[whole.size..]
+  prove text == whole + text[whole.size..]
+  prove text[stamp_size..] == element.opening.bytes + rest
+  prove element_at_start(element.opening.bytes + rest) == element by { cases element }
+  prove text[stamp_size..][element.opening.size..] == rest
+  prove rest[inside.size] == '<'
+  prove rest.find('<') == inside.size
+  prove rest[..inside.size] == inside
+  prove inside[value.size] == '"'
+  prove inside.find('"') == value.size
+  prove inside[..value.size] == value and inside[value.size + 2..] == words
+}
+
+proof fn has_one_stamp(element: Element, value: [u8], words: [u8], at: Int) {
+  require can_wrap(value, words), 0 < at < wrapped(element, value, words).size
+  require wrapped(element, value, words)[at] == '<'
+  claim at + 1 < wrapped(element, value, words).size
+      and wrapped(element, value, words)[at + 1] != '!' by {
+    cases element
+  }
+}
+
+proof fn no_tag_spans_a_stamp(first: [u8], second: [u8]) {
+  require first.size > 0, second.size >= 2 and second[0] == '<' and second[1] == '!'
+  claim tag_at_start(first + second) == tag_at_start(first)
+
+  if tag_at_start(first) is some(tag) {
+    tag_is_found(first + second, tag.element, tag.value, tag.words)
+  } else if tag_at_start(first + second) is some(tag) {
+    if first.size < size_of(tag) {
+      has_one_stamp(tag.element, tag.value, tag.words, first.size)
+    } else {
+      tag_is_found(first, tag.element, tag.value, tag.words)
+    }
+  }
+}
+
+proof fn splits_at_a_stamp(first: [u8], second: [u8]) {
+  require second.size >= 2 and second[0] == '<' and second[1] == '!'
+  claim stripped(first + second) == stripped(first) + stripped(second)
+  decreases first.size
+
+  if first.size > 0 {
+    no_tag_spans_a_stamp(first, second)
+    step = if tag_at_start(first) is some(tag) { size_of(tag) } else { 1 }
+    prove (first + second)[step..] == first[step..] + second
+    splits_at_a_stamp(first[step..], second)
+  }
+}
+
+proof fn added_tag_is_removed(done: [u8], element: Element, value: [u8], words: [u8], rest: [u8]) {
+  require can_wrap(value, words)
+  claim stripped(done + wrapped(element, value, words) + rest)
+    == stripped(done) + words + stripped(rest)
+
+  whole = wrapped(element, value, words)
+  tag_is_found(whole + rest, element, value, words)
+  prove (whole + rest)[whole.size..] == rest
+  prove stripped(whole + rest) == words + stripped(rest)
+  prove done + whole + rest == done + (whole + rest)
+  splits_at_a_stamp(done, whole + rest)
+}
+
+proof fn part_is_kept(text: [u8], start: Int, end: Int) {
+  require has_no_inserted(text), 0 <= start <= end <= text.size
+  claim stripped(text[start..end]) == text[start..end]
+  decreases end - start
+
+  if start < end {
+    if tag_at_start(text[start..end]) is some(tag) {
+      tag_is_found(text[start..], tag.element, tag.value, tag.words)
+    }
+
+    prove text[start..end][1..] == text[start + 1..end]
+    part_is_kept(text, start + 1, end)
+  }
+}
