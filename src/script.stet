@@ -1,0 +1,130 @@
+// Reads a script: a line that names its district, and then a message that may have SSML tags.
+import unicode
+
+pub data Script { text: Str, district: Str, passages: List<Passage> }
+
+// The bytes start..end of the text, which lie between tags. `is_hinted` means that a person has
+// said how to read them.
+pub data Passage { start: Size, end: Size, is_hinted: Bool }
+
+pub table Problem | message: Str {
+  not_utf8        | "this isn't UTF-8 text"
+  no_district     | "the first line has to name the district, as in District: Gippsland"
+  second_district | "a script can only have one district"
+  unfinished_tag  | "a tag or a comment isn't finished"
+  unclosed_tag    | "a tag is never closed"
+  unmatched_tag   | "a closing tag doesn't match the last tag that was opened"
+  tag_in_hint     | "a hint can only hold words, and not another tag"
+}
+
+pub data Malformed { line: Int, problem: Problem }
+
+type Markup = opening(Str) | closing(Str) | standalone
+data OpenTag { name: Str, at: Size, is_hinted: Bool }
+
+const district_label = "district:"
+const name_ends = ascii_set(" \t\r\n/>")
+
+// SSML only allows words in a hint. A scope, such as <lang>, also says how to read its words, but
+// may hold other tags.
+type Role = hint | scope | other
+
+fn role(name: Str) -> Role {
+  (first, after_namespace) = name.cut(':')
+  match (after_namespace else first).lower_ascii() {
+    "phoneme" | "sub" | "say-as" => :hint
+    "w" | "token" | "lang" | "lookup" => :scope
+    else => :other
+  }
+}
+
+pub fn malformed(text: [u8], at: Size, problem: Problem) -> Malformed {
+  Malformed { line: 1 + text[..at].count(byte => byte == '\n'), problem }
+}
+
+fn district_in(line: Str) -> Str? {
+  trimmed = line.trim_prefix("\u{feff}").trim()
+  if not trimmed.bytes.starts_with_no_case_ascii(district_label) { return none }
+  unicode.trim(trimmed[district_label.size..])
+}
+
+fn read_district(text: Str) -> Str {
+  lines = text.lines()
+  district = district_in(lines.first() else "") else ""
+  if district.is_empty() or district.has('\r') or district.has('<') {
+    fail Malformed { line: 1, problem: :no_district }
+  }
+
+  // Two scripts that were pasted into one file mustn't both be read as the first one's district.
+  if lines[1..].find_where(line => district_in(line) is not none) is some(index) {
+    fail Malformed { line: index + 2, problem: :second_district }
+  }
+
+  district
+}
+
+// Reads the tag or comment that the text starts with, and returns it with its size.
+fn read_markup(text: Str) -> (Markup, Size)? {
+  if text.starts_with("<!--") { return (:standalone, (try text[4..].find_bytes("-->")) + 7) }
+  if text.starts_with("<?") { return (:standalone, (try text.find_bytes("?>")) + 2) }
+  if text.starts_with("<!") { return none }
+
+  tag = text[..try tag_size(text)]
+  if tag.starts_with("</") { return (:closing(tag[2..].cut_in(name_ends).0), tag.size) }
+  if tag.ends_with("/>") { return (:standalone, tag.size) }
+  (:opening(tag[1..].cut_in(name_ends).0), tag.size)
+}
+
+// A `>` between quotes doesn't end a tag.
+fn tag_size(text: [u8]) -> Size? {
+  var open_quote: u8? = none
+  for at in 1..text.size {
+    byte = text[at]
+    if byte == '<' { return none }
+    if open_quote is some(quote) {
+      if byte == quote { open_quote = none }
+    } else if byte is '"' | '\'' {
+      open_quote = byte
+    } else if byte == '>' {
+      return at + 1
+    }
+  }
+
+  none
+}
+
+// A `<` that can't start a tag, as in "< 5 km", is part of the message.
+fn find_markup(text: [u8], from: Size) -> Size {
+  for at in from..text.size - 1 {
+    if text[at] == '<' and (text[at + 1].is_letter() or text[at + 1] is '/' | '!' | '?') {
+      return at
+    }
+  }
+
+  text.size
+}
+
+pub fn parse(text: Str) -> Script {
+  district = read_district(text)
+  var passages = List<Passage>(), open = List<OpenTag>(), start = text.find_or_end('\n')
+  loop {
+    at = find_markup(text, start)
+    is_hinted = open.last()?.is_hinted else false
+    if start < at { passages.push(Passage { start, end: at, is_hinted }) }
+    if at == text.size { break }
+
+    (markup, size) = read_markup(text[at..]) else fail malformed(text, at, :unfinished_tag)
+    if markup is :closing(name) {
+      if open.pop()?.name != name { fail malformed(text, at, :unmatched_tag) }
+    } else if open.last() is some(outer) and role(outer.name) == :hint {
+      fail malformed(text, at, :tag_in_hint)
+    } else if markup is :opening(name) {
+      open.push(OpenTag { name, at, is_hinted: is_hinted or role(name) != :other })
+    }
+
+    start = at + size
+  }
+
+  if open.last() is some(unclosed) { fail malformed(text, unclosed.at, :unclosed_tag) }
+  Script { text, district, passages }
+}
