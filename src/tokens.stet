@@ -1,0 +1,169 @@
+// Splits a message into words, numbers and symbols, and decides which words look like names.
+import unicode
+import ./english
+import ./script { Passage }
+
+pub type Kind =
+  | name           // It has a capital that nothing else explains.
+  | possible_name  // It's ordinary, but may be part of a name, as in "High St" or "3rd St".
+  | word
+  | number
+  | symbol
+
+// What separates a token from the one before it, apart from tags.
+pub type Gap = nothing | space | line_break | blank_line
+
+pub data Token {
+  start: Size,
+  end: Size,
+  text: Text,  // This is the same however its accents, apostrophes and spaces were typed.
+  kind: Kind,
+  gap: Gap,
+  is_hinted: Bool,
+}
+
+const digits = ascii_set("0123456789")
+const entity_bytes = ascii_set_where(c => c is 'a'..='z' | 'A'..='Z' | '0'..='9' | '#')
+
+pub fn Token.ends_sentence(self) -> Bool { @text is "." | "!" | "?" }
+
+pub fn Token.is_everyday(self) -> Bool {
+  lower = @text.lower_ascii()
+  english.never_names.has(lower) or english.common_words.has(lower)
+}
+
+table Gap.widened(self, by_newline: Bool) -> Gap {
+  :nothing or :space | false => :space
+  :nothing or :space | true  => :line_break
+  :line_break        | false => :line_break
+  _                  | _     => :blank_line
+}
+
+// An invisible character, such as a soft hyphen, mustn't turn one name into two others.
+fn is_word_char(c: Char) -> Bool {
+  unicode.is_letter(c)
+    or unicode.is_digit(c)
+    or unicode.category(c) is :nonspacing_mark | :spacing_mark | :format
+}
+
+// Returns the size of the entity, such as &apos;, that the text starts with.
+fn entity_size(text: [u8]) -> Size? {
+  if not text.starts_with("&") { return none }
+  end = text.skip(1, entity_bytes)
+  if end > 1 and text.get(end) == ';' { end + 1 } else { none }
+}
+
+fn word_size(text: [u8]) -> Size {
+  var end = 0
+  while text.decode_char(end) is some((c, size)) {
+    is_inner_apostrophe = end > 0
+      and c is '\'' | '’'
+      and text.decode_char(end + size) is some((next, _))
+      and is_word_char(next)
+    if is_word_char(c) or is_inner_apostrophe {
+      end += size
+    } else {
+      end += (entity_size(text[end..]) else break)
+    }
+  }
+
+  end
+}
+
+// A number keeps its sign and its punctuation, so that no tag can turn .5 into five.
+fn number_size(text: [u8], may_have_prefix: Bool) -> Size {
+  var end = text.skip(0, digits)
+  while text.decode_char(end) is some((c, size)) {
+    joins = if end == 0 {
+      may_have_prefix and c is '.' | '-' | '+' | '$'
+    } else {
+      c is '.' | ',' | ':' | '/' | '-' | '\u{2010}'..='\u{2013}'
+    }
+
+    digits_end = text.skip(end + size, digits)
+    if not joins or digits_end == end + size { break }
+    end = digits_end
+  }
+
+  end
+}
+
+// Returns the size of the token that the text starts with, and its kind as far as its form shows.
+fn measure(text: [u8], first: Char, follows_word: Bool) -> (Size, Kind) {
+  number_end = number_size(text, not follows_word)
+  word_end = number_end + word_size(text[number_end..])
+  if word_end == 0 { return (first.utf8_size(), :symbol) }
+  if number_end == 0 { return (word_end, :word) }
+
+  suffix = text[number_end..word_end]
+  is_ordinal = ["st", "nd", "rd", "th"].any(ending => suffix.equals_no_case_ascii(ending))
+  if is_ordinal { (word_end, :possible_name) } else { (number_end, :number) }
+}
+
+fn word_kind(word: Str, starts_sentence: Bool) -> Kind {
+  if not word.chars.any(unicode.is_upper) { return :word }
+  if not starts_sentence and word.chars.any(unicode.is_lower) { return :name }
+
+  lower = word.lower_ascii()
+  if english.never_names.has(lower) { return :word }
+  if english.common_words.has(lower) { :possible_name } else { :name }
+}
+
+fn normalized(text: Str) -> Text {
+  if text.is_ascii() { text } else { unicode.nfc(text).replace("’", "'") }
+}
+
+// Groups of digits make one number, so that "10 000" never has the emergency number in it.
+fn add_token(edit tokens: List<Token>, take token: Token) {
+  if token.kind == :number and token.gap != :blank_line and not tokens.is_empty() {
+    edit last = tokens[tokens.size - 1]
+    if last.kind == :number and last.is_hinted == token.is_hinted {
+      last.text.add(" {token.text}")
+      last.end = token.end
+      return
+    }
+  }
+
+  tokens.push(token)
+}
+
+pub fn split(text: Str, passages: [Passage]) -> List<Token> {
+  var tokens = List<Token>(), gap = Gap.blank_line, starts_sentence = true
+  for passage in passages {
+    var at = passage.start
+    while text.bytes[..passage.end].decode_char(at) is some((first, first_size)) {
+      if first.is_space() {
+        gap = gap.widened(first == '\n')
+        if first == '\n' { starts_sentence = true }
+        at += first_size
+        continue
+      }
+
+      follows_word = gap == :nothing and tokens.last()?.kind != :symbol
+      (size, form) = measure(text.bytes[at..passage.end], first, follows_word)
+      spelling = normalized(text[at..at + size])
+      kind = if form == :word { word_kind(spelling, starts_sentence) } else { form }
+      token = Token {
+        start: at,
+        end: at + size,
+        text: spelling,
+        kind,
+        gap,
+        is_hinted: passage.is_hinted,
+      }
+
+      starts_sentence =
+        kind == :symbol and (starts_sentence or token.ends_sentence() or token.text == ":")
+      add_token(edit tokens, token)
+      gap = :nothing
+      at += size
+    }
+  }
+
+  tokens
+}
+
+// Splits a text that has no tags.
+pub fn split_plain(text: Str) -> List<Token> {
+  split(text, [Passage { start: 0, end: text.size, is_hinted: false }])
+}

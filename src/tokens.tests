@@ -1,0 +1,24 @@
+fn texts(text: Str) -> Text { split_plain(text).map(token => token.text).join("|") }
+fn kinds(text: Str) -> Text { split_plain(text).map(token => token.kind.name).join(" ") }
+
+expect texts("Bairnsdale-Dargo Rd, 'Moe'.") == "Bairnsdale|-|Dargo|Rd|,|'|Moe|'|."
+expect texts("O’Connor O&apos;Connor A&E Moe's") == "O'Connor|O&apos;Connor|A|&|E|Moe's"
+expect texts("Ulur\u{331}u Malla\u{ad}coota") == "Ulu\u{1e5f}u|Malla\u{ad}coota"
+expect texts("5km on the M1, 90km/h") == "5|km|on|the|M1|,|90|km|/|h"
+
+expect texts("10 000 homes") == "10 000|homes"
+expect texts("1800\u{a0}226  226.") == "1800 226 226|."
+expect texts("10\r\n000\r\n\r\n2") == "10 000|2"
+expect texts(".5 or -3 or 5-10 or 1,500.5, 3:30") == ".5|or|-3|or|5-10|or|1,500.5|,|3:30"
+expect texts("Ph.132 500") == "Ph|.|132 500"
+
+expect kinds("Leave Moe. Moe is 5") == "word name symbol name word number"
+expect kinds("LEAVE MOE NOW") == "word name word"
+expect kinds("High St or 3rd St") == "possible_name name word possible_name name"
+expect kinds("on High") == "word name"
+expect kinds("go\n- Leave: Do") == "word symbol word symbol word"
+
+test "the tokens hold everything but the spaces, in order" (text: Text) {
+  joined = split_plain(text).map(token => text[token.start..token.end]).join("")
+  expect unicode.words(joined).join("") == unicode.words(text).join("")
+}
