@@ -22,7 +22,8 @@ pub data Token {
   is_hinted: Bool,
 }
 
-const digits = ascii_set("0123456789")
+// The approved list writes # for any digit, and its entries have to split as messages do.
+const digits = ascii_set("0123456789#")
 const entity_bytes = ascii_set_where(c => c is 'a'..='z' | 'A'..='Z' | '0'..='9' | '#')
 
 pub fn Token.ends_sentence(self) -> Bool { @text is "." | "!" | "?" }

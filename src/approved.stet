@@ -1,0 +1,173 @@
+// The approved pronunciation list, and how it's read from CSV. README.md describes the columns.
+import csv
+import unicode
+import ./tags { Element, Tag, Value }
+import ./tokens { Token }
+
+// What a word next to a term can be. An edge is punctuation, or the start or end of a paragraph.
+pub type Class = name | word | number | edge
+
+// Something that a row asks of the words around its term. A text is in lower case.
+pub type Cue = class(Class) | text(Text)
+
+// One way to read one spelling. An empty list of districts or cues asks for nothing.
+pub data Row {
+  spelling: Text,
+  districts: List<Text>,
+  previous: List<Cue>,
+  next: List<Cue>,
+  nearby: List<Cue>,
+  tag: Tag?,  // This is none if the term is approved to be read as it's written.
+}
+
+pub type ApprovedList {
+  pub readonly rows_by_key: Map<Text, List<Row>> = Map(),
+  pub readonly districts: Set<Text> = Set(),
+  key_prefixes: Set<Text> = Set(),
+}
+
+pub data BadList { line: Int, message: Text }
+
+// Every column is required, since a misspelled "district" would make every row apply everywhere.
+const columns: List<Text> = ["written", "district", "previous", "next", "nearby", "tag", "value"]
+
+pub fn spelling_of(term: [Token]) -> Text { term.map(token => token.text).join(" ") }
+
+pub fn district_key(name: Str) -> Text {
+  unicode.fold_simple(spelling_of(tokens.split_plain(name)))
+}
+
+// Spellings share a key if they only differ in their capitals and digits.
+fn key_of(spelling: Str) -> Text {
+  var key = ""
+  for c in spelling.chars {
+    key.push_char(if c.is_digit() { '#' } else { unicode.fold_char(c) })
+  }
+
+  key
+}
+
+fn fits_pattern(pattern: [u8], text: [u8]) -> Bool {
+  pattern.size == text.size and every at, byte in pattern {
+    if byte == '#' { text[at].is_digit() } else { text[at] == byte }
+  }
+}
+
+// Capitals tell Sale from sale, so they have to be as listed, unless the term is all in capitals.
+pub fn Row.is_spelled(self, spelling: Str) -> Bool {
+  fits_pattern(@spelling, spelling) or fits_pattern(unicode.upper(@spelling), spelling)
+}
+
+// Returns the rows for this spelling, and for others that only differ in capitals and digits.
+pub fn ApprovedList.rows_like(self, spelling: Str) -> [Row] {
+  from self
+
+  @rows_by_key.get(key_of(spelling)) else []
+}
+
+pub fn ApprovedList.has_in_any_case(self, spelling: Str) -> Bool {
+  folded = unicode.fold_simple(spelling)
+  @rows_like(spelling).any(row => fits_pattern(unicode.fold_simple(row.spelling), folded))
+}
+
+// False if no listed term starts with these whole tokens.
+pub fn ApprovedList.may_start_with(self, spelling: Str) -> Bool {
+  @key_prefixes.has(key_of(spelling))
+}
+
+fn ApprovedList.add(edit self, take row: Row) {
+  key = key_of(row.spelling)
+  for at, byte in key.bytes {
+    if byte == ' ' { @key_prefixes.add(key[..at]) }
+  }
+
+  @key_prefixes.add(key)
+  @districts.extend(row.districts)
+  @rows_by_key.get_or_insert(key, []).push(row)
+}
+
+data BadRow { message: Text }
+
+fn alternatives(cell: Str) -> List<Str> {
+  if cell.is_empty() { return [] }
+  parts = cell.split('|').map(unicode.trim)
+  if parts.has("") {
+    fail BadRow { message: "\"{cell}\" has nothing on one side of a |" }
+  }
+
+  parts
+}
+
+fn parse_cue(text: Str) -> Cue {
+  if text.strip_prefix("@") is some(name) {
+    if Class.from_name(name) is some(class) { return :class(class) }
+  } else if tokens.split_plain(text) is [token] and not text.has('#') {
+    return :text(unicode.fold_simple(token.text))
+  }
+
+  fail BadRow { message: "\"{text}\" has to be one word, or @name, @word, @number or @edge" }
+}
+
+fn parse_tag(name: Str, text: Str) -> Tag? {
+  element: Element = match name {
+    "phoneme" => :phoneme
+    "sub" => :sub
+    "say-as" => :say_as
+    "plain" if text.is_empty() => return none
+    "plain" => fail BadRow { message: "a plain row can't have a value" }
+    else => fail BadRow { message: "the tag has to be phoneme, sub, say-as or plain" }
+  }
+
+  if text.is_empty() { fail BadRow { message: "a {name} row needs a value" } }
+  if text.has_controls() {
+    fail BadRow { message: "a value has to be one line of text" }
+  }
+
+  value = Value.of(text) else fail BadRow { message: `a value can't have <, >, & or " in it` }
+  Tag { element, value }
+}
+
+fn cell(reader: csv.Reader, column: Str) -> Str {
+  from reader
+
+  unicode.trim(reader.get(column) else panic("the header has every column"))
+}
+
+// Returns a row for each spelling on the reader's current line.
+fn parse_rows(reader: csv.Reader) -> List<Row> {
+  written = cell(reader, "written")
+  if written.is_empty() { fail BadRow { message: "the written form is missing" } }
+  if written.has('<') { fail BadRow { message: "a written form can't have < in it" } }
+
+  districts = alternatives(cell(reader, "district")).map(district_key)
+  previous = alternatives(cell(reader, "previous")).map(parse_cue)
+  next = alternatives(cell(reader, "next")).map(parse_cue)
+  nearby = alternatives(cell(reader, "nearby")).map(parse_cue)
+  tag = parse_tag(cell(reader, "tag"), cell(reader, "value"))
+  alternatives(written).map(form => {
+    Row { spelling: spelling_of(tokens.split_plain(form)), districts, previous, next, nearby, tag }
+  })
+}
+
+fn read_csv(text: Str) -> ApprovedList {
+  var list = ApprovedList {}, reader = csv.named_reader(text, ',')
+  reader.rename_columns(name => name.trim().lower_ascii())
+  if columns.first_where(column => not reader.names.has(column)) is some(missing) {
+    fail BadList { line: 1, message: "there's no column called {missing}" }
+  }
+
+  while reader.next() {
+    if reader.row.all(each => each.is_blank()) { continue }
+    rows = parse_rows(reader) catch e { fail BadList { line: reader.line, message: e.message } }
+    for row in take rows { list.add(row) }
+  }
+
+  list
+}
+
+// One bad row spoils the list, since without it a more general row could be chosen by mistake.
+pub fn parse(text: Str) -> ApprovedList {
+  read_csv(text) catch csv.ParseError(e) {
+    fail BadList { line: e.line, message: "{e.kind.message()}" }
+  }
+}

@@ -1,0 +1,62 @@
+const header = "written,district,previous,next,nearby,tag,value\n"
+
+fn refusal(text: Str) -> Text {
+  _ = parse(text) catch e { return "{e.line}: {e.message}" }
+  "accepted"
+}
+
+test "a line gives a row for each of its spellings" {
+  list = parse(header + "St | Str,Far  North|Mallee,@name,Is|@edge,,sub,Street\n")
+  spelling = each("St", "Str")
+  expect list.rows_like(spelling) == [
+    Row {
+      spelling,
+      districts: ["far north", "mallee"],
+      previous: [:class(:name)],
+      next: [:text("is"), :class(:edge)],
+      nearby: [],
+      tag: Tag { element: :sub, value: "Street" },
+    },
+  ]
+}
+
+test "a spreadsheet's export is read, with its own columns and empty rows" {
+  list = parse(
+    "\u{feff}Tag,Written,District,Previous,Next,Nearby,Value,By\r\n,,,,,,,\r\nplain,Sale,,,,,,Jo\r\n"
+  )
+  expect list.rows_like("Sale").map(row => row.tag) == [none]
+}
+
+test "a row matches its own capitals, or all capitals" {
+  list = parse(header + "Sale,,,,,plain,\n")
+  row = list.rows_like("sale")[0]
+  expect row.is_spelled("Sale") and row.is_spelled("SALE") and not row.is_spelled("sale")
+  expect list.has_in_any_case("sale") and not list.has_in_any_case("Salem")
+}
+
+test "# stands for one digit" {
+  list = parse(header + "1800 ### ###,,,,,say-as,telephone\n")
+  expect list.has_in_any_case("1800 226 226")
+  expect not list.has_in_any_case(each("1300 226 226", "1800 226 22", "1800 ### ###"))
+}
+
+test "a bad row is refused, with its line" {
+  (row, message) = each(
+    (",,,,,sub,x", "the written form is missing"),
+    ("St|,,,,,sub,x", `"St|" has nothing on one side of a |`),
+    ("<s>,,,,,sub,x", "a written form can't have < in it"),
+    ("St,,@nmae,,,sub,x", `"@nmae" has to be one word, or @name, @word, @number or @edge`),
+    ("St,,,,ring us,sub,x", `"ring us" has to be one word, or @name, @word, @number or @edge`),
+    ("St,,,,,ipa,x", "the tag has to be phoneme, sub, say-as or plain"),
+    ("St,,,,,sub,", "a sub row needs a value"),
+    ("St,,,,,plain,x", "a plain row can't have a value"),
+    ("St,,,,,sub,\"a\nb\"", "a value has to be one line of text"),
+    ("St,,,,,sub,A & E", `a value can't have <, >, & or " in it`),
+  )
+
+  expect refusal("{header}Sale,,,,,plain,\n{row}\n") == "3: {message}"
+}
+
+expect refusal(header.replace("district", "distrcit")) == "1: there's no column called district"
+expect refusal("") == "1: there's no column called written"
+expect refusal(header + "St,sub").starts_with("2: ")
