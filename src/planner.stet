@@ -1,0 +1,146 @@
+// Decides which words of a script get a tag, and which are listed for staff.
+import ./approved { ApprovedList, spelling_of }
+import ./choice { District, Doubt, Mention }
+import ./context
+import ./script { Script }
+import ./tags { Hint, Tag }
+import ./tokens { Token }
+
+pub type Reason =
+  | unknown_name
+  | unknown_number
+  | doubtful(Doubt)
+  | overlap
+  | split
+  | reserved_symbol
+
+// The bytes start..end of the script, which were left as they're written.
+pub data Unresolved { start: Size, end: Size, reason: Reason }
+pub data Plan { hints: List<Hint>, unresolved: List<Unresolved> }
+
+type Verdict = leave | tag(Tag) | report(Reason)
+
+// The shortest phone numbers, such as 000, have this many digits.
+const min_phone_digits = 3
+
+fn is_short_number(token: Token) -> Bool {
+  token.kind == :number and token.text.bytes.count(byte => byte.is_digit()) < min_phone_digits
+}
+
+// A term with the wrong capitals is still found, so that "mallacoota" is listed for staff. But the
+// everyday word "act" isn't taken for ACT.
+fn is_term(list: ApprovedList, words: [Token], spelling: Str) -> Bool {
+  list.rows_like(spelling).any(row => row.is_spelled(spelling))
+    or (list.has_in_any_case(spelling) and not words.all(word => word.is_everyday()))
+}
+
+// Returns the end of the longest listed term that starts at this token.
+fn term_end(list: ApprovedList, message: [Token], start: Size) -> Size? {
+  var longest: Size? = none
+  for last in start..message.size {
+    words = message[start..last + 1]
+    spelling = spelling_of(words)
+    if not list.may_start_with(spelling) { break }
+    if is_term(list, words, spelling) { longest = last + 1 }
+  }
+
+  longest
+}
+
+// Returns the end of a chain of terms that share words, as "High St" and "St Kilda" can.
+fn overlap_end(list: ApprovedList, message: [Token], start: Size, end: Size) -> Size {
+  var furthest = end, at = start + 1
+  while at < furthest {
+    if term_end(list, message, at) is some(other_end) { furthest = max(furthest, other_end) }
+    at += 1
+  }
+
+  furthest
+}
+
+// Unknown names that stand together, as in "Wy Yung", are listed as one.
+fn unknown_name_end(list: ApprovedList, message: [Token], start: Size) -> Size {
+  for at in start + 1..message.size {
+    token = message[at]
+    continues_name = token.kind == :name and token.gap == :space and not token.is_hinted
+    if not continues_name or term_end(list, message, at) is not none { return at }
+  }
+
+  message.size
+}
+
+fn judge_unlisted(token: Token) -> Verdict {
+  match token.kind {
+    :name => :report(:unknown_name)
+    :number if not is_short_number(token) => :report(:unknown_number)
+    :symbol if token.text is "&" | "<" => :report(:reserved_symbol)
+    :possible_name | :word | :number | :symbol => :leave
+  }
+}
+
+fn judge_term(
+  list: ApprovedList,
+  district: District,
+  message: [Token],
+  start: Size,
+  end: Size,
+) -> Verdict {
+  term = message[start..end]
+  mention = Mention {
+    spelling: spelling_of(term),
+    district,
+    context: context.around(message, start, end),
+  }
+
+  match choice.choose(list.rows_like(mention.spelling), mention) {
+    :settled(none) => :leave
+    :settled(some(_)) if term.any(token => token.is_hinted) => :report(:split)
+    :settled(some(tag)) => :tag(tag)
+    :doubtful(:context | :other_district) if term is [only] and is_short_number(only) => :leave
+    :doubtful(doubt) => :report(:doubtful(doubt))
+  }
+}
+
+// Judges whatever starts at this token, and returns the index of the token after it.
+fn judge(list: ApprovedList, district: District, message: [Token], start: Size) -> (Verdict, Size) {
+  listed_end = term_end(list, message, start)
+  end = listed_end else (start + 1)
+  if message[start..end].all(token => token.is_hinted) { return (:leave, end) }
+
+  if listed_end is none {
+    is_name = message[start].kind == :name
+    return (
+      judge_unlisted(message[start]),
+      if is_name { unknown_name_end(list, message, start) } else { end },
+    )
+  }
+
+  chain_end = overlap_end(list, message, start, end)
+  if chain_end > end { return (:report(:overlap), chain_end) }
+  (judge_term(list, district, message, start, end), end)
+}
+
+pub fn plan(source: Script, list: ApprovedList) -> Plan {
+  key = approved.district_key(source.district)
+  district = District { key, is_listed: list.districts.has(key) }
+  message = tokens.split(source.text, source.passages)
+  var hints = List<Hint>(), unresolved = List<Unresolved>(), at = 0
+  while at < message.size {
+    (verdict, next) = judge(list, district, message, at)
+    (start, end) = (message[at].start, message[next - 1].end)
+    words = source.text.bytes[start..end]
+    match verdict {
+      :leave => {}
+
+      // Words on two lines may be one name that has wrapped, or two items of a list.
+      :tag(_) if words.has('<') or words.has('\n') =>
+        unresolved.push(Unresolved { start, end, reason: :split })
+      :tag(tag) => hints.push(Hint { start, end, tag })
+      :report(reason) => unresolved.push(Unresolved { start, end, reason })
+    }
+
+    at = next
+  }
+
+  Plan { hints, unresolved }
+}

@@ -1,0 +1,66 @@
+const list_text = """
+  written,district,previous,next,nearby,tag,value
+  Moe,,,,,sub,MO-ee
+  Albert,,,,,sub,AL-bert
+  Port Albert,Mallee,,,,sub,port
+  Wagga Wagga,,,,,sub,WOG-a
+  Mount Victoria|Victoria Pass,,,,,sub,vic
+  Watch and Act,,,,,plain,
+  ACT,,the,,,say-as,characters
+  St,,@name,@word|@edge,,sub,Street
+  St,,@word|@edge,@name,,sub,Saint
+  000,,,,call|phone,sub,triple zero
+  #|###,,,km,,say-as,cardinal
+  km,,@number,,,sub,kilometres
+  """
+
+// Shows each hint as words=value, and then each unresolved term as words?reason.
+fn outcome(message: Str) -> Text {
+  text = "District: Gippsland\n{message}"
+  planned = plan(script.parse(text), approved.parse("{list_text}\nSale,GIPPSLAND,,,,sub,sail"))
+  hints = planned.hints.map(hint => "{text[hint.start..hint.end]}={hint.tag.value}")
+  unresolved = planned.unresolved.map(each => "{text[each.start..each.end]}?{each.reason}")
+  (hints + unresolved).join(", ").replace(":", "")
+}
+
+test "listed terms are tagged, and only as whole words" {
+  expect outcome("") == ""
+  expect outcome("Leave Moe-Sale and Wagga  Wagga.") == "Moe=MO-ee, Sale=sail, Wagga  Wagga=WOG-a"
+  expect outcome("LEAVE MOE NOW") == "MOE=MO-ee"
+  expect outcome("Moes and Moe's") == "Moes?unknown_name, Moe's?unknown_name"
+  expect outcome("High St is near St. Albert") == "St=Street, St=Saint, Albert=AL-bert"
+}
+
+test "unknown names are listed, even at the start of a sentence" {
+  expect outcome("Wy Yung Moe is safe. Omeo isn't.")
+    == "Moe=MO-ee, Wy Yung?unknown_name, Omeo?unknown_name"
+  expect outcome("Act now in the ACT and moe") == "ACT=characters, moe?doubtful(capitals)"
+}
+
+test "part of a longer name isn't tagged in its place" {
+  expect outcome("in Port Albert") == "Port Albert?doubtful(other_district)"
+  expect outcome("at Mount Victoria Pass") == "Mount Victoria Pass?overlap"
+}
+
+test "numbers" {
+  expect outcome("Call 000 within 5km of 12 homes") == "000=triple zero, 5=cardinal, km=kilometres"
+  expect outcome("Phone lines to 10 000 homes") == "10 000?unknown_number"
+  expect outcome("within .5 km") == "km=kilometres"
+  expect outcome("Try 112") == "Try?unknown_name, 112?doubtful(context)"
+}
+
+test "a person's hint wins, and its words still count as context" {
+  expect outcome(`in <sub alias="x">Moe</sub> or <phoneme ph="x">Omeo</phoneme>`) == ""
+  expect outcome(`on <sub alias="x">Omeo</sub> St now`) == "St=Street"
+  expect outcome(`at <sub alias="x">Mount Victoria</sub> pass`) == ""
+  expect outcome(`in <emphasis>Moe</emphasis><mark name="Moe"/><!-- Moe -->`) == "Moe=MO-ee"
+}
+
+test "a tag never crosses another tag or a line break" {
+  expect outcome("<s>Wagga</s> Wagga") == "Wagga</s> Wagga?split"
+  expect outcome("Wagga <sub>Wagga</sub>") == "Wagga <sub>Wagga?split"
+  expect outcome("Wagga\nWagga") == "Wagga\nWagga?split"
+  expect outcome("Watch and\nAct") == ""
+}
+
+expect outcome("this & that, <5, this &amp; that") == "&?reserved_symbol, <?reserved_symbol"
