@@ -104,7 +104,14 @@ fn find_markup(text: [u8], from: Size) -> Size {
   text.size
 }
 
-pub fn parse(text: Str) -> Script {
+fn decode(contents: [u8]) -> Str {
+  if contents.utf8() is some(text) { return text }
+  at = contents.find_invalid_utf8() else panic("what isn't UTF-8 has an invalid byte")
+  fail malformed(contents, at, :not_utf8)
+}
+
+pub fn parse(contents: [u8]) -> Script {
+  text = decode(contents)
   district = read_district(text)
   var passages = List<Passage>(), open = List<OpenTag>(), start = text.find_or_end('\n')
   loop {
