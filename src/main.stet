@@ -1,24 +1,89 @@
 // The command line, and all reading and writing of files.
 import cli
 import io
+import printf
+import system
+import ./approved { ApprovedList }
+import ./marking { Finding }
+import ./script
 import ./tags
 
 // Adds pronunciation hints to emergency phone scripts.
 data Options { command: Command }
 
 type Command =
-  | strip(scripts: Scripts)  // remove the inserted tags
+  | mark(scripts: Scripts, Mark)  // add tags to the scripts, and list what's unresolved
+  | strip(scripts: Scripts)       // remove the inserted tags
+
+data Mark {
+  list: cli.File,  // the approved pronunciation list, in CSV
+  dry_run: Bool,   // list what's unresolved, and change nothing
+}
 
 type Scripts = List<cli.File> where it.size > 0
 
 Options is cli.Cli { command as "COMMAND" }
+Mark is cli.Cli { list as "--list FILE" }
 
 // The exit codes. A run ends with the highest of its scripts'.
 const done: u8 = 0
+const needs_review: u8 = 1
 const failed: u8 = 2
 
-fn strip_script(script: cli.File) -> u8 {
-  path = script.path()
+fn report_line(file: cli.File, line: Int, message: Str) -> u8 {
+  io.report(failed, "saymark: {system.unquoted_line("{file.text()}:{line}: {message}")}")
+}
+
+fn mark_file(path: Path, list: ApprovedList, is_dry_run: Bool) -> List<Finding> {
+  if is_dry_run { return marking.mark(io.read(path), list).findings }
+
+  var findings = List<Finding>()
+  io.update(path, contents => {
+    marked = marking.mark(contents else fail io.error(path, :missing), list)
+    findings = marked.findings
+    marked.contents
+  })
+
+  findings
+}
+
+fn print_findings(file: cli.File, findings: [Finding]) {
+  io.with_stdout(
+    add => for finding in findings {
+      add(printf.replace_control_chars("{file.text()}:{finding.line}: {finding.message()}"))
+      add("\n")
+    }
+  )
+}
+
+fn mark_script(file: cli.File, list: ApprovedList, is_dry_run: Bool) -> u8 {
+  findings = mark_file(file.path(), list, is_dry_run) catch e {
+    return match e {
+      script.Malformed(fault) => report_line(file, fault.line, fault.problem.message)
+      io.Error(fault) => io.report(failed, "saymark: {fault}")
+    }
+  }
+
+  print_findings(file, findings) catch e {
+    return io.report(failed, "saymark: output was lost: {e}")
+  }
+
+  if findings.is_empty() { done } else { needs_review }
+}
+
+fn mark_scripts(files: [cli.File], options: Mark) -> u8 {
+  list = approved.parse(io.read_text(options.list.path())) catch e {
+    return match e {
+      approved.BadList(fault) => report_line(options.list, fault.line, fault.message)
+      io.Error(fault) => io.report(failed, "saymark: {fault}")
+    }
+  }
+
+  for_each_script(files, file => mark_script(file, list, options.dry_run))
+}
+
+fn strip_script(file: cli.File) -> u8 {
+  path = file.path()
   io.update(path, contents => {
     tags.remove_inserted(contents else fail io.error(path, :missing))
   }) catch e {
@@ -29,15 +94,16 @@ fn strip_script(script: cli.File) -> u8 {
 }
 
 // One bad script doesn't hold up the others.
-fn for_each_script(scripts: [cli.File], handle: fn(cli.File) -> u8) -> u8 {
+fn for_each_script(files: [cli.File], handle: fn(cli.File) -> u8) -> u8 {
   var exit_code = done
-  for script in scripts { exit_code = max(exit_code, handle(script)) }
+  for file in files { exit_code = max(exit_code, handle(file)) }
   exit_code
 }
 
 fn main() -> u8 {
   options = cli.read<Options>("saymark") catch e { return cli.report(e) }
   match options.command {
+    :mark(scripts, mark) => mark_scripts(scripts, mark)
     :strip(scripts) => for_each_script(scripts, strip_script)
   }
 }

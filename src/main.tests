@@ -1,11 +1,19 @@
 // These tests run the real main on a simulated machine.
-import server/scenarios { CommandResult, check_all_or_nothing, read_file, run_command }
+import server/scenarios {
+  CommandResult, check_all_or_nothing, check_concurrent, read_file, run_command, write_file,
+}
 
 const plain = "District: Gippsland\nHigh St is closed.\n"
 const marked = plain.replace("St", `<!--auto:bce61c91--><sub alias="Street">St</sub>`)
+const list = "written,district,previous,next,nearby,tag,value\nSt,,@name,@word,,sub,Street\n"
 
 fn with_tool(scene: fn()) {
-  scenarios.run(main, autostart: false, files: [("plain", plain), ("marked", marked)], scene)
+  scenarios.run(
+    main,
+    autostart: false,
+    files: [("plain", plain), ("marked", marked), ("list", list)],
+    scene,
+  )
 }
 
 test "strip restores a script, and leaves a plain one alone" with scenarios {
@@ -25,4 +33,75 @@ test "a missing script isn't created, and doesn't hold up the next" with scenari
 
 test "whatever fails, strip leaves the old script or the new one" with scenarios {
   with_tool(() => check_all_or_nothing("strip marked"))
+}
+
+test "mark adds tags in place" with scenarios {
+  with_tool(() => {
+    expect run_command("mark --list list plain marked") == CommandResult {}
+    expect read_file("plain") == marked and read_file("marked") == marked
+  })
+}
+
+test "what's unresolved is listed, and the rest is marked unless it's a dry run" (is_dry_run: Bool)
+    with scenarios {
+  with_tool(() => {
+    write_file("a", plain + "Main St Omeo")
+    expect run_command(
+      if is_dry_run { "mark --list list --dry-run a" } else { "mark --list list a" }
+    )
+      == CommandResult {
+        exit_code: 1,
+        stdout: """
+          a:3: ambiguous: "St" isn't settled by the words around it
+          a:3: unknown: "Omeo" isn't in the approved list
+
+          """,
+      }
+
+    expect read_file("a") == "{if is_dry_run { plain } else { marked }}Main St Omeo"
+  })
+}
+
+test "a malformed script is left alone, and doesn't hold up the next" with scenarios {
+  with_tool(() => {
+    write_file("a", plain + "<TOWN>")
+    write_file("b", concat([plain, [0xe9]]))
+    expect run_command("mark --list list a b x plain") == CommandResult {
+      exit_code: 2,
+      stderr: """
+        saymark: a:3: a tag is never closed
+        saymark: b:3: this isn't UTF-8 text
+        saymark: "x": no such file or folder
+
+        """,
+    }
+
+    expect read_file("a") == plain + "<TOWN>" and read_file("plain") == marked
+  })
+}
+
+test "a bad list changes no script" with scenarios {
+  with_tool(() => {
+    write_file("list", list + "Rd,,,,,sub,\n")
+    expect run_command("mark --list list plain")
+      == CommandResult { exit_code: 2, stderr: "saymark: list:3: a sub row needs a value\n" }
+    expect read_file("plain") == plain
+  })
+}
+
+test "whatever fails, mark leaves the old script or the new one" with scenarios {
+  with_tool(() => check_all_or_nothing("mark --list list plain"))
+}
+
+table Concurrent | arguments: Str {
+  mark           | "mark --list list plain"
+  dry_run        | "mark --list list --dry-run plain"
+  strip          | "strip plain"
+}
+
+test "two commands at once act as if one ran after the other" (
+  first: Concurrent,
+  second: Concurrent,
+) with scenarios {
+  with_tool(() => check_concurrent(first.arguments, second.arguments))
 }
