@@ -18,9 +18,23 @@ expect_text() {
   grep -qF -- "$2" "$1" || { echo "expected '$2' in $1, but got: $(cat "$1")"; exit 1; }
 }
 
-echo 'High <!--auto:bce61c91--><sub alias="Street">St</sub>' > marked
-expect_exit 0 "$PROGRAM" strip marked
-echo 'High St' | diff - marked
+example=$(dirname "$0")/../example
+cp "$example/flood.txt" .
+expect_exit 1 "$PROGRAM" mark --list "$example/list.csv" flood.txt
+diff - out <<'END'
+flood.txt:6: ambiguous: "St" isn't settled by the words around it
+flood.txt:6: unknown: "Branxholm" isn't in the approved list
+END
+
+expect_text flood.txt '<phoneme alphabet="ipa" ph="ˈdɑːbi">Derby</phoneme>'
+expect_text flood.txt '<sub alias="Street">St</sub> is closed'
+expect_text flood.txt '<sub alias="Saint">St</sub> Helens or <sub alias="Lonnie">Launceston</sub>'
+expect_text flood.txt '<say-as interpret-as="cardinal">112</say-as> '
+expect_text flood.txt '<say-as interpret-as="telephone">112</say-as>.'
+expect_text flood.txt 'Avoid High St Branxholm.'
+
+expect_exit 0 "$PROGRAM" strip flood.txt
+cmp "$example/flood.txt" flood.txt
 
 expect_exit 2 "$PROGRAM" strip missing
 expect_text err 'no such file or folder'
