@@ -39,11 +39,81 @@ fn covers(row: Row, district: District) -> Bool {
 
 // A row for a district and a row for a context can't be ranked, so neither overrides the other.
 fn overrides(row: Row, other: Row) -> Bool {
+  claim result == (conditions(row) > conditions(other))
+
   (is_local(row) > is_local(other) and has_cues(row) >= has_cues(other))
     or (is_local(row) >= is_local(other) and has_cues(row) > has_cues(other))
 }
 
+fn most_specific(rows: [Row]) -> List<Row> {
+  claim result.is_empty() == rows.is_empty()
+  claim every row in result { rows.has(row) }
+  claim every row in rows {
+    result.has(row) or any other in rows { conditions(other) > conditions(row) }
+  }
+
+  rows.filter(row => not rows.any(other => overrides(other, row)))
+}
+
+// The claims use these in place of the functions above, so that a slip there can't hide itself.
+spec fn satisfies(neighbour: Neighbour, cues: [Cue]) -> Bool {
+  any cue in cues {
+    (cue is :class(class) and class == neighbour.class)
+      or (cue is :text(text) and text == neighbour.text)
+  }
+}
+
+pub spec fn is_for_district(row: Row, key: Text) -> Bool {
+  row.districts.size == 0 or row.districts.has(key)
+}
+
+spec fn applies(row: Row, mention: Mention) -> Bool {
+  row.is_spelled(mention.spelling)
+    and is_for_district(row, mention.district.key)
+    and (row.previous.size == 0 or satisfies(mention.context.previous, row.previous))
+    and (row.next.size == 0 or satisfies(mention.context.next, row.next))
+    and (row.nearby.size == 0 or any word in mention.context.nearby { satisfies(word, row.nearby) })
+}
+
+spec fn conditions(row: Row) -> Int {
+  min(row.districts.size, 1) + min(row.previous.size + row.next.size + row.nearby.size, 1)
+}
+
 pub fn choose(rows: [Row], mention: Mention) -> Choice {
+  // A reading comes from a row for this spelling, district and context.
+  claim if result is :settled(tag) {
+    any row in rows { applies(row, mention) and row.tag == tag }
+  }
+
+  // It's never a guess: a row that applies and disagrees has lost to a more specific one.
+  claim if result is :settled(tag) {
+    every row in rows {
+      if applies(row, mention) and row.tag != tag {
+        any other in rows {
+          applies(other, mention) and conditions(other) > conditions(row)
+        }
+      }
+    }
+  }
+
+  // A misspelled district never gets the general reading of a name that has a local one.
+  claim if result is :settled(_) and not mention.district.is_listed {
+    every row in rows {
+      if row.is_spelled(mention.spelling) { row.districts.size == 0 }
+    }
+  }
+
+  // In a listed district, a term is settled if the rows that apply agree.
+  claim every row in rows {
+    if mention.district.is_listed
+        and applies(row, mention)
+        and (every other in rows {
+          if applies(other, mention) { other.tag == row.tag }
+        }) {
+      result is :settled(tag) and tag == row.tag
+    }
+  }
+
   spelled = rows.filter(row => row.is_spelled(mention.spelling))
   if spelled.is_empty() { return :doubtful(:capitals) }
   if not mention.district.is_listed and spelled.any(is_local) {
@@ -54,7 +124,12 @@ pub fn choose(rows: [Row], mention: Mention) -> Choice {
   if in_district.is_empty() { return :doubtful(:other_district) }
 
   fitting = in_district.filter(row => fits_context(row, mention.context))
-  best = fitting.filter(row => not fitting.any(other => overrides(other, row)))
+  prove every row in fitting { rows.has(row) and applies(row, mention) }
+  prove every row in rows {
+    if applies(row, mention) { fitting.has(row) }
+  }
+
+  best = most_specific(fitting)
   first = best.first() else return :doubtful(:context)
   if best.all(row => row.tag == first.tag) { :settled(first.tag) } else { :doubtful(:conflict) }
 }
