@@ -40,6 +40,12 @@ fn findings_of(text: Str, unresolved: [Unresolved]) -> List<Finding> {
 
 // An earlier run's tags are removed first, since the list or the district may have changed.
 pub fn mark(contents: [u8], list: ApprovedList) -> Marked {
+  // Removing the inserted tags gives back the original message exactly.
+  claim if succeeds { tags.stripped(result.contents) == tags.stripped(contents) }
+  claim if succeeds and not contents.contains("<!--auto:") {
+    tags.stripped(result.contents) == contents
+  }
+
   original = tags.remove_inserted(contents)
 
   // One is only left if somebody pasted another inside it.

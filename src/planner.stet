@@ -2,7 +2,7 @@
 import ./approved { ApprovedList, spelling_of }
 import ./choice { District, Doubt, Mention }
 import ./context
-import ./script { Script }
+import ./script { Passage, Script }
 import ./tags { Hint, Tag }
 import ./tokens { Token }
 
@@ -36,6 +36,8 @@ fn is_term(list: ApprovedList, words: [Token], spelling: Str) -> Bool {
 
 // Returns the end of the longest listed term that starts at this token.
 fn term_end(list: ApprovedList, message: [Token], start: Size) -> Size? {
+  claim if result is some(end) { start < end <= message.size }
+
   var longest: Size? = none
   for last in start..message.size {
     words = message[start..last + 1]
@@ -69,6 +71,13 @@ fn unknown_name_end(list: ApprovedList, message: [Token], start: Size) -> Size {
   message.size
 }
 
+// Some row of the list gives this tag, for this district or for all of them.
+pub spec fn is_approved(tag: Tag, list: ApprovedList, district_key: Text) -> Bool {
+  any _, rows in list.rows_by_key {
+    any row in rows { row.tag == tag and choice.is_for_district(row, district_key) }
+  }
+}
+
 fn judge_unlisted(token: Token) -> Verdict {
   match token.kind {
     :name => :report(:unknown_name)
@@ -85,6 +94,11 @@ fn judge_term(
   start: Size,
   end: Size,
 ) -> Verdict {
+  claim if result is :tag(tag) { is_approved(tag, list, district.key) }
+  claim if result is :tag(_) {
+    every at in start..end { not message[at].is_hinted }
+  }
+
   term = message[start..end]
   mention = Mention {
     spelling: spelling_of(term),
@@ -103,6 +117,11 @@ fn judge_term(
 
 // Judges whatever starts at this token, and returns the index of the token after it.
 fn judge(list: ApprovedList, district: District, message: [Token], start: Size) -> (Verdict, Size) {
+  claim start < result.1 <= message.size
+  claim if result.0 is :tag(tag) {
+    is_approved(tag, list, district.key) and not message[start].is_hinted
+  }
+
   listed_end = term_end(list, message, start)
   end = listed_end else (start + 1)
   if message[start..end].all(token => token.is_hinted) { return (:leave, end) }
@@ -120,12 +139,36 @@ fn judge(list: ApprovedList, district: District, message: [Token], start: Size) 
   (judge_term(list, district, message, start, end), end)
 }
 
+spec fn is_in_open_text(hint: Hint, passages: [Passage]) -> Bool {
+  any each in passages {
+    not each.is_hinted and each.start <= hint.start and hint.end <= each.end
+  }
+}
+
 pub fn plan(source: Script, list: ApprovedList) -> Plan {
+  proved require script.lie_between_tags(source.text, source.passages)
+
+  // Tags never overlap each other, or hold any part of a person's tag.
+  claim tags.are_apart(source.text, result.hints)
+
+  // Nothing is inserted inside a person's hint, or inside a tag or a comment.
+  claim every hint in result.hints { is_in_open_text(hint, source.passages) }
+
+  // Pronunciations come only from the approved list, and never from another district's row.
+  claim every hint in result.hints {
+    is_approved(hint.tag, list, approved.district_key(source.district))
+  }
+
   key = approved.district_key(source.district)
   district = District { key, is_listed: list.districts.has(key) }
   message = tokens.split(source.text, source.passages)
   var hints = List<Hint>(), unresolved = List<Unresolved>(), at = 0
   while at < message.size {
+    invariant tags.are_apart(source.text, hints)
+    invariant every hint in hints { at == message.size or hint.end <= message[at].start }
+    invariant every hint in hints { is_in_open_text(hint, source.passages) }
+    invariant every hint in hints { is_approved(hint.tag, list, district.key) }
+
     (verdict, next) = judge(list, district, message, at)
     (start, end) = (message[at].start, message[next - 1].end)
     words = source.text.bytes[start..end]

@@ -95,6 +95,8 @@ fn tag_size(text: [u8]) -> Size? {
 
 // A `<` that can't start a tag, as in "< 5 km", is part of the message.
 fn find_markup(text: [u8], from: Size) -> Size {
+  claim result == text.size or (from <= result < text.size and text[result] == '<')
+
   for at in from..text.size - 1 {
     if text[at] == '<' and (text[at + 1].is_letter() or text[at + 1] is '/' | '!' | '?') {
       return at
@@ -110,11 +112,25 @@ fn decode(contents: [u8]) -> Str {
   fail malformed(contents, at, :not_utf8)
 }
 
+// The passages are in order, and each runs to the next tag or to the end of the text.
+pub spec fn lie_between_tags(text: [u8], passages: [Passage]) -> Bool {
+  (every each in passages {
+    each.start <= each.end <= text.size and (each.end == text.size or text[each.end] == '<')
+  }) and every i in 1..passages.size { passages[i - 1].end <= passages[i].start }
+}
+
 pub fn parse(contents: [u8]) -> Script {
+  claim if succeeds {
+    result.text.bytes == contents and lie_between_tags(contents, result.passages)
+  }
+
   text = decode(contents)
   district = read_district(text)
   var passages = List<Passage>(), open = List<OpenTag>(), start = text.find_or_end('\n')
   loop {
+    invariant lie_between_tags(text, passages)
+    invariant every each in passages { each.end <= start }
+
     at = find_markup(text, start)
     is_hinted = open.last()?.is_hinted else false
     if start < at { passages.push(Passage { start, end: at, is_hinted }) }

@@ -91,6 +91,8 @@ fn number_size(text: [u8], may_have_prefix: Bool) -> Size {
 
 // Returns the size of the token that the text starts with, and its kind as far as its form shows.
 fn measure(text: [u8], first: Char, follows_word: Bool) -> (Size, Kind) {
+  claim result.0 <= max(text.size, first.utf8_size())
+
   number_end = number_size(text, not follows_word)
   word_end = number_end + word_size(text[number_end..])
   if word_end == 0 { return (first.utf8_size(), :symbol) }
@@ -128,11 +130,34 @@ fn add_token(edit tokens: List<Token>, take token: Token) {
   tokens.push(token)
 }
 
+pub spec fn are_in_order(tokens: [Token], limit: Int) -> Bool {
+  (every token in tokens { token.start <= token.end <= limit })
+    and every i in 1..tokens.size { tokens[i - 1].end <= tokens[i].start }
+}
+
+// A token is hinted just if the passage that it starts in is.
+pub spec fn start_in(tokens: [Token], passages: [Passage]) -> Bool {
+  every token in tokens {
+    any each in passages {
+      each.start <= token.start < each.end and each.is_hinted == token.is_hinted
+    }
+  }
+}
+
 pub fn split(text: Str, passages: [Passage]) -> List<Token> {
+  proved require script.lie_between_tags(text, passages)
+  claim are_in_order(result, text.size) and start_in(result, passages)
+
   var tokens = List<Token>(), gap = Gap.blank_line, starts_sentence = true
-  for passage in passages {
+  for index, passage in passages {
+    invariant are_in_order(tokens, if index == 0 { 0 } else { passages[index - 1].end })
+    invariant start_in(tokens, passages)
+
     var at = passage.start
     while text.bytes[..passage.end].decode_char(at) is some((first, first_size)) {
+      invariant passage.start <= at <= passage.end
+      invariant are_in_order(tokens, at) and start_in(tokens, passages)
+
       if first.is_space() {
         gap = gap.widened(first == '\n')
         if first == '\n' { starts_sentence = true }
