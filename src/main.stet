@@ -8,6 +8,9 @@ import ./marking { Finding }
 import ./script
 import ./tags
 
+// Files are only written by `io.update`, which replaces one all at once.
+claim never uses files except [files.read, io.update]
+
 // Adds pronunciation hints to emergency phone scripts.
 data Options { command: Command }
 
@@ -35,6 +38,8 @@ fn report_line(file: cli.File, line: Int, message: Str) -> u8 {
 }
 
 fn mark_file(path: Path, list: ApprovedList, is_dry_run: Bool) -> List<Finding> {
+  claim if is_dry_run { io.update never called }
+
   if is_dry_run { return marking.mark(io.read(path), list).findings }
 
   var findings = List<Finding>()
