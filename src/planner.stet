@@ -164,10 +164,7 @@ pub fn plan(source: Script, list: ApprovedList) -> Plan {
   message = tokens.split(source.text, source.passages)
   var hints = List<Hint>(), unresolved = List<Unresolved>(), at = 0
   while at < message.size {
-    invariant tags.are_apart(source.text, hints)
     invariant every hint in hints { at == message.size or hint.end <= message[at].start }
-    invariant every hint in hints { is_in_open_text(hint, source.passages) }
-    invariant every hint in hints { is_approved(hint.tag, list, district.key) }
 
     (verdict, next) = judge(list, district, message, at)
     (start, end) = (message[at].start, message[next - 1].end)

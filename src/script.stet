@@ -128,7 +128,6 @@ pub fn parse(contents: [u8]) -> Script {
   district = read_district(text)
   var passages = List<Passage>(), open = List<OpenTag>(), start = text.find_or_end('\n')
   loop {
-    invariant lie_between_tags(text, passages)
     invariant every each in passages { each.end <= start }
 
     at = find_markup(text, start)

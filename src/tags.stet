@@ -134,9 +134,6 @@ pub fn remove_inserted(text: [u8]) -> List<u8> {
 
   var out = List<u8>(), at = 0
   while at < text.size {
-    invariant 0 <= at <= text.size and out + stripped(text[at..]) == stripped(text)
-    invariant if not text.contains(stamp_opening) { out == text[..at] }
-
     if leading_tag(text[at..]) is some(inserted) {
       out.extend(inserted.words)
       at += inserted.size

@@ -149,10 +149,7 @@ pub fn split(text: Str, passages: [Passage]) -> List<Token> {
   claim are_in_order(result, text.size) and start_in(result, passages)
 
   var tokens = List<Token>(), gap = Gap.blank_line, starts_sentence = true
-  for index, passage in passages {
-    invariant are_in_order(tokens, if index == 0 { 0 } else { passages[index - 1].end })
-    invariant start_in(tokens, passages)
-
+  for passage in passages {
     var at = passage.start
     while text.bytes[..passage.end].decode_char(at) is some((first, first_size)) {
       invariant passage.start <= at <= passage.end

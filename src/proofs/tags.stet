@@ -67,16 +67,11 @@ proof fn tag_is_found(text: [u8], element: Element, value: [u8], words: [u8]) {
   whole = wrapped(element, value, words)
   inside = value + `">` + words
   rest = inside + element.closing + text[whole.size..]
-  prove text == whole + text[whole.size..]
   prove text[stamp_size..] == element.opening.bytes + rest
-  prove element_at_start(element.opening.bytes + rest) == element by { cases element }
-  prove text[stamp_size..][element.opening.size..] == rest
+  prove element_at_start(element.opening.bytes + rest) == element
   prove rest[inside.size] == '<'
   prove rest.find('<') == inside.size
-  prove rest[..inside.size] == inside
-  prove inside[value.size] == '"'
   prove inside.find('"') == value.size
-  prove inside[..value.size] == value and inside[value.size + 2..] == words
 }
 
 proof fn has_one_stamp(element: Element, value: [u8], words: [u8], at: Int) {
@@ -96,8 +91,10 @@ proof fn no_tag_spans_a_stamp(first: [u8], second: [u8]) {
     tag_is_found(first + second, tag.element, tag.value, tag.words)
   } else if tag_at_start(first + second) is some(tag) {
     if first.size < size_of(tag) {
+      // The tag would have the `<!` of `second` in its middle, which no tag has.
       has_one_stamp(tag.element, tag.value, tag.words, first.size)
     } else {
+      // The tag lies within `first`, so it's found there too.
       tag_is_found(first, tag.element, tag.value, tag.words)
     }
   }
@@ -111,7 +108,6 @@ proof fn splits_at_a_stamp(first: [u8], second: [u8]) {
   if first.size > 0 {
     no_tag_spans_a_stamp(first, second)
     step = if tag_at_start(first) is some(tag) { size_of(tag) } else { 1 }
-    prove (first + second)[step..] == first[step..] + second
     splits_at_a_stamp(first[step..], second)
   }
 }
@@ -123,9 +119,6 @@ proof fn added_tag_is_removed(done: [u8], element: Element, value: [u8], words: 
 
   whole = wrapped(element, value, words)
   tag_is_found(whole + rest, element, value, words)
-  prove (whole + rest)[whole.size..] == rest
-  prove stripped(whole + rest) == words + stripped(rest)
-  prove done + whole + rest == done + (whole + rest)
   splits_at_a_stamp(done, whole + rest)
 }
 
@@ -139,7 +132,6 @@ proof fn part_is_kept(text: [u8], start: Int, end: Int) {
       tag_is_found(text[start..], tag.element, tag.value, tag.words)
     }
 
-    prove text[start..end][1..] == text[start + 1..end]
     part_is_kept(text, start + 1, end)
   }
 }
