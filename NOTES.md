@@ -13,3 +13,18 @@
 4. A hint that a person placed or corrected always wins.
 5. Tags never overlap.
 6. A script is never left half written.
+
+## Other rules that a user would notice
+- The longest listed term wins. If it can't be settled, a shorter one inside it isn't used instead.
+- Listed terms that share a word, as in "Mount Victoria Pass", are listed as ambiguous.
+- A term that needs a tag, but is split by a line break or another tag, is listed and not tagged.
+- A listed name beside an unlisted one is still tagged, so "Moe Hospital" tags Moe and lists Hospital.
+- A possessive, such as "Moe's", is a word of its own, and needs its own row.
+- Groups of digits with only spaces or tags between them are one number, so "10 000" never contains 000. A number also keeps its sign and inner punctuation, as in ".5" and "5-10".
+- A number of one or two digits that no row fits is left alone, and isn't listed. A longer one is listed.
+- If a full stop or a hyphen and then a name follow a term, as in "St. Kilda", that name is its `next` word.
+- If no row names a script's district, it may be misspelled, so every term that has a row for any district is listed and not tagged. Districts are compared without regard to capitals or spacing.
+- A bare `&` or `<` is listed, since SSML doesn't allow it, and escaping it would change the message.
+- Words inside a person's `w`, `token`, `lang` or `lookup` tag count as hinted too. Words inside other tags, such as `emphasis`, are marked as usual.
+- `mark` refuses a script that isn't UTF-8, has a second `District:` line or unbalanced tags, or has a tag inside a `phoneme`, `sub` or `say-as`. `strip` takes any file.
+- One bad row in the list stops the run before any script changes.
