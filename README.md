@@ -59,6 +59,7 @@ Proved, for every input on which the code finishes:
 Only tested:
 - Reading the list and the district, finding people's tags, and telling a corrected tag from an inserted one.
 - Splitting a message into words, and finding each term, its rows and the words around it.
+- Deciding whether a spelling or a district matches a row's.
 - That the chosen tags are the ones written out, and that unresolved terms are listed and get no tag.
 - That a script survives a crash, a power cut or two runs at once.
 - That damaged input doesn't crash the program, and that it handles a list of 400,000 names.
