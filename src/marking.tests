@@ -45,6 +45,52 @@ test "findings have their lines, and fit on one line each" {
   ]
 }
 
+test "each kind of doubt is explained, and its words are left as written" {
+  list = approved.parse(list_text + "\nSale,,,,,sub,sail\nSale,,,,,sub,sal\nOmeo,West,,,,sub,o")
+  (message, finding) = each(
+    ("Orbost", `unknown: "Orbost" isn't in the approved list`),
+    ("123", `unknown: "123" fits no number in the approved list`),
+    ("moe", `unknown: "moe" is only listed with other capitals`),
+    ("Omeo", `unknown: "Omeo" is only listed for other districts`),
+    ("St", `ambiguous: "St" isn't settled by the words around it`),
+    ("Sale", `ambiguous: "Sale" fits rows that disagree`),
+    (
+      "Moe Moe Moe",
+      `ambiguous: "Moe Moe Moe" can be divided into listed terms in more than one way`,
+    ),
+    ("Moe\nMoe", `ambiguous: "Moe Moe" is split by a tag or a line break`),
+    ("&", `invalid: "&" isn't allowed in SSML, so write it as a word`),
+  )
+
+  text = "District: East\n{message}"
+  outcome = mark(text, list)
+  expect outcome.contents == text.bytes
+  expect outcome.findings.map(each => each.message()) == ["{finding}"]
+}
+
+test "a misspelled district doesn't get the general reading of a town that has a local one" {
+  list = list_text + "\nMoe,,,,,sub,general\nSale,North,,,,plain,"
+  expect marked("District: NORTH\nMoe", list).ends_with(`<sub alias="general">Moe</sub>`)
+
+  outcome = mark("District: Eats\nMoe", approved.parse(list))
+  expect outcome.contents == "District: Eats\nMoe".bytes
+  expect outcome.findings.map(each => each.message())
+    == [`ambiguous: "Moe" depends on the district, and no row names this one`]
+}
+
+test "every kind of hint wins, and other tags don't" {
+  prefix = each("", "ssml:")
+  inside = each("Moe", "Omeo")
+  for name in "phoneme sub say-as w token lang lookup Lookup".words() {
+    text = "District: East\n<{prefix}{name} a='b'>{inside}</{prefix}{name}>"
+    expect mark(text, approved.parse(list_text)) == Marked { contents: text.bytes, findings: [] }
+  }
+
+  for name in "speak p s emphasis prosody voice subtitle".words() {
+    expect marked("District: East\n<{prefix}{name}>Moe</{prefix}{name}>").contains("ˈmoʊi")
+  }
+}
+
 table Fragment | text: Str {
   town         | " Moe"
   unknown      | " Omeo"

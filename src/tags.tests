@@ -11,6 +11,7 @@ test "a tag that a person wrote, corrected or took over is kept" {
     `High <sub alias="Street">St</sub>.`.repeat(2),
     high_street.replace("Street", "Saint"),
     high_street.replace("--><", "--> <"),
+    high_street.replace(">St<", "<"),
   )
   expect remove_inserted(text) == text.bytes
 }
