@@ -43,10 +43,13 @@ pub fn malformed(text: [u8], at: Size, problem: Problem) -> Malformed {
 }
 
 fn district_in(line: Str) -> Str? {
-  trimmed = line.trim_prefix("\u{feff}").trim()
+  trimmed = unicode.trim(line.trim_prefix("\u{feff}"))
   if not trimmed.bytes.starts_with_no_case_ascii(district_label) { return none }
   unicode.trim(trimmed[district_label.size..])
 }
+
+// Pasted text may end its lines with just a CR.
+fn names_district(line: Str) -> Bool { line.split('\r').any(part => district_in(part) is not none) }
 
 fn read_district(text: Str) -> Str {
   lines = text.lines()
@@ -56,7 +59,7 @@ fn read_district(text: Str) -> Str {
   }
 
   // Two scripts that were pasted into one file mustn't both be read as the first one's district.
-  if lines[1..].find_where(line => district_in(line) is not none) is some(index) {
+  if lines[1..].find_where(names_district) is some(index) {
     fail Malformed { line: index + 2, problem: :second_district }
   }
 

@@ -44,3 +44,9 @@ test "a malformed message is refused, with the line at fault" {
 
   expect refusal("District: Gippsland\n\n{message}") == Malformed { line: 3, problem }
 }
+
+test "a second district is refused, whatever space comes before it" {
+  before = each(" \t", "\u{a0}", "\u{feff}", "Leave now.\r")
+  expect refusal("District: Gippsland\n{before}District: Kimberley\rDerby")
+    == Malformed { line: 2, problem: :second_district }
+}
