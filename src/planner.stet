@@ -87,6 +87,13 @@ fn judge_unlisted(token: Token) -> Verdict {
   }
 }
 
+// A tag around this term would take in words that a person has hinted, or only part of a number.
+fn is_split(message: [Token], start: Size, end: Size) -> Bool {
+  any at in start..end {
+    message[at].is_hinted or tokens.is_part_of_number(message, at)
+  }
+}
+
 fn judge_term(
   list: ApprovedList,
   district: District,
@@ -108,7 +115,7 @@ fn judge_term(
 
   match choice.choose(list.rows_like(mention.spelling), mention) {
     :settled(none) => :leave
-    :settled(some(_)) if term.any(token => token.is_hinted) => :report(:split)
+    :settled(some(_)) if is_split(message, start, end) => :report(:split)
     :settled(some(tag)) => :tag(tag)
     :doubtful(:context | :other_district) if term is [only] and is_short_number(only) => :leave
     :doubtful(doubt) => :report(:doubtful(doubt))

@@ -49,6 +49,17 @@ test "numbers" {
   expect outcome("Try 112") == "Try?unknown_name, 112?doubtful(context)"
 }
 
+test "part of a number isn't tagged, even if a tag cuts it off" {
+  expect outcome(`Phone lines to <sub alias="ten">10</sub> 000 homes`) == "000?split"
+  expect outcome("Call 000 <say-as>123</say-as>") == "000?split"
+  expect outcome("Phone lines to <emphasis>10</emphasis>,000 homes") == "000?split"
+  expect outcome("Call 000-<emphasis>1</emphasis>") == "000?split"
+  expect outcome("within {each(".", "1.", "-")}<emphasis>5</emphasis> km")
+    == "km=kilometres, 5?split"
+  expect outcome("Call <say-as>112</say-as>, 000") == "000=triple zero"
+  expect outcome("Leave now.<break/>5 km") == "5=cardinal, km=kilometres"
+}
+
 test "a person's hint wins, and its words still count as context" {
   expect outcome(`in <sub alias="x">Moe</sub> or <phoneme ph="x">Omeo</phoneme>`) == ""
   expect outcome(`on <sub alias="x">Omeo</sub> St now`) == "St=Street"

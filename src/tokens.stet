@@ -71,16 +71,14 @@ fn word_size(text: [u8]) -> Size {
   end
 }
 
+fn is_number_prefix(c: Char) -> Bool { c is '.' | '-' | '+' | '$' }
+fn joins_digits(c: Char) -> Bool { c is '.' | ',' | ':' | '/' | '-' | '\u{2010}'..='\u{2013}' }
+
 // A number keeps its sign and its punctuation, so that no tag can turn .5 into five.
 fn number_size(text: [u8], may_have_prefix: Bool) -> Size {
   var end = text.skip(0, digits)
   while text.decode_char(end) is some((c, size)) {
-    joins = if end == 0 {
-      may_have_prefix and c is '.' | '-' | '+' | '$'
-    } else {
-      c is '.' | ',' | ':' | '/' | '-' | '\u{2010}'..='\u{2013}'
-    }
-
+    joins = if end == 0 { may_have_prefix and is_number_prefix(c) } else { joins_digits(c) }
     digits_end = text.skip(end + size, digits)
     if not joins or digits_end == end + size { break }
     end = digits_end
@@ -128,6 +126,34 @@ fn add_token(edit tokens: List<Token>, take token: Token) {
   }
 
   tokens.push(token)
+}
+
+// Returns the token that the number at this index would be part of, if no tag came between them.
+fn joined_to(message: [Token], at: Size) -> Size? {
+  if not (0 < at < message.size) or message[at].kind != :number { return none }
+
+  previous = message[at - 1]
+  number = message[at]
+  if previous.kind == :number and number.gap != :blank_line { return at - 1 }
+  if number.gap != :nothing or number.text.bytes.skip(0, digits) == 0 { return none }
+
+  follows_word = at >= 2 and previous.gap == :nothing and message[at - 2].kind != :symbol
+  if not follows_word {
+    return if previous.text.chars.all(is_number_prefix) { at - 1 } else { none }
+  }
+
+  if message[at - 2].kind == :number and previous.text.chars.all(joins_digits) {
+    at - 2
+  } else {
+    none
+  }
+}
+
+// A tag can cut a number into several tokens, as in `<emphasis>10</emphasis>,000`.
+pub fn is_part_of_number(message: [Token], at: Size) -> Bool {
+  joined_to(message, at) is not none
+    or joined_to(message, at + 1) == at
+    or joined_to(message, at + 2) == at
 }
 
 pub spec fn are_in_order(tokens: [Token], limit: Int) -> Bool {

@@ -22,3 +22,30 @@ test "the tokens hold everything but the spaces, in order" (text: Text) {
   joined = split_plain(text).map(token => text[token.start..token.end]).join("")
   expect unicode.words(joined).join("") == unicode.words(text).join("")
 }
+
+table Piece | text: Str {
+  digit     | "1"
+  letter    | "a"
+  space     | " "
+  stop      | "."
+  comma     | ","
+  hyphen    | "-"
+  dollar    | "$"
+}
+
+test "a number has parts if a tag cuts it, and none if there's no tag" {
+  text = List.filled_by(4, _ => each(Piece.all).text).join("")
+  whole = split_plain(text)
+  for cut in 0..=text.size {
+    passages = [
+      Passage { start: 0, end: cut, is_hinted: false },
+      Passage { start: cut + 3, end: text.size + 3, is_hinted: true },
+    ]
+
+    message = split("{text[..cut]}<w>{text[cut..]}", passages)
+    has_part = any at in 0..message.size { is_part_of_number(message, at) }
+    cut_token = whole.first_where(token => token.start < cut < token.end)
+    if cut_token?.kind == :number { expect has_part }
+    if cut == 0 { expect not has_part }
+  }
+}
