@@ -97,13 +97,33 @@ fn start_or_end(text: [u8], hints: [Hint], index: Size) -> Size {
   if index < hints.size { hints[index].start } else { text.size }
 }
 
+// The text with each hint's words put inside that hint's tag, as far as the hint at `count`.
+spec fn tagged_before(text: [u8], hints: [Hint], count: Int) -> [u8] {
+  require are_apart(text, hints), 0 <= count <= hints.size
+
+  end = if count < hints.size { hints[count].start } else { text.size }
+  if count == 0 { return text[..end] }
+
+  hint = hints[count - 1]
+  tagged_before(text, hints, count - 1)
+    + wrapped(hint.tag.element, hint.tag.value, text[hint.start..hint.end])
+    + text[hint.end..end]
+}
+
+// Every hint is written around its own words, with its own element and value, and nothing else is.
+pub spec fn is_tagged(marked: [u8], text: [u8], hints: [Hint]) -> Bool {
+  are_apart(text, hints) and marked == tagged_before(text, hints, hints.size)
+}
+
 pub fn insert(text: [u8], hints: [Hint]) -> List<u8> {
   proved require are_apart(text, hints) and has_no_inserted(text)
+  claim is_tagged(result, text, hints)
   claim stripped(result) == text
 
   var out = copy text[..start_or_end(text, hints, 0)]
   proof part_is_kept(text, 0, start_or_end(text, hints, 0))
   for index, hint in hints {
+    invariant out == tagged_before(text, hints, index)
     invariant stripped(out) == text[..start_or_end(text, hints, index)]
 
     next_start = start_or_end(text, hints, index + 1)

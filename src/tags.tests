@@ -6,6 +6,17 @@ test "a tag goes around its words, after a stamp" {
   expect remove_inserted(high_street) == "High St.".bytes
 }
 
+// The checksums come from zlib. Scripts that are already marked can only be stripped if they stay.
+test "each element is written as SSML" {
+  (element, written) = each(
+    (Element.phoneme, `<!--auto:f01bfb3a--><phoneme alphabet="ipa" ph="x">a</phoneme>`),
+    (Element.sub, `<!--auto:a9bbc82a--><sub alias="x">a</sub>`),
+    (Element.say_as, `<!--auto:e3d6ebe5--><say-as interpret-as="x">a</say-as>`),
+  )
+
+  expect insert("a", [Hint { start: 0, end: 1, tag: Tag { element, value: "x" } }]) == written.bytes
+}
+
 test "a tag that a person wrote, corrected or took over is kept" {
   text = each(
     `High <sub alias="Street">St</sub>.`.repeat(2),
