@@ -47,7 +47,10 @@ fn overrides(row: Row, other: Row) -> Bool {
 
 fn most_specific(rows: [Row]) -> List<Row> {
   claim result.is_empty() == rows.is_empty()
-  claim every row in result { rows.has(row) }
+  claim every row in result {
+    rows.has(row) and every other in rows { conditions(other) <= conditions(row) }
+  }
+
   claim every row in rows {
     result.has(row) or any other in rows { conditions(other) > conditions(row) }
   }
@@ -79,7 +82,32 @@ spec fn conditions(row: Row) -> Int {
   min(row.districts.size, 1) + min(row.previous.size + row.next.size + row.nearby.size, 1)
 }
 
+spec fn wins(row: Row, rows: [Row], mention: Mention) -> Bool {
+  applies(row, mention) and every other in rows {
+    if applies(other, mention) { conditions(other) <= conditions(row) }
+  }
+}
+
+// The most specific rows that apply all give this reading, and a misspelled district can't matter.
+pub spec fn settles(rows: [Row], mention: Mention, reading: Tag?) -> Bool {
+  opaque
+
+  (any row in rows { wins(row, rows, mention) })
+    and (every row in rows {
+      if wins(row, rows, mention) { row.tag == reading }
+    })
+    and (mention.district.is_listed or every row in rows {
+      if row.is_spelled(mention.spelling) { row.districts.size == 0 }
+    })
+}
+
 pub fn choose(rows: [Row], mention: Mention) -> Choice {
+  // A term is doubtful just if the rows don't settle it.
+  claim if result is :settled(reading) { settles(rows, mention, reading) }
+  claim every reading: Tag? {
+    if settles(rows, mention, reading) { result == :settled(reading) }
+  }
+
   // A reading comes from a row for this spelling, district and context.
   claim if result is :settled(tag) {
     any row in rows { applies(row, mention) and row.tag == tag }
