@@ -25,6 +25,14 @@ pub type ApprovedList {
   pub readonly districts: Set<Text> = Set(),
   key_prefixes: Set<Text> = Set(),
 }
+  // A district is listed just if a row names it.
+  claim every district: Text { @districts.has(district) == is_named(district, @rows_by_key) }
+
+pub spec fn is_named(district: Text, rows_by_key: Map<Text, List<Row>>) -> Bool {
+  any _, rows in rows_by_key {
+    any row in rows { row.districts.has(district) }
+  }
+}
 
 pub data BadList { line: Int, message: Text }
 
