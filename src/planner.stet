@@ -6,6 +6,8 @@ import ./script { Passage, Script }
 import ./tags { Hint, Tag }
 import ./tokens { Token }
 
+part rules/planner
+
 pub type Reason =
   | unknown_name
   | unknown_number
@@ -51,8 +53,15 @@ fn term_end(list: ApprovedList, message: [Token], start: Size) -> Size? {
 
 // Returns the end of a chain of terms that share words, as "High St" and "St Kilda" can.
 fn overlap_end(list: ApprovedList, message: [Token], start: Size, end: Size) -> Size {
+  proved require start < end <= message.size
+  claim end <= result and holds_its_terms(list, message, start + 1, result)
+
   var furthest = end, at = start + 1
   while at < furthest {
+    invariant every done in start + 1..at {
+      if term_end(list, message, done) is some(other_end) { other_end <= furthest }
+    }
+
     if term_end(list, message, at) is some(other_end) { furthest = max(furthest, other_end) }
     at += 1
   }
@@ -71,13 +80,6 @@ fn unknown_name_end(list: ApprovedList, message: [Token], start: Size) -> Size {
   message.size
 }
 
-// Some row of the list gives this tag, for this district or for all of them.
-pub spec fn is_approved(tag: Tag, list: ApprovedList, district_key: Text) -> Bool {
-  any _, rows in list.rows_by_key {
-    any row in rows { row.tag == tag and choice.is_for_district(row, district_key) }
-  }
-}
-
 fn judge_unlisted(token: Token) -> Verdict {
   match token.kind {
     :name => :report(:unknown_name)
@@ -89,6 +91,8 @@ fn judge_unlisted(token: Token) -> Verdict {
 
 // A tag around this term would take in words that a person has hinted, or only part of a number.
 fn is_split(message: [Token], start: Size, end: Size) -> Bool {
+  claim result or every at in start..end { not message[at].is_hinted }
+
   any at in start..end {
     message[at].is_hinted or tokens.is_part_of_number(message, at)
   }
@@ -101,7 +105,12 @@ fn judge_term(
   start: Size,
   end: Size,
 ) -> Verdict {
+  proved require start < end <= message.size
   claim if result is :tag(tag) { is_approved(tag, list, district.key) }
+  claim if result is :tag(tag) {
+    is_settled(list, district, message, start, end, tag) and not is_split(message, start, end)
+  }
+
   claim if result is :tag(_) {
     every at in start..end { not message[at].is_hinted }
   }
@@ -129,6 +138,12 @@ fn judge(list: ApprovedList, district: District, message: [Token], start: Size) 
     is_approved(tag, list, district.key) and not message[start].is_hinted
   }
 
+  claim if result.0 is :tag(tag) {
+    is_whole_term(list, message, start, result.1)
+      and is_settled(list, district, message, start, result.1, tag)
+      and not is_split(message, start, result.1)
+  }
+
   listed_end = term_end(list, message, start)
   end = listed_end else (start + 1)
   if message[start..end].all(token => token.is_hinted) { return (:leave, end) }
@@ -146,12 +161,6 @@ fn judge(list: ApprovedList, district: District, message: [Token], start: Size) 
   (judge_term(list, district, message, start, end), end)
 }
 
-spec fn is_in_open_text(hint: Hint, passages: [Passage]) -> Bool {
-  any each in passages {
-    not each.is_hinted and each.start <= hint.start and hint.end <= each.end
-  }
-}
-
 pub fn plan(source: Script, list: ApprovedList) -> Plan {
   proved require script.lie_between_tags(source.text, source.passages)
 
@@ -165,6 +174,13 @@ pub fn plan(source: Script, list: ApprovedList) -> Plan {
   claim every hint in result.hints {
     is_approved(hint.tag, list, approved.district_key(source.district))
   }
+
+  spec words_found = tokens.split(source.text, source.passages)
+  spec named = approved.district_key(source.district)
+  spec place = District { key: named, is_listed: approved.is_named(named, list.rows_by_key) }
+
+  // A tag is never a guess, or another term's reading.
+  claim every hint in result.hints { is_right(hint, list, place, words_found) }
 
   key = approved.district_key(source.district)
   district = District { key, is_listed: list.districts.has(key) }

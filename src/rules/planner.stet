@@ -1,0 +1,64 @@
+// The terms in which the claims on `plan` are stated.
+part of planner
+
+// Some row of the list gives this tag, for this district or for all of them.
+pub spec fn is_approved(tag: Tag, list: ApprovedList, district_key: Text) -> Bool {
+  any _, rows in list.rows_by_key {
+    any row in rows { row.tag == tag and choice.is_for_district(row, district_key) }
+  }
+}
+
+spec fn is_in_open_text(hint: Hint, passages: [Passage]) -> Bool {
+  any each in passages {
+    not each.is_hinted and each.start <= hint.start and hint.end <= each.end
+  }
+}
+
+// The rows for the words message[start..end] give this reading, in this district and context.
+spec fn is_settled(
+  list: ApprovedList,
+  district: District,
+  message: [Token],
+  start: Int,
+  end: Int,
+  reading: Tag?,
+) -> Bool {
+  opaque
+
+  if not (0 <= start < end <= message.size) { return false }
+  spelling = spelling_of(message[start..end])
+  mention = Mention { spelling, district, context: context.around(message, start, end) }
+  choice.settles(list.rows_like(spelling), mention, reading)
+}
+
+spec fn is_around(hint: Hint, message: [Token], start: Int, end: Int) -> Bool {
+  0 <= start < end <= message.size
+    and hint.start == message[start].start
+    and hint.end == message[end - 1].end
+}
+
+// No listed term that starts in message[start..end] runs past its end.
+spec fn holds_its_terms(list: ApprovedList, message: [Token], start: Int, end: Int) -> Bool {
+  0 <= start and end <= message.size and every at in start..end {
+    if term_end(list, message, at) is some(other_end) { other_end <= end }
+  }
+}
+
+// message[start..end] is the longest term that starts there, and shares no word with a later one.
+spec fn is_whole_term(list: ApprovedList, message: [Token], start: Int, end: Int) -> Bool {
+  0 <= start < end <= message.size
+    and term_end(list, message, start) is some(found)
+    and found == end
+    and holds_its_terms(list, message, start, end)
+}
+
+// The hint is around a whole term, and has the reading that the list settles for it.
+spec fn is_right(hint: Hint, list: ApprovedList, district: District, message: [Token]) -> Bool {
+  any start in 0..message.size {
+    term_end(list, message, start) is some(end)
+      and is_whole_term(list, message, start, end)
+      and is_around(hint, message, start, end)
+      and is_settled(list, district, message, start, end, hint.tag)
+      and not is_split(message, start, end)
+  }
+}
