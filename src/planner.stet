@@ -115,6 +115,11 @@ fn judge_term(
     every at in start..end { not message[at].is_hinted }
   }
 
+  claim if result is :leave {
+    is_settled(list, district, message, start, end, none)
+      or (end == start + 1 and is_short_number(message[start]))
+  }
+
   term = message[start..end]
   mention = Mention {
     spelling: spelling_of(term),
@@ -142,6 +147,12 @@ fn judge(list: ApprovedList, district: District, message: [Token], start: Size) 
     is_whole_term(list, message, start, result.1)
       and is_settled(list, district, message, start, result.1, tag)
       and not is_split(message, start, result.1)
+  }
+
+  claim if result.0 is :leave {
+    every at in start..result.1 {
+      if needs_reading(list, message, at) { is_plain(list, district, message, at) }
+    }
   }
 
   listed_end = term_end(list, message, start)
@@ -182,12 +193,34 @@ pub fn plan(source: Script, list: ApprovedList) -> Plan {
   // A tag is never a guess, or another term's reading.
   claim every hint in result.hints { is_right(hint, list, place, words_found) }
 
+  // Nothing that needs a reading is passed over: it's tagged, approved as it is, or listed.
+  claim every index, token in words_found {
+    if needs_reading(list, words_found, index) {
+      is_in_hint(token, result.hints)
+        or is_plain(list, place, words_found, index)
+        or is_reported(token, result.unresolved)
+    }
+  }
+
+  // What's listed is left as it's written.
+  claim every each in result.unresolved {
+    every hint in result.hints { hint.end <= each.start or each.end <= hint.start }
+  }
+
   key = approved.district_key(source.district)
   district = District { key, is_listed: list.districts.has(key) }
   message = tokens.split(source.text, source.passages)
   var hints = List<Hint>(), unresolved = List<Unresolved>(), at = 0
   while at < message.size {
     invariant every hint in hints { at == message.size or hint.end <= message[at].start }
+    invariant every each in unresolved { at == message.size or each.end <= message[at].start }
+    invariant every index in 0..at {
+      if needs_reading(list, message, index) {
+        is_in_hint(message[index], hints)
+          or is_plain(list, district, message, index)
+          or is_reported(message[index], unresolved)
+      }
+    }
 
     (verdict, next) = judge(list, district, message, at)
     (start, end) = (message[at].start, message[next - 1].end)

@@ -62,3 +62,37 @@ spec fn is_right(hint: Hint, list: ApprovedList, district: District, message: [T
       and not is_split(message, start, end)
   }
 }
+
+// A name, a number of three digits or more, a symbol that SSML reserves, or the first word of a
+// listed term, unless a person has hinted it.
+spec fn needs_reading(list: ApprovedList, message: [Token], at: Int) -> Bool {
+  if not (0 <= at < message.size) or message[at].is_hinted { return false }
+
+  token = message[at]
+  match token.kind {
+    :name => true
+    :number => token.text.bytes.count(byte => byte.is_digit()) >= 3
+    :symbol if token.text == "&" or token.text == "<" => true
+    :symbol | :word | :possible_name => term_end(list, message, at) is not none
+  }
+}
+
+spec fn is_reported(token: Token, unresolved: [Unresolved]) -> Bool {
+  any each in unresolved { each.start <= token.start and token.end <= each.end }
+}
+
+spec fn is_in_hint(token: Token, hints: [Hint]) -> Bool {
+  any hint in hints { hint.start <= token.start and token.end <= hint.end }
+}
+
+// The token is in a whole term that the list approves to be read as it's written.
+spec fn is_plain(list: ApprovedList, district: District, message: [Token], at: Int) -> Bool {
+  opaque
+
+  any start in 0..message.size {
+    term_end(list, message, start) is some(end)
+      and start <= at < end
+      and is_whole_term(list, message, start, end)
+      and is_settled(list, district, message, start, end, none)
+  }
+}
