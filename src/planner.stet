@@ -55,6 +55,8 @@ fn term_end(list: ApprovedList, message: [Token], start: Size) -> Size? {
 fn overlap_end(list: ApprovedList, message: [Token], start: Size, end: Size) -> Size {
   proved require start < end <= message.size
   claim end <= result and holds_its_terms(list, message, start + 1, result)
+  claim if holds_its_terms(list, message, start + 1, end) { result == end }
+  claim every inner in end..result { is_inside_term(list, message, inner) }
 
   var furthest = end, at = start + 1
   while at < furthest {
@@ -71,6 +73,8 @@ fn overlap_end(list: ApprovedList, message: [Token], start: Size, end: Size) -> 
 
 // Unknown names that stand together, as in "Wy Yung", are listed as one.
 fn unknown_name_end(list: ApprovedList, message: [Token], start: Size) -> Size {
+  claim every inner in start + 1..result { term_end(list, message, inner) is none }
+
   for at in start + 1..message.size {
     token = message[at]
     continues_name = token.kind == :name and token.gap == :space and not token.is_hinted
@@ -91,7 +95,8 @@ fn judge_unlisted(token: Token) -> Verdict {
 
 // A tag around this term would take in words that a person has hinted, or only part of a number.
 fn is_split(message: [Token], start: Size, end: Size) -> Bool {
-  claim result or every at in start..end { not message[at].is_hinted }
+  proved require end <= message.size
+  claim result == not is_unbroken(message, start, end)
 
   any at in start..end {
     message[at].is_hinted or tokens.is_part_of_number(message, at)
@@ -108,16 +113,18 @@ fn judge_term(
   proved require start < end <= message.size
   claim if result is :tag(tag) { is_approved(tag, list, district.key) }
   claim if result is :tag(tag) {
-    is_settled(list, district, message, start, end, tag) and not is_split(message, start, end)
-  }
-
-  claim if result is :tag(_) {
-    every at in start..end { not message[at].is_hinted }
+    is_settled(list, district, message, start, end, tag) and is_unbroken(message, start, end)
   }
 
   claim if result is :leave {
     is_settled(list, district, message, start, end, none)
       or (end == start + 1 and is_short_number(message[start]))
+  }
+
+  claim every tag: Tag {
+    if is_settled(list, district, message, start, end, tag) and is_unbroken(message, start, end) {
+      result == :tag(tag)
+    }
   }
 
   term = message[start..end]
@@ -146,13 +153,28 @@ fn judge(list: ApprovedList, district: District, message: [Token], start: Size) 
   claim if result.0 is :tag(tag) {
     is_whole_term(list, message, start, result.1)
       and is_settled(list, district, message, start, result.1, tag)
-      and not is_split(message, start, result.1)
+      and is_unbroken(message, start, result.1)
   }
 
   claim if result.0 is :leave {
     every at in start..result.1 {
       if needs_reading(list, message, at) { is_plain(list, district, message, at) }
     }
+  }
+
+  claim every end in start + 1..=message.size {
+    every tag: Tag {
+      if is_whole_term(list, message, start, end)
+          and is_settled(list, district, message, start, end, tag)
+          and is_unbroken(message, start, end) {
+        result.0 == :tag(tag) and result.1 == end
+      }
+    }
+  }
+
+  // No term is stepped over, unless it starts inside another.
+  claim every at in start + 1..result.1 {
+    term_end(list, message, at) is none or is_inside_term(list, message, at)
   }
 
   listed_end = term_end(list, message, start)
@@ -202,6 +224,11 @@ pub fn plan(source: Script, list: ApprovedList) -> Plan {
     }
   }
 
+  // A term that's settled gets its tag.
+  claim every index in 0..words_found.size {
+    has_its_tag(result.hints, list, place, source.text, words_found, index)
+  }
+
   // What's listed is left as it's written.
   claim every each in result.unresolved {
     every hint in result.hints { hint.end <= each.start or each.end <= hint.start }
@@ -220,6 +247,10 @@ pub fn plan(source: Script, list: ApprovedList) -> Plan {
           or is_plain(list, district, message, index)
           or is_reported(message[index], unresolved)
       }
+    }
+
+    invariant every index in 0..at {
+      has_its_tag(hints, list, district, source.text, message, index)
     }
 
     (verdict, next) = judge(list, district, message, at)

@@ -52,6 +52,13 @@ spec fn is_whole_term(list: ApprovedList, message: [Token], start: Int, end: Int
     and holds_its_terms(list, message, start, end)
 }
 
+// None of these words is in a person's hint, or is part of a number that a tag has cut.
+spec fn is_unbroken(message: [Token], start: Int, end: Int) -> Bool {
+  0 <= start and end <= message.size and every at in start..end {
+    not message[at].is_hinted and not tokens.is_part_of_number(message, at)
+  }
+}
+
 // The hint is around a whole term, and has the reading that the list settles for it.
 spec fn is_right(hint: Hint, list: ApprovedList, district: District, message: [Token]) -> Bool {
   any start in 0..message.size {
@@ -59,7 +66,7 @@ spec fn is_right(hint: Hint, list: ApprovedList, district: District, message: [T
       and is_whole_term(list, message, start, end)
       and is_around(hint, message, start, end)
       and is_settled(list, district, message, start, end, hint.tag)
-      and not is_split(message, start, end)
+      and is_unbroken(message, start, end)
   }
 }
 
@@ -94,5 +101,46 @@ spec fn is_plain(list: ApprovedList, district: District, message: [Token], at: I
       and start <= at < end
       and is_whole_term(list, message, start, end)
       and is_settled(list, district, message, start, end, none)
+  }
+}
+
+// A listed term starts before this token and takes it in.
+spec fn is_inside_term(list: ApprovedList, message: [Token], at: Int) -> Bool {
+  at <= message.size
+    and any start in 0..at { term_end(list, message, start) is some(end) and at < end }
+}
+
+// message[start..end] is a term that shares no word with a rival, and that nothing splits.
+spec fn can_be_tagged(
+  list: ApprovedList,
+  text: [u8],
+  message: [Token],
+  start: Int,
+  end: Int,
+) -> Bool {
+  is_whole_term(list, message, start, end)
+    and not is_inside_term(list, message, start)
+    and is_unbroken(message, start, end)
+    and every at, byte in text {
+      if message[start].start <= at < message[end - 1].end { byte != '<' and byte != '\n' }
+    }
+}
+
+// If the list settles a tag for a term that starts here, and it can be tagged, then it is.
+spec fn has_its_tag(
+  hints: [Hint],
+  list: ApprovedList,
+  district: District,
+  text: [u8],
+  message: [Token],
+  start: Int,
+) -> Bool {
+  every end in start + 1..=message.size {
+    every tag: Tag {
+      if can_be_tagged(list, text, message, start, end)
+          and is_settled(list, district, message, start, end, tag) {
+        any hint in hints { is_around(hint, message, start, end) and hint.tag == tag }
+      }
+    }
   }
 }
