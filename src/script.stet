@@ -1,6 +1,8 @@
 // Reads a script: a line that names its district, and then a message that may have SSML tags.
 import unicode
 
+part rules/script
+
 pub data Script { text: Str, district: Str, passages: List<Passage> }
 
 // The bytes start..end of the text, which lie between tags. `is_hinted` means that a person has
@@ -30,6 +32,8 @@ const name_ends = ascii_set(" \t\r\n/>")
 type Role = hint | scope | other
 
 fn role(name: Str) -> Role {
+  claim (result != :other) == is_hint_name(name)
+
   (first, after_namespace) = name.cut(':')
   match (after_namespace else first).lower_ascii() {
     "phoneme" | "sub" | "say-as" => :hint
@@ -68,6 +72,8 @@ fn read_district(text: Str) -> Str {
 
 // Reads the tag or comment that the text starts with, and returns it with its size.
 fn read_markup(text: Str) -> (Markup, Size)? {
+  claim if result is some((_, size)) { 0 < size <= text.size }
+
   if text.starts_with("<!--") { return (:standalone, (try text[4..].find_bytes("-->")) + 7) }
   if text.starts_with("<?") { return (:standalone, (try text.find_bytes("?>")) + 2) }
   if text.starts_with("<!") { return none }
@@ -115,23 +121,27 @@ fn decode(contents: [u8]) -> Str {
   fail malformed(contents, at, :not_utf8)
 }
 
-// The passages are in order, and each runs to the next tag or to the end of the text.
-pub spec fn lie_between_tags(text: [u8], passages: [Passage]) -> Bool {
-  (every each in passages {
-    each.start <= each.end <= text.size and (each.end == text.size or text[each.end] == '<')
-  }) and every i in 1..passages.size { passages[i - 1].end <= passages[i].start }
-}
-
 pub fn parse(contents: [u8]) -> Script {
   claim if succeeds {
     result.text.bytes == contents and lie_between_tags(contents, result.passages)
   }
+
+  // No words are missed, and none of a person's hints.
+  claim if succeeds { are_all_found(result.text, result.passages, contents.size) }
 
   text = decode(contents)
   district = read_district(text)
   var passages = List<Passage>(), open = List<OpenTag>(), start = text.find_or_end('\n')
   loop {
     invariant every each in passages { each.end <= start }
+    invariant are_all_found(text, passages, start)
+    invariant every depth, tag in open {
+      tag.is_hinted == any outer in 0..=depth { is_hint_name(open[outer].name) }
+    }
+
+    invariant every later in start..text.size {
+      place_in_message(text, later) == place_of(text, later, start, open.map(tag => tag.name))
+    }
 
     at = find_markup(text, start)
     is_hinted = open.last()?.is_hinted else false

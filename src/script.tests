@@ -50,3 +50,63 @@ test "a second district is refused, whatever space comes before it" {
   expect refusal("District: Gippsland\n{before}District: Kimberley\rDerby")
     == Malformed { line: 2, problem: :second_district }
 }
+
+table Element | tag: Str       | is_hint: Bool | holds_tags: Bool {
+  sub         | "sub"          | true          | false
+  phoneme     | "ssml:phoneme" | true          | false
+  say_as      | "SAY-AS"       | true          | false
+  w           | "w"            | true          | true
+  token       | "token"        | true          | true
+  lang        | "lang"         | true          | true
+  lookup      | "lookup"       | true          | true
+  sentence    | "s"            | false         | true
+  effect      | "sub:effect"   | false         | true
+}
+
+table Attributes | text: Str {
+  bare           | ""
+  spaced         | " "
+  tabbed         | "\ta='b'"
+  wrapped        | "\na='b'\n"
+  windows        | "\r\na='b'"
+  apostrophe     | ` a="O'Connor/>"`
+  quote          | ` a='">' b="/"`
+}
+
+table Standalone | text: Str {
+  pause          | "<break/>"
+  empty_hint     | `<sub alias=">" />`
+  comment        | "<!-- -> <sub> it's -->"
+  instruction    | "<?note > <sub> ?>"
+}
+
+type Step = open(Element, Attributes) | close | standalone(Standalone)
+
+test "each word is found once, and is hinted just if it's inside a hint" (steps: List<Step>) {
+  var message = "a", expected = "a", open = List<Element>()
+  for step in steps + List.filled(steps.size, Step.close) {
+    holds_tags = open.last()?.holds_tags else true
+    match step {
+      :open(element, attributes) if holds_tags => {
+        message.add("<{element.tag}{attributes.text}>")
+        open.push(element)
+      }
+      :standalone(markup) if holds_tags => message.add(markup.text)
+      else => {
+        element = open.pop() else continue
+        message.add("</{element.tag}>")
+      }
+    }
+
+    message.add("a")
+    expected.add(if open.any(element => element.is_hint) { "|[a]" } else { "|a" })
+  }
+
+  expect passages_of(message) == expected
+}
+
+test "a tag is refused just inside a phoneme, sub or say-as" {
+  element = each(Element.all)
+  found = refusal("District: Gippsland\n<{element.tag}><s>a</s></{element.tag}>")
+  expect found?.problem == if element.holds_tags { none } else { Problem.tag_in_hint }
+}

@@ -1,0 +1,63 @@
+// The terms in which the claims on `parse` are stated.
+part of script
+
+// The passages are in order, and each runs to the next tag or to the end of the text.
+pub spec fn lie_between_tags(text: [u8], passages: [Passage]) -> Bool {
+  (every each in passages {
+    each.start <= each.end <= text.size and (each.end == text.size or text[each.end] == '<')
+  }) and every i in 1..passages.size { passages[i - 1].end <= passages[i].start }
+}
+
+// These are the elements that NOTES.md counts as a person's hint, in any case and namespace.
+// They're kept apart from `role`, so that a slip there can't hide itself.
+spec fn is_hint_name(name: [u8]) -> Bool {
+  local = (if name.find(':') is some(colon) { name[colon + 1..] } else { name }).lower_ascii()
+  local == "phoneme".bytes
+    or local == "sub".bytes
+    or local == "say-as".bytes
+    or local == "w".bytes
+    or local == "token".bytes
+    or local == "lang".bytes
+    or local == "lookup".bytes
+}
+
+spec type Place = markup | open_text | hinted_text
+
+// What the byte at `at` is part of, reading on from `from`, where the named elements are open.
+spec fn place_of(text: Str, at: Int, from: Int, open: [Str]) -> Place {
+  decreases text.size - from
+
+  if not (0 <= from <= at < text.size) { return :markup }
+
+  next_tag = find_markup(text, from)
+  if at < next_tag {
+    return if any name in open { is_hint_name(name) } { :hinted_text } else { :open_text }
+  }
+
+  (markup, size) = read_markup(text[next_tag..]) else return :markup
+  still_open = match markup {
+    :opening(name) => open + [name]
+    :closing(_) => open[..max(open.size - 1, 0)]
+    :standalone => open
+  }
+
+  place_of(text, at, next_tag + size, still_open)
+}
+
+// The message starts where the district's line ends.
+spec fn place_in_message(text: Str, at: Int) -> Place {
+  place_of(text, at, text.find_or_end('\n'), [])
+}
+
+// The passages hold just the bytes before `limit` that are outside tags and comments, and each is
+// hinted just if it's inside a person's hint, at any depth.
+spec fn are_all_found(text: Str, passages: [Passage], limit: Int) -> Bool {
+  (every each in passages {
+    every at in each.start..each.end {
+      place_in_message(text, at) == if each.is_hinted { :hinted_text } else { :open_text }
+    }
+  })
+    and every at in 0..limit {
+      place_in_message(text, at) == :markup or any each in passages { each.start <= at < each.end }
+    }
+}
