@@ -38,12 +38,26 @@ fn findings_of(text: Str, unresolved: [Unresolved]) -> List<Finding> {
   })
 }
 
+// Each unresolved term has a finding with its reason, in the same order.
+spec fn are_listed(unresolved: [Unresolved], findings: [Finding]) -> Bool {
+  findings.size == unresolved.size
+    and every at, each in unresolved { findings[at].reason == each.reason }
+}
+
 // An earlier run's tags are removed first, since the list or the district may have changed.
 pub fn mark(contents: [u8], list: ApprovedList) -> Marked {
   // Removing the inserted tags gives back the original message exactly.
   claim if succeeds { tags.stripped(result.contents) == tags.stripped(contents) }
   claim if succeeds and not contents.contains("<!--auto:") {
     tags.stripped(result.contents) == contents
+  }
+
+  // What's written and listed is just what was planned for the original message.
+  claim if succeeds {
+    message = tags.remove_inserted(contents)
+    planned = planner.plan(script.parse(message), list)
+    tags.is_tagged(result.contents, message, planned.hints)
+      and are_listed(planned.unresolved, result.findings)
   }
 
   original = tags.remove_inserted(contents)
