@@ -62,6 +62,13 @@ fn print_findings(file: cli.File, findings: [Finding]) {
 }
 
 fn mark_script(file: cli.File, list: ApprovedList, is_dry_run: Bool) -> u8 {
+  // It only says that all is settled if there's nothing to list, and it prints what there is.
+  claim if result < failed {
+    any mark_file(_, _, _) returned found {
+      found.is_empty() == (result == done) and print_findings(findings: found) returned _
+    }
+  }
+
   findings = mark_file(file.path(), list, is_dry_run) catch e {
     return match e {
       script.Malformed(fault) => report_line(file, fault.line, fault.problem.message)
@@ -77,6 +84,11 @@ fn mark_script(file: cli.File, list: ApprovedList, is_dry_run: Bool) -> u8 {
 }
 
 fn mark_scripts(files: [cli.File], options: Mark) -> u8 {
+  claim if options.dry_run { io.update never called }
+
+  // A later script's success never hides an earlier one's findings or error.
+  claim every mark_script(_, _, _) returned exit_code { exit_code <= result }
+
   list = approved.parse(io.read_text(options.list.path())) catch e {
     return match e {
       approved.BadList(fault) => report_line(options.list, fault.line, fault.message)

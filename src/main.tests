@@ -62,6 +62,24 @@ test "what's unresolved is listed, and the rest is marked unless it's a dry run"
   })
 }
 
+test "each script has its own district and findings, and the worst sets the exit code"
+    with scenarios {
+  with_tool(() => {
+    write_file("list", list + "Derby,West,,,,sub,DER\nDerby,South,,,,sub,DAR\n")
+    for district in ["West", "North", "South"] {
+      write_file(district, "District: {district}\nDerby")
+    }
+
+    listed = "North:2: ambiguous: \"Derby\" depends on the district, and no row names this one\n"
+    expect run_command("mark --list list West North South")
+      == CommandResult { exit_code: 1, stdout: listed }
+    expect read_file("West")?.ends_with(`<sub alias="DER">Derby</sub>`) == true
+    expect read_file("North") == "District: North\nDerby"
+    expect read_file("South")?.ends_with(`<sub alias="DAR">Derby</sub>`) == true
+    expect run_command("mark --list list x North").exit_code == 2
+  })
+}
+
 test "a malformed script is left alone, and doesn't hold up the next" with scenarios {
   with_tool(() => {
     write_file("a", plain + "<TOWN>")
