@@ -72,7 +72,7 @@ fn read_district(text: Str) -> Str {
 
 // Reads the tag or comment that the text starts with, and returns it with its size.
 fn read_markup(text: Str) -> (Markup, Size)? {
-  claim if result is some((_, size)) { 0 < size <= text.size }
+  claim if result is some((_, size)) { 0 < size <= text.size and text.is_boundary(size) }
 
   if text.starts_with("<!--") { return (:standalone, (try text[4..].find_bytes("-->")) + 7) }
   if text.starts_with("<?") { return (:standalone, (try text.find_bytes("?>")) + 2) }
@@ -123,7 +123,7 @@ fn decode(contents: [u8]) -> Str {
 
 pub fn parse(contents: [u8]) -> Script {
   claim if succeeds {
-    result.text.bytes == contents and lie_between_tags(contents, result.passages)
+    result.text.bytes == contents and lie_between_tags(result.text, result.passages)
   }
 
   // No words are missed, and none of a person's hints.
@@ -134,6 +134,7 @@ pub fn parse(contents: [u8]) -> Script {
   var passages = List<Passage>(), open = List<OpenTag>(), start = text.find_or_end('\n')
   loop {
     invariant every each in passages { each.end <= start }
+    invariant text.is_boundary(start)
     invariant are_all_found(text, passages, start)
     invariant every depth, tag in open {
       tag.is_hinted == any outer in 0..=depth { is_hint_name(open[outer].name) }

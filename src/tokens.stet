@@ -170,16 +170,42 @@ pub spec fn start_in(tokens: [Token], passages: [Passage]) -> Bool {
   }
 }
 
+// Each ASCII letter, digit and symbol of the passage, up to the limit, is in a token that's hinted
+// just if the passage is.
+spec fn take_in(tokens: [Token], text: [u8], passage: Passage, limit: Int) -> Bool {
+  every at, byte in text {
+    if passage.start <= at < limit and '!' <= byte <= '~' {
+      any token in tokens {
+        token.start <= at < token.end and token.is_hinted == passage.is_hinted
+      }
+    }
+  }
+}
+
 pub fn split(text: Str, passages: [Passage]) -> List<Token> {
   proved require script.lie_between_tags(text, passages)
   claim are_in_order(result, text.size) and start_in(result, passages)
 
+  // No word is dropped.
+  claim every passage in passages { take_in(result, text, passage, passage.end) }
+
+  // A token is spelled as the words that it stands for. A number's groups are joined by one space.
+  claim every token in result {
+    token.kind == :number
+      or (text.slice(token.start, token.end) is some(words) and token.text == normalized(words))
+  }
+
   var tokens = List<Token>(), gap = Gap.blank_line, starts_sentence = true
-  for passage in passages {
+  for index, passage in passages {
+    invariant every done in passages[..index] { take_in(tokens, text, done, done.end) }
+
     var at = passage.start
     while text.bytes[..passage.end].decode_char(at) is some((first, first_size)) {
       invariant passage.start <= at <= passage.end
       invariant are_in_order(tokens, at) and start_in(tokens, passages)
+      invariant text.is_boundary(at)
+      invariant every done in passages[..index] { take_in(tokens, text, done, done.end) }
+      invariant take_in(tokens, text, passage, at)
 
       if first.is_space() {
         gap = gap.widened(first == '\n')

@@ -1,10 +1,13 @@
 // The terms in which the claims on `parse` are stated.
 part of script
 
-// The passages are in order, and each runs to the next tag or to the end of the text.
-pub spec fn lie_between_tags(text: [u8], passages: [Passage]) -> Bool {
+// The passages are in order, and each runs from the start of a character to the next tag or to the
+// end of the text.
+pub spec fn lie_between_tags(text: Str, passages: [Passage]) -> Bool {
   (every each in passages {
-    each.start <= each.end <= text.size and (each.end == text.size or text[each.end] == '<')
+    each.start <= each.end <= text.size
+      and (each.end == text.size or text[each.end] == '<')
+      and text.is_boundary(each.start)
   }) and every i in 1..passages.size { passages[i - 1].end <= passages[i].start }
 }
 
