@@ -1,0 +1,224 @@
+// Compares marking with a slow model of README.md and NOTES.md, on generated lists and messages.
+// The model shares no code with the program, and knows each word because it wrote the message.
+import sim
+import ./approved
+import ./marking
+
+table Word     | text: Str | class: Str {
+  port         | "Port"    | "@name"
+  moe          | "Moe"     | "@name"
+  shouted      | "MOE"     | "@name"
+  lower        | "moe"     | "@word"
+  call         | "call"    | "@word"
+  long_number  | "112"     | "@number"
+  short_number | "12"      | "@number"
+  stop         | "!"       | "@edge"
+}
+
+table Term     | written: Str {
+  port         | "Port"
+  moe          | "Moe"
+  port_moe     | "Port Moe"
+  three_words  | "Moe Port Port"
+  phone        | "112"
+  other_phone  | "000"
+  three_digits | "###"
+  two_digits   | "1#"
+}
+
+table Districts | cell: Str {
+  everywhere    | ""
+  east          | "East"
+  both          | "West|East"
+}
+
+table Cues   | previous: Str   | next: Str    | nearby: Str {
+  always     | ""              | ""           | ""
+  after_name | "@name|@number" | ""           | ""
+  before_end | ""              | "@edge|call" | ""
+  near_call  | ""              | ""           | "call"
+  all_three  | "@word|@edge"   | "@name"      | "port"
+}
+
+type Reading = plain | first | second
+type District = east | west | misspelled
+
+data Row { term: Term, districts: Districts, cues: Cues, reading: Reading }
+data Use { word: Word, is_hinted: Bool }
+data Case { rows: List<Row>, district: District, message: List<Use> }
+
+// What happens to the next few words: they get a reading, or are listed for a reason.
+type Outcome = read(Reading) | listed(Text)
+
+fn Row.line(self) -> Text {
+  tag = if @reading == :plain { "plain," } else { "sub,{@reading.name}" }
+  "{@term.written},{@districts.cell},{@cues.previous},{@cues.next},{@cues.nearby},{tag}\n"
+}
+
+fn Row.names(self, district: District) -> Bool {
+  @districts.cell.lower_ascii().contains(district.name)
+}
+
+fn Row.rank(self) -> Int {
+  [@districts != :everywhere, @cues != :always].count(asks => asks)
+}
+
+fn fits(pattern: Str, text: Str) -> Bool {
+  pattern.size == text.size and every at in 0..text.size {
+    pattern[at] == text[at] or (pattern[at] == '#' and text[at].is_digit())
+  }
+}
+
+// Either end of the message is like punctuation.
+fn Case.meets(self, cell: Str, at: Int) -> Bool {
+  word = @message.get(at)?.word else Word.stop
+  cell.is_empty() or cell.split('|').any(cue => cue == word.class or cue == word.text.lower_ascii())
+}
+
+fn Case.fits_context(self, cues: Cues, start: Int, end: Int) -> Bool {
+  has_nearby = cues.nearby.is_empty() or any at in max(start - 6, 0)..min(end + 6, @message.size) {
+    not (start <= at < end)
+      and @meets(cues.nearby, at)
+      and @message[min(at, start)..max(at, start)].all(each => each.word != :stop)
+  }
+
+  has_nearby and @meets(cues.previous, start - 1) and @meets(cues.next, end)
+}
+
+fn Case.spelling(self, start: Int, end: Int) -> Text {
+  @message[start..end].map(each => each.word.text).join(" ")
+}
+
+fn Case.written(self, start: Int, end: Int) -> Text {
+  @message[start..end]
+    .map(each => if each.is_hinted { "<w>{each.word.text}</w>" } else { "{each.word.text}" })
+    .join(" ")
+}
+
+// Returns the end of the longest term that starts here, or `start` if none does.
+fn Case.term_end(self, start: Int) -> Int {
+  for end in reverse start..=@message.size {
+    spelling = @spelling(start, end).lower_ascii()
+    if @rows.any(row => fits(row.term.written.lower_ascii(), spelling)) { return end }
+  }
+
+  start
+}
+
+fn Case.choose(self, start: Int, end: Int) -> Outcome {
+  spelling = @spelling(start, end)
+  var rows = @rows.filter(
+    row => fits(row.term.written, spelling) or row.term.written.upper_ascii() == spelling
+  )
+  if rows.is_empty() { return :listed("capitals") }
+  if not @rows.any(row => row.names(@district)) and rows.any(row => row.districts != :everywhere) {
+    return :listed("unlisted_district")
+  }
+
+  rows.retain(row => row.districts == :everywhere or row.names(@district))
+  doubt = if rows.is_empty() { "other_district" } else { "context" }
+  rows.retain(row => @fits_context(row.cues, start, end))
+  best = rows.max_by(row => row.rank()) else {
+    return if spelling == Word.short_number.text { :read(:plain) } else { :listed(doubt) }
+  }
+
+  if rows.any(row => row.rank() == best.rank() and row.reading != best.reading) {
+    return :listed("conflict")
+  }
+
+  if best.reading != :plain and @message[start..end].any(each => each.is_hinted) {
+    return :listed("split")
+  }
+
+  :read(best.reading)
+}
+
+fn Case.is_unknown_name(self, at: Int) -> Bool {
+  @message.get(at) is some(found)
+    and found.word.class == "@name"
+    and not found.is_hinted
+    and @term_end(at) == at
+}
+
+// Returns what happens to the words that start here, and where they end.
+fn Case.outcome(self, start: Int) -> (Outcome, Int) {
+  term_end = @term_end(start)
+  var end = max(term_end, start + 1)
+  if @message[start..end].all(each => each.is_hinted) { return (:read(:plain), end) }
+  if @is_unknown_name(start) {
+    while @is_unknown_name(end) { end += 1 }
+    return (:listed("unknown_name"), end)
+  }
+
+  if term_end == start {
+    return (
+      if @message[start].word == :long_number { :listed("unknown_number") } else { :read(:plain) },
+      end,
+    )
+  }
+
+  for at in start..@message.size {
+    if at < end { end = max(end, @term_end(at)) }
+  }
+
+  (if end > term_end { :listed("overlap") } else { @choose(start, end) }, end)
+}
+
+// Returns the marked message without its stamps, and the findings.
+fn Case.expected(self) -> (Text, List<Text>) {
+  var pieces = List<Text>(), findings = List<Text>(), at = 0
+  while at < @message.size {
+    (outcome, end) = @outcome(at)
+    if outcome is :listed(reason) { findings.push("{@spelling(at, end)}: {reason}") }
+    pieces.push(match outcome {
+      :read(:plain) | :listed(_) => @written(at, end)
+      :read(reading) => "<sub alias=\"{reading.name}\">{@written(at, end)}</sub>"
+    })
+
+    at = end
+  }
+
+  (pieces.join(" "), findings)
+}
+
+fn Case.actual(self) -> (Text, List<Text>) {
+  header = "written,district,previous,next,nearby,tag,value\n"
+  list = approved.parse(header + @rows.map(row => row.line()).join(""))
+  marked = marking.mark("District: {@district.name}\n{@written(0, @message.size)}", list)
+  text = marked.contents.utf8_lossy()
+  message = text.cut('\n').1 else panic("the district's line is kept")
+  unstamped = message.split_text("<!--auto:").map(part => part.cut_text("-->").1 else part).join("")
+  findings = marked.findings.map(finding => {
+    reason = if finding.reason is :doubtful(doubt) { "{doubt}" } else { "{finding.reason}" }
+    "{finding.words.replace("<w>", "").replace("</w>", "")}: {reason.trim_prefix(":")}"
+  })
+
+  (unstamped, findings)
+}
+
+fn one_of<T: Copy>(choices: [T]) -> T { choices[Sim.below(choices.size)] }
+
+fn random_case() -> Case {
+  rows = List.filled_by(Sim.below(16), _ => Row {
+    term: one_of(Term.all),
+    districts: one_of(Districts.all),
+    cues: one_of(Cues.all),
+    reading: one_of(Reading.all),
+  })
+
+  var message = List<Use>()
+  for _ in 0..Sim.below(20) {
+    word = one_of(Word.all)
+
+    // Two numbers in a row would be one word, which tokens.tests covers.
+    if word.class == "@number" and message.last()?.word.class == "@number" { continue }
+    message.push(Use { word, is_hinted: Sim.below(8) == 0 })
+  }
+
+  Case { rows, district: one_of(District.all), message }
+}
+
+test "marking agrees with the model" (_run: u32) {
+  case = random_case()
+  expect case.actual() == case.expected()
+}
