@@ -34,6 +34,18 @@ test "a row matches its own capitals, or all capitals" {
   expect list.has_in_any_case("sale") and not list.has_in_any_case("Salem")
 }
 
+test "spaces around a heading or a cell don't matter" {
+  list = parse(header.replace(",", " , ") + " SES , , , , , say-as , characters \n")
+  expect list.rows_like("SES") == parse(header + "SES,,,,,say-as,characters").rows_like("SES")
+  expect list.rows_like("SES")[0].tag == Tag { element: :say_as, value: "characters" }
+}
+
+test "districts are the same only if they differ just in capitals and spacing" {
+  key = district_key("North East Tasmania")
+  expect district_key(" NORTH\u{a0}east  Tasmania") == key
+  expect district_key(each("North East", "North East Victoria", "East Tasmania")) != key
+}
+
 test "# stands for one digit" {
   list = parse(header + "1800 ### ###,,,,,say-as,telephone\n")
   expect list.has_in_any_case("1800 226 226")
@@ -47,6 +59,7 @@ test "a bad row is refused, with its line" {
     ("<s>,,,,,sub,x", "a written form can't have < in it"),
     ("St,,@nmae,,,sub,x", `"@nmae" has to be one word, or @name, @word, @number or @edge`),
     ("St,,,,ring us,sub,x", `"ring us" has to be one word, or @name, @word, @number or @edge`),
+    ("St,,#,,,sub,x", `"#" has to be one word, or @name, @word, @number or @edge`),
     ("St,,,,,ipa,x", "the tag has to be phoneme, sub, say-as or plain"),
     ("St,,,,,sub,", "a sub row needs a value"),
     ("St,,,,,plain,x", "a plain row can't have a value"),
@@ -60,3 +73,8 @@ test "a bad row is refused, with its line" {
 expect refusal(header.replace("district", "distrcit")) == "1: there's no column called district"
 expect refusal("") == "1: there's no column called written"
 expect refusal(header + "St,sub").starts_with("2: ")
+
+test "a value can't hold anything that would end its tag" {
+  value = each("<", ">", `""""`)
+  expect refusal("{header}St,,,,,sub,{value}") == `2: a value can't have <, >, & or " in it`
+}

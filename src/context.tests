@@ -17,6 +17,8 @@ expect sides("Evacuate St Kilda") == (:word, :name)
 expect sides("at 12 St Kilda Rd") == (:number, :name)
 expect sides("Kew, St, Moe") == (:edge, :edge)
 expect sides("in East St. Kilda") == (:name, :name)
+expect sides("in East St-Kilda") == (:name, :name)
+expect sides("on High St.\n\nKew") == (:name, :edge)
 expect sides("on High St. Leave now") == (:name, :edge)
 expect sides("in East\nSt\nKilda") == (:name, :name)
 expect sides("in Kew\n\nSt\n\nMoe") == (:edge, :edge)
@@ -24,3 +26,4 @@ expect sides("in Kew\n\nSt\n\nMoe") == (:edge, :edge)
 expect nearby("Call now. Avoid High St, Kew! Ring us") == "avoid high kew"
 expect nearby("a\n\nb\nSt\nc\n\nd") == "b c"
 expect nearby("a b c d e f g St h i j k l m n") == "b c d e f g h i j k l m"
+expect nearby("Call? Kew, High St") == "kew high"

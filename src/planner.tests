@@ -1,3 +1,5 @@
+import unicode
+
 const list_text = """
   written,district,previous,next,nearby,tag,value
   Moe,,,,,sub,MO-ee
@@ -15,9 +17,10 @@ const list_text = """
   """
 
 // Shows each hint as words=value, and then each unresolved term as words?reason.
-fn outcome(message: Str) -> Text {
+fn outcome(message: Str, extra_row: Str = "") -> Text {
   text = "District: Gippsland\n{message}"
-  planned = plan(script.parse(text), approved.parse("{list_text}\nSale,GIPPSLAND,,,,sub,sail"))
+  planned =
+    plan(script.parse(text), approved.parse("{list_text}\nSale,GIPPSLAND,,,,sub,sail\n{extra_row}"))
   hints = planned.hints.map(hint => "{text[hint.start..hint.end]}={hint.tag.value}")
   unresolved = planned.unresolved.map(each => "{text[each.start..each.end]}?{each.reason}")
   (hints + unresolved).join(", ").replace(":", "")
@@ -36,6 +39,20 @@ test "unknown names are listed, even at the start of a sentence" {
     == "Moe=MO-ee, Wy Yung?unknown_name, Omeo?unknown_name"
   expect outcome("Act now in the ACT and moe") == "ACT=characters, moe?doubtful(capitals)"
 }
+
+test "a listed name is found however long it is, and with any accents" {
+  name = each("Mount Dandenong Tourist Road", "Uluṟu-Kata Tjuṯa", "Émeo", "O’Connor", "Watch Moe")
+  row = "{name},,,,,sub,x"
+  expect outcome(name, row) == "{name}=x"
+  expect outcome(unicode.upper(name), row) == "{unicode.upper(name)}=x"
+  expect outcome(unicode.lower(name), row) == "{unicode.lower(name)}?doubtful(capitals)"
+}
+
+test "an everyday word in lower case isn't taken for a listed name" {
+  expect outcome("the river is rising", "River,,,,,sub,x") == ""
+}
+
+expect outcome("Omeo\nOrbost") == "Omeo?unknown_name, Orbost?unknown_name"
 
 test "part of a longer name isn't tagged in its place" {
   expect outcome("in Port Albert") == "Port Albert?doubtful(other_district)"

@@ -18,7 +18,14 @@ expect parse("District: East Gippsland\nLeave now.").district == "East Gippsland
 expect parse("\u{feff}DISTRICT:Mallee \r\nLeave now.").district == "Mallee"
 
 test "a script has to start with its district" {
-  text = each("", "Leave now.", "District:\nLeave.", "\nDistrict: Mallee", "District: Mallee\rGo.")
+  text = each(
+    "",
+    "Leave now.",
+    "District:\nLeave.",
+    "\nDistrict: Mallee",
+    "District: Mallee\rGo.",
+    "District: <w>Mallee",
+  )
   expect parse(text) fails Malformed { line: 1, problem: :no_district }
 }
 
@@ -33,6 +40,7 @@ test "a malformed message is refused, with the line at fault" {
   (message, problem) = each(
     ("District: Mallee", Problem.second_district),
     ("<sub alias=\"x>Moe</sub>", Problem.unfinished_tag),
+    ("<emphasis <sub>Moe</emphasis>", Problem.unfinished_tag),
     ("<!--> Moe", Problem.unfinished_tag),
     ("<![CDATA[Moe]]>", Problem.unfinished_tag),
     ("Leave <TOWN>\nnow", Problem.unclosed_tag),
@@ -109,4 +117,9 @@ test "a tag is refused just inside a phoneme, sub or say-as" {
   element = each(Element.all)
   found = refusal("District: Gippsland\n<{element.tag}><s>a</s></{element.tag}>")
   expect found?.problem == if element.holds_tags { none } else { Problem.tag_in_hint }
+}
+
+test "a second district is refused on any line" (lines: u8) {
+  expect refusal("District: Gippsland\n{"Leave.\n".repeat(lines)}District: Mallee")
+    == Malformed { line: Int(lines) + 2, problem: :second_district }
 }

@@ -10,11 +10,14 @@ expect texts("10 000 homes") == "10 000|homes"
 expect texts("1800\u{a0}226  226.") == "1800 226 226|."
 expect texts("10\r\n000\r\n\r\n2") == "10 000|2"
 expect texts(".5 or -3 or 5-10 or 1,500.5, 3:30") == ".5|or|-3|or|5-10|or|1,500.5|,|3:30"
+expect texts("+61 or $5 or 1/2 or 5–10") == "+61|or|$5|or|1/2|or|5–10"
 expect texts("Ph.132 500") == "Ph|.|132 500"
 
 expect kinds("Leave Moe. Moe is 5") == "word name symbol name word number"
 expect kinds("LEAVE MOE NOW") == "word name word"
 expect kinds("High St or 3rd St") == "possible_name name word possible_name name"
+expect kinds("1st 2ND 4th") == "possible_name possible_name possible_name"
+expect kinds("in Émeo or d'Entrecasteaux") == "word name word name"
 expect kinds("on High") == "word name"
 expect kinds("go\n- Leave: Do") == "word symbol word symbol word"
 
