@@ -88,7 +88,6 @@ fn judge_unlisted(token: Token) -> Verdict {
   match token.kind {
     :name => :report(:unknown_name)
     :number if not is_short_number(token) => :report(:unknown_number)
-    :symbol if token.text is "&" | "<" => :report(:reserved_symbol)
     :possible_name | :word | :number | :symbol => :leave
   }
 }
@@ -156,6 +155,7 @@ fn judge(list: ApprovedList, district: District, message: [Token], start: Size) 
       and is_unbroken(message, start, result.1)
   }
 
+  claim result.0 is :report(_) or not has_reserved(message, start, result.1)
   claim if result.0 is :leave {
     every at in start..result.1 {
       if needs_reading(list, message, at) { is_plain(list, district, message, at) }
@@ -166,7 +166,8 @@ fn judge(list: ApprovedList, district: District, message: [Token], start: Size) 
     every tag: Tag {
       if is_whole_term(list, message, start, end)
           and is_settled(list, district, message, start, end, tag)
-          and is_unbroken(message, start, end) {
+          and is_unbroken(message, start, end)
+          and not has_reserved(message, start, end) {
         result.0 == :tag(tag) and result.1 == end
       }
     }
@@ -179,6 +180,12 @@ fn judge(list: ApprovedList, district: District, message: [Token], start: Size) 
 
   listed_end = term_end(list, message, start)
   end = listed_end else (start + 1)
+
+  // Neither a row nor a hint can make these valid SSML.
+  if message[start..end].any(token => token.text is "&" | "<") {
+    return (:report(:reserved_symbol), overlap_end(list, message, start, end))
+  }
+
   if message[start..end].all(token => token.is_hinted) { return (:leave, end) }
 
   if listed_end is none {
@@ -224,7 +231,12 @@ pub fn plan(source: Script, list: ApprovedList) -> Plan {
     }
   }
 
-  // A term that's settled gets its tag.
+  // A bare & or < is always listed.
+  claim every token in words_found {
+    if is_reserved(token) { is_reported(token, result.unresolved) }
+  }
+
+  // A term that's settled gets its tag, unless it's split, has a rival or isn't valid SSML.
   claim every index in 0..words_found.size {
     has_its_tag(result.hints, list, place, source.text, words_found, index)
   }
@@ -251,6 +263,10 @@ pub fn plan(source: Script, list: ApprovedList) -> Plan {
 
     invariant every index in 0..at {
       has_its_tag(hints, list, district, source.text, message, index)
+    }
+
+    invariant every index in 0..at {
+      if is_reserved(message[index]) { is_reported(message[index], unresolved) }
     }
 
     (verdict, next) = judge(list, district, message, at)

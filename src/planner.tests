@@ -92,3 +92,9 @@ test "a tag never crosses another tag or a line break" {
 }
 
 expect outcome("this & that, <5, this &amp; that") == "&?reserved_symbol, <?reserved_symbol"
+
+test "a bare & is listed even in a listed term or a person's hint" {
+  row = "A&E|&,,,,,{each("sub,x", "plain,")}"
+  expect outcome("go to A&E & stay", row) == "A&E?reserved_symbol, &?reserved_symbol"
+  expect outcome(`<sub alias="x">A&E < 5</sub>`) == "&?reserved_symbol, <?reserved_symbol"
+}

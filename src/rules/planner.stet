@@ -70,8 +70,14 @@ spec fn is_right(hint: Hint, list: ApprovedList, district: District, message: [T
   }
 }
 
-// A name, a number of three digits or more, a symbol that SSML reserves, or the first word of a
-// listed term, unless a person has hinted it.
+spec fn is_reserved(token: Token) -> Bool { token.text == "&" or token.text == "<" }
+
+spec fn has_reserved(message: [Token], start: Int, end: Int) -> Bool {
+  any at, token in message { start <= at < end and is_reserved(token) }
+}
+
+// A name, a number of three digits or more, or any other word that starts a listed term, unless a
+// person has hinted it.
 spec fn needs_reading(list: ApprovedList, message: [Token], at: Int) -> Bool {
   if not (0 <= at < message.size) or message[at].is_hinted { return false }
 
@@ -79,7 +85,6 @@ spec fn needs_reading(list: ApprovedList, message: [Token], at: Int) -> Bool {
   match token.kind {
     :name => true
     :number => token.text.bytes.count(byte => byte.is_digit()) >= 3
-    :symbol if token.text == "&" or token.text == "<" => true
     :symbol | :word | :possible_name => term_end(list, message, at) is not none
   }
 }
@@ -110,7 +115,7 @@ spec fn is_inside_term(list: ApprovedList, message: [Token], at: Int) -> Bool {
     and any start in 0..at { term_end(list, message, start) is some(end) and at < end }
 }
 
-// message[start..end] is a term that shares no word with a rival, and that nothing splits.
+// message[start..end] is a term that shares no word with a rival, isn't split and is valid SSML.
 spec fn can_be_tagged(
   list: ApprovedList,
   text: [u8],
@@ -121,6 +126,7 @@ spec fn can_be_tagged(
   is_whole_term(list, message, start, end)
     and not is_inside_term(list, message, start)
     and is_unbroken(message, start, end)
+    and not has_reserved(message, start, end)
     and every at, byte in text {
       if message[start].start <= at < message[end - 1].end { byte != '<' and byte != '\n' }
     }
