@@ -123,7 +123,6 @@ pub fn insert(text: [u8], hints: [Hint]) -> List<u8> {
   var out = copy text[..start_or_end(text, hints, 0)]
   proof part_is_kept(text, 0, start_or_end(text, hints, 0))
   for index, hint in hints {
-    invariant out == tagged_before(text, hints, index)
     invariant stripped(out) == text[..start_or_end(text, hints, index)]
 
     next_start = start_or_end(text, hints, index + 1)

@@ -205,6 +205,8 @@ pub fn split(text: Str, passages: [Passage]) -> List<Token> {
       invariant are_in_order(tokens, at) and start_in(tokens, passages)
       invariant text.is_boundary(at)
       invariant every done in passages[..index] { take_in(tokens, text, done, done.end) }
+
+      // Only spaces are skipped, and the loop only stops at the passage's end.
       invariant take_in(tokens, text, passage, at)
 
       if first.is_space() {

@@ -78,9 +78,7 @@ proof fn has_one_stamp(element: Element, value: [u8], words: [u8], at: Int) {
   require can_wrap(value, words), 0 < at < wrapped(element, value, words).size
   require wrapped(element, value, words)[at] == '<'
   claim at + 1 < wrapped(element, value, words).size
-      and wrapped(element, value, words)[at + 1] != '!' by {
-    cases element
-  }
+    and wrapped(element, value, words)[at + 1] != '!'
 }
 
 proof fn no_tag_spans_a_stamp(first: [u8], second: [u8]) {
