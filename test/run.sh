@@ -36,6 +36,18 @@ expect_text flood.txt 'Avoid High St Branxholm.'
 expect_exit 0 "$PROGRAM" strip flood.txt
 cmp "$example/flood.txt" flood.txt
 
+# A finding stays on one line, whatever its script is called.
+odd_name=$(printf 'two\nlines')
+cp flood.txt "$odd_name"
+expect_exit 1 "$PROGRAM" mark --list "$example/list.csv" "$odd_name"
+[ "$(wc -l < out)" -eq 2 ]
+
+# Findings that can't be printed are an error.
+if [ -w /dev/full ]; then
+  expect_exit 2 sh -c '"$@" > /dev/full' sh "$PROGRAM" mark --list "$example/list.csv" flood.txt
+  expect_text err 'output was lost'
+fi
+
 expect_exit 2 "$PROGRAM" strip missing
 expect_text err 'no such file or folder'
 
