@@ -5,6 +5,7 @@
 - **Does "in place" mean that the script's file is rewritten?** It's taken to.
 - **What do the real scripts and list look like?** SPEC.md gives no formats. A script is taken to be a text file whose first line names one district, and the list to be a CSV file.
 - **Should a script with unresolved names still be marked?** It is, since a warning may not be able to wait. Those names are left as written, and the exit code is 1.
+- **Is changing just the words inside an inserted tag a correction?** It's taken not to be, so that replacing Moe with Sale doesn't keep Moe's pronunciation. But someone who stretches or copies a tag over other words has to delete its comment too, or the next run removes it.
 
 ## Rules that must always hold
 1. Removing the inserted tags gives back my message exactly.
@@ -20,11 +21,12 @@
 - A term that needs a tag, but is split by a line break or another tag, is listed and not tagged.
 - A listed name beside an unlisted one is still tagged, so "Moe Hospital" tags Moe and lists Hospital.
 - A possessive, such as "Moe's", is a word of its own, and needs its own row.
-- Groups of digits with only spaces or tags between them are one number, so "10 000" never contains 000. A number also keeps its sign and inner punctuation, as in ".5" and "5-10".
+- Groups of digits with only spaces or tags between them are one number, so "10 000" never contains 000. A number also keeps its sign and inner punctuation, as in ".5" and "5-10". If a hint covers only part of a number, or a tag comes beside its sign or punctuation, a part that would get a tag is listed instead.
+- A tag ends a word, so `Moe<break/>Sale` is two names.
 - A number of one or two digits that no row fits is left alone, and isn't listed. A longer one is listed.
 - If a full stop or a hyphen and then a name follow a term, as in "St. Kilda", that name is its `next` word.
 - If no row names a script's district, it may be misspelled, so every term that has a row for any district is listed and not tagged. Districts are compared without regard to capitals or spacing.
-- A bare `&` or `<` is listed, since SSML doesn't allow it, and escaping it would change the message.
+- A bare `&` or `<` is listed, since SSML doesn't allow it, and escaping it would change the message. That holds inside a person's hint too, and a listed term that has one, such as "A&E", gets no tag.
 - Words inside a person's `w`, `token`, `lang` or `lookup` tag count as hinted too. Words inside other tags, such as `emphasis`, are marked as usual.
 - `mark` refuses a script that isn't UTF-8, has a second `District:` line or unbalanced tags, or has a tag inside a `phoneme`, `sub` or `say-as`. `strip` takes any file.
 - One bad row in the list stops the run before any script changes.
