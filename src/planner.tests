@@ -98,3 +98,12 @@ test "a bare & is listed even in a listed term or a person's hint" {
   expect outcome("go to A&E & stay", row) == "A&E?reserved_symbol, &?reserved_symbol"
   expect outcome(`<sub alias="x">A&E < 5</sub>`) == "&?reserved_symbol, <?reserved_symbol"
 }
+
+test "an escaped character is read as the one that it stands for" {
+  expect outcome("Phone lines to &lt;10 000 homes") == "10 000?unknown_number"
+  expect outcome("Please call&#160;000") == "000=triple zero"
+  expect outcome("in &quot;Moe&quot;") == "Moe=MO-ee"
+  expect outcome("go to A&amp;E", "A&E,,,,,sub,x") == "A&amp;E=x"
+}
+
+expect outcome("fire&nbsp;danger") == "&?reserved_symbol"
