@@ -1,0 +1,72 @@
+// A message sounds the same however its characters were typed, so it has to be marked the same.
+import sim
+import ./approved
+import ./planner
+import ./script
+
+const list_text = """
+  written,district,previous,next,nearby,tag,value
+  Moe|Émeo|O'Connor|Wagga Wagga|Moe-Sale,,,,,sub,town
+  St,,@name,@word|@number|@edge,,sub,Street
+  St,,@word|@number|@edge,@name,,sub,Saint
+  000,,,,call,sub,triple zero
+  #|##|#-##,,,km,,say-as,cardinal
+  km,,@number,,,sub,kilometres
+  """
+
+const words: List<Text> = [
+  "Moe", "Émeo", "O'Connor", "Omeo", "Wagga", "Sale", "St", "call", "km", "5", "10", "000",
+]
+
+const separators: List<Text> = [" ", " ", " ", "", "\n", "\n\n", ". ", ".", ",", "-", "~", " ~"]
+
+fn one_of<T: Copy>(choices: [T]) -> T { choices[Sim.below(choices.size)] }
+
+fn random_message() -> Text {
+  List.filled_by(Sim.below(8), _ => one_of(words) + one_of(separators)).join("")
+}
+
+// Each item is one character as it was typed. Returns what's tagged and what's listed, with each
+// place counted in characters.
+fn outcome(typed: [Text]) -> List<Text> {
+  var text = "District: Gippsland\n", middles = List<Int>()
+  for each in typed {
+    middles.push(text.size + each.size / 2)
+    text.add(each)
+  }
+
+  planned = planner.plan(script.parse(text), approved.parse(list_text))
+  planned.hints.map(hint => "{span(middles, hint.start, hint.end)} {hint.tag.value}")
+    + planned.unresolved.map(each => "{span(middles, each.start, each.end)} {each.reason}")
+}
+
+fn span(middles: [Int], start: Int, end: Int) -> Text {
+  "{middles.count(at => at < start)}..{middles.count(at => at < end)}"
+}
+
+// Types about a third of a random message's characters in another way.
+fn expect_same_outcome(retype: fn(Char) -> Text) {
+  message = random_message().char_list()
+  retyped = message.map(c => if Sim.below(3) == 0 { retype(c) } else { "{c}" })
+  expect (retyped, outcome(retyped)) == (retyped, outcome(message.map(c => "{c}")))
+}
+
+test "escaping characters changes nothing" (_run: u32) {
+  expect_same_outcome(c => match c {
+    '\n' => "\n"
+    ' ' => one_of(["&#32;", "&#160;", "&#xA0;"])
+    '\'' => one_of(["&apos;", "&#39;", "&#x2019;"])
+    '~' => one_of(["&lt;", "&gt;", "&amp;", "&quot;", "&#60;", "&#x26;"])  // Any symbol will do.
+    else => one_of(["&#{Int(c)};", "&#x{Int(c).hex(4)};"])
+  })
+}
+
+// XML, and so SSML, only has five named entities, and no reference to a control character.
+test "an & is listed just if it doesn't start a reference that XML allows" {
+  allowed = "amp lt gt quot apos #9 #32 #0065 #xe9 #xE9 #xfffd #x10ffff".words().list()
+  refused = "nbsp AMP flood # #x #X41 #6a #0 #11 #xd800 #xffff #x110000 #x100000041".words().list()
+  name = each(allowed + refused)
+  (before, end) = (each("", "fire", "5"), each(";", ""))
+  found = outcome(["{before}&{name}{end} now"])
+  expect found.any(each => each.ends_with("reserved_symbol")) == (refused.has(name) or end == "")
+}
