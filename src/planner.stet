@@ -182,7 +182,7 @@ fn judge(list: ApprovedList, district: District, message: [Token], start: Size) 
   end = listed_end else (start + 1)
 
   // Neither a row nor a hint can make these valid SSML.
-  if message[start..end].any(token => token.text is "&" | "<") {
+  if message[start..end].any(token => token.is_bare()) {
     return (:report(:reserved_symbol), overlap_end(list, message, start, end))
   }
 

@@ -1,5 +1,6 @@
 // Splits a message into words, numbers and symbols, and decides which words look like names.
 import unicode
+import ./characters { char_at, normalized }
 import ./english
 import ./script { Passage }
 
@@ -16,17 +17,16 @@ pub type Gap = nothing | space | line_break | blank_line
 pub data Token {
   start: Size,
   end: Size,
-  text: Text,  // This is the same however its accents, apostrophes and spaces were typed.
+  text: Text,  // This is the same however its characters and spaces were typed.
   kind: Kind,
   gap: Gap,
   is_hinted: Bool,
 }
 
-// The approved list writes # for any digit, and its entries have to split as messages do.
-const digits = ascii_set("0123456789#")
-const entity_bytes = ascii_set_where(c => c is 'a'..='z' | 'A'..='Z' | '0'..='9' | '#')
-
 pub fn Token.ends_sentence(self) -> Bool { @text is "." | "!" | "?" }
+
+// SSML only allows these two if they're escaped, which takes more than one byte.
+pub fn Token.is_bare(self) -> Bool { @text is "&" | "<" and @end == @start + 1 }
 
 pub fn Token.is_everyday(self) -> Bool {
   lower = @text.lower_ascii()
@@ -47,27 +47,24 @@ fn is_word_char(c: Char) -> Bool {
     or unicode.category(c) is :nonspacing_mark | :spacing_mark | :format
 }
 
-// Returns the size of the entity, such as &apos;, that the text starts with.
-fn entity_size(text: [u8]) -> Size? {
-  if not text.starts_with("&") { return none }
-  end = text.skip(1, entity_bytes)
-  if end > 1 and text.get(end) == ';' { end + 1 } else { none }
-}
-
 fn word_size(text: [u8]) -> Size {
   var end = 0
-  while text.decode_char(end) is some((c, size)) {
-    is_inner_apostrophe = end > 0
-      and c is '\'' | '’'
-      and text.decode_char(end + size) is some((next, _))
-      and is_word_char(next)
-    if is_word_char(c) or is_inner_apostrophe {
-      end += size
-    } else {
-      end += (entity_size(text[end..]) else break)
-    }
+  while char_at(text, end) is some((c, size)) {
+    is_inner_apostrophe =
+      end > 0 and c == '\'' and char_at(text, end + size) is some((next, _)) and is_word_char(next)
+    if not (is_word_char(c) or is_inner_apostrophe) { break }
+    end += size
   }
 
+  end
+}
+
+// The approved list writes # for any digit, and its entries have to split as messages do.
+fn is_digit(c: Char) -> Bool { c is '0'..='9' | '#' }
+
+fn skip_digits(text: [u8], from: Size) -> Size {
+  var end = from
+  while char_at(text, end) is some((c, size)) and is_digit(c) { end += size }
   end
 }
 
@@ -76,10 +73,10 @@ fn joins_digits(c: Char) -> Bool { c is '.' | ',' | ':' | '/' | '-' | '\u{2010}'
 
 // A number keeps its sign and its punctuation, so that no tag can turn .5 into five.
 fn number_size(text: [u8], may_have_prefix: Bool) -> Size {
-  var end = text.skip(0, digits)
-  while text.decode_char(end) is some((c, size)) {
+  var end = skip_digits(text, 0)
+  while char_at(text, end) is some((c, size)) {
     joins = if end == 0 { may_have_prefix and is_number_prefix(c) } else { joins_digits(c) }
-    digits_end = text.skip(end + size, digits)
+    digits_end = skip_digits(text, end + size)
     if not joins or digits_end == end + size { break }
     end = digits_end
   }
@@ -88,15 +85,15 @@ fn number_size(text: [u8], may_have_prefix: Bool) -> Size {
 }
 
 // Returns the size of the token that the text starts with, and its kind as far as its form shows.
-fn measure(text: [u8], first: Char, follows_word: Bool) -> (Size, Kind) {
-  claim result.0 <= max(text.size, first.utf8_size())
+fn measure(text: Str, first_size: Size, follows_word: Bool) -> (Size, Kind) {
+  claim result.0 <= max(text.size, first_size)
 
   number_end = number_size(text, not follows_word)
   word_end = number_end + word_size(text[number_end..])
-  if word_end == 0 { return (first.utf8_size(), :symbol) }
+  if word_end == 0 { return (first_size, :symbol) }
   if number_end == 0 { return (word_end, :word) }
 
-  suffix = text[number_end..word_end]
+  suffix = normalized(text[number_end..word_end])
   is_ordinal = ["st", "nd", "rd", "th"].any(ending => suffix.equals_no_case_ascii(ending))
   if is_ordinal { (word_end, :possible_name) } else { (number_end, :number) }
 }
@@ -108,10 +105,6 @@ fn word_kind(word: Str, starts_sentence: Bool) -> Kind {
   lower = word.lower_ascii()
   if english.never_names.has(lower) { return :word }
   if english.common_words.has(lower) { :possible_name } else { :name }
-}
-
-fn normalized(text: Str) -> Text {
-  if text.is_ascii() { text } else { unicode.nfc(text).replace("’", "'") }
 }
 
 // Groups of digits make one number, so that "10 000" never has the emergency number in it.
@@ -135,7 +128,7 @@ fn joined_to(message: [Token], at: Size) -> Size? {
   previous = message[at - 1]
   number = message[at]
   if previous.kind == :number and number.gap != :blank_line { return at - 1 }
-  if number.gap != :nothing or number.text.bytes.skip(0, digits) == 0 { return none }
+  if number.gap != :nothing or skip_digits(number.text, 0) == 0 { return none }
 
   follows_word = at >= 2 and previous.gap == :nothing and message[at - 2].kind != :symbol
   if not follows_word {
@@ -200,7 +193,7 @@ pub fn split(text: Str, passages: [Passage]) -> List<Token> {
     invariant every done in passages[..index] { take_in(tokens, text, done, done.end) }
 
     var at = passage.start
-    while text.bytes[..passage.end].decode_char(at) is some((first, first_size)) {
+    while char_at(text.bytes[..passage.end], at) is some((first, first_size)) {
       invariant passage.start <= at <= passage.end
       invariant are_in_order(tokens, at) and start_in(tokens, passages)
       invariant text.is_boundary(at)
@@ -217,7 +210,7 @@ pub fn split(text: Str, passages: [Passage]) -> List<Token> {
       }
 
       follows_word = gap == :nothing and tokens.last()?.kind != :symbol
-      (size, form) = measure(text.bytes[at..passage.end], first, follows_word)
+      (size, form) = measure(text[at..passage.end], first_size, follows_word)
       spelling = normalized(text[at..at + size])
       kind = if form == :word { word_kind(spelling, starts_sentence) } else { form }
       token = Token {

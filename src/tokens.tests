@@ -2,7 +2,7 @@ fn texts(text: Str) -> Text { split_plain(text).map(token => token.text).join("|
 fn kinds(text: Str) -> Text { split_plain(text).map(token => token.kind.name).join(" ") }
 
 expect texts("Bairnsdale-Dargo Rd, 'Moe'.") == "Bairnsdale|-|Dargo|Rd|,|'|Moe|'|."
-expect texts("O’Connor O&apos;Connor A&E Moe's") == "O'Connor|O&apos;Connor|A|&|E|Moe's"
+expect texts("O’Connor O&apos;Connor A&E Moe's") == "O'Connor|O'Connor|A|&|E|Moe's"
 expect texts("Ulur\u{331}u Malla\u{ad}coota") == "Ulu\u{1e5f}u|Malla\u{ad}coota"
 expect texts("5km on the M1, 90km/h") == "5|km|on|the|M1|,|90|km|/|h"
 

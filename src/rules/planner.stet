@@ -70,7 +70,9 @@ spec fn is_right(hint: Hint, list: ApprovedList, district: District, message: [T
   }
 }
 
-spec fn is_reserved(token: Token) -> Bool { token.text == "&" or token.text == "<" }
+spec fn is_reserved(token: Token) -> Bool {
+  (token.text == "&" or token.text == "<") and token.end - token.start == 1
+}
 
 spec fn has_reserved(message: [Token], start: Int, end: Int) -> Bool {
   any at, token in message { start <= at < end and is_reserved(token) }

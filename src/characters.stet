@@ -1,0 +1,54 @@
+// Reads a message's characters as a speech engine does, however they were typed.
+import unicode
+
+const reference_bytes = ascii_set_where(c => c is 'a'..='z' | 'A'..='Z' | '0'..='9' | '#')
+
+fn is_allowed_in_xml(c: Char) -> Bool {
+  c is '\t' | '\n' | '\r' | ' '..='\u{fffd}' | '\u{10000}'..='\u{10ffff}'
+}
+
+fn numbered(digits: [u8], radix: Int) -> Char? {
+  c = try Char.of(try u32.of(try digits.parse_digits(radix)))
+  if is_allowed_in_xml(c) { c } else { none }
+}
+
+// These are all the names that SSML has. HTML's others, such as nbsp, are errors there.
+fn named(name: [u8]) -> Char? {
+  if name.strip_prefix("#x") is some(digits) { return numbered(digits, 16) }
+  if name.strip_prefix("#") is some(digits) { return numbered(digits, 10) }
+  match name {
+    "amp" => '&'
+    "lt" => '<'
+    "gt" => '>'
+    "quot" => '"'
+    "apos" => '\''
+    else => none
+  }
+}
+
+// Reads the reference, such as &amp; or &#160;, that starts here, and returns its size too.
+pub fn reference_at(text: [u8], at: Size) -> (Char, Size)? {
+  if text.get(at) != '&' { return none }
+  end = text.skip(at + 1, reference_bytes)
+  if text.get(end) != ';' { return none }
+  (try named(text[at + 1..end]), end + 1 - at)
+}
+
+// Returns the character that starts here, and how many bytes it takes.
+pub fn char_at(text: [u8], at: Size) -> (Char, Size)? {
+  (c, size) = try (reference_at(text, at) else text.decode_char(at))
+  (if c == '’' { '\'' } else { c }, size)
+}
+
+// This is the same however the text's accents and apostrophes were typed, and whatever was escaped.
+pub fn normalized(text: Str) -> Text {
+  if text.is_ascii() and not text.has('&') { return text }
+
+  var plain = "", at = 0
+  while char_at(text, at) is some((c, size)) {
+    plain.push_char(c)
+    at += size
+  }
+
+  unicode.nfc(plain)
+}
