@@ -107,3 +107,11 @@ test "an escaped character is read as the one that it stands for" {
 }
 
 expect outcome("fire&nbsp;danger") == "&?reserved_symbol"
+
+// A phone wraps a copied number in U+202A and U+202C, and an emoji ends with U+FE0F.
+test "an invisible character doesn't hide a number or a word" {
+  expect outcome("Call \u{202a}000\u{202c} now") == "000=triple zero"
+  expect outcome("Call ☎\u{fe0f}000") == "000=triple zero"
+  expect outcome("Phone lines to \u{200b}10 000 homes") == "10 000?unknown_number"
+  expect outcome("within 5 km\u{200b} now") == "5=cardinal, km=kilometres"
+}
