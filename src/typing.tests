@@ -1,5 +1,6 @@
 // A message sounds the same however its characters were typed, so it has to be marked the same.
 import sim
+import unicode
 import ./approved
 import ./planner
 import ./script
@@ -20,6 +21,9 @@ const words: List<Text> = [
 
 const separators: List<Text> = [" ", " ", " ", "", "\n", "\n\n", ". ", ".", ",", "-", "~", " ~"]
 
+const invisible: List<Char> =
+  "\u{ad}\u{200b}\u{200d}\u{200e}\u{202a}\u{202c}\u{2060}\u{fe0f}\u{feff}".char_list()
+
 fn one_of<T: Copy>(choices: [T]) -> T { choices[Sim.below(choices.size)] }
 
 fn random_message() -> Text {
@@ -29,19 +33,20 @@ fn random_message() -> Text {
 // Each item is one character as it was typed. Returns what's tagged and what's listed, with each
 // place counted in characters.
 fn outcome(typed: [Text]) -> List<Text> {
-  var text = "District: Gippsland\n", middles = List<Int>()
+  var text = "District: Gippsland\n", starts = List<Int>()
   for each in typed {
-    middles.push(text.size + each.size / 2)
+    (unseen, _) = unicode.split_prefix_where(each, c => invisible.has(c))
+    starts.push(text.size + unseen.size)
     text.add(each)
   }
 
   planned = planner.plan(script.parse(text), approved.parse(list_text))
-  planned.hints.map(hint => "{span(middles, hint.start, hint.end)} {hint.tag.value}")
-    + planned.unresolved.map(each => "{span(middles, each.start, each.end)} {each.reason}")
+  planned.hints.map(hint => "{span(starts, hint.start, hint.end)} {hint.tag.value}")
+    + planned.unresolved.map(each => "{span(starts, each.start, each.end)} {each.reason}")
 }
 
-fn span(middles: [Int], start: Int, end: Int) -> Text {
-  "{middles.count(at => at < start)}..{middles.count(at => at < end)}"
+fn span(starts: [Int], start: Int, end: Int) -> Text {
+  "{starts.count(at => at < start)}..{starts.count(at => at < end)}"
 }
 
 // Types about a third of a random message's characters in another way.
@@ -58,6 +63,13 @@ test "escaping characters changes nothing" (_run: u32) {
     '\'' => one_of(["&apos;", "&#39;", "&#x2019;"])
     '~' => one_of(["&lt;", "&gt;", "&amp;", "&quot;", "&#60;", "&#x26;"])  // Any symbol will do.
     else => one_of(["&#{Int(c)};", "&#x{Int(c).hex(4)};"])
+  })
+}
+
+test "invisible characters change nothing" (_run: u32) {
+  expect_same_outcome(c => {
+    (before, after) = ("{one_of(invisible)}", "{one_of(invisible)}")
+    one_of(["{before}{c}", "{c}{after}", "{before}{c}{after}"])
   })
 }
 
