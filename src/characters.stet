@@ -40,12 +40,27 @@ pub fn char_at(text: [u8], at: Size) -> (Char, Size)? {
   (if c == '’' { '\'' } else { c }, size)
 }
 
-// This is the same however the text's accents and apostrophes were typed, and whatever was escaped.
+// Pasted text has soft hyphens, zero-width spaces and the like, which nobody can see or hear.
+pub fn is_invisible(c: Char) -> Bool {
+  c > '~' and (unicode.is_default_ignorable(c) or unicode.category(c) == :format)
+}
+
+// Returns the next character that can be seen, and how many bytes away its end is.
+pub fn next_visible(text: [u8], from: Size) -> (Char, Size)? {
+  var end = from
+  loop {
+    (c, size) = try char_at(text, end)
+    end += size
+    if not is_invisible(c) { return (c, end - from) }
+  }
+}
+
+// Texts that look the same give the same result, however they were typed or escaped.
 pub fn normalized(text: Str) -> Text {
   if text.is_ascii() and not text.has('&') { return text }
 
   var plain = "", at = 0
-  while char_at(text, at) is some((c, size)) {
+  while next_visible(text, at) is some((c, size)) {
     plain.push_char(c)
     at += size
   }

@@ -1,6 +1,6 @@
 // Splits a message into words, numbers and symbols, and decides which words look like names.
 import unicode
-import ./characters { char_at, normalized }
+import ./characters { char_at, is_invisible, next_visible, normalized }
 import ./english
 import ./script { Passage }
 
@@ -40,18 +40,19 @@ table Gap.widened(self, by_newline: Bool) -> Gap {
   _                  | _     => :blank_line
 }
 
-// An invisible character, such as a soft hyphen, mustn't turn one name into two others.
 fn is_word_char(c: Char) -> Bool {
   unicode.is_letter(c)
     or unicode.is_digit(c)
-    or unicode.category(c) is :nonspacing_mark | :spacing_mark | :format
+    or unicode.category(c) is :nonspacing_mark | :spacing_mark
 }
 
 fn word_size(text: [u8]) -> Size {
   var end = 0
-  while char_at(text, end) is some((c, size)) {
-    is_inner_apostrophe =
-      end > 0 and c == '\'' and char_at(text, end + size) is some((next, _)) and is_word_char(next)
+  while next_visible(text, end) is some((c, size)) {
+    is_inner_apostrophe = end > 0
+      and c == '\''
+      and next_visible(text, end + size) is some((next, _))
+      and is_word_char(next)
     if not (is_word_char(c) or is_inner_apostrophe) { break }
     end += size
   }
@@ -64,7 +65,7 @@ fn is_digit(c: Char) -> Bool { c is '0'..='9' | '#' }
 
 fn skip_digits(text: [u8], from: Size) -> Size {
   var end = from
-  while char_at(text, end) is some((c, size)) and is_digit(c) { end += size }
+  while next_visible(text, end) is some((c, size)) and is_digit(c) { end += size }
   end
 }
 
@@ -74,7 +75,7 @@ fn joins_digits(c: Char) -> Bool { c is '.' | ',' | ':' | '/' | '-' | '\u{2010}'
 // A number keeps its sign and its punctuation, so that no tag can turn .5 into five.
 fn number_size(text: [u8], may_have_prefix: Bool) -> Size {
   var end = skip_digits(text, 0)
-  while char_at(text, end) is some((c, size)) {
+  while next_visible(text, end) is some((c, size)) {
     joins = if end == 0 { may_have_prefix and is_number_prefix(c) } else { joins_digits(c) }
     digits_end = skip_digits(text, end + size)
     if not joins or digits_end == end + size { break }
@@ -199,11 +200,11 @@ pub fn split(text: Str, passages: [Passage]) -> List<Token> {
       invariant text.is_boundary(at)
       invariant every done in passages[..index] { take_in(tokens, text, done, done.end) }
 
-      // Only spaces are skipped, and the loop only stops at the passage's end.
+      // Only blanks are skipped, and the loop only stops at the passage's end.
       invariant take_in(tokens, text, passage, at)
 
-      if first.is_space() {
-        gap = gap.widened(first == '\n')
+      if first.is_space() or is_invisible(first) {
+        if first.is_space() { gap = gap.widened(first == '\n') }
         if first == '\n' { starts_sentence = true }
         at += first_size
         continue

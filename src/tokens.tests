@@ -1,9 +1,11 @@
+import html
+
 fn texts(text: Str) -> Text { split_plain(text).map(token => token.text).join("|") }
 fn kinds(text: Str) -> Text { split_plain(text).map(token => token.kind.name).join(" ") }
 
 expect texts("Bairnsdale-Dargo Rd, 'Moe'.") == "Bairnsdale|-|Dargo|Rd|,|'|Moe|'|."
 expect texts("O’Connor O&apos;Connor A&E Moe's") == "O'Connor|O'Connor|A|&|E|Moe's"
-expect texts("Ulur\u{331}u Malla\u{ad}coota") == "Ulu\u{1e5f}u|Malla\u{ad}coota"
+expect texts("Ulur\u{331}u Malla\u{ad}coota") == "Ulu\u{1e5f}u|Mallacoota"
 expect texts("5km on the M1, 90km/h") == "5|km|on|the|M1|,|90|km|/|h"
 
 expect texts("10 000 homes") == "10 000|homes"
@@ -21,9 +23,19 @@ expect kinds("in Émeo or d'Entrecasteaux") == "word name word name"
 expect kinds("on High") == "word name"
 expect kinds("go\n- Leave: Do") == "word symbol word symbol word"
 
-test "the tokens hold everything but the spaces, in order" (text: Text) {
-  joined = split_plain(text).map(token => text[token.start..token.end]).join("")
-  expect unicode.words(joined).join("") == unicode.words(text).join("")
+fn is_blank(text: Str) -> Bool {
+  html.unescape(text).chars
+    .all(c => c.is_space() or unicode.is_default_ignorable(c) or unicode.category(c) == :format)
+}
+
+test "the tokens hold everything but spaces and invisible characters, in order" (text: Text) {
+  var at = 0
+  for token in split_plain(text) {
+    expect at <= token.start < token.end and is_blank(text[at..token.start])
+    at = token.end
+  }
+
+  expect is_blank(text[at..])
 }
 
 table Piece | text: Str {
