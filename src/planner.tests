@@ -115,3 +115,9 @@ test "an invisible character doesn't hide a number or a word" {
   expect outcome("Phone lines to \u{200b}10 000 homes") == "10 000?unknown_number"
   expect outcome("within 5 km\u{200b} now") == "5=cardinal, km=kilometres"
 }
+
+test "a word processor's hyphen or minus sign counts as one" {
+  expect outcome("in East St\u{2011}Albert")
+    == "Albert=AL-bert, East?unknown_name, St?doubtful(context)"
+  expect outcome("at {each("\u{2212}", "\u{2013}")}5 km") == "km=kilometres"
+}
