@@ -73,6 +73,14 @@ test "invisible characters change nothing" (_run: u32) {
   })
 }
 
+test "other ways to type a hyphen or an apostrophe change nothing" (_run: u32) {
+  expect_same_outcome(c => match c {
+    '-' => one_of(["\u{2010}", "\u{2011}", "\u{2012}", "\u{2013}", "\u{2212}"])
+    '\'' => "’"
+    else => "{c}"
+  })
+}
+
 // XML, and so SSML, only has five named entities, and no reference to a control character.
 test "an & is listed just if it doesn't start a reference that XML allows" {
   allowed = "amp lt gt quot apos #9 #32 #0065 #xe9 #xE9 #xfffd #x10ffff".words().list()
