@@ -34,10 +34,17 @@ pub fn reference_at(text: [u8], at: Size) -> (Char, Size)? {
   (try named(text[at + 1..end]), end + 1 - at)
 }
 
+// A word processor swaps in its own apostrophe, hyphens, en dash and minus sign.
+table as_on_keyboard(c: Char) -> Char {
+  '’'                                   => '\''
+  '\u{2010}'..='\u{2013}' or '\u{2212}' => '-'
+  else                                  => c
+}
+
 // Returns the character that starts here, and how many bytes it takes.
 pub fn char_at(text: [u8], at: Size) -> (Char, Size)? {
   (c, size) = try (reference_at(text, at) else text.decode_char(at))
-  (if c == '’' { '\'' } else { c }, size)
+  (as_on_keyboard(c), size)
 }
 
 // Pasted text has soft hyphens, zero-width spaces and the like, which nobody can see or hear.

@@ -12,7 +12,7 @@ expect texts("10 000 homes") == "10 000|homes"
 expect texts("1800\u{a0}226  226.") == "1800 226 226|."
 expect texts("10\r\n000\r\n\r\n2") == "10 000|2"
 expect texts(".5 or -3 or 5-10 or 1,500.5, 3:30") == ".5|or|-3|or|5-10|or|1,500.5|,|3:30"
-expect texts("+61 or $5 or 1/2 or 5–10") == "+61|or|$5|or|1/2|or|5–10"
+expect texts("+61 or $5 or 1/2 or 5–10") == "+61|or|$5|or|1/2|or|5-10"
 expect texts("Ph.132 500") == "Ph|.|132 500"
 
 expect kinds("Leave Moe. Moe is 5") == "word name symbol name word number"
