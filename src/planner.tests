@@ -121,3 +121,8 @@ test "a word processor's hyphen or minus sign counts as one" {
     == "Albert=AL-bert, East?unknown_name, St?doubtful(context)"
   expect outcome("at {each("\u{2212}", "\u{2013}")}5 km") == "km=kilometres"
 }
+
+test "a number that has run into the word before it is listed" {
+  expect outcome("Please call000") == "call000?unknown_name"
+  expect outcome("Phone lines to over10,000 homes") == "over10,000?unknown_name"
+}
