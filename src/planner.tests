@@ -126,3 +126,23 @@ test "a number that has run into the word before it is listed" {
   expect outcome("Please call000") == "call000?unknown_name"
   expect outcome("Phone lines to over10,000 homes") == "over10,000?unknown_name"
 }
+
+// These look at the message's own digits, and not at what was taken for a number.
+test "three digits in a row are never passed over, and no tag cuts a number" {
+  text = "District: Gippsland\ncall "
+    + List.filled_by(4, _ => each("a", "1", "000", ",", " ", "km")).join("")
+  planned = plan(script.parse(text), approved.parse(list_text))
+  spans = planned.hints.map(hint => (hint.start, hint.end))
+    + planned.unresolved.map(each => (each.start, each.end))
+  for at in 0..=text.size - 3 {
+    (first, middle, last) = (text[at], text[at + 1], text[at + 2])
+    if not (first.is_digit() and last.is_digit()) { continue }
+    if middle.is_digit() {
+      expect spans.any(((start, end)) => start <= at and at + 3 <= end)
+    }
+
+    if middle.is_digit() or middle == ',' {
+      expect not planned.hints.any(hint => at < hint.start < at + 3 or at < hint.end < at + 3)
+    }
+  }
+}
