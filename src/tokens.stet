@@ -5,7 +5,7 @@ import ./english
 import ./script { Passage }
 
 pub type Kind =
-  | name           // It has a capital that nothing else explains.
+  | name           // It has a digit, or a capital that nothing else explains.
   | possible_name  // It's ordinary, but may be part of a name, as in "High St" or "3rd St".
   | word
   | number
@@ -46,6 +46,7 @@ fn is_word_char(c: Char) -> Bool {
     or unicode.category(c) is :nonspacing_mark | :spacing_mark
 }
 
+// A word keeps an apostrophe between its letters, and the whole of a number that has run into it.
 fn word_size(text: [u8]) -> Size {
   var end = 0
   while next_visible(text, end) is some((c, size)) {
@@ -54,7 +55,7 @@ fn word_size(text: [u8]) -> Size {
       and next_visible(text, end + size) is some((next, _))
       and is_word_char(next)
     if not (is_word_char(c) or is_inner_apostrophe) { break }
-    end += size
+    end += if c.is_digit() { number_size(text[end..], false) } else { size }
   }
 
   end
@@ -100,6 +101,7 @@ fn measure(text: Str, first_size: Size, follows_word: Bool) -> (Size, Kind) {
 }
 
 fn word_kind(word: Str, starts_sentence: Bool) -> Kind {
+  if word.chars.any(unicode.is_digit) { return :name }
   if not word.chars.any(unicode.is_upper) { return :word }
   if not starts_sentence and word.chars.any(unicode.is_lower) { return :name }
 
