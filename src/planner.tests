@@ -146,3 +146,8 @@ test "three digits in a row are never passed over, and no tag cuts a number" {
     }
   }
 }
+
+test "# stands for a digit after a letter too" {
+  expect outcome("on the M1 or the C481", "M#|C###,,,,,say-as,characters")
+    == "M1=characters, C481=characters"
+}
