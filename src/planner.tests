@@ -151,3 +151,11 @@ test "# stands for a digit after a letter too" {
   expect outcome("on the M1 or the C481", "M#|C###,,,,,say-as,characters")
     == "M1=characters, C481=characters"
 }
+
+test "a term matches its row whichever of its digits are written as #" {
+  term = List.filled_by(3, _ => each("M", "th", "1", "#", "-", " ")).join("").trim()
+  message = term.replace("#", "7")
+  if message.chars.any(c => c.is_digit()) {
+    expect outcome(message, "{term},,,,,sub,x") == "{message}=x"
+  }
+}
