@@ -43,6 +43,7 @@ table Gap.widened(self, by_newline: Bool) -> Gap {
 fn is_word_char(c: Char) -> Bool {
   unicode.is_letter(c)
     or unicode.is_digit(c)
+    or is_digit(c)
     or unicode.category(c) is :nonspacing_mark | :spacing_mark
 }
 
@@ -55,7 +56,7 @@ fn word_size(text: [u8]) -> Size {
       and next_visible(text, end + size) is some((next, _))
       and is_word_char(next)
     if not (is_word_char(c) or is_inner_apostrophe) { break }
-    end += if c.is_digit() { number_size(text[end..], false) } else { size }
+    end += if is_digit(c) { number_size(text[end..], false) } else { size }
   }
 
   end
