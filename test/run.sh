@@ -48,6 +48,14 @@ if [ -w /dev/full ]; then
   expect_text err 'output was lost'
 fi
 
+# A reader that stops early doesn't hold up the next script. These findings overfill a pipe.
+{ echo 'District: Gippsland'; seq 50000 | sed 's/.*/Omeo/'; } > unknown
+cp "$example/flood.txt" next
+{ "$PROGRAM" mark --list "$example/list.csv" unknown next 2> err || echo $? > code; } | head -1 > out
+cmp flood.txt next
+[ "$(cat code)" -eq 2 ]
+expect_text err 'output was lost'
+
 expect_exit 2 "$PROGRAM" strip missing
 expect_text err 'no such file or folder'
 
