@@ -52,13 +52,12 @@ fn mark_file(path: Path, list: ApprovedList, is_dry_run: Bool) -> List<Finding> 
   findings
 }
 
+// Other ways to print would end the run at a closed pipe, and leave later scripts unmarked.
 fn print_findings(file: cli.File, findings: [Finding]) {
-  io.with_stdout(
-    add => for finding in findings {
-      add(printf.replace_control_chars("{file.text()}:{finding.line}: {finding.message()}"))
-      add("\n")
-    }
-  )
+  for finding in findings {
+    line = printf.replace_control_chars("{file.text()}:{finding.line}: {finding.message()}")
+    io.write_stdout("{line}\n")
+  }
 }
 
 fn mark_script(file: cli.File, list: ApprovedList, is_dry_run: Bool) -> u8 {
