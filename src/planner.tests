@@ -159,3 +159,11 @@ test "a term matches its row whichever of its digits are written as #" {
     expect outcome(message, "{term},,,,,sub,x") == "{message}=x"
   }
 }
+
+// Word pastes its manual line break as U+000B.
+test "a pasted line break counts as one" {
+  line_break = each("\r", "\u{b}", "\u{2028}")
+  expect outcome("Wagga{line_break}Wagga") == "Wagga{line_break}Wagga?split"
+  expect outcome("Phone us{line_break}{line_break}000") == "000?doubtful(context)"
+  expect outcome("Leave now{line_break}Stay safe") == ""
+}
