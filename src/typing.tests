@@ -81,6 +81,14 @@ test "other ways to type a hyphen or an apostrophe change nothing" (_run: u32) {
   })
 }
 
+test "other ways to end a line change nothing" (_run: u32) {
+  line_break =
+    one_of(["\r\n", "\r", "\u{b}", "\u{c}", "\u{85}", "\u{2028}", "\u{2029}", "&#10;", "&#13;\n"])
+  message = random_message().char_list().map(c => "{c}")
+  retyped = message.map(each => each.replace("\n", line_break))
+  expect (retyped, outcome(retyped)) == (retyped, outcome(message))
+}
+
 // XML, and so SSML, only has five named entities, and no reference to a control character.
 test "an & is listed just if it doesn't start a reference that XML allows" {
   allowed = "amp lt gt quot apos #9 #32 #0065 #xe9 #xE9 #xfffd #x10ffff".words().list()
