@@ -34,17 +34,30 @@ pub fn reference_at(text: [u8], at: Size) -> (Char, Size)? {
   (try named(text[at + 1..end]), end + 1 - at)
 }
 
-// A word processor swaps in its own apostrophe, hyphens, en dash and minus sign.
+// A word processor swaps in its own apostrophe, hyphens, en dash, minus sign and line breaks.
 table as_on_keyboard(c: Char) -> Char {
-  '’'                                   => '\''
-  '\u{2010}'..='\u{2013}' or '\u{2212}' => '-'
-  else                                  => c
+  '’'                                    => '\''
+  '\u{2010}'..='\u{2013}' or '\u{2212}'  => '-'
+  '\u{b}' or '\u{c}' or '\r' or '\u{85}' => '\n'
+  '\u{2028}' or '\u{2029}'               => '\n'
+  else                                   => c
+}
+
+fn unescaped_at(text: [u8], at: Size) -> (Char, Size)? {
+  reference_at(text, at) else text.decode_char(at)
 }
 
 // Returns the character that starts here, and how many bytes it takes.
 pub fn char_at(text: [u8], at: Size) -> (Char, Size)? {
-  (c, size) = try (reference_at(text, at) else text.decode_char(at))
+  (c, size) = try unescaped_at(text, at)
+
+  // CR LF is only one line break.
+  if c == '\r' and unescaped_at(text, at + size) is some(('\n', _)) { return (' ', size) }
   (as_on_keyboard(c), size)
+}
+
+pub fn has_line_break(text: [u8]) -> Bool {
+  any at in 0..text.size { char_at(text, at) is some(('\n', _)) }
 }
 
 // Pasted text has soft hyphens, zero-width spaces and the like, which nobody can see or hear.

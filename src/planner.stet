@@ -1,5 +1,6 @@
 // Decides which words of a script get a tag, and which are listed for staff.
 import ./approved { ApprovedList, spelling_of }
+import ./characters { has_line_break }
 import ./choice { District, Doubt, Mention }
 import ./context
 import ./script { Passage, Script }
@@ -276,7 +277,7 @@ pub fn plan(source: Script, list: ApprovedList) -> Plan {
       :leave => {}
 
       // Words on two lines may be one name that has wrapped, or two items of a list.
-      :tag(_) if words.has('<') or words.has('\n') =>
+      :tag(_) if words.has('<') or has_line_break(words) =>
         unresolved.push(Unresolved { start, end, reason: :split })
       :tag(tag) => hints.push(Hint { start, end, tag })
       :report(reason) => unresolved.push(Unresolved { start, end, reason })

@@ -129,9 +129,9 @@ spec fn can_be_tagged(
     and not is_inside_term(list, message, start)
     and is_unbroken(message, start, end)
     and not has_reserved(message, start, end)
-    and every at, byte in text {
-      if message[start].start <= at < message[end - 1].end { byte != '<' and byte != '\n' }
-    }
+    and text.slice(message[start].start, message[end - 1].end) is some(words)
+    and not words.has('<')
+    and not has_line_break(words)
 }
 
 // If the list settles a tag for a term that starts here, and it can be tagged, then it is.
