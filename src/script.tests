@@ -59,6 +59,11 @@ test "a second district is refused, whatever space comes before it" {
     == Malformed { line: 2, problem: :second_district }
 }
 
+test "two scripts that were joined without a line break are refused" {
+  expect refusal("District: Kimberley\nLeave now.District: North East Tasmania\nLeave Derby.")
+    == Malformed { line: 2, problem: :second_district }
+}
+
 table Element | tag: Str       | is_hint: Bool | holds_tags: Bool {
   sub         | "sub"          | true          | false
   phoneme     | "ssml:phoneme" | true          | false
