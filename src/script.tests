@@ -64,6 +64,24 @@ test "two scripts that were joined without a line break are refused" {
     == Malformed { line: 2, problem: :second_district }
 }
 
+test "a second script is refused, however the first ends and the second begins" {
+  ending = each("now.", "now! ", "now", "000", "<s>now</s>", "now\n", "now\u{c}", "now\u{2028}")
+  opening = each("", "\u{feff}", "\u{200b}")
+  label = each("District:", "DISTRICT:", "District :")
+  expect refusal("District: Kimberley\nCall {ending}{opening}{label} Mallee\nDerby")?.problem
+    == Problem.second_district
+}
+
+test "a message can still speak of a district" {
+  message = each(
+    "Total Fire Ban in the Mallee District: light no fires",
+    "<w>Mallee</w> district: extreme",
+    "In this subdistrict: leave",
+    "Leave now. District roads are closed: take care",
+  )
+  expect refusal("District: Mallee\n{message}") is none
+}
+
 table Element | tag: Str       | is_hint: Bool | holds_tags: Bool {
   sub         | "sub"          | true          | false
   phoneme     | "ssml:phoneme" | true          | false
