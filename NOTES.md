@@ -31,4 +31,5 @@
 - Invisible characters, such as a soft hyphen or a zero-width space, are ignored in a message and in the list's terms. An en dash, a minus sign and any kind of hyphen all count as `-`. A lone CR, or a word processor's line or page break, counts as a line break, though line numbers only count LFs.
 - Words inside a person's `w`, `token`, `lang` or `lookup` tag count as hinted too. Words inside other tags, such as `emphasis`, are marked as usual.
 - `mark` refuses a script that isn't UTF-8, has a second `District:` line or unbalanced tags, or has a tag inside a `phoneme`, `sub` or `say-as`. `strip` takes any file.
+- A second `District:` counts if it starts a line or a sentence, or has a capital and no space before it, as when two files are joined. "In the Mallee District: leave" is just part of the message.
 - One bad row in the list stops the run before any script changes.

@@ -77,7 +77,7 @@ pub fn next_visible(text: [u8], from: Size) -> (Char, Size)? {
 
 // Texts that look the same give the same result, however they were typed or escaped.
 pub fn normalized(text: Str) -> Text {
-  if text.is_ascii() and not text.has('&') { return text }
+  if text.is_ascii() and not text.has('&') and not text.has_controls() { return text }
 
   var plain = "", at = 0
   while next_visible(text, at) is some((c, size)) {

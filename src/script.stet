@@ -1,5 +1,6 @@
 // Reads a script: a line that names its district, and then a message that may have SSML tags.
 import unicode
+import ./characters
 
 part rules/script
 
@@ -52,8 +53,24 @@ fn district_in(line: Str) -> Str? {
   unicode.trim(trimmed[district_label.size..])
 }
 
-// Pasted text may end its lines with just a CR.
-fn names_district(line: Str) -> Bool { line.split('\r').any(part => district_in(part) is not none) }
+// A label starts a line or a sentence, or has run into the end of another script. The word isn't
+// one in "Total Fire Ban in the Mallee District: light no fires".
+fn ends_with_label(before_colon: Str) -> Bool {
+  text = unicode.trim(before_colon)
+  word = text.last_bytes("district".size)
+  if not word.equals_no_case_ascii("district") { return false }
+
+  (earlier, spaces) = unicode.split_suffix_where(text.trim_suffix(word), c => c.is_space())
+  earlier.bytes.last() is none | some('.' | '!' | '?')
+    or spaces.has('\n')
+    or (spaces.is_empty() and word.starts_with("D"))
+}
+
+fn names_district(line: Str) -> Bool {
+  plain = characters.normalized(line)
+  parts = plain.split(':').list()
+  parts[..parts.size - 1].any(ends_with_label)
+}
 
 fn read_district(text: Str) -> Str {
   lines = text.lines()
