@@ -24,6 +24,8 @@ test "a script has to start with its district" {
     "District:\nLeave.",
     "\nDistrict: Mallee",
     "District: Mallee\rGo.",
+    "District: Mallee\u{b}Go.",
+    "District: Mallee\u{2028}Go.",
     "District: <w>Mallee",
   )
   expect parse(text) fails Malformed { line: 1, problem: :no_district }
