@@ -75,7 +75,7 @@ fn names_district(line: Str) -> Bool {
 fn read_district(text: Str) -> Str {
   lines = text.lines()
   district = district_in(lines.first() else "") else ""
-  if district.is_empty() or district.has('\r') or district.has('<') {
+  if district.is_empty() or characters.has_line_break(district) or district.has('<') {
     fail Malformed { line: 1, problem: :no_district }
   }
 
