@@ -167,3 +167,9 @@ test "a pasted line break counts as one" {
   expect outcome("Phone us{line_break}{line_break}000") == "000?doubtful(context)"
   expect outcome("Leave now{line_break}Stay safe") == ""
 }
+
+test "SSML's paragraphs and sentences end a term's context" {
+  expect outcome("<p>Avoid the main St</p><p>Moe is safe</p>") == "Moe=MO-ee, St?doubtful(context)"
+  expect outcome("<s>Phone us</s><s>000 is the code</s>") == "000?doubtful(context)"
+  expect outcome("<p>High St</p><p>Stay inside</p>") == "St=Street"
+}
