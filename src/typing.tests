@@ -89,6 +89,14 @@ test "other ways to end a line change nothing" (_run: u32) {
   expect (retyped, outcome(retyped)) == (retyped, outcome(message))
 }
 
+test "a paragraph or sentence tag parts words as a blank line does" (_run: u32) {
+  name = one_of(["p", "s", "ssml:p"])
+  parts = List.filled_by(3, _ => random_message().char_list().map(c => "{c}"))
+  tagged = parts[0] + ["<{name}>"] + parts[1] + ["</{name}>"] + parts[2]
+  spaced = parts[0] + ["\n\n"] + parts[1] + ["\n\n"] + parts[2]
+  expect (tagged, outcome(tagged)) == (tagged, outcome(spaced))
+}
+
 // XML, and so SSML, only has five named entities, and no reference to a control character.
 test "an & is listed just if it doesn't start a reference that XML allows" {
   allowed = "amp lt gt quot apos #9 #32 #0065 #xe9 #xE9 #xfffd #x10ffff".words().list()
