@@ -7,8 +7,9 @@ part rules/script
 pub data Script { text: Str, district: Str, passages: List<Passage> }
 
 // The bytes start..end of the text, which lie between tags. `is_hinted` means that a person has
-// said how to read them.
-pub data Passage { start: Size, end: Size, is_hinted: Bool }
+// said how to read them, and `is_set_apart` that a <p> or an <s> parts them from the passage
+// before.
+pub data Passage { start: Size, end: Size, is_hinted: Bool, is_set_apart: Bool = false }
 
 pub table Problem | message: Str {
   not_utf8        | "this isn't UTF-8 text"
@@ -32,15 +33,23 @@ const name_ends = ascii_set(" \t\r\n/>")
 // may hold other tags.
 type Role = hint | scope | other
 
+fn local_name(name: Str) -> Text {
+  (first, after_namespace) = name.cut(':')
+  (after_namespace else first).lower_ascii()
+}
+
 fn role(name: Str) -> Role {
   claim (result != :other) == is_hint_name(name)
 
-  (first, after_namespace) = name.cut(':')
-  match (after_namespace else first).lower_ascii() {
+  match local_name(name) {
     "phoneme" | "sub" | "say-as" => :hint
     "w" | "token" | "lang" | "lookup" => :scope
     else => :other
   }
+}
+
+fn Markup.sets_apart(self) -> Bool {
+  self is :opening(name) | :closing(name) and local_name(name) is "p" | "s"
 }
 
 pub fn malformed(text: [u8], at: Size, problem: Problem) -> Malformed {
@@ -149,6 +158,7 @@ pub fn parse(contents: [u8]) -> Script {
   text = decode(contents)
   district = read_district(text)
   var passages = List<Passage>(), open = List<OpenTag>(), start = text.find_or_end('\n')
+  var is_set_apart = false
   loop {
     invariant every each in passages { each.end <= start }
     invariant text.is_boundary(start)
@@ -163,7 +173,11 @@ pub fn parse(contents: [u8]) -> Script {
 
     at = find_markup(text, start)
     is_hinted = open.last()?.is_hinted else false
-    if start < at { passages.push(Passage { start, end: at, is_hinted }) }
+    if start < at {
+      passages.push(Passage { start, end: at, is_hinted, is_set_apart })
+      is_set_apart = false
+    }
+
     if at == text.size { break }
 
     (markup, size) = read_markup(text[at..]) else fail malformed(text, at, :unfinished_tag)
@@ -175,6 +189,7 @@ pub fn parse(contents: [u8]) -> Script {
       open.push(OpenTag { name, at, is_hinted: is_hinted or role(name) != :other })
     }
 
+    if markup.sets_apart() { is_set_apart = true }
     start = at + size
   }
 

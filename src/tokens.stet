@@ -196,6 +196,11 @@ pub fn split(text: Str, passages: [Passage]) -> List<Token> {
   for index, passage in passages {
     invariant every done in passages[..index] { take_in(tokens, text, done, done.end) }
 
+    if passage.is_set_apart {
+      gap = :blank_line
+      starts_sentence = true
+    }
+
     var at = passage.start
     while char_at(text.bytes[..passage.end], at) is some((first, first_size)) {
       invariant passage.start <= at <= passage.end
