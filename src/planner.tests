@@ -173,3 +173,8 @@ test "SSML's paragraphs and sentences end a term's context" {
   expect outcome("<s>Phone us</s><s>000 is the code</s>") == "000?doubtful(context)"
   expect outcome("<p>High St</p><p>Stay inside</p>") == "St=Street"
 }
+
+test "a plain row doesn't settle names that are on separate lines" {
+  expect outcome("Evacuate:\nMoe\nSouth Sale", "Moe South,,,,,plain,")
+    == "Sale=sail, Moe\nSouth?split"
+}
