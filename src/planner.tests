@@ -178,3 +178,11 @@ test "a plain row doesn't settle names that are on separate lines" {
   expect outcome("Evacuate:\nMoe\nSouth Sale", "Moe South,,,,,plain,")
     == "Sale=sail, Moe\nSouth?split"
 }
+
+test "a name on a line of its own is tagged or listed, whatever longer term has a row" {
+  (name, other) = (each("Moe", "Omeo"), each("South", "Sale"))
+  (first, second) = each((name, other), (other, name))
+  gap = each("\n", "\r\n", "\n\n", "\u{b}", "</p><p>")
+  row = "{first} {second},,,,,{each("plain,", "sub,x")}"
+  expect outcome("<p>{first}{gap}{second}</p>", row).contains(name)
+}
