@@ -18,7 +18,7 @@
 ## Other rules that a user would notice
 - The longest listed term wins. If it can't be settled, a shorter one inside it isn't used instead.
 - Listed terms that share a word, as in "Mount Victoria Pass", are listed as ambiguous.
-- A term that needs a tag, but is split by a line break or another tag, is listed and not tagged.
+- A term that needs a tag, but is split by a line break or another tag, is listed and not tagged. A `plain` term on two lines is listed too, unless it's all everyday words, as "Watch and Act" is.
 - A listed name beside an unlisted one is still tagged, so "Moe Hospital" tags Moe and lists Hospital.
 - A possessive, such as "Moe's", is a word of its own, and needs its own row.
 - Groups of digits with only spaces or tags between them are one number, so "10 000" never contains 000. A number also keeps its sign and inner punctuation, as in ".5" and "5-10". If a hint covers only part of a number, or a tag comes beside its sign or punctuation, a part that would get a tag is listed instead.

@@ -103,6 +103,12 @@ fn is_split(message: [Token], start: Size, end: Size) -> Bool {
   }
 }
 
+// Names on separate lines may be items of a list, and each may need a reading of its own.
+fn may_be_two_names(term: [Token]) -> Bool {
+  term[1..].any(token => token.gap is :line_break | :blank_line)
+    and not term.all(token => token.is_everyday())
+}
+
 fn judge_term(
   list: ApprovedList,
   district: District,
@@ -135,6 +141,7 @@ fn judge_term(
   }
 
   match choice.choose(list.rows_like(mention.spelling), mention) {
+    :settled(none) if may_be_two_names(term) => :report(:split)
     :settled(none) => :leave
     :settled(some(_)) if is_split(message, start, end) => :report(:split)
     :settled(some(tag)) => :tag(tag)
