@@ -78,3 +78,5 @@ test "a value can't hold anything that would end its tag" {
   value = each("<", ">", `""""`)
   expect refusal("{header}St,,,,,sub,{value}") == `2: a value can't have <, >, & or " in it`
 }
+
+expect refusal(header + "St,,,,@edge,sub,x") == `2: "@edge" can't be nearby, since it isn't a word`
