@@ -186,3 +186,21 @@ test "a name on a line of its own is tagged or listed, whatever longer term has 
   row = "{first} {second},,,,,{each("plain,", "sub,x")}"
   expect outcome("<p>{first}{gap}{second}</p>", row).contains(name)
 }
+
+test "any cue that the list accepts can be met" {
+  (cue, word) = each(
+    ("@name", "Sale"),
+    ("@word", "go"),
+    ("@number", "5"),
+    ("go", "go"),
+    ("@edge", "/"),
+    ("/", "/"),
+  )
+  columns = each("{cue},,", ",{cue},", ",,{cue}")
+  found = outcome("{word} Omeo {word}", "Omeo,,{columns},sub,x") catch approved.BadList(_) {
+    expect columns is ",,@edge" | ",,/"
+    return
+  }
+
+  expect found.contains("Omeo=x")
+}
