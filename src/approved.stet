@@ -116,6 +116,15 @@ fn parse_cue(text: Str) -> Cue {
   fail BadRow { message: "\"{text}\" has to be one word, or @name, @word, @number or @edge" }
 }
 
+fn parse_nearby_cue(text: Str) -> Cue {
+  cue = parse_cue(text)
+  if cue == :class(:edge) or (tokens.split_plain(text) is [token] and token.kind == :symbol) {
+    fail BadRow { message: "\"{text}\" can't be nearby, since it isn't a word" }
+  }
+
+  cue
+}
+
 fn parse_tag(name: Str, text: Str) -> Tag? {
   element: Element = match name {
     "phoneme" => :phoneme
@@ -150,7 +159,7 @@ fn parse_rows(reader: csv.Reader) -> List<Row> {
   districts = alternatives(cell(reader, "district")).map(district_key)
   previous = alternatives(cell(reader, "previous")).map(parse_cue)
   next = alternatives(cell(reader, "next")).map(parse_cue)
-  nearby = alternatives(cell(reader, "nearby")).map(parse_cue)
+  nearby = alternatives(cell(reader, "nearby")).map(parse_nearby_cue)
   tag = parse_tag(cell(reader, "tag"), cell(reader, "value"))
   alternatives(written).map(form => {
     Row { spelling: spelling_of(tokens.split_plain(form)), districts, previous, next, nearby, tag }
