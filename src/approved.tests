@@ -80,3 +80,5 @@ test "a value can't hold anything that would end its tag" {
 }
 
 expect refusal(header + "St,,,,@edge,sub,x") == `2: "@edge" can't be nearby, since it isn't a word`
+
+expect refusal(header + "Moe,,,,,sub,\u{200b}") == "2: a sub row needs a value"
