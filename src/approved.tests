@@ -82,3 +82,19 @@ test "a value can't hold anything that would end its tag" {
 expect refusal(header + "St,,,,@edge,sub,x") == `2: "@edge" can't be nearby, since it isn't a word`
 
 expect refusal(header + "Moe,,,,,sub,\u{200b}") == "2: a sub row needs a value"
+
+test "an invisible character at the edge of any cell changes nothing" {
+  row = each(
+    "Moe,,,,,plain,",
+    "Moe,,,,,sub,",
+    ",,,,,sub,x",
+    "Moe|,,,,,sub,x",
+    "St,East,a,@name,b,sub,x",
+  )
+  (column, unseen) = (each(0..7), each("\u{200b}", "\u{feff} "))
+  var cells = row.split(',').map(cell => "{cell}")
+  cells[column] = each("{unseen}{cells[column]}", "{cells[column]}{unseen}")
+  (clean, pasted) = (header + row, header + cells.join(","))
+  expect refusal(pasted) == refusal(clean)
+  if refusal(clean) == "accepted" { expect parse(pasted) == parse(clean) }
+}
