@@ -1,6 +1,7 @@
 // The approved pronunciation list, and how it's read from CSV. README.md describes the columns.
 import csv
 import unicode
+import ./characters
 import ./tags { Element, Tag, Value }
 import ./tokens { Token }
 
@@ -96,9 +97,11 @@ fn ApprovedList.add(edit self, take row: Row) {
 
 data BadRow { message: Text }
 
+fn trimmed(text: Str) -> Str { unicode.trim_where(text, characters.is_blank) }
+
 fn alternatives(cell: Str) -> List<Str> {
   if cell.is_empty() { return [] }
-  parts = cell.split('|').map(unicode.trim)
+  parts = cell.split('|').map(trimmed)
   if parts.has("") {
     fail BadRow { message: "\"{cell}\" has nothing on one side of a |" }
   }
@@ -147,7 +150,7 @@ fn parse_tag(name: Str, text: Str) -> Tag? {
 fn cell(reader: csv.Reader, column: Str) -> Str {
   from reader
 
-  unicode.trim(reader.get(column) else panic("the header has every column"))
+  trimmed(reader.get(column) else panic("the header has every column"))
 }
 
 // Returns a row for each spelling on the reader's current line.

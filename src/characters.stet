@@ -61,9 +61,11 @@ pub fn has_line_break(text: [u8]) -> Bool {
 }
 
 // Pasted text has soft hyphens, zero-width spaces and the like, which nobody can see or hear.
-pub fn is_invisible(c: Char) -> Bool {
+fn is_invisible(c: Char) -> Bool {
   c > '~' and (unicode.is_default_ignorable(c) or unicode.category(c) == :format)
 }
+
+pub fn is_blank(c: Char) -> Bool { c.is_space() or is_invisible(c) }
 
 // Returns the next character that can be seen, and how many bytes away its end is.
 pub fn next_visible(text: [u8], from: Size) -> (Char, Size)? {

@@ -1,6 +1,6 @@
 // Splits a message into words, numbers and symbols, and decides which words look like names.
 import unicode
-import ./characters { char_at, is_invisible, next_visible, normalized }
+import ./characters { char_at, next_visible, normalized }
 import ./english
 import ./script { Passage }
 
@@ -211,7 +211,7 @@ pub fn split(text: Str, passages: [Passage]) -> List<Token> {
       // Only blanks are skipped, and the loop only stops at the passage's end.
       invariant take_in(tokens, text, passage, at)
 
-      if first.is_space() or is_invisible(first) {
+      if characters.is_blank(first) {
         if first.is_space() { gap = gap.widened(first == '\n') }
         if first == '\n' { starts_sentence = true }
         at += first_size
