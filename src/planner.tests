@@ -204,3 +204,8 @@ test "any cue that the list accepts can be met" {
 
   expect found.contains("Omeo=x")
 }
+
+test "nothing is inserted in text that isn't spoken" {
+  expect outcome(`<audio src="a.wav"><desc>Moe siren</desc></audio>`) == ""
+  expect outcome("<metadata><title>Moe, Omeo</title></metadata>") == ""
+}
