@@ -78,15 +78,16 @@ test "a misspelled district doesn't get the general reading of a town that has a
     == [`ambiguous: "Moe" depends on the district, and no row names this one`]
 }
 
+// This has every element of SSML 1.1 that can hold text.
 test "every kind of hint wins, and other tags don't" {
   prefix = each("", "ssml:")
   inside = each("Moe", "Omeo")
-  for name in "phoneme sub say-as w token lang lookup Lookup".words() {
+  for name in "phoneme sub say-as w token lang lookup Lookup desc metadata".words() {
     text = "District: East\n<{prefix}{name} a='b'>{inside}</{prefix}{name}>"
     expect mark(text, approved.parse(list_text)) == Marked { contents: text.bytes, findings: [] }
   }
 
-  for name in "speak p s emphasis prosody voice subtitle".words() {
+  for name in "speak p s emphasis prosody voice audio subtitle".words() {
     expect marked("District: East\n<{prefix}{name}>Moe</{prefix}{name}>").contains("ˈmoʊi")
   }
 }

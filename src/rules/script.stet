@@ -22,6 +22,8 @@ spec fn is_hint_name(name: [u8]) -> Bool {
     or local == "token".bytes
     or local == "lang".bytes
     or local == "lookup".bytes
+    or local == "desc".bytes
+    or local == "metadata".bytes
 }
 
 spec type Place = markup | open_text | hinted_text
