@@ -29,7 +29,7 @@
 - A bare `&` or `<` is listed, since SSML doesn't allow it, and escaping it would change the message. That holds inside a person's hint too, and a listed term that has one, such as "A&E", gets no tag.
 - An escaped character, such as `&amp;` or `&#160;`, counts as the one that it stands for, so a row for "A&E" matches `A&amp;E`. SSML doesn't have HTML's names, so the `&` of `&nbsp;` is bare.
 - Invisible characters, such as a soft hyphen or a zero-width space, are ignored in a message and in the list's terms. An en dash, a minus sign and any kind of hyphen all count as `-`. A lone CR, or a word processor's line or page break, counts as a line break, though line numbers only count LFs.
-- Words inside a person's `w`, `token`, `lang` or `lookup` tag count as hinted too. Words inside other tags, such as `emphasis`, are marked as usual.
+- Words inside a person's `w`, `token`, `lang` or `lookup` tag count as hinted too, and so do those in a `desc` or `metadata`, which aren't spoken. Words inside other tags, such as `emphasis`, are marked as usual.
 - `mark` refuses a script that isn't UTF-8, has a second `District:` line or unbalanced tags, or has a tag inside a `phoneme`, `sub` or `say-as`. `strip` takes any file.
 - A second `District:` counts if it starts a line or a sentence, or has a capital and no space before it, as when two files are joined. "In the Mallee District: leave" is just part of the message.
 - One bad row in the list stops the run before any script changes.

@@ -30,7 +30,7 @@ const district_label = "district:"
 const name_ends = ascii_set(" \t\r\n/>")
 
 // SSML only allows words in a hint. A scope, such as <lang>, also says how to read its words, but
-// may hold other tags.
+// may hold other tags. What isn't spoken, such as a <desc>, is left alone like a scope.
 type Role = hint | scope | other
 
 fn local_name(name: Str) -> Text {
@@ -43,7 +43,7 @@ fn role(name: Str) -> Role {
 
   match local_name(name) {
     "phoneme" | "sub" | "say-as" => :hint
-    "w" | "token" | "lang" | "lookup" => :scope
+    "w" | "token" | "lang" | "lookup" | "desc" | "metadata" => :scope
     else => :other
   }
 }
