@@ -209,3 +209,8 @@ test "nothing is inserted in text that isn't spoken" {
   expect outcome(`<audio src="a.wav"><desc>Moe siren</desc></audio>`) == ""
   expect outcome("<metadata><title>Moe, Omeo</title></metadata>") == ""
 }
+
+test "an apostrophe or a raised point doesn't cut a number" {
+  expect outcome("Phone lines to 10'000 homes") == "10'000?unknown_number"
+  expect outcome("within 1·5 km") == "km=kilometres"
+}
