@@ -214,3 +214,11 @@ test "an apostrophe or a raised point doesn't cut a number" {
   expect outcome("Phone lines to 10'000 homes") == "10'000?unknown_number"
   expect outcome("within 1·5 km") == "km=kilometres"
 }
+
+test "no way to mark thousands or decimals leaves an emergency number behind" {
+  mark = each(",.'’·\u{a0}\u{2009}\u{202f} ".char_list())
+  number =
+    each("10{mark}000", "<emphasis>10</emphasis>{mark}000", "10{mark}<emphasis>000</emphasis>")
+  found = outcome("Phone lines to {number} homes")
+  expect found.contains("000?") and not found.contains("triple zero")
+}
