@@ -72,7 +72,7 @@ fn skip_digits(text: [u8], from: Size) -> Size {
 }
 
 fn is_number_prefix(c: Char) -> Bool { c is '.' | '-' | '+' | '$' }
-fn joins_digits(c: Char) -> Bool { c is '.' | ',' | ':' | '/' | '-' }
+fn joins_digits(c: Char) -> Bool { c is '.' | ',' | ':' | '/' | '-' | '\'' | '·' }
 
 // A number keeps its sign and its punctuation, so that no tag can turn .5 into five.
 fn number_size(text: [u8], may_have_prefix: Bool) -> Size {
