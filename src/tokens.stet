@@ -167,16 +167,30 @@ pub spec fn start_in(tokens: [Token], passages: [Passage]) -> Bool {
   }
 }
 
+// The byte is part of a reference, such as &#160;, that stands for no ASCII letter, digit or
+// symbol.
+spec fn escapes_other_char(text: [u8], at: Int) -> Bool {
+  any start in 0..text.size {
+    characters.reference_at(text, start) is some((c, size))
+      and start <= at < start + size
+      and not ('!' <= c <= '~')
+  }
+}
+
 // Each ASCII letter, digit and symbol of the passage, up to the limit, is in a token that's hinted
 // just if the passage is.
 spec fn take_in(tokens: [Token], text: [u8], passage: Passage, limit: Int) -> Bool {
   every at, byte in text {
     if passage.start <= at < limit and '!' <= byte <= '~' {
-      any token in tokens {
+      (any token in tokens {
         token.start <= at < token.end and token.is_hinted == passage.is_hinted
-      }
+      }) or escapes_other_char(text.first_items(passage.end), at)
     }
   }
+}
+
+spec fn is_spelled_as_in(token: Token, text: Str) -> Bool {
+  text.slice(token.start, token.end) is some(words) and token.text == normalized(words)
 }
 
 pub fn split(text: Str, passages: [Passage]) -> List<Token> {
@@ -187,13 +201,11 @@ pub fn split(text: Str, passages: [Passage]) -> List<Token> {
   claim every passage in passages { take_in(result, text, passage, passage.end) }
 
   // A token is spelled as the words that it stands for. A number's groups are joined by one space.
-  claim every token in result {
-    token.kind == :number
-      or (text.slice(token.start, token.end) is some(words) and token.text == normalized(words))
-  }
+  claim every token in result { token.kind == :number or is_spelled_as_in(token, text) }
 
   var tokens = List<Token>(), gap = Gap.blank_line, starts_sentence = true
   for index, passage in passages {
+    invariant every token in tokens { token.kind == :number or is_spelled_as_in(token, text) }
     invariant every done in passages[..index] { take_in(tokens, text, done, done.end) }
 
     if passage.is_set_apart {
@@ -206,6 +218,7 @@ pub fn split(text: Str, passages: [Passage]) -> List<Token> {
       invariant passage.start <= at <= passage.end
       invariant are_in_order(tokens, at) and start_in(tokens, passages)
       invariant text.is_boundary(at)
+      invariant every token in tokens { token.kind == :number or is_spelled_as_in(token, text) }
       invariant every done in passages[..index] { take_in(tokens, text, done, done.end) }
 
       // Only blanks are skipped, and the loop only stops at the passage's end.
@@ -233,6 +246,7 @@ pub fn split(text: Str, passages: [Passage]) -> List<Token> {
 
       starts_sentence =
         kind == :symbol and (starts_sentence or token.ends_sentence() or token.text == ":")
+      prove is_spelled_as_in(token, text)
       add_token(edit tokens, token)
       gap = :nothing
       at += size
