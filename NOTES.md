@@ -6,6 +6,11 @@
 - **What do the real scripts and list look like?** SPEC.md gives no formats. A script is taken to be a text file whose first line names one district, and the list to be a CSV file.
 - **Should a script with unresolved names still be marked?** It is, since a warning may not be able to wait. Those names are left as written, and the exit code is 1.
 - **Is changing just the words inside an inserted tag a correction?** It's taken not to be, so that replacing Moe with Sale doesn't keep Moe's pronunciation. But someone who stretches or copies a tag over other words has to delete its comment too, or the next run removes it.
+- **Should an unlisted name in lower case be noticed?** It isn't, so "leave mallacoota now" exits with 0. Nor is a name that's an everyday word, at the start of a sentence or in capitals, as in "MT WARNING". Noticing more needs a full dictionary, or would list many ordinary words.
+- **Are scripts ever typed all in capitals?** Capitals can't tell a name from a word there, so a row for ACT that asks for no context also tags "ACT NOW". The alternative is to list such words for staff.
+- **Is there a fixed list of districts?** Without one, a slip in the approved list isn't noticed. If a local row says "Gipsland" or "Gippsland, Mallee", or spells Omeo as OMEO, then Gippsland's Omeo gets the general row's reading, if there is one. A list of districts would catch the first two, and the third could be listed as ambiguous.
+- **Should `@number` cover money?** It does, so the sample's row for m reads "$5m" as metres, unless "$#m" has its own row. Its `nearby` cue is loose too: "Call if 112 homes are lost" gets a phone number. Rows are followed as they were approved.
+- **Should the tool check that a script is valid SSML?** It only finds a bare `&` or `<` in the words, and tags that don't nest. A control character, or an `&` in a person's attribute, goes through, though a speech engine may refuse it.
 
 ## Rules that must always hold
 1. Removing the inserted tags gives back my message exactly.
@@ -22,8 +27,8 @@
 - A listed name beside an unlisted one is still tagged, so "Moe Hospital" tags Moe and lists Hospital.
 - A possessive, such as "Moe's", is a word of its own, and needs its own row.
 - Groups of digits with only spaces or tags between them are one number, so "10 000" never contains 000. A number also keeps its sign and inner punctuation, as in ".5" and "5-10". If a hint covers only part of a number, or a tag comes beside its sign or punctuation, a part that would get a tag is listed instead.
-- A tag ends a word, so `Moe<break/>Sale` is two names. A `<p>` or an `<s>` also ends the words around a term, as a blank line does.
-- A number of one or two digits that no row fits is left alone, and isn't listed. A longer one is listed, unless it's an ordinal, such as 100th. A word that has a digit in it, such as "M1" or "call000", counts as a name.
+- A tag or a comment ends a word, so `Moe<break/>Sale` is two names. A `<p>` or an `<s>` also ends the words around a term, as a blank line does.
+- A number of one or two digits that no row fits is left alone, and isn't listed. A longer one is listed, unless it's an ordinal, such as 100th. A word that has a digit in it, such as "M1" or "call000", counts as a name, and a number after it stands alone, as in "M1 5 km".
 - If a full stop or a hyphen and then a name follow a term, as in "St. Kilda", that name is its `next` word.
 - If no row names a script's district, it may be misspelled, so every term that has a row for any district is listed and not tagged. Districts are compared without regard to capitals or spacing.
 - A bare `&` or `<` is listed, since SSML doesn't allow it, and escaping it would change the message. That holds inside a person's hint too, and a listed term that has one, such as "A&E", gets no tag.
@@ -33,3 +38,4 @@
 - `mark` refuses a script that isn't UTF-8, has a second `District:` line or unbalanced tags, or has a tag inside a `phoneme`, `sub` or `say-as`. `strip` takes any file.
 - A second `District:` counts if it starts a line or a sentence, or has a capital and no space before it, as when two files are joined. "In the Mallee District: leave" is just part of the message.
 - One bad row in the list stops the run before any script changes.
+- If findings can't be printed, as after `| head`, the scripts are still marked, and the exit code is 2.
