@@ -123,3 +123,57 @@ test "two commands at once act as if one ran after the other" (
 ) with scenarios {
   with_tool(() => check_concurrent(first.arguments, second.arguments))
 }
+
+// Marks a script, and checks all that's tagged and printed, and that `strip` gives it back.
+fn expect_marking(
+  rows: [Str],
+  lines: [Str],
+  tagged: [Str],
+  listed: [Str],
+  district: Str = "Gippsland",
+) {
+  original = "District: {district}\n{lines.join("\n")}\n"
+  write_file("list", "written,district,previous,next,nearby,tag,value\n{rows.join("\n")}\n")
+  write_file("a", original)
+  expect run_command("mark --list list a") == CommandResult {
+    exit_code: if listed.is_empty() { 0 } else { 1 },
+    stdout: listed.map(finding => "a:{finding}\n").join(""),
+  }
+
+  saved = read_file("a") else panic("the script is still there")
+  expect saved.split_text("<!--auto:").filter_map(tagged_words).join(", ") == tagged.join(", ")
+  expect run_command("strip a") == CommandResult {} and read_file("a") == original
+}
+
+// Shows the first tag of a text as words=value.
+fn tagged_words(text: Str) -> Text? {
+  (opening, rest) = text.cut_text(`">`)
+  "{(try rest).cut('<').0}={try opening.cut_last('"').1}"
+}
+
+test "a local row with other capitals doesn't give way to a general one" with scenarios {
+  rows = [
+    "Omeo,,,,,sub,Oh-may-oh", "OMEO,Gippsland,,,,sub,Oh-mee-oh", "McKay,,,,,plain,",
+    "Mckay,Gippsland,,,,sub,Ma-kye", "Sale,Gippsland,,,,plain,", "sale,,,,,plain,",
+    "Ouyen,Mallee,,,,sub,Oh-yen",
+  ]
+
+  with_tool(() => {
+    expect_marking(
+      rows,
+      ["Leave Omeo now.", "OMEO IS CLOSED.", "Avoid McKay.", "The sale at Sale is off."],
+      tagged: ["OMEO=Oh-mee-oh"],
+      listed: [
+        `2: ambiguous: "Omeo" has a row for this district with other capitals`,
+        `4: ambiguous: "McKay" has a row for this district with other capitals`,
+      ],
+    )
+    expect_marking(
+      rows,
+      ["Avoid Omeo, McKay and Ouyen."],
+      tagged: ["Omeo=Oh-may-oh", "Ouyen=Oh-yen"],
+      listed: [],
+      district: "Mallee",
+    )
+  })
+}
