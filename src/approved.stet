@@ -67,6 +67,10 @@ pub fn Row.is_spelled(self, spelling: Str) -> Bool {
   fits_pattern(@spelling, spelling) or fits_pattern(unicode.upper(@spelling), spelling)
 }
 
+pub fn Row.is_spelled_in_any_case(self, spelling: Str) -> Bool {
+  fits_pattern(unicode.fold_simple(@spelling), unicode.fold_simple(spelling))
+}
+
 // Returns the rows for this spelling, and for others that only differ in capitals and digits.
 pub fn ApprovedList.rows_like(self, spelling: Str) -> [Row] {
   from self
@@ -75,8 +79,7 @@ pub fn ApprovedList.rows_like(self, spelling: Str) -> [Row] {
 }
 
 pub fn ApprovedList.has_in_any_case(self, spelling: Str) -> Bool {
-  folded = unicode.fold_simple(spelling)
-  @rows_like(spelling).any(row => fits_pattern(unicode.fold_simple(row.spelling), folded))
+  @rows_like(spelling).any(row => row.is_spelled_in_any_case(spelling))
 }
 
 // False if no listed term starts with these whole tokens.

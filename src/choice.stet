@@ -1,5 +1,6 @@
 // Chooses how a term is read, from the rows of the approved list, or says why it can't.
-import ./approved { Cue, Row }
+import unicode
+import ./approved { ApprovedList, Cue, Row }
 import ./context { Context, Neighbour }
 import ./tags { Tag }
 
@@ -70,12 +71,16 @@ pub spec fn is_for_district(row: Row, key: Text) -> Bool {
   row.districts.size == 0 or row.districts.has(key)
 }
 
+spec fn is_for_context(row: Row, around: Context) -> Bool {
+  (row.previous.size == 0 or satisfies(around.previous, row.previous))
+    and (row.next.size == 0 or satisfies(around.next, row.next))
+    and (row.nearby.size == 0 or any word in around.nearby { satisfies(word, row.nearby) })
+}
+
 spec fn applies(row: Row, mention: Mention) -> Bool {
   row.is_spelled(mention.spelling)
     and is_for_district(row, mention.district.key)
-    and (row.previous.size == 0 or satisfies(mention.context.previous, row.previous))
-    and (row.next.size == 0 or satisfies(mention.context.next, row.next))
-    and (row.nearby.size == 0 or any word in mention.context.nearby { satisfies(word, row.nearby) })
+    and is_for_context(row, mention.context)
 }
 
 spec fn conditions(row: Row) -> Int {
@@ -160,4 +165,26 @@ pub fn choose(rows: [Row], mention: Mention) -> Choice {
   best = most_specific(fitting)
   first = best.first() else return :doubtful(:context)
   if best.all(row => row.tag == first.tag) { :settled(first.tag) } else { :doubtful(:conflict) }
+}
+
+// The term has a capital, and no row that names the district applies, but one would if capitals
+// didn't count.
+pub spec fn is_local_but_for_capitals(list: ApprovedList, mention: Mention) -> Bool {
+  opaque
+
+  spelling = mention.spelling
+  spelling.chars.any(unicode.is_upper)
+    and (every row in list.rows_like(spelling) {
+      if applies(row, mention) { row.districts.size == 0 }
+    })
+    and (is_listed_locally(list, spelling, mention)
+      or is_listed_locally(list, unicode.upper(spelling), mention))
+}
+
+spec fn is_listed_locally(list: ApprovedList, spelling: Str, mention: Mention) -> Bool {
+  any row in list.rows_like(spelling) {
+    row.is_spelled_in_any_case(spelling)
+      and row.districts.has(mention.district.key)
+      and is_for_context(row, mention.context)
+  }
 }

@@ -18,7 +18,10 @@ table Word     | text: Str | class: Str {
 table Term     | written: Str {
   port         | "Port"
   moe          | "Moe"
+  shouted      | "MOE"
+  lower        | "moe"
   port_moe     | "Port Moe"
+  half_shouted | "PORT Moe"
   three_words  | "Moe Port Port"
   phone        | "112"
   other_phone  | "000"
@@ -128,6 +131,17 @@ fn Case.choose(self, start: Int, end: Int) -> Outcome {
 
   if best.reading != :plain and @message[start..end].any(each => each.is_hinted) {
     return :listed("split")
+  }
+
+  has_local_row = @rows.any(row => {
+    row.names(@district)
+      and fits(row.term.written.lower_ascii(), spelling.lower_ascii())
+      and @fits_context(row.cues, start, end)
+  })
+
+  has_capital = spelling != spelling.lower_ascii()
+  if has_capital and has_local_row and not rows.any(row => row.names(@district)) {
+    return :listed("local_capitals")
   }
 
   :read(best.reading)

@@ -222,3 +222,12 @@ test "no way to mark thousands or decimals leaves an emergency number behind" {
   found = outcome("Phone lines to {number} homes")
   expect found.contains("000?") and not found.contains("triple zero")
 }
+
+test "a town never gets its general reading, however its local row was typed" {
+  town = each("Omeo", "McKay", "Émeo", "Wy Yung", "Uluṟu", "Weißdorf", "Warning")
+  local = each(town, unicode.upper(town), unicode.lower(town))
+  general = "{town},,{each("", "to")},,,{each("sub,general", "plain,")}"
+  found =
+    outcome("go to {town}", "{general}\n{local},Mallee|Gippsland,{each("", "to")},,,sub,local")
+  expect found == "{town}=local" or found.starts_with("{town}?")
+}

@@ -14,7 +14,8 @@ spec fn is_in_open_text(hint: Hint, passages: [Passage]) -> Bool {
   }
 }
 
-// The rows for the words message[start..end] give this reading, in this district and context.
+// The rows for the words message[start..end] give this reading, in this district and context, and
+// nothing puts it in doubt.
 spec fn is_settled(
   list: ApprovedList,
   district: District,
@@ -29,6 +30,7 @@ spec fn is_settled(
   spelling = spelling_of(message[start..end])
   mention = Mention { spelling, district, context: context.around(message, start, end) }
   choice.settles(list.rows_like(spelling), mention, reading)
+    and not choice.is_local_but_for_capitals(list, mention)
 }
 
 spec fn is_around(hint: Hint, message: [Token], start: Int, end: Int) -> Bool {
