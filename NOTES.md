@@ -19,6 +19,7 @@
 4. A hint that a person placed or corrected always wins.
 5. Tags never overlap.
 6. A script is never left half written.
+7. A town with a row for my district never gets the general reading just because that row was typed in capitals.
 
 ## Other rules that a user would notice
 - The longest listed term wins. If it can't be settled, a shorter one inside it isn't used instead.

@@ -47,6 +47,9 @@ The first five can hold alternatives, as in `call|dial|ring`. In `previous`, `ne
 
 If several rows apply, one that names both a district and a context wins over one that names either, which wins over one that names neither. If the winners disagree, the term is ambiguous. The order of the rows doesn't matter.
 
+A term that the rows would settle is listed as ambiguous, and gets no tag, in these cases:
+- It has a capital, and no row that names the script's district applies, but one would if its capitals were different. So a local row for OMEO keeps any general row from settling "Omeo", even a `plain` one.
+
 ## How far it's checked
 
 Proved, for every input on which the code finishes, along with the helpers that its claims call:

@@ -167,6 +167,29 @@ pub fn choose(rows: [Row], mention: Mention) -> Choice {
   if best.all(row => row.tag == first.tag) { :settled(first.tag) } else { :doubtful(:conflict) }
 }
 
+// A general row mustn't settle a term whose local row was only passed over for its capitals.
+pub fn misses_local_row(list: ApprovedList, mention: Mention) -> Bool {
+  claim result == is_local_but_for_capitals(list, mention)
+
+  spelling = mention.spelling
+  if not spelling.chars.any(unicode.is_upper) { return false }
+  if list.rows_like(spelling).any(row => fits_locally(row, mention) and row.is_spelled(spelling)) {
+    return false
+  }
+
+  // A row in capitals can have other letters, as when ß becomes SS.
+  has_local_row(list, spelling, mention) or has_local_row(list, unicode.upper(spelling), mention)
+}
+
+fn has_local_row(list: ApprovedList, spelling: Str, mention: Mention) -> Bool {
+  list.rows_like(spelling)
+    .any(row => fits_locally(row, mention) and row.is_spelled_in_any_case(spelling))
+}
+
+fn fits_locally(row: Row, mention: Mention) -> Bool {
+  row.districts.has(mention.district.key) and fits_context(row, mention.context)
+}
+
 // The term has a capital, and no row that names the district applies, but one would if capitals
 // didn't count.
 pub spec fn is_local_but_for_capitals(list: ApprovedList, mention: Mention) -> Bool {

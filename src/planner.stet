@@ -16,12 +16,14 @@ pub type Reason =
   | overlap
   | split
   | reserved_symbol
+  | local_capitals
 
 // The bytes start..end of the script, which were left as they're written.
 pub data Unresolved { start: Size, end: Size, reason: Reason }
 pub data Plan { hints: List<Hint>, unresolved: List<Unresolved> }
 
-type Verdict = leave | tag(Tag) | report(Reason)
+// A term whose tag is withheld is listed for that reason, unless it turns out to be split.
+type Verdict = leave | tag(Tag) | withhold_tag(Reason) | report(Reason)
 
 // The shortest phone numbers, such as 000, have this many digits.
 const min_phone_digits = 3
@@ -142,8 +144,10 @@ fn judge_term(
 
   match choice.choose(list.rows_like(mention.spelling), mention) {
     :settled(none) if may_be_two_names(term) => :report(:split)
+    :settled(none) if choice.misses_local_row(list, mention) => :report(:local_capitals)
     :settled(none) => :leave
     :settled(some(_)) if is_split(message, start, end) => :report(:split)
+    :settled(some(_)) if choice.misses_local_row(list, mention) => :withhold_tag(:local_capitals)
     :settled(some(tag)) => :tag(tag)
     :doubtful(:context | :other_district) if term is [only] and is_short_number(only) => :leave
     :doubtful(doubt) => :report(:doubtful(doubt))
@@ -284,10 +288,10 @@ pub fn plan(source: Script, list: ApprovedList) -> Plan {
       :leave => {}
 
       // Words on two lines may be one name that has wrapped, or two items of a list.
-      :tag(_) if words.has('<') or has_line_break(words) =>
+      :tag(_) | :withhold_tag(_) if words.has('<') or has_line_break(words) =>
         unresolved.push(Unresolved { start, end, reason: :split })
       :tag(tag) => hints.push(Hint { start, end, tag })
-      :report(reason) => unresolved.push(Unresolved { start, end, reason })
+      :withhold_tag(reason) | :report(reason) => unresolved.push(Unresolved { start, end, reason })
     }
 
     at = next

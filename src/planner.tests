@@ -231,3 +231,14 @@ test "a town never gets its general reading, however its local row was typed" {
     outcome("go to {town}", "{general}\n{local},Mallee|Gippsland,{each("", "to")},,,sub,local")
   expect found == "{town}=local" or found.starts_with("{town}?")
 }
+
+test "a local row with other capitals only counts if it would otherwise apply" {
+  expect outcome("in Omeo", "Omeo,,,,,sub,x\nOMEO,Gippsland,to,,,sub,y") == "Omeo=x"
+  expect outcome("Gate 1", "Gate #,,,,,sub,x\nGATE 2,Gippsland,,,,sub,y") == "Gate 1=x"
+  expect outcome("Gate 1", "Gate 1,,,,,sub,x\nGATE #,Gippsland,,,,sub,y") == "Gate 1?local_capitals"
+}
+
+test "a split term keeps that reason, though its local row has other capitals" {
+  term = "Wagga{each("\n", " <break/>")}Wagga"
+  expect outcome(term, "WAGGA WAGGA,Gippsland,,,,sub,x") == "{term}?split"
+}
