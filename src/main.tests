@@ -177,3 +177,29 @@ test "a local row with other capitals doesn't give way to a general one" with sc
     )
   })
 }
+
+test "an everyday word in capitals isn't taken for an abbreviation" with scenarios {
+  with_tool(
+    () => expect_marking(
+      [
+        "ACT|SES,,,,,say-as,characters",
+        "ACT,,the,,,say-as,characters",
+        "wind,,,,,phoneme,wɪnd",
+        "STOP,,,,,plain,",
+        "Watch and Act,,,,,plain,",
+      ],
+      [
+        "You are in danger. ACT NOW.",
+        "You must ACT now.",
+        "Smoke is over the ACT. Call the SES.",
+        "WATCH AND ACT. THE WIND IS RISING. STOP.",
+        "Act now, and act fast.",
+      ],
+      tagged: ["ACT=characters", "SES=characters", "WIND=wɪnd"],
+      listed: [
+        `2: ambiguous: "ACT" may be an everyday word`,
+        `3: ambiguous: "ACT" may be an everyday word`,
+      ],
+    )
+  )
+}
