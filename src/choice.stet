@@ -211,3 +211,15 @@ spec fn is_listed_locally(list: ApprovedList, spelling: Str, mention: Mention) -
       and is_for_context(row, mention.context)
   }
 }
+
+// The term and every winning row are all in capitals, and none of those rows asks for a context.
+pub spec fn is_won_by_capitals(rows: [Row], mention: Mention) -> Bool {
+  opaque
+
+  not mention.spelling.chars.any(unicode.is_lower) and every row in rows {
+    if wins(row, rows, mention) {
+      not row.spelling.chars.any(unicode.is_lower)
+        and row.previous.size + row.next.size + row.nearby.size == 0
+    }
+  }
+}

@@ -10,6 +10,7 @@ table Word     | text: Str | class: Str {
   shouted      | "MOE"     | "@name"
   lower        | "moe"     | "@word"
   call         | "call"    | "@word"
+  everyday     | "ACT"     | "@word"
   long_number  | "112"     | "@number"
   short_number | "12"      | "@number"
   stop         | "!"       | "@edge"
@@ -23,6 +24,8 @@ table Term     | written: Str {
   port_moe     | "Port Moe"
   half_shouted | "PORT Moe"
   three_words  | "Moe Port Port"
+  territory    | "ACT"
+  verb         | "act"
   phone        | "112"
   other_phone  | "000"
   three_digits | "###"
@@ -144,6 +147,11 @@ fn Case.choose(self, start: Int, end: Int) -> Outcome {
     return :listed("local_capitals")
   }
 
+  winners = rows.filter(row => row.rank() == best.rank())
+  if best.reading != :plain and winners.all(row => row.term == :territory and row.cues == :always) {
+    return :listed("everyday_word")
+  }
+
   :read(best.reading)
 }
 
@@ -213,7 +221,7 @@ fn Case.actual(self) -> (Text, List<Text>) {
 fn one_of<T: Copy>(choices: [T]) -> T { choices[Sim.below(choices.size)] }
 
 fn random_case() -> Case {
-  rows = List.filled_by(Sim.below(16), _ => Row {
+  rows = List.filled_by(Sim.below(26), _ => Row {
     term: one_of(Term.all),
     districts: one_of(Districts.all),
     cues: one_of(Cues.all),

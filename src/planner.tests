@@ -1,4 +1,5 @@
 import unicode
+import ./english
 
 const list_text = """
   written,district,previous,next,nearby,tag,value
@@ -241,4 +242,15 @@ test "a local row with other capitals only counts if it would otherwise apply" {
 test "a split term keeps that reason, though its local row has other capitals" {
   term = "Wagga{each("\n", " <break/>")}Wagga"
   expect outcome(term, "WAGGA WAGGA,Gippsland,,,,sub,x") == "{term}?split"
+}
+
+test "any everyday word in capitals needs a row with a context, or one that isn't in capitals" {
+  word = each(english.never_names.keys() + english.common_words.keys())
+  shouted = word.upper_ascii()
+  district = each("", "Gippsland")
+  bare_row = "{shouted},{district},,,,sub,x"
+  expect outcome(shouted, bare_row) == "{shouted}?everyday_word"
+  expect outcome(shouted, "{bare_row}\n{shouted},,,@edge,,sub,x") == "{shouted}=x"
+  expect outcome(shouted, "{word}|{bare_row}") == "{shouted}=x"
+  expect outcome(shouted, "{shouted},{district},,,,plain,") == ""
 }

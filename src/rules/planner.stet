@@ -31,6 +31,16 @@ spec fn is_settled(
   mention = Mention { spelling, district, context: context.around(message, start, end) }
   choice.settles(list.rows_like(spelling), mention, reading)
     and not choice.is_local_but_for_capitals(list, mention)
+    and (reading is none or not is_shouted_word(list, message[start..end], mention))
+}
+
+// The term is an everyday word, and only its capitals suggest that the winning rows are about it.
+spec fn is_shouted_word(list: ApprovedList, term: [Token], mention: Mention) -> Bool {
+  opaque
+
+  term.size == 1
+    and term[0].is_everyday()
+    and choice.is_won_by_capitals(list.rows_like(mention.spelling), mention)
 }
 
 spec fn is_around(hint: Hint, message: [Token], start: Int, end: Int) -> Bool {
