@@ -106,6 +106,28 @@ pub spec fn settles(rows: [Row], mention: Mention, reading: Tag?) -> Bool {
     })
 }
 
+fn winners(rows: [Row], mention: Mention) -> List<Row> {
+  claim every row in result { rows.has(row) and wins(row, rows, mention) }
+  claim every row in rows {
+    if wins(row, rows, mention) { result.has(row) }
+  }
+
+  claim result.is_empty() == every row in rows { not applies(row, mention) }
+
+  fitting = rows.filter(row => {
+    covers(row, mention.district)
+      and fits_context(row, mention.context)
+      and row.is_spelled(mention.spelling)
+  })
+
+  prove every row in fitting { rows.has(row) and applies(row, mention) }
+  prove every row in rows {
+    if applies(row, mention) { fitting.has(row) }
+  }
+
+  most_specific(fitting)
+}
+
 pub fn choose(rows: [Row], mention: Mention) -> Choice {
   // A term is doubtful just if the rows don't settle it.
   claim if result is :settled(reading) { settles(rows, mention, reading) }
@@ -153,16 +175,9 @@ pub fn choose(rows: [Row], mention: Mention) -> Choice {
     return :doubtful(:unlisted_district)
   }
 
-  in_district = spelled.filter(row => covers(row, mention.district))
-  if in_district.is_empty() { return :doubtful(:other_district) }
+  if not spelled.any(row => covers(row, mention.district)) { return :doubtful(:other_district) }
 
-  fitting = in_district.filter(row => fits_context(row, mention.context))
-  prove every row in fitting { rows.has(row) and applies(row, mention) }
-  prove every row in rows {
-    if applies(row, mention) { fitting.has(row) }
-  }
-
-  best = most_specific(fitting)
+  best = winners(rows, mention)
   first = best.first() else return :doubtful(:context)
   if best.all(row => row.tag == first.tag) { :settled(first.tag) } else { :doubtful(:conflict) }
 }
@@ -211,6 +226,16 @@ spec fn is_listed_locally(list: ApprovedList, spelling: Str, mention: Mention) -
       and is_for_context(row, mention.context)
   }
 }
+
+// Such rows may be for an abbreviation, as ACT is, and not for a word that's typed in capitals.
+pub fn rests_on_capitals(rows: [Row], mention: Mention) -> Bool {
+  claim result == is_won_by_capitals(rows, mention)
+
+  is_in_capitals(mention.spelling)
+    and winners(rows, mention).all(row => is_in_capitals(row.spelling) and not has_cues(row))
+}
+
+fn is_in_capitals(spelling: Str) -> Bool { not spelling.chars.any(unicode.is_lower) }
 
 // The term and every winning row are all in capitals, and none of those rows asks for a context.
 pub spec fn is_won_by_capitals(rows: [Row], mention: Mention) -> Bool {

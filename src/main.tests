@@ -141,14 +141,16 @@ fn expect_marking(
   }
 
   saved = read_file("a") else panic("the script is still there")
-  expect saved.split_text("<!--auto:").filter_map(tagged_words).join(", ") == tagged.join(", ")
+  inserted = saved.split_text("<!--auto:").list()[1..].map(tagged_words)
+  expect inserted.join(", ") == tagged.join(", ")
   expect run_command("strip a") == CommandResult {} and read_file("a") == original
 }
 
 // Shows the first tag of a text as words=value.
-fn tagged_words(text: Str) -> Text? {
-  (opening, rest) = text.cut_text(`">`)
-  "{(try rest).cut('<').0}={try opening.cut_last('"').1}"
+fn tagged_words(text: Str) -> Text {
+  (opening, some(rest)) = text.cut_text(`">`) else panic("a tag follows each comment")
+  (_, some(value)) = opening.cut_last('"') else panic("its value is in quotes")
+  "{rest.cut('<').0}={value}"
 }
 
 test "a local row with other capitals doesn't give way to a general one" with scenarios {
@@ -202,4 +204,14 @@ test "an everyday word in capitals isn't taken for an abbreviation" with scenari
       ],
     )
   )
+}
+
+test "a person's hint, or a local row that does apply, leaves nothing to list" with scenarios {
+  rows = [
+    "Omeo,,,,,sub,Oh-may-oh", "OMEO,Gippsland,,,,sub,Oh-mee-oh", "Moe,,,,,sub,Mow",
+    "MOE|Moe,Gippsland,,,,sub,Mow-ee", "ACT,,,,,say-as,characters",
+  ]
+
+  line = `<sub alias="act">ACT</sub> NOW. Leave <sub alias="Oh-mee-oh">Omeo</sub> for Moe.`
+  with_tool(() => expect_marking(rows, [line], tagged: ["Moe=Mow-ee"], listed: []))
 }

@@ -22,6 +22,7 @@ fn describe(reason: Reason) -> (Str, Str) {
     :overlap => ("ambiguous", "can be divided into listed terms in more than one way")
     :split => ("ambiguous", "is split by a tag or a line break")
     :local_capitals => ("ambiguous", "has a row for this district with other capitals")
+    :everyday_word => ("ambiguous", "may be an everyday word")
     :reserved_symbol => ("invalid", "isn't allowed in SSML, so write it as a word")
   }
 }

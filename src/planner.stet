@@ -1,5 +1,5 @@
 // Decides which words of a script get a tag, and which are listed for staff.
-import ./approved { ApprovedList, spelling_of }
+import ./approved { ApprovedList, Row, spelling_of }
 import ./characters { has_line_break }
 import ./choice { District, Doubt, Mention }
 import ./context
@@ -17,6 +17,7 @@ pub type Reason =
   | split
   | reserved_symbol
   | local_capitals
+  | everyday_word
 
 // The bytes start..end of the script, which were left as they're written.
 pub data Unresolved { start: Size, end: Size, reason: Reason }
@@ -111,6 +112,10 @@ fn may_be_two_names(term: [Token]) -> Bool {
     and not term.all(token => token.is_everyday())
 }
 
+fn may_be_everyday_word(rows: [Row], term: [Token], mention: Mention) -> Bool {
+  term is [word] and word.is_everyday() and choice.rests_on_capitals(rows, mention)
+}
+
 fn judge_term(
   list: ApprovedList,
   district: District,
@@ -142,12 +147,14 @@ fn judge_term(
     context: context.around(message, start, end),
   }
 
-  match choice.choose(list.rows_like(mention.spelling), mention) {
+  rows = list.rows_like(mention.spelling)
+  match choice.choose(rows, mention) {
     :settled(none) if may_be_two_names(term) => :report(:split)
     :settled(none) if choice.misses_local_row(list, mention) => :report(:local_capitals)
     :settled(none) => :leave
     :settled(some(_)) if is_split(message, start, end) => :report(:split)
     :settled(some(_)) if choice.misses_local_row(list, mention) => :withhold_tag(:local_capitals)
+    :settled(some(_)) if may_be_everyday_word(rows, term, mention) => :withhold_tag(:everyday_word)
     :settled(some(tag)) => :tag(tag)
     :doubtful(:context | :other_district) if term is [only] and is_short_number(only) => :leave
     :doubtful(doubt) => :report(:doubtful(doubt))

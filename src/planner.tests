@@ -254,3 +254,11 @@ test "any everyday word in capitals needs a row with a context, or one that isn'
   expect outcome(shouted, "{word}|{bare_row}") == "{shouted}=x"
   expect outcome(shouted, "{shouted},{district},,,,plain,") == ""
 }
+
+test "only the winning rows decide whether a word may be an everyday one" {
+  expect outcome("WIND", "wind,,,,,sub,x\nWIND,Gippsland,,,,sub,y") == "WIND?everyday_word"
+  expect outcome("WIND", "WIND,,,,,sub,x\nwind,Gippsland,,,,sub,y") == "WIND=y"
+  expect outcome("WIND", "WIND,,,,,sub,x\nWIND,,,,,sub,y") == "WIND?doubtful(conflict)"
+}
+
+expect outcome("ACT POLICE", "ACT POLICE,,,,,sub,x") == "ACT POLICE=x"
