@@ -215,3 +215,21 @@ test "a person's hint, or a local row that does apply, leaves nothing to list" w
   line = `<sub alias="act">ACT</sub> NOW. Leave <sub alias="Oh-mee-oh">Omeo</sub> for Moe.`
   with_tool(() => expect_marking(rows, [line], tagged: ["Moe=Mow-ee"], listed: []))
 }
+
+test "money isn't read as a distance" with scenarios {
+  rows = ["m,,@number,,,sub,metres", "$##m,,,,,say-as,currency"]
+  lines = [
+    "The damage is $5m.",
+    "The damage is A$5m.",
+    "The damage is $25m.",
+    "The river is at 5m.",
+  ]
+  listed = [
+    `2: ambiguous: "m" isn't settled by the words around it`,
+    `3: ambiguous: "m" isn't settled by the words around it`,
+  ]
+
+  with_tool(
+    () => expect_marking(rows, lines, tagged: ["$25m=currency", "m=metres"], listed: listed)
+  )
+}
