@@ -13,6 +13,7 @@ table Word     | text: Str | class: Str {
   everyday     | "ACT"     | "@word"
   long_number  | "112"     | "@number"
   short_number | "12"      | "@number"
+  money        | "$5"      | "none"
   stop         | "!"       | "@edge"
 }
 
@@ -55,6 +56,8 @@ data Case { rows: List<Row>, district: District, message: List<Use> }
 
 // What happens to the next few words: they get a reading, or are listed for a reason.
 type Outcome = read(Reading) | listed(Text)
+
+fn Word.is_number(self) -> Bool { @text.chars.any(c => c.is_digit()) }
 
 fn Row.line(self) -> Text {
   tag = if @reading == :plain { "plain," } else { "sub,{@reading.name}" }
@@ -233,7 +236,7 @@ fn random_case() -> Case {
     word = one_of(Word.all)
 
     // Two numbers in a row would be one word, which tokens.tests covers.
-    if word.class == "@number" and message.last()?.word.class == "@number" { continue }
+    if word.is_number() and message.last() is some(last) and last.word.is_number() { continue }
     message.push(Use { word, is_hinted: Sim.below(8) == 0 })
   }
 

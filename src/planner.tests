@@ -262,3 +262,28 @@ test "only the winning rows decide whether a word may be an everyday one" {
 }
 
 expect outcome("ACT POLICE", "ACT POLICE,,,,,sub,x") == "ACT POLICE=x"
+
+const any_class = "@name|@word|@number"
+
+test "no amount of money meets an @ cue, whatever comes before it and wherever a tag cuts it" {
+  before = each("", "A", "US", "(", "-", "in 2019 ")
+  amount = each("$5", "$2.5", "$.5", "$1,500", "$10 000", "$5-10", "$5-$10")
+  cut = each(0..amount.size)
+  name = each("emphasis", "w")
+  money = each("{amount}", "{amount[..cut]}<{name}>{amount[cut..]}</{name}>")
+  expect outcome("{before}{money}m", "m,,{any_class}|@edge,,,sub,x")
+    .ends_with("m?doubtful(context)")
+}
+
+test "money meets no @ cue in any column, but still meets its own text" {
+  (before, after) = each(("", ",,"), (",", ","), (",,", ""))
+  money = each("$5", "&#36;5", "$\u{200b}5")
+  message = "{money} Omeo {money}"
+  expect outcome(message, "Omeo,,{before}{any_class}{after},sub,x") == "Omeo?doubtful(context)"
+  expect outcome(message, "Omeo,,{before}$5{after},sub,x") == "Omeo=x"
+}
+
+test "a number is only money if the $ is directly before it" {
+  expect outcome("{each("$ ", "$\n", "$2, ", "$2 for ")}15 km") == "km=kilometres"
+  expect outcome("Omeo 2 $5", "Omeo,,,@number,,sub,x") == "Omeo=x"
+}
