@@ -43,7 +43,7 @@ It's a CSV file with these seven columns, and any others that you like. The rows
 | `tag` | `phoneme`, `sub` or `say-as`, or `plain` to approve the term as it's written. |
 | `value` | The IPA, the words to say, or how to read it, such as `telephone`. It's empty for `plain`. |
 
-The first five can hold alternatives, as in `call|dial|ring`. In `previous`, `next` and `nearby`, each is one word, or `@name` (a capitalised name), `@word` (any other word) or `@number`. `previous` and `next` can also ask for `@edge` (punctuation, or either end of a paragraph).
+The first five can hold alternatives, as in `call|dial|ring`. In `previous`, `next` and `nearby`, each is one word, or `@name` (a capitalised name), `@word` (any other word) or `@number`. `previous` and `next` can also ask for `@edge` (punctuation, or either end of a paragraph). A number with a `$` directly before it, as in "$5" or "A$5", meets no `@` cue, so give money its own row, such as `$#m`.
 
 If several rows apply, one that names both a district and a context wins over one that names either, which wins over one that names neither. If the winners disagree, the term is ambiguous. The order of the rows doesn't matter.
 

@@ -3,8 +3,8 @@ import unicode
 import ./approved { Class }
 import ./tokens { Kind, Token }
 
-// The text is in lower case, and is empty at the start or end of a paragraph.
-pub data Neighbour { class: Class, text: Text }
+// Money has no class. The text is in lower case, and is empty at the start or end of a paragraph.
+pub data Neighbour { class: Class?, text: Text }
 pub data Context { previous: Neighbour, next: Neighbour, nearby: List<Neighbour> }
 
 // This reaches from the number to the verb in "Call the State Emergency Service on 132 500".
@@ -18,8 +18,12 @@ table class_of(kind: Kind) -> Class {
   :symbol                 => :edge
 }
 
-fn neighbour(token: Token) -> Neighbour {
-  Neighbour { class: class_of(token.kind), text: unicode.fold_simple(token.text) }
+fn neighbour(message: [Token], at: Size) -> Neighbour {
+  token = message[at]
+  Neighbour {
+    class: if tokens.is_money(message, at) { none } else { class_of(token.kind) },
+    text: unicode.fold_simple(token.text),
+  }
 }
 
 fn continues_paragraph(message: [Token], at: Size) -> Bool {
@@ -30,6 +34,18 @@ fn continues_sentence(message: [Token], at: Size) -> Bool {
   continues_paragraph(message, at) and not message[at - 1].ends_sentence()
 }
 
+fn previous_of(message: [Token], start: Size) -> Neighbour {
+  if not continues_paragraph(message, start) { return paragraph_edge }
+
+  // The groups in "2019 $5m" are one token, which only ends in money.
+  found = neighbour(message, start - 1)
+  if found.class == :number and found.text.has('$') {
+    Neighbour { ..found, class: none }
+  } else {
+    found
+  }
+}
+
 fn next_of(message: [Token], end: Size) -> Neighbour {
   if not continues_paragraph(message, end) { return paragraph_edge }
 
@@ -37,19 +53,19 @@ fn next_of(message: [Token], end: Size) -> Neighbour {
   may_be_inside_name = message[end].text is "." | "-"
     and continues_paragraph(message, end + 1)
     and message[end + 1].kind == :name
-  neighbour(message[if may_be_inside_name { end + 1 } else { end }])
+  neighbour(message, if may_be_inside_name { end + 1 } else { end })
 }
 
 fn nearby_of(message: [Token], start: Size, end: Size) -> List<Neighbour> {
   var earlier = List<Neighbour>(), later = List<Neighbour>()
   for at in reverse 0..start {
     if earlier.size == nearby_words or not continues_sentence(message, at + 1) { break }
-    if message[at].kind != :symbol { earlier.push(neighbour(message[at])) }
+    if message[at].kind != :symbol { earlier.push(neighbour(message, at)) }
   }
 
   for at in end..message.size {
     if later.size == nearby_words or not continues_sentence(message, at) { break }
-    if message[at].kind != :symbol { later.push(neighbour(message[at])) }
+    if message[at].kind != :symbol { later.push(neighbour(message, at)) }
   }
 
   earlier.reversed() + later
@@ -57,9 +73,8 @@ fn nearby_of(message: [Token], start: Size, end: Size) -> List<Neighbour> {
 
 // Returns the context of the term message[start..end].
 pub fn around(message: [Token], start: Size, end: Size) -> Context {
-  has_previous = continues_paragraph(message, start)
   Context {
-    previous: if has_previous { neighbour(message[start - 1]) } else { paragraph_edge },
+    previous: previous_of(message, start),
     next: next_of(message, end),
     nearby: nearby_of(message, start, end),
   }

@@ -4,7 +4,7 @@ fn around_st(text: Str) -> Context {
   around(message, at, at + 1)
 }
 
-fn sides(text: Str) -> (Class, Class) {
+fn sides(text: Str) -> (Class?, Class?) {
   found = around_st(text)
   (found.previous.class, found.next.class)
 }

@@ -153,6 +153,19 @@ pub fn is_part_of_number(message: [Token], at: Size) -> Bool {
     or joined_to(message, at + 2) == at
 }
 
+// Whether this token is a number that starts straight after a $, or is the rest of such a number.
+pub fn is_money(message: [Token], at: Size) -> Bool {
+  if message[at].kind != :number { return false }
+  if message[at].text.starts_with("$") { return true }
+
+  var part = at
+  loop {
+    if message[part].gap == :nothing and message.get(part - 1)?.text == "$" { return true }
+    part = joined_to(message, part) else return false
+    if message[part].text.has('$') { return true }
+  }
+}
+
 pub spec fn are_in_order(tokens: [Token], limit: Int) -> Bool {
   (every token in tokens { token.start <= token.end <= limit })
     and every i in 1..tokens.size { tokens[i - 1].end <= tokens[i].start }
