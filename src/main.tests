@@ -233,3 +233,30 @@ test "money isn't read as a distance" with scenarios {
     () => expect_marking(rows, lines, tagged: ["$25m=currency", "m=metres"], listed: listed)
   )
 }
+
+test "the end of a number that has run into a word isn't read as a phone number" with scenarios {
+  rows = [
+    "000,,,,call,sub,triple zero",
+    "M1,,,,,plain,",
+    "###,,,km,,say-as,cardinal",
+    "04## ### ###,,,,call,say-as,telephone",
+  ]
+
+  lines = [
+    "Call if over10 000 homes are lost.",
+    "Call if over10 <emphasis>000</emphasis> homes are lost.",
+    "Avoid the M1 100 km north.",
+    "Call about the M1 0491 570 156.",
+    "On the M1, 000 is the number to call.",
+  ]
+
+  tagged = ["100=cardinal", "0491 570 156=telephone", "000=triple zero"]
+  listed = [
+    `2: unknown: "over10" isn't in the approved list`,
+    `2: ambiguous: "000" may be part of the number before it`,
+    `3: unknown: "over10" isn't in the approved list`,
+    `3: ambiguous: "000" may be part of the number before it`,
+  ]
+
+  with_tool(() => expect_marking(rows, lines, tagged, listed))
+}
