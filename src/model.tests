@@ -11,7 +11,9 @@ table Word     | text: Str | class: Str {
   lower        | "moe"     | "@word"
   call         | "call"    | "@word"
   everyday     | "ACT"     | "@word"
+  highway      | "M1"      | "@name"
   long_number  | "112"     | "@number"
+  zeros        | "000"     | "@number"
   short_number | "12"      | "@number"
   money        | "$5"      | "none"
   stop         | "!"       | "@edge"
@@ -57,7 +59,7 @@ data Case { rows: List<Row>, district: District, message: List<Use> }
 // What happens to the next few words: they get a reading, or are listed for a reason.
 type Outcome = read(Reading) | listed(Text)
 
-fn Word.is_number(self) -> Bool { @text.chars.any(c => c.is_digit()) }
+fn Word.is_number(self) -> Bool { @class == "@number" or self == :money }
 
 fn Row.line(self) -> Text {
   tag = if @reading == :plain { "plain," } else { "sub,{@reading.name}" }
@@ -155,6 +157,10 @@ fn Case.choose(self, start: Int, end: Int) -> Outcome {
     return :listed("everyday_word")
   }
 
+  if best.reading != :plain and spelling == "000" and @message.get(start - 1)?.word == :highway {
+    return :listed("part_of_number")
+  }
+
   :read(best.reading)
 }
 
@@ -177,7 +183,11 @@ fn Case.outcome(self, start: Int) -> (Outcome, Int) {
 
   if term_end == start {
     return (
-      if @message[start].word == :long_number { :listed("unknown_number") } else { :read(:plain) },
+      if @message[start].word is :long_number | :zeros {
+        :listed("unknown_number")
+      } else {
+        :read(:plain)
+      },
       end,
     )
   }
@@ -232,7 +242,7 @@ fn random_case() -> Case {
   })
 
   var message = List<Use>()
-  for _ in 0..Sim.below(20) {
+  for _ in 0..Sim.below(30) {
     word = one_of(Word.all)
 
     // Two numbers in a row would be one word, which tokens.tests covers.

@@ -287,3 +287,16 @@ test "a number is only money if the $ is directly before it" {
   expect outcome("{each("$ ", "$\n", "$2, ", "$2 for ")}15 km") == "km=kilometres"
   expect outcome("Omeo 2 $5", "Omeo,,,@number,,sub,x") == "Omeo=x"
 }
+
+test "just a group such as 000 that closely follows a word's last digit may be part of it" {
+  (word, ends_in_digit) =
+    each(("over10", true), ("M1", true), ("<w>M1</w>", true), ("M1a", false), ("over", false))
+  near = [" ", " \u{a0}\t", "\n", " \r\n ", "<break/>", " <!-- x -->\n"]
+  gap = each(near[..] + [", ", ". ", " (", "\n\n", "\n<break/>\n", "</p><p>"])
+  groups = ["000", "050", "000 000", "000,000", "000.5", "000th", "000 km"]
+  term = each(groups[..] + ["100", "00", "0000", "00 000", "0.00", "-000", "0491 570 156"])
+  found = outcome("<p>{word}{gap}{term}</p>", "{term},,,,,sub,x").split_text(", ")
+  may_be_part = ends_in_digit and near.has(gap) and groups.has(term)
+  expect found.has("{term}?part_of_number") == may_be_part
+  expect found.has("{term}=x") == not may_be_part
+}

@@ -25,6 +25,8 @@ pub data Token {
 
 pub fn Token.ends_sentence(self) -> Bool { @text is "." | "!" | "?" }
 
+pub fn Token.ends_in_digit(self) -> Bool { @text.chars.last() is some(c) and unicode.is_digit(c) }
+
 // SSML only allows these two if they're escaped, which takes more than one byte.
 pub fn Token.is_bare(self) -> Bool { @text is "&" | "<" and @end == @start + 1 }
 

@@ -32,6 +32,22 @@ spec fn is_settled(
   choice.settles(list.rows_like(spelling), mention, reading)
     and not choice.is_local_but_for_capitals(list, mention)
     and (reading is none or not is_shouted_word(list, message[start..end], mention))
+    and (reading is none or not is_group_after_digit(message, start))
+}
+
+// The token starts with just three digits, the first being 0, and the one before it in its
+// paragraph ends in a digit.
+spec fn is_group_after_digit(message: [Token], at: Int) -> Bool {
+  opaque
+
+  if not (0 < at < message.size) or message[at].gap == :blank_line { return false }
+  text = message[at].text.bytes
+  message[at - 1].ends_in_digit()
+    and text.size >= 3
+    and text[0] == '0'
+    and text[1].is_digit()
+    and text[2].is_digit()
+    and (text.size == 3 or not text[3].is_digit())
 }
 
 // The term is an everyday word, and only its capitals suggest that the winning rows are about it.
