@@ -15,7 +15,7 @@
 ## Rules that must always hold
 1. Removing the inserted tags gives back my message exactly.
 2. Every inserted pronunciation comes from the approved list, and never from another district's row.
-3. A name that the list doesn't settle is never guessed. It's left as written, and listed for staff.
+3. A name that the list doesn't settle is never guessed. Whatever the rules leave unsettled is listed for staff, and gets no tag.
 4. A hint that a person placed or corrected always wins.
 5. Tags never overlap.
 6. A script is never left half written.
@@ -29,8 +29,8 @@
 - A possessive, such as "Moe's", is a word of its own, and needs its own row.
 - Groups of digits with only spaces or tags between them are one number, so "10 000" never contains 000. A number also keeps its sign and inner punctuation, as in ".5" and "5-10". If a hint covers only part of a number, or a tag comes beside its sign or punctuation, a part that would get a tag is listed instead.
 - A number after a `$` is still money if a tag comes between them or cuts the number, but not if a space comes between them. A cue that spells it out, such as `$5`, still matches it.
-- A tag or a comment ends a word, so `Moe<break/>Sale` is two names. A `<p>` or an `<s>` also ends the words around a term, as a blank line does.
-- A number of one or two digits that no row fits is left alone, and isn't listed. A longer one is listed, unless it's an ordinal, such as 100th. A word that has a digit in it, such as "M1" or "call000", counts as a name, and a number after it stands alone, as in "M1 5 km".
+- A tag or a comment ends a word, so `Moe<break/>Sale` is two names. A `<p>` or an `<s>` also ends a paragraph, and so the words around a term, as a blank line does.
+- A number of one or two digits that no row fits is left alone, and isn't listed. A longer one is listed, unless it's an ordinal, such as 100th. A word that has a digit in it, such as "M1" or "call000", counts as a name.
 - If a full stop or a hyphen and then a name follow a term, as in "St. Kilda", that name is its `next` word.
 - If no row names a script's district, it may be misspelled, so every term that has a row for any district is listed and not tagged. Districts are compared without regard to capitals or spacing.
 - A bare `&` or `<` is listed, since SSML doesn't allow it, and escaping it would change the message. That holds inside a person's hint too, and a listed term that has one, such as "A&E", gets no tag.

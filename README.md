@@ -50,6 +50,7 @@ If several rows apply, one that names both a district and a context wins over on
 A term that the rows would settle is listed as ambiguous, and gets no tag, in these cases:
 - It has a capital, and no row that names the script's district applies, but one would if its capitals were different. So a local row for OMEO keeps any general row from settling "Omeo", even a `plain` one.
 - It's an everyday word that's typed all in capitals, and every winning row gives it a tag, is itself all in capitals and asks for no context. So a row for ACT doesn't spell out "ACT NOW", but one for ACT after "the" tags it there, and a row for wind tags WIND.
+- It would get a tag, starts with exactly three digits of which the first is 0, and follows a word that ends in a digit, with only spaces, tags or one line break between them in the same paragraph, as in "over10 000". Any other number there stands alone, so the 500 of "over10 500" can get a tag, as the 100 of "M1 100 km" does.
 
 ## How far it's checked
 

@@ -260,3 +260,23 @@ test "the end of a number that has run into a word isn't read as a phone number"
 
   with_tool(() => expect_marking(rows, lines, tagged, listed))
 }
+
+test "a term that the rows don't settle keeps that reason" with scenarios {
+  rows = [
+    "Omeo,,,,,sub,Oh-may-oh",
+    "Omeo,,,,,sub,Om-ee-oh",
+    "OMEO,Gippsland,,,,sub,Oh-mee-oh",
+    "DARGO,Gippsland,,,,sub,Dar-go",
+    "000,,,,call,sub,triple zero",
+  ]
+
+  lines = ["Leave Omeo now.", "Leave Dargo now.", "There are over10 000 homes."]
+  listed = [
+    `2: ambiguous: "Omeo" fits rows that disagree`,
+    `3: unknown: "Dargo" is only listed with other capitals`,
+    `4: unknown: "over10" isn't in the approved list`,
+    `4: ambiguous: "000" isn't settled by the words around it`,
+  ]
+
+  with_tool(() => expect_marking(rows, lines, [], listed))
+}

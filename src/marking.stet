@@ -23,6 +23,7 @@ fn describe(reason: Reason) -> (Str, Str) {
     :split => ("ambiguous", "is split by a tag or a line break")
     :local_capitals => ("ambiguous", "has a row for this district with other capitals")
     :everyday_word => ("ambiguous", "may be an everyday word")
+    :part_of_number => ("ambiguous", "may be part of the number before it")
     :reserved_symbol => ("invalid", "isn't allowed in SSML, so write it as a word")
   }
 }

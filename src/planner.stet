@@ -18,6 +18,7 @@ pub type Reason =
   | reserved_symbol
   | local_capitals
   | everyday_word
+  | part_of_number
 
 // The bytes start..end of the script, which were left as they're written.
 pub data Unresolved { start: Size, end: Size, reason: Reason }
@@ -28,6 +29,8 @@ type Verdict = leave | tag(Tag) | withhold_tag(Reason) | report(Reason)
 
 // The shortest phone numbers, such as 000, have this many digits.
 const min_phone_digits = 3
+
+const digits = ascii_set("0123456789")
 
 fn is_short_number(token: Token) -> Bool {
   token.kind == :number and token.text.bytes.count(byte => byte.is_digit()) < min_phone_digits
@@ -116,6 +119,16 @@ fn may_be_everyday_word(rows: [Row], term: [Token], mention: Mention) -> Bool {
   term is [word] and word.is_everyday() and choice.rests_on_capitals(rows, mention)
 }
 
+// The 000 of "over10 000" may be thousands, while the 100 of "M1 100 km" stands alone.
+fn may_continue_number(message: [Token], at: Size) -> Bool {
+  group = message[at].text.bytes
+  message.get(at - 1) is some(previous)
+    and previous.ends_in_digit()
+    and message[at].gap != :blank_line
+    and group.starts_with("0")
+    and group.skip(0, digits) == 3
+}
+
 fn judge_term(
   list: ApprovedList,
   district: District,
@@ -155,6 +168,7 @@ fn judge_term(
     :settled(some(_)) if is_split(message, start, end) => :report(:split)
     :settled(some(_)) if choice.misses_local_row(list, mention) => :withhold_tag(:local_capitals)
     :settled(some(_)) if may_be_everyday_word(rows, term, mention) => :withhold_tag(:everyday_word)
+    :settled(some(_)) if may_continue_number(message, start) => :withhold_tag(:part_of_number)
     :settled(some(tag)) => :tag(tag)
     :doubtful(:context | :other_district) if term is [only] and is_short_number(only) => :leave
     :doubtful(doubt) => :report(:doubtful(doubt))

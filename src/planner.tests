@@ -294,9 +294,20 @@ test "just a group such as 000 that closely follows a word's last digit may be p
   near = [" ", " \u{a0}\t", "\n", " \r\n ", "<break/>", " <!-- x -->\n"]
   gap = each(near[..] + [", ", ". ", " (", "\n\n", "\n<break/>\n", "</p><p>"])
   groups = ["000", "050", "000 000", "000,000", "000.5", "000th", "000 km"]
-  term = each(groups[..] + ["100", "00", "0000", "00 000", "0.00", "-000", "0491 570 156"])
-  found = outcome("<p>{word}{gap}{term}</p>", "{term},,,,,sub,x").split_text(", ")
+  term = each(groups[..] + ["100", "00", "0000", "00 000", "0.00", "(000)", "0491 570 156"])
+  found = outcome("<p>{word}{gap}{term}</p>", "\"{term}\",,,,,sub,x").split_text(", ")
   may_be_part = ends_in_digit and near.has(gap) and groups.has(term)
   expect found.has("{term}?part_of_number") == may_be_part
   expect found.has("{term}=x") == not may_be_part
+}
+
+test "a sign parts a group from the word before it" {
+  expect outcome("<w>M1</w>{each(" ", "\n")}-000", "-000,,,,,sub,x") == "-000=x"
+}
+
+test "a group after a digit keeps any earlier reason, and a plain one is left alone" {
+  expect outcome("<w>M1</w> 000\n000", "000 000,,,,,sub,x") == "000\n000?split"
+  expect outcome("<w>M1</w> 000 Gate", "000 Gate,,,,,sub,x\n000 GATE,Gippsland,,,,sub,y")
+    == "000 Gate?local_capitals"
+  expect outcome("<w>M1</w> 050", "050,,,,,plain,") == ""
 }
