@@ -52,12 +52,18 @@ fn mark_file(path: Path, list: ApprovedList, is_dry_run: Bool) -> List<Finding> 
   findings
 }
 
+fn finding_line(file: cli.File, finding: Finding) -> Text {
+  printf.replace_control_chars("{file.text()}:{finding.line}: {finding.message()}") + "\n"
+}
+
 // Other ways to print would end the run at a closed pipe, and leave later scripts unmarked.
 fn print_findings(file: cli.File, findings: [Finding]) {
-  for finding in findings {
-    line = printf.replace_control_chars("{file.text()}:{finding.line}: {finding.message()}")
-    io.write_stdout("{line}\n")
+  // Every finding is printed, once and in order.
+  claim if succeeds {
+    io.printed() == findings.flat_map(finding => finding_line(file, finding).bytes)
   }
+
+  for finding in findings { io.write_stdout(finding_line(file, finding)) }
 }
 
 fn mark_script(file: cli.File, list: ApprovedList, is_dry_run: Bool) -> u8 {

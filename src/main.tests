@@ -280,3 +280,22 @@ test "a term that the rows don't settle keeps that reason" with scenarios {
 
   with_tool(() => expect_marking(rows, lines, [], listed))
 }
+
+test "every finding is printed" with scenarios {
+  towns = """
+    Sarsfield Bruthen Ensay Benambra Dargo Orbost Marlo Genoa Metung Lindenow Stratford Maffra
+    Heyfield Licola Walhalla Erica Yarram Toora Foster Mirboo Boolarra Yinnar Rosedale Seaspray
+    Briagolong
+    """.words()
+    .list()
+  lines = towns.map(town => "Leave {town} now.")
+  listed = List.filled_by(25, at => "{at + 2}: unknown: \"{towns[at]}\" isn't in the approved list")
+  with_tool(
+    () => expect_marking(
+      ["Moe,Gippsland,,,,sub,Mow-ee"],
+      lines.map(each => each[..]),
+      [],
+      listed.map(each => each[..]),
+    )
+  )
+}

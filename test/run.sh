@@ -48,8 +48,21 @@ if [ -w /dev/full ]; then
   expect_text err 'output was lost'
 fi
 
-# A reader that stops early doesn't hold up the next script. These findings overfill a pipe.
+# Every finding of every script is printed, however many there are and however alike.
 { echo 'District: Gippsland'; seq 50000 | sed 's/.*/Omeo/'; } > unknown
+seq 2 50001 | sed "s/.*/unknown:&: unknown: \"Omeo\" isn't in the approved list/" > expected
+for n in $(seq 100 399); do
+  printf 'District: Gippsland\nOmeo, Omeo\n' > "short$n"
+  finding="short$n:2: unknown: \"Omeo\" isn't in the approved list"
+  printf '%s\n' "$finding" "$finding" >> expected
+done
+
+for dry_run in --dry-run ''; do
+  expect_exit 1 "$PROGRAM" mark --list "$example/list.csv" $dry_run unknown short*
+  cmp expected out
+done
+
+# A reader that stops early doesn't hold up the next script. These findings overfill a pipe.
 cp "$example/flood.txt" next
 { "$PROGRAM" mark --list "$example/list.csv" unknown next 2> err || echo $? > code; } | head -1 > out
 cmp flood.txt next
