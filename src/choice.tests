@@ -64,3 +64,13 @@ test "the order of the rows never matters" (rows: List<(Bool, Bool, Bool)>) {
   expect reading(forward, "west", "in Albany Creek")
     == reading(forward.reversed(), "west", "in Albany Creek")
 }
+
+test "a cue in any column matches whatever its capitals, for every letter that has them" {
+  chars = unicode.case_pairs().map(code => Char.of(u32(code)) else panic("it's a code point"))
+  for pair in chars.chunks(2) {
+    if not pair.all(unicode.is_letter) { continue }
+    (cue, word) = ("{pair[0]}{pair[1]}", "{pair[1]}{pair[0]}")
+    row = "St,,{cue},{cue},{cue},sub,{cue}"
+    expect reading([row], "east", "{word} St {word}") == cue
+  }
+}

@@ -19,6 +19,9 @@ table class_of(kind: Kind) -> Class {
 }
 
 fn neighbour(message: [Token], at: Size) -> Neighbour {
+  // Capitals are folded just as a cue's are, in any alphabet.
+  claim result.text == unicode.fold_simple(message[at].text)
+
   token = message[at]
   Neighbour {
     class: if tokens.is_money(message, at) { none } else { class_of(token.kind) },

@@ -299,3 +299,9 @@ test "every finding is printed" with scenarios {
     )
   )
 }
+
+test "a cue with an accent matches in capitals" with scenarios {
+  rows = ["Café,,,,,plain,", "St,,café,,,sub,Street"]
+  lines = ["CAFÉ ST IS CLOSED.", "Café St is closed."]
+  with_tool(() => expect_marking(rows, lines, tagged: ["ST=Street", "St=Street"], listed: []))
+}
