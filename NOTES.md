@@ -1,16 +1,9 @@
 # Notes
 
 ## Open questions for the owner
-- **Does the phone system read SSML?** SPEC.md only says "speech tags". The program writes SSML's `phoneme` (in IPA), `sub` and `say-as`, each after an XML comment that tells it from a person's tag. No real speech engine has been tried.
-- **Does "in place" mean that the script's file is rewritten?** It's taken to.
-- **What do the real scripts and list look like?** SPEC.md gives no formats. A script is taken to be a text file whose first line names one district, and the list to be a CSV file.
-- **Should a script with unresolved names still be marked?** It is, since a warning may not be able to wait. Those names are left as written, and the exit code is 1.
-- **Is changing just the words inside an inserted tag a correction?** It's taken not to be, so that replacing Moe with Sale doesn't keep Moe's pronunciation. But someone who stretches or copies a tag over other words has to delete its comment too, or the next run removes it.
-- **Should an unlisted name in lower case be noticed?** It isn't, so "leave mallacoota now" exits with 0. Nor is a name that's an everyday word, at the start of a sentence or in capitals, as in "MT WARNING". Noticing more needs a full dictionary, or would list many ordinary words.
-- **Are scripts ever typed all in capitals?** Capitals can't tell a name from a word there, so a row for ACT that asks for no context also tags "ACT NOW". The alternative is to list such words for staff.
-- **Is there a fixed list of districts?** Without one, a slip in the approved list isn't noticed. If a local row says "Gipsland" or "Gippsland, Mallee", or spells Omeo as OMEO, then Gippsland's Omeo gets the general row's reading, if there is one. A list of districts would catch the first two, and the third could be listed as ambiguous.
-- **Should `@number` cover money?** It does, so the sample's row for m reads "$5m" as metres, unless "$#m" has its own row. Its `nearby` cue is loose too: "Call if 112 homes are lost" gets a phone number. Rows are followed as they were approved.
-- **Should the tool check that a script is valid SSML?** It only finds a bare `&` or `<` in the words, and tags that don't nest. A control character, or an `&` in a person's attribute, goes through, though a speech engine may refuse it.
+- **Should a `plain` row still settle the 000 of "over10 000"?** It does, since no tag is added, and the words are read as they were typed.
+- **Should a local row with other capitals count when the script's district is misspelled?** It doesn't, since the row doesn't name that district. With a general row for Omeo and a Gippsland row for OMEO, a script for "Gipsland" gets the general reading.
+- **Should a local row for several everyday words be noticed with other capitals?** It isn't, unless another row matches the whole name. With just a row for WIND CREEK, the two words of "Wind Creek" are judged separately, and general rows can settle each.
 
 ## Rules that must always hold
 1. Removing the inserted tags gives back my message exactly.
@@ -32,6 +25,8 @@
 - A tag or a comment ends a word, so `Moe<break/>Sale` is two names. A `<p>` or an `<s>` also ends a paragraph, and so the words around a term, as a blank line does.
 - A number of one or two digits that no row fits is left alone, and isn't listed. A longer one is listed, unless it's an ordinal, such as 100th. A word that has a digit in it, such as "M1" or "call000", counts as a name.
 - If a full stop or a hyphen and then a name follow a term, as in "St. Kilda", that name is its `next` word.
+- A cue matches whatever its capitals, in any alphabet. It's compared letter for letter, so ß doesn't match SS.
+- A term that has a reason to be listed, such as being split, keeps it. The three cases in which README.md lists a term that the rows would settle come after that, in README.md's order.
 - If no row names a script's district, it may be misspelled, so every term that has a row for any district is listed and not tagged. Districts are compared without regard to capitals or spacing.
 - A bare `&` or `<` is listed, since SSML doesn't allow it, and escaping it would change the message. That holds inside a person's hint too, and a listed term that has one, such as "A&E", gets no tag.
 - An escaped character, such as `&amp;` or `&#160;`, counts as the one that it stands for, so a row for "A&E" matches `A&amp;E`. SSML doesn't have HTML's names, so the `&` of `&nbsp;` is bare.

@@ -28,7 +28,7 @@ A script is UTF-8 text. Its first line names the district, as in `District: Gipp
 
 The comment holds a checksum of the opening tag. If you write a tag yourself, correct an inserted one or delete its comment, the tag is yours, and neither command will change it.
 
-Unknown names are found by their capitals. An everyday word (src/english.stet) isn't listed if it starts a sentence or a line, or is all in capitals. An unlisted name that's typed in lower case isn't noticed.
+Unknown names are found by their capitals. An everyday word (src/english.stet) isn't listed if it starts a sentence or a line, or is all in capitals.
 
 ## The approved list
 
@@ -51,6 +51,15 @@ A term that the rows would settle is listed as ambiguous, and gets no tag, in th
 - It has a capital, and no row that names the script's district applies, but one would if its capitals were different. So a local row for OMEO keeps any general row from settling "Omeo", even a `plain` one.
 - It's an everyday word that's typed all in capitals, and every winning row gives it a tag, is itself all in capitals and asks for no context. So a row for ACT doesn't spell out "ACT NOW", but one for ACT after "the" tags it there, and a row for wind tags WIND.
 - It would get a tag, starts with exactly three digits of which the first is 0, and follows a word that ends in a digit, with only spaces, tags or one line break between them in the same paragraph, as in "over10 000". Any other number there stands alone, so the 500 of "over10 500" can get a tag, as the 100 of "M1 100 km" does.
+
+## Limits
+
+- Changing only the words inside an inserted tag isn't a correction, so the next run removes that tag. To keep it, delete its comment.
+- An unlisted name that's in lower case, or looks like an everyday word, may go unnoticed.
+- There's no fixed list of districts, so a row's misspelled district goes unnoticed.
+- `nearby` is followed as it was approved, so the sample list finds a phone number in "Call if 112 homes are lost".
+- This isn't a full check of SSML, and no speech engine has been tried.
+- A run of many thousands of symbols can be slow.
 
 ## How far it's checked
 
