@@ -68,13 +68,15 @@ Proved, for every input on which the code finishes, along with the helpers that 
 | Rule | What's proved | Where the proof stops, and tests take over |
 |-|-|-|
 | The message comes back | Removing the inserted tags from a marked message gives back the original, byte for byte, less any tags from an earlier run. | That a tag which a person has corrected isn't taken for an inserted one. |
-| Readings are approved, and never guessed | A tag's reading comes from a row for the term inside it, the script's district and the words around it. The most specific of the rows that apply all agree on it. If no row names the district, a term that has a local row gets no tag. | Reading the list and the `District:` line, comparing spellings and district names, and finding each term, its rows and the words around it. |
-| What isn't settled is listed | Outside people's hints, every name and every number of three digits or more is tagged, approved as it's written, or listed. What's listed gets no tag. A bare `&` or `<` is listed, even in a hint. | Where a word ends, which words are names or numbers, and which `&` is bare. Printing the list, with each entry's line, words and reason. That nothing is listed without cause. |
-| What's settled is tagged | A term for which the rows settle a tag gets it, unless it shares words with a longer or overlapping term, is hinted, holds a bare `&` or `<`, or is split by a tag or a line break. | Finding the terms, as above, and noticing a line break, or that a tag has cut a number. |
+| Readings are approved, and never guessed | A tag's reading comes from a row for the term inside it, the script's district and the words around it. The most specific of the rows that apply all agree on it. If no row names the district, a term that has a local row gets no tag. | Reading the list and the `District:` line, comparing spellings and district names, and finding each term, its rows and the words around it, including which numbers are money. That a cue matches whatever its capitals. |
+| A doubtful match gets no tag | No tag is given in the three cases above: a local row with other capitals, an everyday word in capitals, and a group such as 000 after a digit. In the first, a `plain` row doesn't approve the term either. | Finding the rows with other capitals, which words are everyday or end in a digit, and where a paragraph ends. Which reason is given. |
+| What isn't settled is listed | Outside people's hints, every name and every number of three digits or more is tagged, approved as it's written, or listed. What's listed gets no tag. A bare `&` or `<` is listed, even in a hint. | Where a word ends, which words are names or numbers, and which `&` is bare. Each entry's line, words and reason. That nothing is listed without cause. |
+| What's settled is tagged | A term for which the rows settle a tag gets it, unless it shares words with a longer or overlapping term, is hinted, holds a bare `&` or `<`, is split by a tag or a line break, or is one of the three cases above. | Finding the terms, as above, and noticing a line break, or that a tag has cut a number. |
 | No words are overlooked | Every ASCII letter, digit and symbol of the message that's outside a tag or a comment is in one of the words that are judged, unless it's part of an escape for some other character, such as `&#160;`. Apart from numbers, each word is judged by its own text. | Other characters, the text of a number, reading escapes, and treating the ways to type an accent, an apostrophe or a hyphen alike. |
 | A person's hint wins | Nothing is inserted in a tag, in a comment, or at any depth inside a `phoneme`, `sub`, `say-as`, `w`, `token`, `lang`, `lookup`, `desc` or `metadata`. | Finding where each tag or comment starts and ends, its name, and whether it opens or closes. |
 | Tags never overlap | The chosen tags don't overlap each other, or hold any part of a person's tag. Just those tags are put in the message, each around its own words and with its own value. | How each element is spelled in SSML, refusing people's tags that overlap, and that the marked message is what's saved. |
 | A script is never half written | Files are only written by the library call that replaces one whole, and a dry run never makes that call. | That a script survives a crash, a power cut or two runs at once. |
+| Every finding is printed | Unless a script ends in an error, each finding that marking its file returned is printed, once and in order. | That marking the file passes on all of its findings, and what each line says. |
 | Exit code 0 means that all is settled | A script only counts as settled if marking its file returned nothing to list, and `mark`'s code is no lower than that of any script that it tried. | That it tries every script, passes on each one's findings, and exits with that code. |
 
 Tests also compare marking with a slow model of these rules (src/model.tests) on generated lists and messages, try damaged input, and mark a script with a list of 400,000 names.
