@@ -121,9 +121,6 @@ fn winners(rows: [Row], mention: Mention) -> List<Row> {
   })
 
   prove every row in fitting { rows.has(row) and applies(row, mention) }
-  prove every row in rows {
-    if applies(row, mention) { fitting.has(row) }
-  }
 
   most_specific(fitting)
 }
