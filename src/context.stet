@@ -18,13 +18,12 @@ table class_of(kind: Kind) -> Class {
   :symbol                 => :edge
 }
 
-fn neighbour(message: [Token], at: Size) -> Neighbour {
+fn neighbour(token: Token) -> Neighbour {
   // Capitals are folded just as a cue's are, in any alphabet.
-  claim result.text == unicode.fold_simple(message[at].text)
+  claim result.text == unicode.fold_simple(token.text)
 
-  token = message[at]
   Neighbour {
-    class: if tokens.is_money(message, at) { none } else { class_of(token.kind) },
+    class: if token.is_money() { none } else { class_of(token.kind) },
     text: unicode.fold_simple(token.text),
   }
 }
@@ -41,7 +40,7 @@ fn previous_of(message: [Token], start: Size) -> Neighbour {
   if not continues_paragraph(message, start) { return paragraph_edge }
 
   // The groups in "2019 $5m" are one token, which only ends in money.
-  found = neighbour(message, start - 1)
+  found = neighbour(message[start - 1])
   if found.class == :number and found.text.has('$') {
     Neighbour { ..found, class: none }
   } else {
@@ -56,19 +55,19 @@ fn next_of(message: [Token], end: Size) -> Neighbour {
   may_be_inside_name = message[end].text is "." | "-"
     and continues_paragraph(message, end + 1)
     and message[end + 1].kind == :name
-  neighbour(message, if may_be_inside_name { end + 1 } else { end })
+  neighbour(message[if may_be_inside_name { end + 1 } else { end }])
 }
 
 fn nearby_of(message: [Token], start: Size, end: Size) -> List<Neighbour> {
   var earlier = List<Neighbour>(), later = List<Neighbour>()
   for at in reverse 0..start {
     if earlier.size == nearby_words or not continues_sentence(message, at + 1) { break }
-    if message[at].kind != :symbol { earlier.push(neighbour(message, at)) }
+    if message[at].kind != :symbol { earlier.push(neighbour(message[at])) }
   }
 
   for at in end..message.size {
     if later.size == nearby_words or not continues_sentence(message, at) { break }
-    if message[at].kind != :symbol { later.push(neighbour(message, at)) }
+    if message[at].kind != :symbol { later.push(neighbour(message[at])) }
   }
 
   earlier.reversed() + later

@@ -21,7 +21,10 @@ pub data Token {
   kind: Kind,
   gap: Gap,
   is_hinted: Bool,
+  has_dollar: Bool = false,  // A $ leads it, or leads a number that it's the rest of.
 }
+
+pub fn Token.is_money(self) -> Bool { @kind == :number and @has_dollar }
 
 pub fn Token.ends_sentence(self) -> Bool { @text is "." | "!" | "?" }
 
@@ -124,7 +127,9 @@ fn add_token(edit tokens: List<Token>, take token: Token) {
     }
   }
 
+  at = tokens.size
   tokens.push(token)
+  tokens[at].has_dollar = starts_at_dollar(tokens, at)
 }
 
 // Returns the token that the number at this index would be part of, if no tag came between them.
@@ -155,17 +160,12 @@ pub fn is_part_of_number(message: [Token], at: Size) -> Bool {
     or joined_to(message, at + 2) == at
 }
 
-// Whether this token is a number that starts straight after a $, or is the rest of such a number.
-pub fn is_money(message: [Token], at: Size) -> Bool {
-  if message[at].kind != :number { return false }
-  if message[at].text.starts_with("$") { return true }
-
-  var part = at
-  loop {
-    if message[part].gap == :nothing and message.get(part - 1)?.text == "$" { return true }
-    part = joined_to(message, part) else return false
-    if message[part].text.has('$') { return true }
-  }
+fn starts_at_dollar(message: [Token], at: Size) -> Bool {
+  token = message[at]
+  token.text.starts_with("$")
+    or (token.gap == :nothing and message.get(at - 1)?.text == "$")
+    or (joined_to(message, at) is some(part)
+      and (message[part].has_dollar or message[part].text.has('$')))
 }
 
 pub spec fn are_in_order(tokens: [Token], limit: Int) -> Bool {
