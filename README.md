@@ -76,7 +76,7 @@ Proved, for every input on which the code finishes, along with the helpers that 
 | A person's hint wins | Nothing is inserted in a tag, in a comment, or at any depth inside a `phoneme`, `sub`, `say-as`, `w`, `token`, `lang`, `lookup`, `desc` or `metadata`. | Finding where each tag or comment starts and ends, its name, and whether it opens or closes. |
 | Tags never overlap | The chosen tags don't overlap each other, or hold any part of a person's tag. Just those tags are put in the message, each around its own words and with its own value. | How each element is spelled in SSML, refusing people's tags that overlap, and that the marked message is what's saved. |
 | A script is never half written | Files are only written by the library call that replaces one whole, and a dry run never makes that call. | That a script survives a crash, a power cut or two runs at once. |
-| Every finding is printed | Unless a script ends in an error, each finding that marking its file returned is printed, once and in order. | That marking the file passes on all of its findings, and what each line says. |
+| Every finding is printed | Unless an error is reported, each finding that marking a file returned is printed, once and in order. | That marking the file passes on all of its findings, and what each line says. |
 | Exit code 0 means that all is settled | A script only counts as settled if marking its file returned nothing to list, and `mark`'s code is no lower than that of any script that it tried. | That it tries every script, passes on each one's findings, and exits with that code. |
 
 Tests also compare marking with a slow model of these rules (src/model.tests) on generated lists and messages, try damaged input, and mark a script with a list of 400,000 names.
