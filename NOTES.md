@@ -1,18 +1,20 @@
 # Notes
 
 ## Open questions for the owner
-- **Should a `plain` row still settle the 000 of "over10 000"?** It does, since no tag is added, and the words are read as they were typed.
-- **Should a local row with other capitals count when the script's district is misspelled?** It doesn't, since the row doesn't name that district. With a general row for Omeo and a Gippsland row for OMEO, a script for "Gipsland" gets the general reading.
-- **Should a local row for several everyday words be noticed with other capitals?** It isn't, unless another row matches the whole name. With just a row for WIND CREEK, the two words of "Wind Creek" are judged separately, and general rows can settle each.
+- **Should another district's row for several everyday words be noticed with other capitals?** It is, as its row for any other name would be. With a Gippsland row for WIND CREEK, "Wind Creek" is listed in a Mallee script too. A row that names no district isn't noticed in this way, so one for "Watch and Act" doesn't list "Watch and act".
+- **Should `{n}` match the 5 of "A$5"?** It does, just as `#` does, since a `$` that follows a letter is a symbol of its own. A row for `A${n}` takes the whole amount.
+- **May a value put a slot's digits beside other digits?** It may, so `{n}k` can be read as `{n}000`. The rule against a slot beside a digit, a `#` or another slot is only applied to `written`.
 
 ## Rules that must always hold
-1. Removing the inserted tags gives back my message exactly.
+1. Removing the inserted tags, formats and all, gives back my message exactly.
 2. Every inserted pronunciation comes from the approved list, and never from another district's row.
 3. A name that the list doesn't settle is never guessed. Whatever the rules leave unsettled is listed for staff, and gets no tag.
 4. A hint that a person placed or corrected always wins.
 5. Tags never overlap.
 6. A script is never left half written.
 7. A town with a row for my district never gets the general reading just because that row was typed in capitals.
+8. A filled reading is the approved value with every slot's own digits from inside that tag. No number is dropped, altered or taken from elsewhere.
+9. The readings printed are exactly the tags inserted.
 
 ## Other rules that a user would notice
 - The longest listed term wins. If it can't be settled, a shorter one inside it isn't used instead.
@@ -27,12 +29,14 @@
 - If a full stop or a hyphen and then a name follow a term, as in "St. Kilda", that name is its `next` word.
 - A cue matches whatever its capitals, in any alphabet. It's compared letter for letter, so ß doesn't match SS.
 - A term that has a reason to be listed, such as being split, keeps it. The three cases in which README.md lists a term that the rows would settle come after that, in README.md's order.
-- If no row names a script's district, it may be misspelled, so every term that has a row for any district is listed and not tagged. Districts are compared without regard to capitals or spacing.
+- If no row names a script's district, it may be misspelled, so every term that has a row for any district is listed and not tagged, whatever context that row asks for. If the term has a capital, a row with other capitals counts too, though any other reason to list the term comes first. Districts are compared without regard to capitals or spacing.
+- Everyday words aren't taken for a listed term that has other capitals, unless there are several, they have a capital, and the row names a district. So a local row for WIND CREEK lists "Wind Creek", but not "wind creek".
 - A bare `&` or `<` is listed, since SSML doesn't allow it, and escaping it would change the message. That holds inside a person's hint too, and a listed term that has one, such as "A&E", gets no tag.
 - An escaped character, such as `&amp;` or `&#160;`, counts as the one that it stands for, so a row for "A&E" matches `A&amp;E`. SSML doesn't have HTML's names, so the `&` of `&nbsp;` is bare.
 - Invisible characters, such as a soft hyphen or a zero-width space, are ignored in a message and in the list's terms. An en dash, a minus sign and any kind of hyphen all count as `-`. A lone CR, or a word processor's line or page break, counts as a line break, though line numbers only count LFs.
+- Those rules for escapes, invisible characters and hyphens hold for a slot in `written` too, so `{n:1–12}` may have an en dash, and `&#123;` is a brace.
 - Words inside a person's `w`, `token`, `lang` or `lookup` tag count as hinted too, and so do those in a `desc` or `metadata`, which aren't spoken. Words inside other tags, such as `emphasis`, are marked as usual.
 - `mark` refuses a script that isn't UTF-8, has a second `District:` line or unbalanced tags, or has a tag inside a `phoneme`, `sub` or `say-as`. `strip` takes any file.
 - A second `District:` counts if it starts a line or a sentence, or has a capital and no space before it, as when two files are joined. "In the Mallee District: leave" is just part of the message.
 - One bad row in the list stops the run before any script changes.
-- If findings can't be printed, as after `| head`, the scripts are still marked, and the exit code is 2.
+- If findings or readings can't be printed, as after `| head`, the scripts are still marked, and the exit code is 2.
