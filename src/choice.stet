@@ -198,19 +198,20 @@ fn has_local_row(list: ApprovedList, spelling: Str, mention: Mention) -> Bool {
     .any(row => fits_locally(row, mention) and row.is_spelled_in_any_case(spelling))
 }
 
+// A district that no row names may be a misspelling of any that a row does.
 fn fits_locally(row: Row, mention: Mention) -> Bool {
+  if not mention.district.is_listed { return is_local(row) }
   row.districts.has(mention.district.key) and fits_context(row, mention.context)
 }
 
-// The term has a capital, and no row that names the district applies, but one would if capitals
-// didn't count.
+// The term has a capital, and no local row counts for it, but one would if capitals didn't matter.
 pub spec fn is_local_but_for_capitals(list: ApprovedList, mention: Mention) -> Bool {
   opaque
 
   spelling = mention.spelling
   spelling.chars.any(unicode.is_upper)
     and (every row in list.rows_like(spelling) {
-      if applies(row, mention) { row.districts.size == 0 }
+      if row.is_spelled(spelling) { not counts_as_local(row, mention) }
     })
     and (is_listed_locally(list, spelling, mention)
       or is_listed_locally(list, unicode.upper(spelling), mention))
@@ -218,9 +219,16 @@ pub spec fn is_local_but_for_capitals(list: ApprovedList, mention: Mention) -> B
 
 spec fn is_listed_locally(list: ApprovedList, spelling: Str, mention: Mention) -> Bool {
   any row in list.rows_like(spelling) {
-    row.is_spelled_in_any_case(spelling)
-      and row.districts.has(mention.district.key)
-      and is_for_context(row, mention.context)
+    row.is_spelled_in_any_case(spelling) and counts_as_local(row, mention)
+  }
+}
+
+// The row is for this district and context, or for any district if no row names this one.
+spec fn counts_as_local(row: Row, mention: Mention) -> Bool {
+  if mention.district.is_listed {
+    row.districts.has(mention.district.key) and is_for_context(row, mention.context)
+  } else {
+    row.districts.size > 0
   }
 }
 

@@ -78,6 +78,22 @@ test "a misspelled district doesn't get the general reading of a town that has a
     == [`ambiguous: "Moe" depends on the district, and no row names this one`]
 }
 
+test "nor does it get that reading if the local row has other capitals" {
+  town = each("Omeo", "McKay", "Émeo", "Wy Yung", "Weißdorf", "Warning", "Wind Creek")
+  local = "{each(unicode.upper(town), unicode.lower(town))},East,{each("", "in")},,,sub,local"
+  list = approved.parse("{list_text}\n{local}\n{town},,,,,{each("sub,general", "plain,")}")
+  text = "District: Eats\ngo to {town}"
+  outcome = mark(text, list)
+  expect outcome.contents == text.bytes
+  expect outcome.findings.map(each => each.message())
+    == ["ambiguous: \"{town}\" depends on the district, and no row names this one"]
+}
+
+test "in a misspelled district, a word with no capital keeps its general reading" {
+  list = list_text + "\nsale,,,,,sub,general\nSale,East,,,,sub,local"
+  expect marked("District: Eats\nfor sale", list).ends_with(`<sub alias="general">sale</sub>`)
+}
+
 // This has every element of SSML 1.1 that can hold text.
 test "every kind of hint wins, and other tags don't" {
   prefix = each("", "ssml:")

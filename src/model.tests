@@ -152,6 +152,14 @@ fn Case.choose(self, start: Int, end: Int) -> Outcome {
     return :listed("local_capitals")
   }
 
+  has_any_local_row = @rows.any(row => {
+    row.districts != :everywhere and fits(row.term.written.lower_ascii(), spelling.lower_ascii())
+  })
+
+  if has_capital and has_any_local_row and not @rows.any(row => row.names(@district)) {
+    return :listed("unlisted_district")
+  }
+
   winners = rows.filter(row => row.rank() == best.rank())
   if best.reading != :plain and winners.all(row => row.term == :territory and row.cues == :always) {
     return :listed("everyday_word")

@@ -161,12 +161,18 @@ fn judge_term(
   }
 
   rows = list.rows_like(mention.spelling)
+  missed_row: Reason = if district.is_listed {
+    :local_capitals
+  } else {
+    :doubtful(:unlisted_district)
+  }
+
   match choice.choose(rows, mention) {
     :settled(none) if may_be_two_names(term) => :report(:split)
-    :settled(none) if choice.misses_local_row(list, mention) => :report(:local_capitals)
+    :settled(none) if choice.misses_local_row(list, mention) => :report(missed_row)
     :settled(none) => :leave
     :settled(some(_)) if is_split(message, start, end) => :report(:split)
-    :settled(some(_)) if choice.misses_local_row(list, mention) => :withhold_tag(:local_capitals)
+    :settled(some(_)) if choice.misses_local_row(list, mention) => :withhold_tag(missed_row)
     :settled(some(_)) if may_be_everyday_word(rows, term, mention) => :withhold_tag(:everyday_word)
     :settled(some(_)) if may_continue_number(message, start) => :withhold_tag(:part_of_number)
     :settled(some(tag)) => :tag(tag)
