@@ -28,7 +28,7 @@ fn fits_context(row: Row, around: Context) -> Bool {
     and (row.nearby.is_empty() or around.nearby.any(word => is_met(row.nearby, word)))
 }
 
-fn is_local(row: Row) -> Bool { not row.districts.is_empty() }
+pub fn is_local(row: Row) -> Bool { not row.districts.is_empty() }
 
 fn has_cues(row: Row) -> Bool {
   not (row.previous.is_empty() and row.next.is_empty() and row.nearby.is_empty())

@@ -1,4 +1,5 @@
 // Decides which words of a script get a tag, and which are listed for staff.
+import unicode
 import ./approved { ApprovedList, Row, spelling_of }
 import ./characters { has_line_break }
 import ./choice { District, Doubt, Mention }
@@ -36,11 +37,20 @@ fn is_short_number(token: Token) -> Bool {
   token.kind == :number and token.text.bytes.count(byte => byte.is_digit()) < min_phone_digits
 }
 
+// Everyday words can make up a local name, as "Wind Creek" does.
+fn may_be_local_name(list: ApprovedList, words: [Token], spelling: Str) -> Bool {
+  words.size > 1
+    and spelling.chars.any(unicode.is_upper)
+    and list.rows_like(spelling)
+      .any(row => choice.is_local(row) and row.is_spelled_in_any_case(spelling))
+}
+
 // A term with the wrong capitals is still found, so that "mallacoota" is listed for staff. But the
 // everyday word "act" isn't taken for ACT.
 fn is_term(list: ApprovedList, words: [Token], spelling: Str) -> Bool {
   list.rows_like(spelling).any(row => row.is_spelled(spelling))
     or (list.has_in_any_case(spelling) and not words.all(word => word.is_everyday()))
+    or may_be_local_name(list, words, spelling)
 }
 
 // Returns the end of the longest listed term that starts at this token.

@@ -1,4 +1,3 @@
-import unicode
 import ./english
 
 const list_text = """
@@ -237,6 +236,18 @@ test "a local row with other capitals only counts if it would otherwise apply" {
   expect outcome("in Omeo", "Omeo,,,,,sub,x\nOMEO,Gippsland,to,,,sub,y") == "Omeo=x"
   expect outcome("Gate 1", "Gate #,,,,,sub,x\nGATE 2,Gippsland,,,,sub,y") == "Gate 1=x"
   expect outcome("Gate 1", "Gate 1,,,,,sub,x\nGATE #,Gippsland,,,,sub,y") == "Gate 1?local_capitals"
+}
+
+test "a local name made of everyday words is noticed with any other capitals" {
+  name = each("Wind Creek", "Wind creek", "wind Creek", "WIND Creek")
+  rows = "WIND CREEK,{each("Gippsland", "Mallee")},,,,sub,local\nWind|wind|Creek|creek,,,,,sub,x"
+  expect outcome("Leave {name} now", rows) == "{name}?doubtful(capitals)"
+  expect outcome("the wind creek area", rows) == "wind=x, creek=x"
+}
+
+test "a general row, or a row for one everyday word, isn't noticed with other capitals" {
+  expect outcome("Watch and act") == ""
+  expect outcome("Wind is rising", "WIND,Gippsland,,,,sub,x") == ""
 }
 
 test "a split term keeps that reason, though its local row has other capitals" {
