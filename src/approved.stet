@@ -2,7 +2,7 @@
 import csv
 import unicode
 import ./characters
-import ./tags { Element, Tag, Value }
+import ./tags { Element, Format, Tag, Value }
 import ./tokens { Token }
 
 // What a word next to a term can be. An edge is punctuation, or the start or end of a paragraph.
@@ -37,7 +37,7 @@ pub spec fn is_named(district: Text, rows_by_key: Map<Text, List<Row>>) -> Bool 
 
 pub data BadList { line: Int, message: Text }
 
-// Every column is required, since a misspelled "district" would make every row apply everywhere.
+// These are all required, since a misspelled "district" would make every row apply everywhere.
 const columns: List<Text> = ["written", "district", "previous", "next", "nearby", "tag", "value"]
 
 pub fn spelling_of(term: [Token]) -> Text { term.map(token => token.text).join(" ") }
@@ -131,7 +131,17 @@ fn parse_nearby_cue(text: Str) -> Cue {
   cue
 }
 
-fn parse_tag(name: Str, text: Str) -> Tag? {
+fn parse_format(tag_name: Str, text: Str) -> Format? {
+  if text.is_empty() { return none }
+  if tag_name != "say-as" {
+    fail BadRow { message: "only a say-as row can have a format" }
+  }
+
+  Format.of(text) else fail BadRow { message: "a format can only have ASCII letters and digits" }
+}
+
+fn parse_tag(name: Str, text: Str, format_text: Str) -> Tag? {
+  format = parse_format(name, format_text)
   element: Element = match name {
     "phoneme" => :phoneme
     "sub" => :sub
@@ -147,7 +157,7 @@ fn parse_tag(name: Str, text: Str) -> Tag? {
   }
 
   value = Value.of(text) else fail BadRow { message: `a value can't have <, >, & or " in it` }
-  Tag { element, value }
+  Tag { element, value, format }
 }
 
 fn cell(reader: csv.Reader, column: Str) -> Str {
@@ -166,7 +176,7 @@ fn parse_rows(reader: csv.Reader) -> List<Row> {
   previous = alternatives(cell(reader, "previous")).map(parse_cue)
   next = alternatives(cell(reader, "next")).map(parse_cue)
   nearby = alternatives(cell(reader, "nearby")).map(parse_nearby_cue)
-  tag = parse_tag(cell(reader, "tag"), cell(reader, "value"))
+  tag = parse_tag(cell(reader, "tag"), cell(reader, "value"), trimmed(reader.get("format") else ""))
   alternatives(written).map(form => {
     Row { spelling: spelling_of(tokens.split_plain(form)), districts, previous, next, nearby, tag }
   })

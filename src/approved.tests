@@ -98,3 +98,19 @@ test "an invisible character at the edge of any cell changes nothing" {
   expect refusal(pasted) == refusal(clean)
   if refusal(clean) == "accepted" { expect parse(pasted) == parse(clean) }
 }
+
+const format_header = header.replace("value", "value, Format")
+
+test "a say-as row may have a format" {
+  (text, format) =
+    each<(Str, Format?)>((" hms24 ", Format.of("hms24")), ("DMY", Format.of("DMY")), (" ", none))
+  list = parse("{format_header}#:##,,,,,say-as,time,{text}")
+  expect list.rows_like("3:30")[0].tag == Tag { element: :say_as, value: "time", format }
+}
+
+test "a format is refused in any other row, or if it isn't just letters and digits" {
+  expect refusal("{format_header}1,,,,,{each("sub,x", "phoneme,x", "plain,")},dmy")
+    == "2: only a say-as row can have a format"
+  expect refusal("{format_header}1,,,,,say-as,date,{each("d m", "d-m", "é", "２", `"d""m"`, ">")}")
+    == "2: a format can only have ASCII letters and digits"
+}

@@ -144,3 +144,13 @@ test "a damaged script is refused or restored" (position: u16, new_byte: u8?) {
   again = mark(damaged, list) catch script.Malformed(_) { return }
   expect tags.remove_inserted(again.contents) == tags.remove_inserted(damaged)
 }
+
+test "rows agree just if their formats are the same" {
+  (first, second) = (each("", "dm", "md"), each("", "dm", "DM"))
+  list = """
+    written,district,previous,next,nearby,tag,value,format
+    #/#,,,,,say-as,date,{first}
+    7/1,,,,,say-as,date,{second}
+    """
+  expect marked("District: East\non 7/1", list).contains("</say-as>") == (first == second)
+}

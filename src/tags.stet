@@ -17,7 +17,10 @@ pub table Element | opening: Str                   | closing: Str {
 // What goes between a tag's quotes. It never needs escaping.
 pub type Value = Text where is_value(it)
 
-pub data Tag { element: Element, value: Value }
+// How a say-as tag's words are laid out, such as dmy for a date.
+pub type Format = Text where it.bytes.all(byte => byte.is_letter() or byte.is_digit())
+
+pub data Tag { element: Element, value: Value, format: Format? = none }
 
 // A tag to put around the bytes start..end of a script.
 pub data Hint { start: Size, end: Size, tag: Tag }
@@ -27,6 +30,7 @@ data Inserted { words: [u8], size: Size }
 
 const stamp_opening = "<!--auto:"
 const stamp_size = 20
+const format_opening = `" format="`
 const hex_digits = "0123456789abcdef"
 
 fn is_value(text: [u8]) -> Bool {
@@ -47,10 +51,17 @@ fn stamp(opening_tag: [u8]) -> List<u8> {
   concat([stamp_opening, hex(crc.crc32(0, opening_tag)), "-->"])
 }
 
-fn wrap(element: Element, value: [u8], words: [u8]) -> List<u8> {
-  claim result == wrapped(element, value, words)
+// What goes between the element's opening and the `">` that ends it.
+fn Tag.attributes(self) -> List<u8> {
+  claim result == attributes_of(self)
 
-  opening_tag = concat([element.opening, value, `">`])
+  if @format is some(format) { concat([@value, format_opening, format]) } else { @value.bytes }
+}
+
+fn wrap(element: Element, attributes: [u8], words: [u8]) -> List<u8> {
+  claim result == wrapped(element, attributes, words)
+
+  opening_tag = concat([element.opening, attributes, `">`])
   concat([stamp(opening_tag), opening_tag, words, element.closing])
 }
 
@@ -66,10 +77,10 @@ fn leading_tag(text: [u8]) -> Inserted? {
   element = try Element.all.first_where(each => tagged.starts_with(each.opening))
   rest = tagged[element.opening.size..]
   inside = rest[..try rest.find('<')]
-  quote = try inside.find('"')
-  if quote + 2 > inside.size { return none }
-  (value, words) = (inside[..quote], inside[quote + 2..])
-  whole = wrap(element, value, words)
+  bracket = try inside.find('>')
+  if bracket == 0 { return none }
+  (attributes, words) = (inside[..bracket - 1], inside[bracket + 1..])
+  whole = wrap(element, attributes, words)
   if text.starts_with(whole) { Inserted { words, size: whole.size } } else { none }
 }
 
@@ -106,11 +117,11 @@ spec fn tagged_before(text: [u8], hints: [Hint], count: Int) -> [u8] {
 
   hint = hints[count - 1]
   tagged_before(text, hints, count - 1)
-    + wrapped(hint.tag.element, hint.tag.value, text[hint.start..hint.end])
+    + wrapped(hint.tag.element, attributes_of(hint.tag), text[hint.start..hint.end])
     + text[hint.end..end]
 }
 
-// Every hint is written around its own words, with its own element and value, and nothing else is.
+// Every hint is written around its own words, with its own tag, and nothing else is.
 pub spec fn is_tagged(marked: [u8], text: [u8], hints: [Hint]) -> Bool {
   are_apart(text, hints) and marked == tagged_before(text, hints, hints.size)
 }
@@ -129,8 +140,8 @@ pub fn insert(text: [u8], hints: [Hint]) -> List<u8> {
     words = text[hint.start..hint.end]
     untagged = text[hint.end..next_start]
     proof part_is_kept(text, hint.end, next_start)
-    proof added_tag_is_removed(out, hint.tag.element, hint.tag.value, words, untagged)
-    out.append(wrap(hint.tag.element, hint.tag.value, words))
+    proof added_tag_is_removed(out, hint.tag.element, attributes_of(hint.tag), words, untagged)
+    out.append(wrap(hint.tag.element, hint.tag.attributes(), words))
     out.extend(untagged)
   }
 

@@ -27,12 +27,35 @@ test "a tag that a person wrote, corrected or took over is kept" {
   expect remove_inserted(text) == text.bytes
 }
 
+const date = `<!--auto:02778c71--><say-as interpret-as="date" format="dmy">7/1</say-as>`
+const date_without_format = `<!--auto:35739c1c--><say-as interpret-as="date">7/1</say-as>`
+
+test "a format is written after the value, and is removed with its tag" {
+  (format, written) = each<(Format?, Str)>((Format.of("dmy"), date), (none, date_without_format))
+  tag = Tag { element: :say_as, value: "date", format }
+  expect insert("7/1", [Hint { start: 0, end: 3, tag }]) == written.bytes
+  expect remove_inserted(written) == "7/1".bytes
+}
+
+test "a tag whose format a person changed, added or removed is kept" {
+  text = each(
+    date.replace("dmy", "mdy"),
+    date.replace("dmy", ""),
+    date.replace(` format="dmy"`, ""),
+    date.replace(`"dmy"`, `"dmy" detail="1"`),
+    date_without_format.replace(`"date"`, `"date" format="dmy"`),
+    date_without_format.replace(`"date"`, `"date" format=""`),
+  )
+  expect remove_inserted(text) == text.bytes
+}
+
 test "a tag whose words were replaced is still removed" {
   expect remove_inserted(high_street.replace(">St<", ">Rd<")) == "High Rd.".bytes
 }
 
 test "a tag that's cut short is kept" {
-  text = high_street.bytes[..each(0..high_street.size - 1)]
+  whole = each(high_street.trim_suffix("."), date)
+  text = whole.bytes[..each(0..whole.size)]
   expect remove_inserted(text) == text
 }
 
@@ -45,6 +68,7 @@ table Fragment | text: Str {
   stamp_start  | "<!--auto:"
   stamp        | "<!--auto:00000000-->"
   opening      | `<sub alias="Street">`
+  format       | `" format="dmy`
   closing      | "</sub>"
 }
 
