@@ -2,6 +2,7 @@
 import csv
 import unicode
 import ./characters
+import ./slots { Piece }
 import ./tags { Element, Format, Tag, Value }
 import ./tokens { Token }
 
@@ -21,18 +22,32 @@ pub data Row {
   tag: Tag?,  // This is none if the term is approved to be read as it's written.
 }
 
+// A row with slots, which stands for a row for each term whose digits fit them. Its own spelling
+// has a # for each slot, and its value isn't filled in.
+pub data Pattern { row: Row, spelling: List<Piece>, value: List<Piece> }
+
 pub type ApprovedList {
   pub readonly rows_by_key: Map<Text, List<Row>> = Map(),
+  pub readonly patterns_by_shape: Map<Text, List<Pattern>> = Map(),
   pub readonly districts: Set<Text> = Set(),
-  key_prefixes: Set<Text> = Set(),
+  shape_prefixes: Set<Text> = Set(),
 }
   // A district is listed just if a row names it.
-  claim every district: Text { @districts.has(district) == is_named(district, @rows_by_key) }
-
-pub spec fn is_named(district: Text, rows_by_key: Map<Text, List<Row>>) -> Bool {
-  any _, rows in rows_by_key {
-    any row in rows { row.districts.has(district) }
+  claim every district: Text {
+    @districts.has(district) == is_named(district, @rows_by_key, @patterns_by_shape)
   }
+
+pub spec fn is_named(
+  district: Text,
+  rows_by_key: Map<Text, List<Row>>,
+  patterns_by_shape: Map<Text, List<Pattern>>,
+) -> Bool {
+  (any _, rows in rows_by_key {
+    any row in rows { row.districts.has(district) }
+  })
+    or any _, patterns in patterns_by_shape {
+      any pattern in patterns { pattern.row.districts.has(district) }
+    }
 }
 
 pub data BadList { line: Int, message: Text }
@@ -40,20 +55,32 @@ pub data BadList { line: Int, message: Text }
 // These are all required, since a misspelled "district" would make every row apply everywhere.
 const columns: List<Text> = ["written", "district", "previous", "next", "nearby", "tag", "value"]
 
-pub fn spelling_of(term: [Token]) -> Text { term.map(token => token.text).join(" ") }
+pub fn spelling_of(term: [Token]) -> Text { term.map(token => token.text[..]).join(" ") }
 
 pub fn district_key(name: Str) -> Text {
   unicode.fold_simple(spelling_of(tokens.split_plain(name)))
 }
 
+fn key_char(c: Char) -> Char {
+  if c.is_digit() { '#' } else { unicode.fold_char(c) }
+}
+
 // Spellings share a key if they only differ in their capitals and digits.
 fn key_of(spelling: Str) -> Text {
   var key = ""
+  for c in spelling.chars { key.push_char(key_char(c)) }
+  key
+}
+
+// They share a shape even if their runs of digits have different lengths.
+fn shape_of(spelling: Str) -> Text {
+  var shape = ""
   for c in spelling.chars {
-    key.push_char(if c.is_digit() { '#' } else { unicode.fold_char(c) })
+    next = key_char(c)
+    if next != '#' or not shape.ends_with("#") { shape.push_char(next) }
   }
 
-  key
+  shape
 }
 
 fn fits_pattern(pattern: [u8], text: [u8]) -> Bool {
@@ -67,35 +94,58 @@ pub fn Row.is_spelled(self, spelling: Str) -> Bool {
   fits_pattern(@spelling, spelling) or fits_pattern(unicode.upper(@spelling), spelling)
 }
 
-pub fn Row.is_spelled_in_any_case(self, spelling: Str) -> Bool {
-  fits_pattern(unicode.fold_simple(@spelling), unicode.fold_simple(spelling))
+fn Row.is_spelled_in_any_case(self, folded: Str) -> Bool {
+  fits_pattern(unicode.fold_simple(@spelling), folded)
 }
 
-// Returns the rows for this spelling, and for others that only differ in capitals and digits.
-pub fn ApprovedList.rows_like(self, spelling: Str) -> [Row] {
-  from self
-
-  @rows_by_key.get(key_of(spelling)) else []
+// Returns none if a slot doesn't accept the term's digits.
+fn Pattern.filled_row(self, term: Str) -> Row? {
+  runs = slots.runs_of(term)
+  spelling = try slots.fill(@spelling, runs)
+  value = try slots.fill(@value, runs)
+  Row { ..@row, spelling, tag: @row.tag.map(tag => Tag { ..tag, value }) }
 }
 
-pub fn ApprovedList.has_in_any_case(self, spelling: Str) -> Bool {
-  @rows_like(spelling).any(row => row.is_spelled_in_any_case(spelling))
+// Returns the rows that match this spelling if capitals don't count, with any slots filled in.
+pub fn ApprovedList.rows_like(self, spelling: Str) -> List<Row> {
+  folded = unicode.fold_simple(spelling)
+  fixed = @rows_by_key.get(key_of(spelling)) else []
+  var rows = fixed.filter(row => row.is_spelled_in_any_case(folded))
+  if @patterns_by_shape.is_empty() { return rows }
+
+  for pattern in @patterns_by_shape.get(shape_of(spelling)) else [] {
+    if pattern.filled_row(spelling) is some(row) and row.is_spelled_in_any_case(folded) {
+      rows.push(row)
+    }
+  }
+
+  rows
 }
 
 // False if no listed term starts with these whole tokens.
 pub fn ApprovedList.may_start_with(self, spelling: Str) -> Bool {
-  @key_prefixes.has(key_of(spelling))
+  @shape_prefixes.has(shape_of(spelling))
+}
+
+fn add_prefixes(edit prefixes: Set<Text>, spelling: Str) {
+  shape = shape_of(spelling)
+  for at, byte in shape.bytes {
+    if byte == ' ' { prefixes.add(shape[..at]) }
+  }
+
+  prefixes.add(shape)
 }
 
 fn ApprovedList.add(edit self, take row: Row) {
-  key = key_of(row.spelling)
-  for at, byte in key.bytes {
-    if byte == ' ' { @key_prefixes.add(key[..at]) }
-  }
-
-  @key_prefixes.add(key)
+  add_prefixes(edit @shape_prefixes, row.spelling)
   @districts.extend(row.districts)
-  @rows_by_key.get_or_insert(key, []).push(row)
+  @rows_by_key.get_or_insert(key_of(row.spelling), []).push(row)
+}
+
+fn ApprovedList.add_pattern(edit self, take pattern: Pattern) {
+  add_prefixes(edit @shape_prefixes, pattern.row.spelling)
+  @districts.extend(pattern.row.districts)
+  @patterns_by_shape.get_or_insert(shape_of(pattern.row.spelling), []).push(pattern)
 }
 
 data BadRow { message: Text }
@@ -166,8 +216,31 @@ fn cell(reader: csv.Reader, column: Str) -> Str {
   trimmed(reader.get(column) else panic("the header has every column"))
 }
 
-// Returns a row for each spelling on the reader's current line.
-fn parse_rows(reader: csv.Reader) -> List<Row> {
+fn has_brace(text: Str) -> Bool { text.has('{') or text.has('}') }
+
+// Reads the slots of a row's written form and of its value.
+fn parse_pattern(form: Str, row: Row) -> Pattern {
+  (outline, found) = slots.parse_written(characters.normalized(form))
+  (element, value) = (row.tag?.element, row.tag?.value else "")
+  if element == :phoneme and not found.is_empty() {
+    fail BadRow { message: "a phoneme row can't have a slot" }
+  }
+
+  if element != :sub and has_brace(value) {
+    fail BadRow { message: "only a sub's value can have braces" }
+  }
+
+  // The outline's escapes have been read already, and mustn't be read twice.
+  spelling = spelling_of(tokens.split_plain(outline.replace("&", "&amp;")))
+  Pattern {
+    row: Row { ..row, spelling },
+    spelling: slots.pieces_of(spelling, found),
+    value: if element == :sub { slots.parse_value(value, found) } else { [:text(value)] },
+  }
+}
+
+// Adds a row for each spelling on the reader's current line.
+fn ApprovedList.add_line(edit self, reader: csv.Reader) {
   written = cell(reader, "written")
   if written.is_empty() { fail BadRow { message: "the written form is missing" } }
   if written.has('<') { fail BadRow { message: "a written form can't have < in it" } }
@@ -177,9 +250,17 @@ fn parse_rows(reader: csv.Reader) -> List<Row> {
   next = alternatives(cell(reader, "next")).map(parse_cue)
   nearby = alternatives(cell(reader, "nearby")).map(parse_nearby_cue)
   tag = parse_tag(cell(reader, "tag"), cell(reader, "value"), trimmed(reader.get("format") else ""))
-  alternatives(written).map(form => {
-    Row { spelling: spelling_of(tokens.split_plain(form)), districts, previous, next, nearby, tag }
-  })
+  for form in alternatives(written) {
+    spelling = spelling_of(tokens.split_plain(form))
+    row = Row { spelling, districts, previous, next, nearby, tag }
+    if has_brace(row.spelling) or has_brace(tag?.value else "") {
+      @add_pattern(parse_pattern(form, row) catch slots.BadSlot(e) {
+        fail BadRow { message: e.message }
+      })
+    } else {
+      @add(row)
+    }
+  }
 }
 
 fn read_csv(text: Str) -> ApprovedList {
@@ -191,8 +272,7 @@ fn read_csv(text: Str) -> ApprovedList {
 
   while reader.next() {
     if reader.row.all(each => each.is_blank()) { continue }
-    rows = parse_rows(reader) catch e { fail BadList { line: reader.line, message: e.message } }
-    for row in take rows { list.add(row) }
+    list.add_line(reader) catch e { fail BadList { line: reader.line, message: e.message } }
   }
 
   list

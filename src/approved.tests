@@ -5,6 +5,8 @@ fn refusal(text: Str) -> Text {
   "accepted"
 }
 
+fn ApprovedList.has_in_any_case(self, spelling: Str) -> Bool { not @rows_like(spelling).is_empty() }
+
 test "a line gives a row for each of its spellings" {
   list = parse(header + "St | Str,Far  North|Mallee,@name,Is|@edge,,sub,Street\n")
   spelling = each("St", "Str")
@@ -114,3 +116,40 @@ test "a format is refused in any other row, or if it isn't just letters and digi
   expect refusal("{format_header}1,,,,,say-as,date,{each("d m", "d-m", "é", "２", `"d""m"`, ">")}")
     == "2: a format can only have ASCII letters and digits"
 }
+
+test "a row with slots gives the row that would be written for the term's own digits" {
+  cells = ",East,@word,km,wind,sub,"
+  list = parse(header + `{a}-{b:1-200}|{b} from {a}` + cells + `{a} to {b}`)
+  term = each("080-100", "100 from 080")
+  expect list.rows_like(term) == parse("{header}{term}{cells}080 to 100").rows_like(term)
+  expect list.has_in_any_case(term) and not list.has_in_any_case("80-201")
+  expect list.districts.has("east")
+}
+
+test "digits and # keep their lengths in a row with slots" {
+  list = parse(header + `{d}/1/####,,,,,plain,`)
+  expect list.has_in_any_case("17/1/2027")
+  expect not list.has_in_any_case(each("17/1/27", "17/2/2027", "17/01/2027", "#/1/2027"))
+}
+
+test "a row with a misplaced slot or brace is refused, with its line" {
+  beside = "a slot can't be directly beside a digit, a # or another slot"
+  (row, message) = each(
+    (`M{n},,,,,phoneme,x`, "a phoneme row can't have a slot"),
+    (`M,,,,,phoneme,x}`, "only a sub's value can have braces"),
+    (`{n},,,,,say-as,{n}`, "only a sub's value can have braces"),
+    (`M,,,,,sub,x{`, `"x{" has a brace that isn't part of a slot`),
+    (`M&#125;,,,,,plain,`, `"M}" has a brace that isn't part of a slot`),
+    (`{a|b},,,,,plain,`, `"{a" has a brace that isn't part of a slot`),
+    (`M{n}|M,,,,,sub,{n}`, `{n} has to name a slot of every written form`),
+    (`M{n}|{n}-{m},,,,,sub,{n}`, `the value leaves out {m}`),
+    (`M{n},,,,,sub,motorway`, `the value leaves out {n}`),
+    (`{n}-{n},,,,,plain,`, `"{n}-{n}" has two slots called n`),
+    (`&#49;{n},,,,,plain,`, beside),
+    ("\{a}\u{200b}\{b},,,,,say-as,x", beside),
+  )
+
+  expect refusal("{header}Sale,,,,,plain,\n{row}\n") == "3: {message}"
+}
+
+expect refusal(header + `{a}|{a}-{b}|M,,,,,say-as,x`) == "accepted"

@@ -166,13 +166,16 @@ pub fn choose(rows: [Row], mention: Mention) -> Choice {
     }
   }
 
-  spelled = rows.filter(row => row.is_spelled(mention.spelling))
-  if spelled.is_empty() { return :doubtful(:capitals) }
-  if not mention.district.is_listed and spelled.any(is_local) {
+  spelling = mention.spelling
+  if not rows.any(row => row.is_spelled(spelling)) { return :doubtful(:capitals) }
+  if not mention.district.is_listed
+      and rows.any(row => is_local(row) and row.is_spelled(spelling)) {
     return :doubtful(:unlisted_district)
   }
 
-  if not spelled.any(row => covers(row, mention.district)) { return :doubtful(:other_district) }
+  if not rows.any(row => covers(row, mention.district) and row.is_spelled(spelling)) {
+    return :doubtful(:other_district)
+  }
 
   best = winners(rows, mention)
   first = best.first() else return :doubtful(:context)
@@ -185,17 +188,15 @@ pub fn misses_local_row(list: ApprovedList, mention: Mention) -> Bool {
 
   spelling = mention.spelling
   if not spelling.chars.any(unicode.is_upper) { return false }
-  if list.rows_like(spelling).any(row => fits_locally(row, mention) and row.is_spelled(spelling)) {
-    return false
-  }
+  rows = list.rows_like(spelling)
+  if rows.any(row => fits_locally(row, mention) and row.is_spelled(spelling)) { return false }
 
   // A row in capitals can have other letters, as when ß becomes SS.
-  has_local_row(list, spelling, mention) or has_local_row(list, unicode.upper(spelling), mention)
+  has_local_row(rows, mention) or has_local_row(list.rows_like(unicode.upper(spelling)), mention)
 }
 
-fn has_local_row(list: ApprovedList, spelling: Str, mention: Mention) -> Bool {
-  list.rows_like(spelling)
-    .any(row => fits_locally(row, mention) and row.is_spelled_in_any_case(spelling))
+fn has_local_row(rows: [Row], mention: Mention) -> Bool {
+  rows.any(row => fits_locally(row, mention))
 }
 
 // A district that no row names may be a misspelling of any that a row does.
@@ -218,9 +219,7 @@ pub spec fn is_local_but_for_capitals(list: ApprovedList, mention: Mention) -> B
 }
 
 spec fn is_listed_locally(list: ApprovedList, spelling: Str, mention: Mention) -> Bool {
-  any row in list.rows_like(spelling) {
-    row.is_spelled_in_any_case(spelling) and counts_as_local(row, mention)
-  }
+  any row in list.rows_like(spelling) { counts_as_local(row, mention) }
 }
 
 // The row is for this district and context, or for any district if no row names this one.

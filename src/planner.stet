@@ -38,19 +38,17 @@ fn is_short_number(token: Token) -> Bool {
 }
 
 // Everyday words can make up a local name, as "Wind Creek" does.
-fn may_be_local_name(list: ApprovedList, words: [Token], spelling: Str) -> Bool {
-  words.size > 1
-    and spelling.chars.any(unicode.is_upper)
-    and list.rows_like(spelling)
-      .any(row => choice.is_local(row) and row.is_spelled_in_any_case(spelling))
+fn may_be_local_name(rows: [Row], words: [Token], spelling: Str) -> Bool {
+  words.size > 1 and spelling.chars.any(unicode.is_upper) and rows.any(choice.is_local)
 }
 
 // A term with the wrong capitals is still found, so that "mallacoota" is listed for staff. But the
 // everyday word "act" isn't taken for ACT.
 fn is_term(list: ApprovedList, words: [Token], spelling: Str) -> Bool {
-  list.rows_like(spelling).any(row => row.is_spelled(spelling))
-    or (list.has_in_any_case(spelling) and not words.all(word => word.is_everyday()))
-    or may_be_local_name(list, words, spelling)
+  rows = list.rows_like(spelling)
+  rows.any(row => row.is_spelled(spelling))
+    or (not rows.is_empty() and not words.all(word => word.is_everyday()))
+    or may_be_local_name(rows, words, spelling)
 }
 
 // Returns the end of the longest listed term that starts at this token.
@@ -266,7 +264,10 @@ pub fn plan(source: Script, list: ApprovedList) -> Plan {
 
   spec words_found = tokens.split(source.text, source.passages)
   spec named = approved.district_key(source.district)
-  spec place = District { key: named, is_listed: approved.is_named(named, list.rows_by_key) }
+  spec place = District {
+    key: named,
+    is_listed: approved.is_named(named, list.rows_by_key, list.patterns_by_shape),
+  }
 
   // A tag is never a guess, or another term's reading.
   claim every hint in result.hints { is_right(hint, list, place, words_found) }

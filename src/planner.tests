@@ -322,3 +322,49 @@ test "a group after a digit keeps any earlier reason, and a plain one is left al
     == "000 Gate?local_capitals"
   expect outcome("<w>M1</w> 050", "050,,,,,plain,") == ""
 }
+
+test "a slot matches no part of a word or a number" {
+  message =
+    each("3.5", "$5", "10 000", "-5", "5-6", "M1", "5th", "#5", "5#", "1,<emphasis>5</emphasis>")
+  expect not outcome(message, `{n},,,,,sub,{n}`).has('=')
+}
+
+test "a number outside a row's bounds is treated as if the row weren't there" {
+  row = "Moe \{n:1-12},{each("", "Mallee")},{each("", "to")},,,sub,\{n}"
+  expect outcome("in Moe 1300", row) == "Moe=MO-ee, 1300?unknown_number"
+}
+
+test "a slot gets the digits that are heard, however they were typed" {
+  term = each("80–100", "&#56;0-1\u{200b}00", "80&#x2d;100")
+  expect outcome(term, `{a:1–99}-{b},,,,,sub,{a} to {b}`) == "{term}=80 to 100"
+}
+
+expect outcome("A&amp;5x41;", `A&{n}x41;,,,,,sub,{n}`) == "A&amp;5x41;=5"
+expect outcome("THE 21ST", `{day}st,,,,,sub,day {day}`) == "21ST=day 21"
+
+test "a row with slots does just what one with a # for each digit would" {
+  (before, between, after) = (
+    each("", "M", "$", "-", "(", "Gate ", "GATE "),
+    each("-", " ", ":", "x", " to "),
+    each("", "th", "m", "%"),
+  )
+
+  (first, second) = each(("000", "7"), ("5", "6"))
+  other_row = "Gate {first}{between}{second}{after},,,,,plain,"
+  with_slots = "{other_row}\n{before}\{a}{between}\{b}{after},Gippsland,,,,sub,\{b} and \{a}"
+  fixed = with_slots
+    .replace_first(`{a}`, "#".repeat(first.size))
+    .replace_first(`{b}`, "#")
+    .replace(`{b} and {a}`, "{second} and {first}")
+  term = "{before}{first}{between}{second}{after}"
+  message = [
+    term,
+    "over10 {term}",
+    term.upper_ascii(),
+    term.replace("GATE", "Gate"),
+    term.replace(" ", "\n"),
+    term.replace(second, "<w>{second}</w>"),
+  ].join("; ")
+  expect outcome(message, with_slots) == outcome(message, fixed)
+  expect outcome(term, with_slots) == "{term}={second} and {first}".replace(":", "")
+}

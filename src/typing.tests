@@ -12,6 +12,7 @@ const list_text = """
   St,,@word|@number|@edge,@name,,sub,Saint
   000,,,,call,sub,triple zero
   #|##|#-##,,,km,,say-as,cardinal
+  \{whole}.\{part:0-10}|St \{whole} \{part},,,,,sub,\{whole} point \{part}
   km,,@number,,,sub,kilometres
   """
 
