@@ -33,6 +33,27 @@ table Term     | written: Str {
   other_phone  | "000"
   three_digits | "###"
   two_digits   | "1#"
+  any_number   | `{n}`
+  bounded      | `{n:12-111}`
+  route        | `M{n:0-1}`
+  two_slots    | `{a} Moe {b:1-112}`
+}
+
+// What a term stands for among these words, as it would be written without slots.
+table Term.forms(self) -> Str {
+  :any_number => "112|000|12"
+  :bounded    => "12"
+  :route      => "M1"
+  :two_slots  => "### Moe 112|### Moe 12|12 Moe 112|12 Moe 12"
+  else        => @written
+}
+
+// What follows a reading's name in the row's value. The phone's can agree with a filled one.
+table Term.value_ending(self) -> Str {
+  :any_number or :bounded or :route => ` {n}`
+  :two_slots                        => ` {b} {a} {b}`
+  :phone                            => " 112"
+  else                              => ""
 }
 
 table Districts | cell: Str {
@@ -56,13 +77,13 @@ data Row { term: Term, districts: Districts, cues: Cues, reading: Reading }
 data Use { word: Word, is_hinted: Bool }
 data Case { rows: List<Row>, district: District, message: List<Use> }
 
-// What happens to the next few words: they get a reading, or are listed for a reason.
-type Outcome = read(Reading) | listed(Text)
+// What happens to the next few words: they're left, get a reading, or are listed for a reason.
+type Outcome = left | read(Text) | listed(Text)
 
 fn Word.is_number(self) -> Bool { @class == "@number" or self == :money }
 
 fn Row.line(self) -> Text {
-  tag = if @reading == :plain { "plain," } else { "sub,{@reading.name}" }
+  tag = if @reading == :plain { "plain," } else { "sub,{@reading.name}{@term.value_ending()}" }
   "{@term.written},{@districts.cell},{@cues.previous},{@cues.next},{@cues.nearby},{tag}\n"
 }
 
@@ -78,6 +99,19 @@ fn fits(pattern: Str, text: Str) -> Bool {
   pattern.size == text.size and every at in 0..text.size {
     pattern[at] == text[at] or (pattern[at] == '#' and text[at].is_digit())
   }
+}
+
+fn Term.fits_in_any_case(self, spelling: Str) -> Bool {
+  @forms().split('|').any(form => fits(form.lower_ascii(), spelling.lower_ascii()))
+}
+
+fn Row.outcome(self, spelling: Str) -> Outcome {
+  if @reading == :plain { return :left }
+
+  words = spelling.trim_prefix("M").words().list()
+  (first, last) = (words[0], words[words.size - 1])
+  ending = @term.value_ending().replace(`{n}`, first).replace(`{a}`, first).replace(`{b}`, last)
+  :read("{@reading.name}{ending}")
 }
 
 // Either end of the message is like punctuation.
@@ -109,8 +143,8 @@ fn Case.written(self, start: Int, end: Int) -> Text {
 // Returns the end of the longest term that starts here, or `start` if none does.
 fn Case.term_end(self, start: Int) -> Int {
   for end in reverse start..=@message.size {
-    spelling = @spelling(start, end).lower_ascii()
-    if @rows.any(row => fits(row.term.written.lower_ascii(), spelling)) { return end }
+    spelling = @spelling(start, end)
+    if @rows.any(row => row.term.fits_in_any_case(spelling)) { return end }
   }
 
   start
@@ -118,9 +152,12 @@ fn Case.term_end(self, start: Int) -> Int {
 
 fn Case.choose(self, start: Int, end: Int) -> Outcome {
   spelling = @spelling(start, end)
-  var rows = @rows.filter(
-    row => fits(row.term.written, spelling) or row.term.written.upper_ascii() == spelling
-  )
+  var rows = @rows.filter(row => {
+    row.term.forms()
+      .split('|')
+      .any(form => fits(form, spelling) or fits(form.upper_ascii(), spelling))
+  })
+
   if rows.is_empty() { return :listed("capitals") }
   if not @rows.any(row => row.names(@district)) and rows.any(row => row.districts != :everywhere) {
     return :listed("unlisted_district")
@@ -130,10 +167,12 @@ fn Case.choose(self, start: Int, end: Int) -> Outcome {
   doubt = if rows.is_empty() { "other_district" } else { "context" }
   rows.retain(row => @fits_context(row.cues, start, end))
   best = rows.max_by(row => row.rank()) else {
-    return if spelling == Word.short_number.text { :read(:plain) } else { :listed(doubt) }
+    return if spelling == Word.short_number.text { :left } else { :listed(doubt) }
   }
 
-  if rows.any(row => row.rank() == best.rank() and row.reading != best.reading) {
+  if rows.any(
+    row => row.rank() == best.rank() and row.outcome(spelling) != best.outcome(spelling)
+  ) {
     return :listed("conflict")
   }
 
@@ -143,7 +182,7 @@ fn Case.choose(self, start: Int, end: Int) -> Outcome {
 
   has_local_row = @rows.any(row => {
     row.names(@district)
-      and fits(row.term.written.lower_ascii(), spelling.lower_ascii())
+      and row.term.fits_in_any_case(spelling)
       and @fits_context(row.cues, start, end)
   })
 
@@ -153,7 +192,7 @@ fn Case.choose(self, start: Int, end: Int) -> Outcome {
   }
 
   has_any_local_row = @rows.any(row => {
-    row.districts != :everywhere and fits(row.term.written.lower_ascii(), spelling.lower_ascii())
+    row.districts != :everywhere and row.term.fits_in_any_case(spelling)
   })
 
   if has_capital and has_any_local_row and not @rows.any(row => row.names(@district)) {
@@ -165,11 +204,13 @@ fn Case.choose(self, start: Int, end: Int) -> Outcome {
     return :listed("everyday_word")
   }
 
-  if best.reading != :plain and spelling == "000" and @message.get(start - 1)?.word == :highway {
+  if best.reading != :plain
+      and spelling.starts_with("000")
+      and @message.get(start - 1)?.word == :highway {
     return :listed("part_of_number")
   }
 
-  :read(best.reading)
+  best.outcome(spelling)
 }
 
 fn Case.is_unknown_name(self, at: Int) -> Bool {
@@ -183,7 +224,7 @@ fn Case.is_unknown_name(self, at: Int) -> Bool {
 fn Case.outcome(self, start: Int) -> (Outcome, Int) {
   term_end = @term_end(start)
   var end = max(term_end, start + 1)
-  if @message[start..end].all(each => each.is_hinted) { return (:read(:plain), end) }
+  if @message[start..end].all(each => each.is_hinted) { return (:left, end) }
   if @is_unknown_name(start) {
     while @is_unknown_name(end) { end += 1 }
     return (:listed("unknown_name"), end)
@@ -191,11 +232,7 @@ fn Case.outcome(self, start: Int) -> (Outcome, Int) {
 
   if term_end == start {
     return (
-      if @message[start].word is :long_number | :zeros {
-        :listed("unknown_number")
-      } else {
-        :read(:plain)
-      },
+      if @message[start].word is :long_number | :zeros { :listed("unknown_number") } else { :left },
       end,
     )
   }
@@ -214,8 +251,8 @@ fn Case.expected(self) -> (Text, List<Text>) {
     (outcome, end) = @outcome(at)
     if outcome is :listed(reason) { findings.push("{@spelling(at, end)}: {reason}") }
     pieces.push(match outcome {
-      :read(:plain) | :listed(_) => @written(at, end)
-      :read(reading) => "<sub alias=\"{reading.name}\">{@written(at, end)}</sub>"
+      :left | :listed(_) => @written(at, end)
+      :read(reading) => "<sub alias=\"{reading}\">{@written(at, end)}</sub>"
     })
 
     at = end
@@ -242,7 +279,7 @@ fn Case.actual(self) -> (Text, List<Text>) {
 fn one_of<T: Copy>(choices: [T]) -> T { choices[Sim.below(choices.size)] }
 
 fn random_case() -> Case {
-  rows = List.filled_by(Sim.below(26), _ => Row {
+  rows = List.filled_by(Sim.below(34), _ => Row {
     term: one_of(Term.all),
     districts: one_of(Districts.all),
     cues: one_of(Cues.all),
