@@ -14,6 +14,7 @@ pub type Cue = class(Class) | text(Text)
 
 // One way to read one spelling. An empty list of districts or cues asks for nothing.
 pub data Row {
+  line: Int,
   spelling: Text,
   districts: List<Text>,
   previous: List<Cue>,
@@ -252,7 +253,7 @@ fn ApprovedList.add_line(edit self, reader: csv.Reader) {
   tag = parse_tag(cell(reader, "tag"), cell(reader, "value"), trimmed(reader.get("format") else ""))
   for form in alternatives(written) {
     spelling = spelling_of(tokens.split_plain(form))
-    row = Row { spelling, districts, previous, next, nearby, tag }
+    row = Row { line: reader.line, spelling, districts, previous, next, nearby, tag }
     if has_brace(row.spelling) or has_brace(tag?.value else "") {
       @add_pattern(parse_pattern(form, row) catch slots.BadSlot(e) {
         fail BadRow { message: e.message }

@@ -12,6 +12,7 @@ test "a line gives a row for each of its spellings" {
   spelling = each("St", "Str")
   expect list.rows_like(spelling) == [
     Row {
+      line: 2,
       spelling,
       districts: ["far north", "mallee"],
       previous: [:class(:name)],

@@ -12,8 +12,9 @@ pub data Mention { spelling: Text, district: District, context: Context }
 
 pub type Doubt = capitals | unlisted_district | other_district | context | conflict
 
-// A term that's settled with no tag is approved to be read as it's written.
-pub type Choice = settled(Tag?) | doubtful(Doubt)
+// A term that's settled with no tag is approved to be read as it's written. The line is that of the
+// first row that won.
+pub type Choice = settled(Tag?, list_line: Int) | doubtful(Doubt)
 
 fn is_met(cues: [Cue], neighbour: Neighbour) -> Bool {
   cues.any(cue => match cue {
@@ -127,18 +128,25 @@ fn winners(rows: [Row], mention: Mention) -> List<Row> {
 
 pub fn choose(rows: [Row], mention: Mention) -> Choice {
   // A term is doubtful just if the rows don't settle it.
-  claim if result is :settled(reading) { settles(rows, mention, reading) }
+  claim if result is :settled(reading, _) { settles(rows, mention, reading) }
   claim every reading: Tag? {
-    if settles(rows, mention, reading) { result == :settled(reading) }
+    if settles(rows, mention, reading) { result is :settled(tag, _) and tag == reading }
   }
 
   // A reading comes from a row for this spelling, district and context.
-  claim if result is :settled(tag) {
+  claim if result is :settled(tag, _) {
     any row in rows { applies(row, mention) and row.tag == tag }
   }
 
+  // The line is that of the first row that wins.
+  claim if result is :settled(_, line) {
+    (any row in rows { wins(row, rows, mention) and row.line == line }) and every row in rows {
+      if wins(row, rows, mention) { line <= row.line }
+    }
+  }
+
   // It's never a guess: a row that applies and disagrees has lost to a more specific one.
-  claim if result is :settled(tag) {
+  claim if result is :settled(tag, _) {
     every row in rows {
       if applies(row, mention) and row.tag != tag {
         any other in rows {
@@ -149,7 +157,7 @@ pub fn choose(rows: [Row], mention: Mention) -> Choice {
   }
 
   // A misspelled district never gets the general reading of a name that has a local one.
-  claim if result is :settled(_) and not mention.district.is_listed {
+  claim if result is :settled(_, _) and not mention.district.is_listed {
     every row in rows {
       if row.is_spelled(mention.spelling) { row.districts.size == 0 }
     }
@@ -162,7 +170,7 @@ pub fn choose(rows: [Row], mention: Mention) -> Choice {
         and (every other in rows {
           if applies(other, mention) { other.tag == row.tag }
         }) {
-      result is :settled(tag) and tag == row.tag
+      result is :settled(tag, _) and tag == row.tag
     }
   }
 
@@ -178,8 +186,12 @@ pub fn choose(rows: [Row], mention: Mention) -> Choice {
   }
 
   best = winners(rows, mention)
-  first = best.first() else return :doubtful(:context)
-  if best.all(row => row.tag == first.tag) { :settled(first.tag) } else { :doubtful(:conflict) }
+  first = best.min_by(row => row.line) else return :doubtful(:context)
+  if best.all(row => row.tag == first.tag) {
+    :settled(first.tag, first.line)
+  } else {
+    :doubtful(:conflict)
+  }
 }
 
 // A general row mustn't settle a term whose local row was only passed over for its capitals.

@@ -11,8 +11,8 @@ fn reading(lines: [Str], district: Str, text: Str) -> Text {
   }
 
   match choose(list.rows_like(mention.spelling), mention) {
-    :settled(some(tag)) => tag.value
-    :settled(none) => "plain"
+    :settled(some(tag), _) => tag.value
+    :settled(none, _) => "plain"
     :doubtful(doubt) => doubt.name
   }
 }

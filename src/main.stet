@@ -4,7 +4,7 @@ import io
 import printf
 import system
 import ./approved { ApprovedList }
-import ./marking { Finding }
+import ./marking { Entry }
 import ./script
 import ./tags
 
@@ -21,6 +21,7 @@ type Command =
 data Mark {
   list: cli.File,  // the approved pronunciation list, in CSV
   dry_run: Bool,   // list what's unresolved, and change nothing
+  readings: Bool,  // also list each tag that's inserted
 }
 
 type Scripts = List<cli.File> where it.size > 0
@@ -37,55 +38,59 @@ fn report_line(file: cli.File, line: Int, message: Str) -> u8 {
   io.report(failed, "saymark: {system.unquoted_line("{file.text()}:{line}: {message}")}")
 }
 
-fn mark_file(path: Path, list: ApprovedList, is_dry_run: Bool) -> List<Finding> {
-  claim if is_dry_run { io.update never called }
+fn mark_file(path: Path, list: ApprovedList, options: Mark) -> List<Entry> {
+  claim if options.dry_run { io.update never called }
 
-  if is_dry_run { return marking.mark(io.read(path), list).findings }
+  if options.dry_run {
+    return marking.mark(io.read(path), list, options.readings).report
+  }
 
-  var findings = List<Finding>()
+  var report = List<Entry>()
   io.update(path, contents => {
-    marked = marking.mark(contents else fail io.error(path, :missing), list)
-    findings = marked.findings
+    marked = marking.mark(contents else fail io.error(path, :missing), list, options.readings)
+    report = marked.report
     marked.contents
   })
 
-  findings
+  report
 }
 
-fn finding_line(file: cli.File, finding: Finding) -> Text {
-  printf.replace_control_chars("{file.text()}:{finding.line}: {finding.message()}") + "\n"
+fn entry_line(file: cli.File, list_file: cli.File, entry: Entry) -> Text {
+  message = entry.message(list_file.text())
+  printf.replace_control_chars("{file.text()}:{entry.line}: {message}") + "\n"
 }
 
 // Other ways to print would end the run at a closed pipe, and leave later scripts unmarked.
-fn print_findings(file: cli.File, findings: [Finding]) {
-  // Every finding is printed, once and in order.
+fn print_report(file: cli.File, list_file: cli.File, report: [Entry]) {
+  // Every finding and reading is printed, once and in order.
   claim if succeeds {
-    io.printed() == findings.flat_map(finding => finding_line(file, finding).bytes)
+    io.printed() == report.flat_map(entry => entry_line(file, list_file, entry).bytes)
   }
 
-  for finding in findings { io.write_stdout(finding_line(file, finding)) }
+  for entry in report { io.write_stdout(entry_line(file, list_file, entry)) }
 }
 
-fn mark_script(file: cli.File, list: ApprovedList, is_dry_run: Bool) -> u8 {
-  // It only says that all is settled if there's nothing to list, and it prints what there is.
+fn mark_script(file: cli.File, list: ApprovedList, options: Mark) -> u8 {
+  // It only says that all is settled if there's no finding, and it prints the whole report.
   claim if result < failed {
     any mark_file(_, _, _) returned found {
-      found.is_empty() == (result == done) and print_findings(findings: found) returned _
+      (every entry in found { entry.outcome is :reading(_) }) == (result == done)
+        and print_report(report: found) returned _
     }
   }
 
-  findings = mark_file(file.path(), list, is_dry_run) catch e {
+  report = mark_file(file.path(), list, options) catch e {
     return match e {
       script.Malformed(fault) => report_line(file, fault.line, fault.problem.message)
       io.Error(fault) => io.report(failed, "saymark: {fault}")
     }
   }
 
-  print_findings(file, findings) catch e {
+  print_report(file, options.list, report) catch e {
     return io.report(failed, "saymark: output was lost: {e}")
   }
 
-  if findings.is_empty() { done } else { needs_review }
+  if report.any(entry => entry.outcome is :finding(_)) { needs_review } else { done }
 }
 
 fn mark_scripts(files: [cli.File], options: Mark) -> u8 {
@@ -101,7 +106,7 @@ fn mark_scripts(files: [cli.File], options: Mark) -> u8 {
     }
   }
 
-  for_each_script(files, file => mark_script(file, list, options.dry_run))
+  for_each_script(files, file => mark_script(file, list, options))
 }
 
 fn strip_script(file: cli.File) -> u8 {

@@ -305,3 +305,36 @@ test "a cue with an accent matches in capitals" with scenarios {
   lines = ["CAFÉ ST IS CLOSED.", "Café St is closed."]
   with_tool(() => expect_marking(rows, lines, tagged: ["ST=Street", "St=Street"], listed: []))
 }
+
+test "--readings only adds a line for each tag, even one that an earlier run inserted"
+    with scenarios {
+  with_tool(() => {
+    printed =
+      ["plain", "marked"].map(name => "{name}:2: reading: \"St\" sub \"Street\" (./list:2)\n")
+    expected = CommandResult { stdout: printed.join("") }
+    expect run_command("mark --list ./list --readings --dry-run plain marked") == expected
+    expect read_file("plain") == plain
+    expect run_command("mark --list ./list --readings plain marked") == expected
+    expect read_file("plain") == marked and read_file("marked") == marked
+  })
+}
+
+test "a reading shows words as a finding does, and counts the list's lines as an error does"
+    with scenarios {
+  rows = """
+    written,district,previous,next,nearby,tag,value,note
+    Sale,,,,,plain,,"two
+    lines"
+
+    Wy Yung,,,,,sub,why  young,"and
+    two more"
+    """
+  with_tool(() => {
+    write_file("list", rows)
+    write_file("a", "District: East\r\n\r\nWy \t Yung")
+    expect run_command("mark --list list --readings a").stdout
+      == "a:3: reading: \"Wy Yung\" sub \"why  young\" (list:5)\n"
+    write_file("list", rows.replace("sub", "bus"))
+    expect run_command("mark --list list --readings a").stderr.starts_with("saymark: list:5: ")
+  })
+}

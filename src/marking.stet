@@ -4,10 +4,13 @@ import unicode
 import ./approved { ApprovedList }
 import ./planner { Reason, Unresolved }
 import ./script
-import ./tags
+import ./tags { Hint, Tag }
 
-pub data Finding { line: Int, words: Text, reason: Reason }
-pub data Marked { contents: List<u8>, findings: List<Finding> }
+// What happened to some words: they were listed for staff, or were given a tag.
+pub type Outcome = finding(Unresolved) | reading(Hint)
+
+pub data Entry { line: Int, words: Text, outcome: Outcome }
+pub data Marked { contents: List<u8>, report: List<Entry> }
 
 fn describe(reason: Reason) -> (Str, Str) {
   match reason {
@@ -28,39 +31,80 @@ fn describe(reason: Reason) -> (Str, Str) {
   }
 }
 
-pub fn Finding.message(self) -> Text {
-  (label, explanation) = describe(@reason)
-  "{label}: \"{@words}\" {explanation}"
+fn describe_tag(tag: Tag) -> Text {
+  ending = if tag.format is some(format) { " format \"{format}\"" } else { "" }
+  "{tag.element.label} \"{tag.value}\"{ending}"
 }
 
-fn findings_of(text: Str, unresolved: [Unresolved]) -> List<Finding> {
+pub fn Entry.message(self, list_name: Str) -> Text {
+  match @outcome {
+    :finding(unresolved) => {
+      (label, explanation) = describe(unresolved.reason)
+      "{label}: \"{@words}\" {explanation}"
+    }
+    :reading(hint) =>
+      "reading: \"{@words}\" {describe_tag(hint.tag)} ({list_name}:{hint.list_line})"
+  }
+}
+
+fn entry_of(text: Str, lines: scan.LineIndex, take outcome: Outcome) -> Entry {
+  (start, end) = match outcome {
+    :finding(unresolved) => (unresolved.start, unresolved.end)
+    :reading(hint) => (hint.start, hint.end)
+  }
+
+  Entry { line: lines.line_at(start), words: unicode.words(text[start..end]).join(" "), outcome }
+}
+
+// Merges the two lists, which are each in the order of the script.
+fn report_of(text: Str, unresolved: [Unresolved], hints: [Hint]) -> List<Entry> {
+  claim are_reported(unresolved, hints, result)
+
   lines = scan.LineIndex.new(text)
-  unresolved.map(each => {
-    words = unicode.words(text[each.start..each.end]).join(" ")
-    Finding { line: lines.line_at(each.start), words, reason: each.reason }
-  })
+  var report = List<Entry>(), findings = 0, readings = 0
+  while findings < unresolved.size or readings < hints.size {
+    invariant 0 <= findings <= unresolved.size and 0 <= readings <= hints.size
+    invariant are_reported(unresolved[..findings], hints[..readings], report)
+
+    is_finding_next = readings == hints.size
+      or (findings < unresolved.size and unresolved[findings].start < hints[readings].start)
+    if is_finding_next {
+      report.push(entry_of(text, lines, :finding(unresolved[findings])))
+      findings += 1
+    } else {
+      report.push(entry_of(text, lines, :reading(hints[readings])))
+      readings += 1
+    }
+  }
+
+  report
 }
 
-// Each unresolved term has a finding with its reason, in the same order.
-spec fn are_listed(unresolved: [Unresolved], findings: [Finding]) -> Bool {
-  findings.size == unresolved.size
-    and every at, each in unresolved { findings[at].reason == each.reason }
+// The report's findings are just these terms, and its readings just these hints, each in order.
+spec fn are_reported(unresolved: [Unresolved], hints: [Hint], report: [Entry]) -> Bool {
+  outcomes = report.map(entry => entry.outcome)
+  outcomes.filter(each => each is :finding(_)) == unresolved.map(each => Outcome.finding(each))
+    and outcomes.filter(each => each is :reading(_)) == hints.map(each => Outcome.reading(each))
 }
 
 // An earlier run's tags are removed first, since the list or the district may have changed.
-pub fn mark(contents: [u8], list: ApprovedList) -> Marked {
+pub fn mark(contents: [u8], list: ApprovedList, with_readings: Bool = false) -> Marked {
   // Removing the inserted tags gives back the original message exactly.
   claim if succeeds { tags.stripped(result.contents) == tags.stripped(contents) }
   claim if succeeds and not contents.contains("<!--auto:") {
     tags.stripped(result.contents) == contents
   }
 
-  // What's written and listed is just what was planned for the original message.
+  // What's written and reported is just what was planned for the original message.
   claim if succeeds {
     message = tags.remove_inserted(contents)
     planned = planner.plan(script.parse(message), list)
     tags.is_tagged(result.contents, message, planned.hints)
-      and are_listed(planned.unresolved, result.findings)
+      and are_reported(
+        planned.unresolved,
+        if with_readings { planned.hints } else { [] },
+        result.report,
+      )
   }
 
   original = tags.remove_inserted(contents)
@@ -72,6 +116,6 @@ pub fn mark(contents: [u8], list: ApprovedList) -> Marked {
   plan = planner.plan(source, list)
   Marked {
     contents: tags.insert(original, plan.hints),
-    findings: findings_of(source.text, plan.unresolved),
+    report: report_of(source.text, plan.unresolved, if with_readings { plan.hints } else { [] }),
   }
 }

@@ -38,10 +38,18 @@ test "a tag that's pasted inside an inserted one is refused" {
 }
 
 test "findings have their lines, and fit on one line each" {
-  findings = mark("District: East\r\nOmeo\r\n\r\nMoe\r\nMoe", approved.parse(list_text)).findings
+  findings = mark("District: East\r\nOmeo\r\n\r\nMoe\r\nMoe", approved.parse(list_text)).report
   expect findings == [
-    Finding { line: 2, words: "Omeo", reason: :unknown_name },
-    Finding { line: 4, words: "Moe Moe", reason: :split },
+    Entry {
+      line: 2,
+      words: "Omeo",
+      outcome: :finding(Unresolved { start: 16, end: 20, reason: :unknown_name }),
+    },
+    Entry {
+      line: 4,
+      words: "Moe Moe",
+      outcome: :finding(Unresolved { start: 24, end: 32, reason: :split }),
+    },
   ]
 }
 
@@ -65,7 +73,7 @@ test "each kind of doubt is explained, and its words are left as written" {
   text = "District: East\n{message}"
   outcome = mark(text, list)
   expect outcome.contents == text.bytes
-  expect outcome.findings.map(each => each.message()) == ["{finding}"]
+  expect outcome.report.map(each => each.message("list")) == ["{finding}"]
 }
 
 test "a misspelled district doesn't get the general reading of a town that has a local one" {
@@ -74,7 +82,7 @@ test "a misspelled district doesn't get the general reading of a town that has a
 
   outcome = mark("District: Eats\nMoe", approved.parse(list))
   expect outcome.contents == "District: Eats\nMoe".bytes
-  expect outcome.findings.map(each => each.message())
+  expect outcome.report.map(each => each.message("list"))
     == [`ambiguous: "Moe" depends on the district, and no row names this one`]
 }
 
@@ -85,7 +93,7 @@ test "nor does it get that reading if the local row has other capitals" {
   text = "District: Eats\ngo to {town}"
   outcome = mark(text, list)
   expect outcome.contents == text.bytes
-  expect outcome.findings.map(each => each.message())
+  expect outcome.report.map(each => each.message("list"))
     == ["ambiguous: \"{town}\" depends on the district, and no row names this one"]
 }
 
@@ -100,7 +108,7 @@ test "every kind of hint wins, and other tags don't" {
   inside = each("Moe", "Omeo")
   for name in "phoneme sub say-as w token lang lookup Lookup desc metadata".words() {
     text = "District: East\n<{prefix}{name} a='b'>{inside}</{prefix}{name}>"
-    expect mark(text, approved.parse(list_text)) == Marked { contents: text.bytes, findings: [] }
+    expect mark(text, approved.parse(list_text)) == Marked { contents: text.bytes, report: [] }
   }
 
   for name in "speak p s emphasis prosody voice audio subtitle".words() {

@@ -78,7 +78,7 @@ data Use { word: Word, is_hinted: Bool }
 data Case { rows: List<Row>, district: District, message: List<Use> }
 
 // What happens to the next few words: they're left, get a reading, or are listed for a reason.
-type Outcome = left | read(Text) | listed(Text)
+type Outcome = left | read(Text, line: Int) | listed(Text)
 
 fn Word.is_number(self) -> Bool { @class == "@number" or self == :money }
 
@@ -105,13 +105,13 @@ fn Term.fits_in_any_case(self, spelling: Str) -> Bool {
   @forms().split('|').any(form => fits(form.lower_ascii(), spelling.lower_ascii()))
 }
 
-fn Row.outcome(self, spelling: Str) -> Outcome {
-  if @reading == :plain { return :left }
+fn Row.value(self, spelling: Str) -> Text? {
+  if @reading == :plain { return none }
 
   words = spelling.trim_prefix("M").words().list()
   (first, last) = (words[0], words[words.size - 1])
   ending = @term.value_ending().replace(`{n}`, first).replace(`{a}`, first).replace(`{b}`, last)
-  :read("{@reading.name}{ending}")
+  "{@reading.name}{ending}"
 }
 
 // Either end of the message is like punctuation.
@@ -170,9 +170,7 @@ fn Case.choose(self, start: Int, end: Int) -> Outcome {
     return if spelling == Word.short_number.text { :left } else { :listed(doubt) }
   }
 
-  if rows.any(
-    row => row.rank() == best.rank() and row.outcome(spelling) != best.outcome(spelling)
-  ) {
+  if rows.any(row => row.rank() == best.rank() and row.value(spelling) != best.value(spelling)) {
     return :listed("conflict")
   }
 
@@ -210,7 +208,8 @@ fn Case.choose(self, start: Int, end: Int) -> Outcome {
     return :listed("part_of_number")
   }
 
-  best.outcome(spelling)
+  index = @rows.find(winners[0]) else panic("a winner is one of the rows")
+  :read(best.value(spelling) else return :left, index + 2)
 }
 
 fn Case.is_unknown_name(self, at: Int) -> Bool {
@@ -244,36 +243,45 @@ fn Case.outcome(self, start: Int) -> (Outcome, Int) {
   (if end > term_end { :listed("overlap") } else { @choose(start, end) }, end)
 }
 
-// Returns the marked message without its stamps, and the findings.
+// Returns the marked message without its stamps, and the readings and findings.
 fn Case.expected(self) -> (Text, List<Text>) {
-  var pieces = List<Text>(), findings = List<Text>(), at = 0
+  var pieces = List<Text>(), report = List<Text>(), at = 0
   while at < @message.size {
     (outcome, end) = @outcome(at)
-    if outcome is :listed(reason) { findings.push("{@spelling(at, end)}: {reason}") }
+    if outcome is :listed(reason) { report.push("{@spelling(at, end)}: {reason}") }
+    if outcome is :read(value, line) { report.push("{@spelling(at, end)}: {value} ({line})") }
     pieces.push(match outcome {
       :left | :listed(_) => @written(at, end)
-      :read(reading) => "<sub alias=\"{reading}\">{@written(at, end)}</sub>"
+      :read(reading, _) => "<sub alias=\"{reading}\">{@written(at, end)}</sub>"
     })
 
     at = end
   }
 
-  (pieces.join(" "), findings)
+  (pieces.join(" "), report)
 }
 
 fn Case.actual(self) -> (Text, List<Text>) {
   header = "written,district,previous,next,nearby,tag,value\n"
   list = approved.parse(header + @rows.map(row => row.line()).join(""))
-  marked = marking.mark("District: {@district.name}\n{@written(0, @message.size)}", list)
+  marked = marking.mark(
+    "District: {@district.name}\n{@written(0, @message.size)}",
+    list,
+    with_readings: true,
+  )
   text = marked.contents.utf8_lossy()
   message = text.cut('\n').1 else panic("the district's line is kept")
   unstamped = message.split_text("<!--auto:").map(part => part.cut_text("-->").1 else part).join("")
-  findings = marked.findings.map(finding => {
-    reason = if finding.reason is :doubtful(doubt) { "{doubt}" } else { "{finding.reason}" }
-    "{finding.words.replace("<w>", "").replace("</w>", "")}: {reason.trim_prefix(":")}"
-  })
+  (unstamped, marked.report.map(summary))
+}
 
-  (unstamped, findings)
+fn summary(entry: marking.Entry) -> Text {
+  detail = match entry.outcome {
+    :reading(hint) => "{hint.tag.value} ({hint.list_line})"
+    :finding(found) => if found.reason is :doubtful(doubt) { "{doubt}" } else { "{found.reason}" }
+  }
+
+  "{entry.words.replace("<w>", "").replace("</w>", "")}: {detail.trim_prefix(":")}"
 }
 
 fn one_of<T: Copy>(choices: [T]) -> T { choices[Sim.below(choices.size)] }

@@ -26,7 +26,7 @@ pub data Unresolved { start: Size, end: Size, reason: Reason }
 pub data Plan { hints: List<Hint>, unresolved: List<Unresolved> }
 
 // A term whose tag is withheld is listed for that reason, unless it turns out to be split.
-type Verdict = leave | tag(Tag) | withhold_tag(Reason) | report(Reason)
+type Verdict = leave | tag(Tag, list_line: Int) | withhold_tag(Reason) | report(Reason)
 
 // The shortest phone numbers, such as 000, have this many digits.
 const min_phone_digits = 3
@@ -145,8 +145,8 @@ fn judge_term(
   end: Size,
 ) -> Verdict {
   proved require start < end <= message.size
-  claim if result is :tag(tag) { is_approved(tag, list, district.key) }
-  claim if result is :tag(tag) {
+  claim if result is :tag(tag, _) { is_approved(tag, list, district.key) }
+  claim if result is :tag(tag, _) {
     is_settled(list, district, message, start, end, tag) and is_unbroken(message, start, end)
   }
 
@@ -157,7 +157,7 @@ fn judge_term(
 
   claim every tag: Tag {
     if is_settled(list, district, message, start, end, tag) and is_unbroken(message, start, end) {
-      result == :tag(tag)
+      result is :tag(given, _) and given == tag
     }
   }
 
@@ -176,14 +176,15 @@ fn judge_term(
   }
 
   match choice.choose(rows, mention) {
-    :settled(none) if may_be_two_names(term) => :report(:split)
-    :settled(none) if choice.misses_local_row(list, mention) => :report(missed_row)
-    :settled(none) => :leave
-    :settled(some(_)) if is_split(message, start, end) => :report(:split)
-    :settled(some(_)) if choice.misses_local_row(list, mention) => :withhold_tag(missed_row)
-    :settled(some(_)) if may_be_everyday_word(rows, term, mention) => :withhold_tag(:everyday_word)
-    :settled(some(_)) if may_continue_number(message, start) => :withhold_tag(:part_of_number)
-    :settled(some(tag)) => :tag(tag)
+    :settled(none, _) if may_be_two_names(term) => :report(:split)
+    :settled(none, _) if choice.misses_local_row(list, mention) => :report(missed_row)
+    :settled(none, _) => :leave
+    :settled(some(_), _) if is_split(message, start, end) => :report(:split)
+    :settled(some(_), _) if choice.misses_local_row(list, mention) => :withhold_tag(missed_row)
+    :settled(some(_), _) if may_be_everyday_word(rows, term, mention) =>
+      :withhold_tag(:everyday_word)
+    :settled(some(_), _) if may_continue_number(message, start) => :withhold_tag(:part_of_number)
+    :settled(some(tag), list_line) => :tag(tag, list_line)
     :doubtful(:context | :other_district) if term is [only] and is_short_number(only) => :leave
     :doubtful(doubt) => :report(:doubtful(doubt))
   }
@@ -192,11 +193,11 @@ fn judge_term(
 // Judges whatever starts at this token, and returns the index of the token after it.
 fn judge(list: ApprovedList, district: District, message: [Token], start: Size) -> (Verdict, Size) {
   claim start < result.1 <= message.size
-  claim if result.0 is :tag(tag) {
+  claim if result.0 is :tag(tag, _) {
     is_approved(tag, list, district.key) and not message[start].is_hinted
   }
 
-  claim if result.0 is :tag(tag) {
+  claim if result.0 is :tag(tag, _) {
     is_whole_term(list, message, start, result.1)
       and is_settled(list, district, message, start, result.1, tag)
       and is_unbroken(message, start, result.1)
@@ -215,7 +216,7 @@ fn judge(list: ApprovedList, district: District, message: [Token], start: Size) 
           and is_settled(list, district, message, start, end, tag)
           and is_unbroken(message, start, end)
           and not has_reserved(message, start, end) {
-        result.0 == :tag(tag) and result.1 == end
+        result.0 is :tag(given, _) and given == tag and result.1 == end
       }
     }
   }
@@ -326,9 +327,9 @@ pub fn plan(source: Script, list: ApprovedList) -> Plan {
       :leave => {}
 
       // Words on two lines may be one name that has wrapped, or two items of a list.
-      :tag(_) | :withhold_tag(_) if words.has('<') or has_line_break(words) =>
+      :tag(_, _) | :withhold_tag(_) if words.has('<') or has_line_break(words) =>
         unresolved.push(Unresolved { start, end, reason: :split })
-      :tag(tag) => hints.push(Hint { start, end, tag })
+      :tag(tag, list_line) => hints.push(Hint { start, end, tag, list_line })
       :withhold_tag(reason) | :report(reason) => unresolved.push(Unresolved { start, end, reason })
     }
 

@@ -8,10 +8,10 @@ import crc
 
 part proofs/tags
 
-pub table Element | opening: Str                   | closing: Str {
-  phoneme         | `<phoneme alphabet="ipa" ph="` | "</phoneme>"
-  sub             | `<sub alias="`                 | "</sub>"
-  say_as          | `<say-as interpret-as="`       | "</say-as>"
+pub table Element | label: Str | opening: Str                   | closing: Str {
+  phoneme         | "phoneme"  | `<phoneme alphabet="ipa" ph="` | "</phoneme>"
+  sub             | "sub"      | `<sub alias="`                 | "</sub>"
+  say_as          | "say-as"   | `<say-as interpret-as="`       | "</say-as>"
 }
 
 // What goes between a tag's quotes. It never needs escaping.
@@ -22,8 +22,8 @@ pub type Format = Text where it.bytes.all(byte => byte.is_letter() or byte.is_di
 
 pub data Tag { element: Element, value: Value, format: Format? = none }
 
-// A tag to put around the bytes start..end of a script.
-pub data Hint { start: Size, end: Size, tag: Tag }
+// A tag to put around the bytes start..end of a script, and the line of the list that gave it.
+pub data Hint { start: Size, end: Size, tag: Tag, list_line: Int }
 
 // An inserted tag that was found: the words that it holds, and its whole size.
 data Inserted { words: [u8], size: Size }
