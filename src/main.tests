@@ -338,3 +338,234 @@ test "a reading shows words as a finding does, and counts the list's lines as an
     expect run_command("mark --list list --readings a").stderr.starts_with("saymark: list:5: ")
   })
 }
+
+// Reads an inserted tag from the text that follows its comment's opening, and shows it as a
+// reading.
+fn as_reading(text: Str) -> Text {
+  [_, opening, rest, ..] = text.split('>').list() else panic("a tag follows each comment")
+  (name, some(attributes)) =
+    opening[1..].replace(` alphabet="ipa"`, "").cut(' ') else panic("it has a value")
+  "\"{rest.cut('<').0}\" {name} {attributes.split('=').list()[1..].join(" ")}"
+}
+
+// Checks all that --readings prints, that its readings are the tags in the file, that it changes
+// nothing else, and that `strip` gives the script back.
+fn expect_readings(rows: [Str], lines: [Str], printed: [Str], district: Str = "Gippsland") {
+  original = "District: {district}\n{lines.join("\n")}\n"
+  write_file("list.csv", rows.join("\n"))
+  write_file("a.txt", original)
+  report = printed.map(line => "a.txt:{line}\n")
+  findings = report.filter(line => not line.contains(": reading: "))
+  expected = CommandResult {
+    exit_code: if findings.is_empty() { 0 } else { 1 },
+    stdout: report.join(""),
+  }
+
+  expect run_command("mark --list list.csv --readings --dry-run a.txt") == expected
+  expect read_file("a.txt") == original
+  expect run_command("mark --list list.csv --readings a.txt") == expected
+
+  saved = read_file("a.txt") else panic("the script is still there")
+  readings =
+    printed.filter_map(line => "{(try line.cut_text(": reading: ").1).cut_text(" (list").0}")
+  expect saved.split_text("<!--auto:")[1..].map(as_reading) == readings
+  expect run_command("strip a.txt") == CommandResult {} and read_file("a.txt") == original
+  expect run_command("mark --list list.csv a.txt")
+    == CommandResult { ..expected, stdout: findings.join("") }
+  expect read_file("a.txt") == saved
+}
+
+test "ranges, money and routes are read from rows with slots" with scenarios {
+  rows = [
+    "written,district,previous,next,nearby,tag,value",
+    `{low}-{high},,,km|mm,,sub,{low} to {high}`,
+    "km/h,,@number,,,sub,kilometres per hour",
+    "Moe,Gippsland,,,,phoneme,ˈmoʊi",
+    `${n}m,,,,,sub,{n} million dollars`,
+    `C{n},,,,,sub,route C {n}`,
+  ]
+
+  lines = [
+    "Winds of 80-100 km/h will reach Sarsfield and Moe.",
+    "Expect 5–15 mm of rain on the C042.",
+    "The damage is $120m across 200-300 homes.",
+  ]
+
+  printed = [
+    `2: reading: "80-100" sub "80 to 100" (list.csv:2)`,
+    `2: reading: "km/h" sub "kilometres per hour" (list.csv:3)`,
+    `2: unknown: "Sarsfield" isn't in the approved list`,
+    `2: reading: "Moe" phoneme "ˈmoʊi" (list.csv:4)`,
+    `3: reading: "5–15" sub "5 to 15" (list.csv:2)`,
+    `3: reading: "C042" sub "route C 042" (list.csv:6)`,
+    `4: reading: "$120m" sub "120 million dollars" (list.csv:5)`,
+    `4: ambiguous: "200-300" isn't settled by the words around it`,
+  ]
+
+  with_tool(() => expect_readings(rows, lines, printed))
+}
+
+test "a slot takes a whole number of any length, or none of it" with scenarios {
+  rows = [
+    "written,district,previous,next,nearby,tag,value",
+    `{n},,,,,sub,number {n}`,
+    `{n:1-12},,,hours,,say-as,cardinal`,
+    `{a}-{b},,,,,sub,{a} to {b}`,
+  ]
+
+  lines = [
+    "It is 3.55 or $500 or 10 000 or 007.",
+    "Leave for 12 hours or 18446744073709551617 hours.",
+    "There are over10 000 homes.",
+    "Expect 80-<emphasis>100</emphasis> homes.",
+  ]
+
+  printed = [
+    `2: unknown: "3.55" fits no number in the approved list`,
+    `2: unknown: "$500" fits no number in the approved list`,
+    `2: unknown: "10 000" fits no number in the approved list`,
+    `2: reading: "007" sub "number 007" (list.csv:2)`,
+    `3: reading: "12" say-as "cardinal" (list.csv:3)`,
+    `3: reading: "18446744073709551617" sub "number 18446744073709551617" (list.csv:2)`,
+    `4: unknown: "over10" isn't in the approved list`,
+    `4: ambiguous: "000" may be part of the number before it`,
+    `5: ambiguous: "80" is split by a tag or a line break`,
+    `5: ambiguous: "100" is split by a tag or a line break`,
+  ]
+
+  with_tool(() => expect_readings(rows, lines, printed))
+}
+
+test "slots don't affect which rows win, and winners agree once they're filled in" with scenarios {
+  rows = [
+    "written,district,previous,next,nearby,tag,value,format",
+    `{a}-{b},,,,,sub,{a} to {b},`,
+    "5-10,,,,,sub,5 to 10,",
+    "24-7,,,,,sub,all hours,",
+    "106,,,,call,say-as,telephone,",
+    `{n},,,km,,say-as,cardinal,`,
+    `{d}/{m},,,,,say-as,date,dm`,
+    `{m}/{d:1-12},,,,,say-as,date,md`,
+    `B{n},Mallee,,,,sub,route B {n},`,
+    `{d}/{m:12-12},Gippsland,,,,sub,month {m} day {d},`,
+  ]
+
+  lines = [
+    "Expect 5-10 crews to work 24-7.",
+    "Call if within 106 km. It is 106 km away.",
+    "Leave on 10/11 by the B400 and return on 11/12.",
+  ]
+
+  printed = [
+    `2: reading: "5-10" sub "5 to 10" (list.csv:2)`,
+    `2: ambiguous: "24-7" fits rows that disagree`,
+    `3: ambiguous: "106" fits rows that disagree`,
+    `3: reading: "106" say-as "cardinal" (list.csv:6)`,
+    `4: ambiguous: "10/11" fits rows that disagree`,
+    `4: unknown: "B400" is only listed for other districts`,
+    `4: reading: "11/12" sub "month 12 day 11" (list.csv:10)`,
+  ]
+
+  with_tool(() => expect_readings(rows, lines, printed))
+}
+
+test "a plain row and a person's hint get no reading" with scenarios {
+  rows = [
+    "written,district,previous,next,nearby,tag,value,format",
+    `{n:1-9999},,at,@name,,plain,,`,
+    "Main,,,,,plain,,",
+    "St,,@name,,,sub,Street,",
+    `-{n},,,degrees,,sub,minus {n},`,
+    "SES,,,,,say-as,characters,",
+  ]
+
+  lines = [
+    "The SES is at 1200 Main St.",
+    `Expect -4 degrees, then <sub alias="six below">-6</sub> degrees.`,
+  ]
+
+  printed = [
+    `2: reading: "SES" say-as "characters" (list.csv:6)`,
+    `2: reading: "St" sub "Street" (list.csv:4)`,
+    `3: reading: "-4" sub "minus 4" (list.csv:5)`,
+  ]
+
+  with_tool(() => expect_readings(rows, lines, printed))
+}
+
+test "dates and times get formats, unless a person has corrected theirs" with scenarios {
+  rows = [
+    "written,district,previous,next,nearby,tag,value,format",
+    `{day:1-31}/{month:1-12}/####,,,,,say-as,date,dmy`,
+    `{hour:0-23}:{minute:0-59},,,,,say-as,time,hms24`,
+  ]
+
+  original = """
+    District: Gippsland
+    Leave by 23:59 on 07/01/2027.
+    Return at 24:00 on 1/13/2027 or at 0:00 on 31/12/2027.
+    Check on <!--auto:02778c71--><say-as interpret-as="date" format="mdy">1/8/2027</say-as> and on
+    """
+  old_tag = `<!--auto:35739c1c--><say-as interpret-as="date">9/1/2027</say-as>`
+  new_tag = `<!--auto:02778c71--><say-as interpret-as="date" format="dmy">9/1/2027</say-as>`
+  printed = [
+    `a.txt:2: reading: "23:59" say-as "time" format "hms24" (list.csv:3)`,
+    `a.txt:2: reading: "07/01/2027" say-as "date" format "dmy" (list.csv:2)`,
+    `a.txt:3: unknown: "24:00" fits no number in the approved list`,
+    `a.txt:3: unknown: "1/13/2027" fits no number in the approved list`,
+    `a.txt:3: reading: "0:00" say-as "time" format "hms24" (list.csv:3)`,
+    `a.txt:3: reading: "31/12/2027" say-as "date" format "dmy" (list.csv:2)`,
+    `a.txt:4: reading: "9/1/2027" say-as "date" format "dmy" (list.csv:2)`,
+  ]
+
+  with_tool(() => {
+    write_file("list.csv", rows.join("\n"))
+    write_file("a.txt", "{original} {old_tag}.\n")
+    expect run_command("mark --list list.csv a.txt")
+      == CommandResult { exit_code: 1, stdout: printed[2..4].join("\n") + "\n" }
+    saved = read_file("a.txt") else panic("the script is still there")
+    expect saved.contains(`<say-as interpret-as="time" format="hms24">23:59</say-as>`)
+    expect saved.ends_with("{new_tag}.\n")
+    expect run_command("mark --list list.csv --readings --dry-run a.txt")
+      == CommandResult { exit_code: 1, stdout: printed.join("\n") + "\n" }
+    expect read_file("a.txt") == saved
+    expect run_command("strip a.txt") == CommandResult {}
+    expect read_file("a.txt") == "{original} 9/1/2027.\n"
+  })
+}
+
+test "a value that leaves out a slot stops the run" with scenarios {
+  with_tool(() => {
+    write_file("list", list + `{low}-{high},,,km,,sub,{low} to {low}`)
+    write_file("a", plain + "It is 80-100 km away.\n")
+    expect run_command("mark --list list a")
+      == CommandResult { exit_code: 2, stderr: "saymark: list:3: the value leaves out \{high}\n" }
+    expect read_file("a") == plain + "It is 80-100 km away.\n"
+  })
+}
+
+test "other capitals don't hide a local row from a misspelled district, or in everyday words"
+    with scenarios {
+  rows = [
+    "written,district,previous,next,nearby,tag,value",
+    "Omeo,,,,,sub,oh may oh",
+    "OMEO,Gippsland,,,,sub,oh me oh",
+    "WIND CREEK,Gippsland,,,,sub,wined creek",
+    "Wind,,,,,sub,winned",
+    "Creek,,,,,plain,",
+  ]
+
+  with_tool(() => {
+    expect_readings(
+      rows,
+      ["Leave Omeo now."],
+      [`2: ambiguous: "Omeo" depends on the district, and no row names this one`],
+      district: "Gipsland",
+    )
+    expect_readings(
+      rows,
+      ["Leave Wind Creek now. Avoid the wind creek area."],
+      [`2: unknown: "Wind Creek" is only listed with other capitals`],
+    )
+  })
+}
