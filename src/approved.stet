@@ -25,7 +25,9 @@ pub data Row {
 
 // A row with slots, which stands for a row for each term whose digits fit them. Its own spelling
 // has a # for each slot, and its value isn't filled in.
-pub data Pattern { row: Row, spelling: List<Piece>, value: List<Piece> }
+pub type Pattern { pub readonly row: Row, spelling: List<Piece>, value: List<Piece> }
+  // A sub says every number that its slots match, and takes none from anywhere else.
+  claim if @row.tag?.element == :sub { slots.have_same_slots(@spelling, @value) }
 
 pub type ApprovedList {
   pub readonly rows_by_key: Map<Text, List<Row>> = Map(),
@@ -101,14 +103,38 @@ fn Row.is_spelled_in_any_case(self, folded: Str) -> Bool {
 
 // Returns none if a slot doesn't accept the term's digits.
 fn Pattern.filled_row(self, term: Str) -> Row? {
+  // Each slot has the same digits in the value as in the spelling, and nothing else is changed.
+  claim if result is some(row) {
+    found = slots.runs_of(term)
+    slots.are_matched(@spelling, found)
+      and row.spelling.bytes == slots.filled(@spelling, found)
+      and row == Row { ..@row, spelling: row.spelling, tag: row.tag }
+      and row.tag?.element == @row.tag?.element
+  }
+
+  claim if result?.tag is some(tag) {
+    tag.value.bytes == slots.filled(@value, slots.runs_of(term)) and tag.format == @row.tag?.format
+  }
+
   runs = slots.runs_of(term)
   spelling = try slots.fill(@spelling, runs)
   value = try slots.fill(@value, runs)
   Row { ..@row, spelling, tag: @row.tag.map(tag => Tag { ..tag, value }) }
 }
 
+// The row is in the list, or is one of its rows with slots, filled in from this term.
+pub spec fn ApprovedList.offers(self, row: Row, term: Str) -> Bool {
+  opaque
+
+  (any _, rows in @rows_by_key { rows.has(row) }) or any _, patterns in @patterns_by_shape {
+    any pattern in patterns { pattern.filled_row(term) == row }
+  }
+}
+
 // Returns the rows that match this spelling if capitals don't count, with any slots filled in.
 pub fn ApprovedList.rows_like(self, spelling: Str) -> List<Row> {
+  claim every row in result { @offers(row, spelling) }
+
   folded = unicode.fold_simple(spelling)
   fixed = @rows_by_key.get(key_of(spelling)) else []
   var rows = fixed.filter(row => row.is_spelled_in_any_case(folded))
@@ -233,10 +259,11 @@ fn parse_pattern(form: Str, row: Row) -> Pattern {
 
   // The outline's escapes have been read already, and mustn't be read twice.
   spelling = spelling_of(tokens.split_plain(outline.replace("&", "&amp;")))
+  pieces = slots.pieces_of(spelling, found)
   Pattern {
     row: Row { ..row, spelling },
-    spelling: slots.pieces_of(spelling, found),
-    value: if element == :sub { slots.parse_value(value, found) } else { [:text(value)] },
+    spelling: pieces,
+    value: if element == :sub { slots.parse_value(value, pieces) } else { [:text(value)] },
   }
 }
 

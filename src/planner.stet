@@ -145,7 +145,7 @@ fn judge_term(
   end: Size,
 ) -> Verdict {
   proved require start < end <= message.size
-  claim if result is :tag(tag, _) { is_approved(tag, list, district.key) }
+  claim if result is :tag(tag, _) { is_approved(tag, list, district.key, message, start, end) }
   claim if result is :tag(tag, _) {
     is_settled(list, district, message, start, end, tag) and is_unbroken(message, start, end)
   }
@@ -194,7 +194,7 @@ fn judge_term(
 fn judge(list: ApprovedList, district: District, message: [Token], start: Size) -> (Verdict, Size) {
   claim start < result.1 <= message.size
   claim if result.0 is :tag(tag, _) {
-    is_approved(tag, list, district.key) and not message[start].is_hinted
+    is_approved(tag, list, district.key, message, start, result.1) and not message[start].is_hinted
   }
 
   claim if result.0 is :tag(tag, _) {
@@ -258,16 +258,21 @@ pub fn plan(source: Script, list: ApprovedList) -> Plan {
   // Nothing is inserted inside a person's hint, or inside a tag or a comment.
   claim every hint in result.hints { is_in_open_text(hint, source.passages) }
 
-  // Pronunciations come only from the approved list, and never from another district's row.
-  claim every hint in result.hints {
-    is_approved(hint.tag, list, approved.district_key(source.district))
-  }
-
   spec words_found = tokens.split(source.text, source.passages)
   spec named = approved.district_key(source.district)
   spec place = District {
     key: named,
     is_listed: approved.is_named(named, list.rows_by_key, list.patterns_by_shape),
+  }
+
+  // Pronunciations come only from the approved list, and never from another district's row. Slots
+  // are only filled from the words inside the tag.
+  claim every hint in result.hints {
+    any start in 0..words_found.size {
+      term_end(list, words_found, start) is some(end)
+        and is_around(hint, words_found, start, end)
+        and is_approved(hint.tag, list, named, words_found, start, end)
+    }
   }
 
   // A tag is never a guess, or another term's reading.

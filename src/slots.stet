@@ -30,6 +30,8 @@ pub fn runs_of(spelling: Str) -> List<Str> {
 }
 
 fn Slot.accepts(self, run: Str) -> Bool {
+  claim result == is_match(self, run)
+
   if run.is_empty() or not run.bytes.all(byte => byte.is_digit()) { return false }
   bounds = @bounds else return true
 
@@ -37,8 +39,40 @@ fn Slot.accepts(self, run: Str) -> Bool {
   run.parse_digits(10) is some(number) and bounds.low <= number <= bounds.high
 }
 
+// Each slot has a run that's all digits, and whose value is within its bounds.
+pub spec fn are_matched(pieces: [Piece], runs: [Str]) -> Bool {
+  every piece in pieces {
+    if piece is :slot(slot) { runs.get(slot.run) is some(run) and is_match(slot, run) }
+  }
+}
+
+spec fn is_match(slot: Slot, run: [u8]) -> Bool {
+  run.size > 0
+    and (every byte in run { '0' <= byte <= '9' })
+    and if slot.bounds is some(bounds) {
+      bounds.low <= value_of_digits(run, 10) <= bounds.high
+    } else {
+      true
+    }
+}
+
+pub spec fn filled(pieces: [Piece], runs: [Str]) -> [u8] {
+  pieces.flat_map(piece => match piece {
+    :text(text) => text.bytes
+    :slot(slot) => (runs.get(slot.run) else "").bytes
+  })
+}
+
+pub spec fn have_same_slots(first: [Piece], second: [Piece]) -> Bool {
+  (every piece in first { piece is :text(_) or second.has(piece) })
+    and every piece in second { piece is :text(_) or first.has(piece) }
+}
+
 // Puts each slot's run in its place. Returns none if a slot doesn't accept its run.
 pub fn fill(pieces: [Piece], runs: [Str]) -> Text? {
+  claim (result is not none) == are_matched(pieces, runs)
+  claim if result is some(text) { text.bytes == filled(pieces, runs) }
+
   var out = ""
   for piece in pieces {
     match piece {
@@ -128,21 +162,26 @@ pub fn pieces_of(spelling: Str, slots: [Slot]) -> List<Piece> {
   pieces
 }
 
-// Reads a value that has to name all of these slots, and no others.
-pub fn parse_value(value: Str, slots: [Slot]) -> List<Piece> {
+// Reads a value that has to name all of a spelling's slots, and no others.
+pub fn parse_value(value: Str, spelling: [Piece]) -> List<Piece> {
+  claim if succeeds { have_same_slots(spelling, result) }
+
   var pieces = List<Piece>()
   for at, part in split_at_braces(value) {
     if at % 2 == 0 {
       pieces.push(:text(part))
-    } else if slots.first_where(slot => slot.name == part) is some(slot) {
-      pieces.push(:slot(slot))
+    } else if spelling.first_where(each => each is :slot(slot) and slot.name == part)
+        is some(named) {
+      pieces.push(named)
     } else {
       fail BadSlot { message: "\{{part}} has to name a slot of every written form" }
     }
   }
 
-  if slots.first_where(slot => not pieces.has(:slot(slot))) is some(missing) {
-    fail BadSlot { message: "the value leaves out \{{missing.name}}" }
+  for piece in spelling {
+    if piece is :slot(slot) and not pieces.has(piece) {
+      fail BadSlot { message: "the value leaves out \{{slot.name}}" }
+    }
   }
 
   pieces

@@ -1,6 +1,6 @@
 fn reading(written: Str, value: Str, term: Str) -> Text? {
-  (_, slots) = parse_written(written)
-  fill(parse_value(value, slots), runs_of(term))
+  (outline, slots) = parse_written(written)
+  fill(parse_value(value, pieces_of(outline, slots)), runs_of(term))
 }
 
 fn refusal(written: Str, value: Str = `{n}`) -> Text {

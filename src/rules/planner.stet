@@ -1,10 +1,25 @@
 // The terms in which the claims on `plan` are stated.
 part of planner
 
-// Some row of the list gives this tag, for this district or for all of them.
-pub spec fn is_approved(tag: Tag, list: ApprovedList, district_key: Text) -> Bool {
-  any _, rows in list.rows_by_key {
-    any row in rows { row.tag == tag and choice.is_for_district(row, district_key) }
+// Some row of the list gives this tag, for this district or for all of them. If it has slots,
+// they're filled with the digits that make it spell the words message[start..end].
+spec fn is_approved(
+  tag: Tag,
+  list: ApprovedList,
+  district_key: Text,
+  message: [Token],
+  start: Int,
+  end: Int,
+) -> Bool {
+  opaque
+
+  if not (0 <= start < end <= message.size) { return false }
+  term = spelling_of(message[start..end])
+  any row in list.rows_like(term) {
+    list.offers(row, term)
+      and row.tag == tag
+      and choice.is_for_district(row, district_key)
+      and row.is_spelled(term)
   }
 }
 
