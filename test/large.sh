@@ -6,12 +6,24 @@ set -eu
 name='function name(n,  s) { for (; n > 0; n = int(n / 26)) s = s sprintf("%c", 97 + n % 26); return "Wy" s }'
 
 cp "$(dirname "$0")/../example/list.csv" list.csv
-seq 400000 | awk "$name"' { print name($1) ",Gippsland,,,,sub,town," }' >> list.csv
+seq 400000 | awk "$name"' { print name($1) ",Gippsland,,,,sub,town,," }' >> list.csv
 echo 'District: Gippsland' > original
 seq 50000 | awk "$name"' { print "Main St is closed 5 km from " name($1) ". Call 000." }' >> original
 
 cp original script
 "$PROGRAM" mark --list list.csv script
 [ "$(grep -o '<!--auto:' script | wc -l)" -eq 250000 ]
+"$PROGRAM" strip script
+cmp original script
+
+# Each range gets its own digits and its own reading, even if a number has a million digits.
+{ seq 50000; printf '%01000000d\n' 7; } > numbers
+{ echo 'District: Gippsland'; sed 's/.*/Expect &-0& mm./' numbers; } > original
+cp original script
+"$PROGRAM" mark --list list.csv --readings script > out
+awk '{ print "script:" NR + 1 ": reading: \"" $1 "-0" $1 "\" sub \"" $1 " to 0" $1 "\" (list.csv:25)" }' \
+  numbers | cmp - out
+sed 's|.*|Expect <sub alias="& to 0&">&-0&</sub> mm.|' numbers > expected
+sed '1d; s/<!--auto:........-->//' script | cmp expected -
 "$PROGRAM" strip script
 cmp original script

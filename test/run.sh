@@ -32,6 +32,9 @@ expect_text flood.txt '<sub alias="Saint">St</sub> Helens or <sub alias="Lonnie"
 expect_text flood.txt '<say-as interpret-as="cardinal">112</say-as> '
 expect_text flood.txt '<say-as interpret-as="telephone">112</say-as>.'
 expect_text flood.txt 'Avoid High St Branxholm.'
+expect_text flood.txt '<sub alias="80 to 100">80-100</sub>'
+expect_text flood.txt '<say-as interpret-as="time" format="hms24">14:30</say-as>'
+expect_text flood.txt '<say-as interpret-as="date" format="dmy">7/1/2027</say-as>'
 
 expect_exit 0 "$PROGRAM" strip flood.txt
 cmp "$example/flood.txt" flood.txt
