@@ -123,7 +123,7 @@ fn winners(rows: [Row], mention: Mention) -> List<Row> {
 
   prove every row in fitting { rows.has(row) and applies(row, mention) }
 
-  most_specific(fitting)
+  if fitting.size == 1 { fitting } else { most_specific(fitting) }
 }
 
 pub fn choose(rows: [Row], mention: Mention) -> Choice {
@@ -195,12 +195,12 @@ pub fn choose(rows: [Row], mention: Mention) -> Choice {
 }
 
 // A general row mustn't settle a term whose local row was only passed over for its capitals.
-pub fn misses_local_row(list: ApprovedList, mention: Mention) -> Bool {
+pub fn misses_local_row(list: ApprovedList, rows: [Row], mention: Mention) -> Bool {
+  proved require rows == list.rows_like(mention.spelling)
   claim result == is_local_but_for_capitals(list, mention)
 
   spelling = mention.spelling
   if not spelling.chars.any(unicode.is_upper) { return false }
-  rows = list.rows_like(spelling)
   if rows.any(row => fits_locally(row, mention) and row.is_spelled(spelling)) { return false }
 
   // A row in capitals can have other letters, as when ß becomes SS.

@@ -177,10 +177,11 @@ fn judge_term(
 
   match choice.choose(rows, mention) {
     :settled(none, _) if may_be_two_names(term) => :report(:split)
-    :settled(none, _) if choice.misses_local_row(list, mention) => :report(missed_row)
+    :settled(none, _) if choice.misses_local_row(list, rows, mention) => :report(missed_row)
     :settled(none, _) => :leave
     :settled(some(_), _) if is_split(message, start, end) => :report(:split)
-    :settled(some(_), _) if choice.misses_local_row(list, mention) => :withhold_tag(missed_row)
+    :settled(some(_), _) if choice.misses_local_row(list, rows, mention) =>
+      :withhold_tag(missed_row)
     :settled(some(_), _) if may_be_everyday_word(rows, term, mention) =>
       :withhold_tag(:everyday_word)
     :settled(some(_), _) if may_continue_number(message, start) => :withhold_tag(:part_of_number)
