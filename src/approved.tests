@@ -154,3 +154,30 @@ test "a row with a misplaced slot or brace is refused, with its line" {
 }
 
 expect refusal(header + `{a}|{a}-{b}|M,,,,,say-as,x`) == "accepted"
+
+test "whatever surrounds a slot, its row is refused or is filled with its digits" {
+  parts = [
+    "",
+    " ",
+    "1",
+    ".",
+    "$",
+    "'",
+    "a",
+    "&",
+    "&amp;",
+    "&#49;",
+    "x41;",
+    "\u{301}",
+    "\u{ad}",
+    "}",
+  ]
+  (before, after) = ("{each(parts)}{each(parts)}", each(parts))
+  list = parse("{header}{before}\{n}{after},,,,,sub,\{n}") catch e {
+    expect "{before}{after}".has('}') or e.message.contains("directly beside")
+    return
+  }
+
+  term = spelling_of(tokens.split_plain("{before}0987{after}"))
+  expect list.rows_like(term).map(row => row.tag) == [Tag { element: :sub, value: "0987" }]
+}
