@@ -56,7 +56,7 @@ The first five can hold alternatives, as in `call|dial|ring`. In `previous`, `ne
 If several rows apply, one that names both a district and a context wins over one that names either, which wins over one that names neither. Slots don't affect that. If the winners' tags, filled values or formats differ, the term is ambiguous. The order of the rows doesn't affect the tag.
 
 A term that the rows would settle is listed as ambiguous, and gets no tag, in these cases:
-- It has a capital, and no row that names the script's district applies, but one would if its capitals were different. So a local row for OMEO keeps any general row from settling "Omeo", even a `plain` one.
+- It has a capital, and no row that names the script's district applies, but one would if its capitals were different. So a local row for OMEO keeps any general row from settling "Omeo", even a `plain` one. If no row names the script's district, any district's row does that.
 - It's an everyday word that's typed all in capitals, and every winning row gives it a tag, is itself all in capitals and asks for no context. So a row for ACT doesn't spell out "ACT NOW", but one for ACT after "the" tags it there, and a row for wind tags WIND.
 - It would get a tag, starts with exactly three digits of which the first is 0, and follows a word that ends in a digit, with only spaces, tags or one line break between them in the same paragraph, as in "over10 000". Any other number there stands alone, so the 500 of "over10 500" can get a tag, as the 100 of "M1 100 km" does.
 
@@ -93,7 +93,7 @@ Proved, for every input on which the code finishes, along with the helpers that 
 | The message comes back | Removing the inserted tags, formats and all, from a marked message gives back the original, byte for byte, less any tags from an earlier run. | That a tag which a person has corrected isn't taken for an inserted one. |
 | Readings are approved, and never guessed | A tag's reading comes from a row for the term inside it, the script's district and the words around it. The most specific of the rows that apply all agree on it. If no row names the district, a term that has a local row gets no tag. | Reading the list and the `District:` line, comparing spellings and district names, and finding each term, its rows and the words around it, including which numbers are money. That a cue matches whatever its capitals. |
 | Slots keep their digits | A filled value is the row's value with each slot replaced by a run of digits from the words inside that tag. The same digits make the row spell those words, and are within the slot's bounds. A `sub`'s value has every slot of its spelling, and no other. | Reading the slots from the list, the text of a number, and dividing a term into runs of digits. That every row whose slots fit is found. |
-| A doubtful match gets no tag | No tag is given in the three cases above: a local row with other capitals (any district's, if no row names the script's), an everyday word in capitals, and a group such as 000 after a digit. In the first, a `plain` row doesn't approve the term either. | Finding the rows with other capitals, which words are everyday or end in a digit, and where a paragraph ends. Which reason is given. |
+| A doubtful match gets no tag | No tag is given in the three cases above: a local row with other capitals, an everyday word in capitals, and a group such as 000 after a digit. In the first, a `plain` row doesn't approve the term either. | Finding the rows with other capitals, which words are everyday or end in a digit, and where a paragraph ends. Which reason is given. |
 | What isn't settled is listed | Outside people's hints, every name and every number of three digits or more is tagged, approved as it's written, or listed. What's listed gets no tag. A bare `&` or `<` is listed, even in a hint. | Where a word ends, which words are names or numbers, and which `&` is bare. Each entry's line, words and reason. That nothing is listed without cause. |
 | What's settled is tagged | A term for which the rows settle a tag gets it, unless it shares words with a longer or overlapping term, is hinted, holds a bare `&` or `<`, is split by a tag or a line break, or is one of the three cases above. | Finding the terms, as above, and noticing a line break, or that a tag has cut a number. |
 | No words are overlooked | Every ASCII letter, digit and symbol of the message that's outside a tag or a comment is in one of the words that are judged, unless it's part of an escape for some other character, such as `&#160;`. Apart from numbers, each word is judged by its own text. | Other characters, the text of a number, reading escapes, and treating the ways to type an accent, an apostrophe or a hyphen alike. |
