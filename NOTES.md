@@ -1,12 +1,11 @@
 # Notes
 
 ## Open questions for the owner
-- **Should another district's row for several everyday words be noticed with other capitals?** It is, as its row for any other name would be. With a Gippsland row for WIND CREEK, "Wind Creek" is listed in a Mallee script too. A row that names no district isn't noticed in this way, so one for "Watch and Act" doesn't list "Watch and act".
-- **Should `{n}` match the 5 of "A$5"?** It does, just as `#` does, since a `$` that follows a letter is a symbol of its own. A row for `A${n}` takes the whole amount.
-- **May a value put a slot's digits beside other digits?** It may, so `{n}k` can be read as `{n}000`. The rule against a slot beside a digit, a `#` or another slot is only applied to `written`.
+- **Should `strip` turn an escaped `&` back into a bare one?** It does, since rule 1 asks for the message exactly, and a typed `&amp;` stays. So `mark` records each escape in a comment.
+- **Should an escape survive when a person puts a hint around it?** It does, so tagging a listed "P&O" by hand doesn't make its `&` invalid. `strip` still gives back the bare `&`, which is then listed, as any other in a hint is.
 
 ## Rules that must always hold
-1. Removing the inserted tags, formats and all, gives back my message exactly.
+1. Removing the inserted tags, formats and all, gives back my message exactly. That includes each `&`, as I typed it.
 2. Every inserted pronunciation comes from the approved list, and never from another district's row.
 3. A name that the list doesn't settle is never guessed. Whatever the rules leave unsettled is listed for staff, and gets no tag.
 4. A hint that a person placed or corrected always wins.
@@ -15,6 +14,8 @@
 7. A town with a row for my district never gets the general reading just because that row was typed in capitals.
 8. A filled reading is the approved value with every slot's own digits from inside that tag. No number is dropped, altered or taken from elsewhere.
 9. The readings printed are exactly the tags inserted.
+10. When `mark` saves a script and exits with 0, the words of its message have no bare `&`.
+11. An `&` that `mark` escapes gets the same tags, and the same reasons for being listed, as a typed `&amp;`.
 
 ## Other rules that a user would notice
 - The longest listed term wins. If it can't be settled, a shorter one inside it isn't used instead.
@@ -30,8 +31,12 @@
 - A cue matches whatever its capitals, in any alphabet. It's compared letter for letter, so ß doesn't match SS.
 - A term that has a reason to be listed, such as being split, keeps it. The three cases in which README.md lists a term that the rows would settle come after that, in README.md's order.
 - If no row names a script's district, it may be misspelled, so every term that has a row for any district is listed and not tagged, whatever context that row asks for. If the term has a capital, a row with other capitals counts too, though any other reason to list the term comes first. Districts are compared without regard to capitals or spacing.
-- Everyday words aren't taken for a listed term that has other capitals, unless there are several, they have a capital, and the row names a district. So a local row for WIND CREEK lists "Wind Creek", but not "wind creek".
-- A bare `&` or `<` is listed, since SSML doesn't allow it, and escaping it would change the message. That holds inside a person's hint too, and a listed term that has one, such as "A&E", gets no tag.
+- Everyday words aren't taken for a listed term that has other capitals, unless there are several, they have a capital, and the row names a district. So a local row for WIND CREEK lists "Wind Creek", but not "wind creek". Another district's row does too, while a row for "Watch and Act" that names no district doesn't list "Watch and act".
+- `{n}` matches the 5 of "A$5", as `#` does, since a `$` that follows a letter is a symbol of its own. A row for `A${n}` takes the whole amount.
+- A value may put a slot beside digits or another slot, so `{n}k` can be read as `{n}000`.
+- A listed term that has a bare `&` which can't be escaped is listed as invalid, and gets no tag.
+- If a person corrects an inserted tag or deletes its comment, any `&amp;` inside it becomes theirs too, and `strip` leaves it.
+- An `&` that an earlier run escaped stays escaped if an edit makes it look like a mistaken escape, as when "B&Bs." becomes "B&Bs;".
 - An escaped character, such as `&amp;` or `&#160;`, counts as the one that it stands for, so a row for "A&E" matches `A&amp;E`. SSML doesn't have HTML's names, so the `&` of `&nbsp;` is bare.
 - Invisible characters, such as a soft hyphen or a zero-width space, are ignored in a message and in the list's terms. An en dash, a minus sign and any kind of hyphen all count as `-`. A lone CR, or a word processor's line or page break, counts as a line break, though line numbers only count LFs.
 - Those rules for escapes, invisible characters and hyphens hold for a slot in `written` too, so `{n:1–12}` may have an en dash, and `&#123;` is a brace.
