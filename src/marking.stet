@@ -99,7 +99,7 @@ pub fn mark(contents: [u8], list: ApprovedList, with_readings: Bool = false) -> 
   claim if succeeds {
     message = tags.remove_inserted(contents)
     planned = planner.plan(script.parse(message), list)
-    tags.is_tagged(result.contents, message, planned.hints)
+    tags.is_tagged(result.contents, message, planned.hints, Set())
       and are_reported(
         planned.unresolved,
         if with_readings { planned.hints } else { [] },

@@ -4,6 +4,14 @@
 //
 // The comment is its stamp, which a speech engine ignores. The checksum is of the opening tag, so
 // a tag that a person has corrected no longer matches its stamp, and is theirs from then on.
+//
+// A bare & that's escaped has a comment too, so that it can be told from a typed &amp;:
+//
+//     Moe <!--auto:amp-->&amp; Sale
+//     <!--auto:a9bbc82a+--><sub alias="x">A&amp;E</sub>
+//
+// A tag can only hold words, so there the stamp ends with a sign for each &, which is + if it was
+// escaped and = if it's as typed. It has no signs if none was escaped.
 import crc
 
 part proofs/tags
@@ -25,11 +33,15 @@ pub data Tag { element: Element, value: Value, format: Format? = none }
 // A tag to put around the bytes start..end of a script, and the line of the list that gave it.
 pub data Hint { start: Size, end: Size, tag: Tag, list_line: Int }
 
-// An inserted tag that was found: the words that it holds, and its whole size.
-data Inserted { words: [u8], size: Size }
+// An inserted tag or escape that was found: its words as saved, their signs, and its whole size.
+data Inserted { words: [u8], signs: [u8], size: Size }
 
 const stamp_opening = "<!--auto:"
-const stamp_size = 20
+const signs_start = 17
+const stamp_size = 20  // This doesn't count its signs.
+const sign_bytes = ascii_set("+=")
+const escape = "&amp;"
+const stamped_escape = "<!--auto:amp-->&amp;"
 const format_opening = `" format="`
 const hex_digits = "0123456789abcdef"
 
@@ -45,10 +57,10 @@ fn hex(number: u32) -> [u8; 8] {
   digits
 }
 
-fn stamp(opening_tag: [u8]) -> List<u8> {
-  claim result == stamp_of(opening_tag)
+fn stamp(opening_tag: [u8], signs: [u8]) -> List<u8> {
+  claim result == stamp_of(opening_tag, signs)
 
-  concat([stamp_opening, hex(crc.crc32(0, opening_tag)), "-->"])
+  concat([stamp_opening, hex(crc.crc32(0, opening_tag)), signs, "-->"])
 }
 
 // What goes between the element's opening and the `">` that ends it.
@@ -58,30 +70,36 @@ fn Tag.attributes(self) -> List<u8> {
   if @format is some(format) { concat([@value, format_opening, format]) } else { @value.bytes }
 }
 
-fn wrap(element: Element, attributes: [u8], words: [u8]) -> List<u8> {
-  claim result == wrapped(element, attributes, words)
+fn wrap(element: Element, attributes: [u8], words: [u8], signs: [u8]) -> List<u8> {
+  claim result == wrapped(Parsed { element, attributes, words, signs })
 
   opening_tag = concat([element.opening, attributes, `">`])
-  concat([stamp(opening_tag), opening_tag, words, element.closing])
+  concat([stamp(opening_tag, signs), opening_tag, words, element.closing])
 }
 
 // Returns the inserted tag that the text starts with, if it's exactly as `wrap` would write it.
 fn leading_tag(text: [u8]) -> Inserted? {
   claim (result is none) == (tag_at_start(text) is none)
   claim if result is some(found) and tag_at_start(text) is some(tag) {
-    found.words == tag.words and found.size == size_of(tag)
+    found.words == tag.words and found.signs == tag.signs and found.size == wrapped(tag).size
   }
 
   if text.size < stamp_size or not text.starts_with(stamp_opening) { return none }
-  tagged = text[stamp_size..]
+  signs = text[signs_start..text.skip(signs_start, sign_bytes)]
+  tagged = try text.slice(stamp_size + signs.size, text.size)
   element = try Element.all.first_where(each => tagged.starts_with(each.opening))
   rest = tagged[element.opening.size..]
   inside = rest[..try rest.find('<')]
   bracket = try inside.find('>')
   if bracket == 0 { return none }
   (attributes, words) = (inside[..bracket - 1], inside[bracket + 1..])
-  whole = wrap(element, attributes, words)
-  if text.starts_with(whole) { Inserted { words, size: whole.size } } else { none }
+  whole = wrap(element, attributes, words, signs)
+  if text.starts_with(whole) { Inserted { words, signs, size: whole.size } } else { none }
+}
+
+fn leading_inserted(text: [u8]) -> Inserted? {
+  if not text.starts_with(stamped_escape) { return leading_tag(text) }
+  Inserted { words: escape.bytes, signs: "+".bytes, size: stamped_escape.size }
 }
 
 // The hints are in order and apart, and none holds the start of another tag.
@@ -92,7 +110,19 @@ pub spec fn are_apart(text: [u8], hints: [Hint]) -> Bool {
 }
 
 pub spec fn has_no_inserted(text: [u8]) -> Bool {
-  every at in 0..text.size { tag_at_start(text[at..]) is none }
+  every at in 0..text.size {
+    tag_at_start(text[at..]) is none and not appears_at(text[at..], stamped_escape, 0)
+  }
+}
+
+// The words of an inserted tag, less the escapes that its signs record.
+spec fn as_typed(words: [u8], signs: [u8]) -> [u8] {
+  decreases words.size
+
+  if words.size == 0 or signs.size == 0 { return words }
+  if words[0] != '&' { return [words[0]] + as_typed(words[1..], signs) }
+  size = if signs[0] == '+' and appears_at(words, escape, 0) { escape.size } else { 1 }
+  [words[0]] + as_typed(words[size..], signs[1..])
 }
 
 // What `remove_inserted` returns.
@@ -100,7 +130,14 @@ pub spec fn stripped(text: [u8]) -> [u8] {
   decreases text.size
 
   if text.size == 0 { return [] }
-  if tag_at_start(text) is some(tag) { return tag.words + stripped(text[size_of(tag)..]) }
+  if appears_at(text, stamped_escape, 0) {
+    return "&".bytes + stripped(text[stamped_escape.size..])
+  }
+
+  if tag_at_start(text) is some(tag) {
+    return as_typed(tag.words, tag.signs) + stripped(text[wrapped(tag).size..])
+  }
+
   [text[0]] + stripped(text[1..])
 }
 
@@ -108,40 +145,109 @@ fn start_or_end(text: [u8], hints: [Hint], index: Size) -> Size {
   if index < hints.size { hints[index].start } else { text.size }
 }
 
+// The bytes start..end of the text, with each & whose position is in `escapes` spelled this way.
+spec fn escaped(text: [u8], escapes: Set<Size>, start: Int, end: Int, spelling: [u8]) -> [u8] {
+  decreases end - start
+
+  if not (0 <= start < end <= text.size) { return [] }
+  first = if text[start] == '&' and escapes.has(start) { spelling } else { [text[start]] }
+  first + escaped(text, escapes, start + 1, end, spelling)
+}
+
+spec fn all_signs(text: [u8], escapes: Set<Size>, start: Int, end: Int) -> [u8] {
+  decreases end - start
+
+  if not (0 <= start < end <= text.size) { return [] }
+  rest = all_signs(text, escapes, start + 1, end)
+  if text[start] != '&' {
+    rest
+  } else if escapes.has(start) {
+    "+".bytes + rest
+  } else {
+    "=".bytes + rest
+  }
+}
+
+spec fn tag_for(text: [u8], escapes: Set<Size>, hint: Hint) -> Parsed {
+  signs = all_signs(text, escapes, hint.start, hint.end)
+  Parsed {
+    element: hint.tag.element,
+    attributes: attributes_of(hint.tag),
+    words: escaped(text, escapes, hint.start, hint.end, "&amp;"),
+    signs: if signs.has('+') { signs } else { [] },
+  }
+}
+
 // The text with each hint's words put inside that hint's tag, as far as the hint at `count`.
-spec fn tagged_before(text: [u8], hints: [Hint], count: Int) -> [u8] {
+spec fn tagged_before(text: [u8], hints: [Hint], escapes: Set<Size>, count: Int) -> [u8] {
   require are_apart(text, hints), 0 <= count <= hints.size
 
+  start = if count == 0 { 0 } else { hints[count - 1].end }
   end = if count < hints.size { hints[count].start } else { text.size }
-  if count == 0 { return text[..end] }
+  untagged = escaped(text, escapes, start, end, "<!--auto:amp-->&amp;")
+  if count == 0 { return untagged }
 
-  hint = hints[count - 1]
-  tagged_before(text, hints, count - 1)
-    + wrapped(hint.tag.element, attributes_of(hint.tag), text[hint.start..hint.end])
-    + text[hint.end..end]
+  tagged_before(text, hints, escapes, count - 1)
+    + wrapped(tag_for(text, escapes, hints[count - 1]))
+    + untagged
 }
 
-// Every hint is written around its own words, with its own tag, and nothing else is.
-pub spec fn is_tagged(marked: [u8], text: [u8], hints: [Hint]) -> Bool {
-  are_apart(text, hints) and marked == tagged_before(text, hints, hints.size)
+// Every hint is written around its own words, with its own tag, every & in `escapes` is escaped,
+// and nothing else is changed.
+pub spec fn is_tagged(marked: [u8], text: [u8], hints: [Hint], escapes: Set<Size>) -> Bool {
+  are_apart(text, hints) and marked == tagged_before(text, hints, escapes, hints.size)
 }
 
-pub fn insert(text: [u8], hints: [Hint]) -> List<u8> {
+fn with_escapes(
+  text: [u8],
+  escapes: Set<Size>,
+  start: Size,
+  end: Size,
+  spelling: [u8],
+) -> List<u8> {
+  proved require start <= end <= text.size
+  claim result == escaped(text, escapes, start, end, spelling)
+
+  var out = List<u8>()
+  out.reserve(end - start)
+  for at in start..end {
+    if text[at] == '&' and escapes.has(at) { out.extend(spelling) } else { out.push(text[at]) }
+  }
+
+  out
+}
+
+fn Hint.written(self, text: [u8], escapes: Set<Size>) -> List<u8> {
+  proved require @start <= @end <= text.size
+  claim result == wrapped(tag_for(text, escapes, self))
+
+  var signs = List<u8>()
+  for at in @start..@end {
+    if text[at] == '&' {
+      signs.push(if escapes.has(at) { '+' } else { '=' })
+    }
+  }
+
+  if not signs.has('+') { signs.clear() }
+  wrap(@tag.element, @tag.attributes(), with_escapes(text, escapes, @start, @end, escape), signs)
+}
+
+// `escapes` has the position of each & to escape.
+pub fn insert(text: [u8], hints: [Hint], escapes: Set<Size> = Set()) -> List<u8> {
   proved require are_apart(text, hints) and has_no_inserted(text)
-  claim is_tagged(result, text, hints)
+  claim is_tagged(result, text, hints, escapes)
   claim stripped(result) == text
 
-  var out = copy text[..start_or_end(text, hints, 0)]
+  var out = with_escapes(text, escapes, 0, start_or_end(text, hints, 0), stamped_escape)
   proof part_is_kept(text, 0, start_or_end(text, hints, 0))
   for index, hint in hints {
     invariant stripped(out) == text[..start_or_end(text, hints, index)]
 
     next_start = start_or_end(text, hints, index + 1)
-    words = text[hint.start..hint.end]
-    untagged = text[hint.end..next_start]
+    untagged = with_escapes(text, escapes, hint.end, next_start, stamped_escape)
     proof part_is_kept(text, hint.end, next_start)
-    proof added_tag_is_removed(out, hint.tag.element, attributes_of(hint.tag), words, untagged)
-    out.append(wrap(hint.tag.element, hint.tag.attributes(), words))
+    proof added_tag_is_removed(out, tag_for(text, escapes, hint), untagged)
+    out.append(hint.written(text, escapes))
     out.extend(untagged)
   }
 
@@ -152,10 +258,24 @@ pub fn find_inserted(text: [u8]) -> Size? {
   claim if result is none { has_no_inserted(text) }
 
   for at in 0..text.size {
-    if leading_tag(text[at..]) is not none { return at }
+    if leading_inserted(text[at..]) is not none { return at }
   }
 
   none
+}
+
+fn add_as_typed(edit out: List<u8>, words: [u8], signs: [u8]) {
+  claim out == old out + as_typed(words, signs)
+
+  var at = 0, signs_read = 0
+  while at < words.size and signs_read < signs.size {
+    is_escaped = signs[signs_read] == '+' and words[at..].starts_with(escape)
+    if words[at] == '&' { signs_read += 1 }
+    out.push(words[at])
+    at += if is_escaped { escape.size } else { 1 }
+  }
+
+  out.extend(words[at..])
 }
 
 pub fn remove_inserted(text: [u8]) -> List<u8> {
@@ -164,8 +284,8 @@ pub fn remove_inserted(text: [u8]) -> List<u8> {
 
   var out = List<u8>(), at = 0
   while at < text.size {
-    if leading_tag(text[at..]) is some(inserted) {
-      out.extend(inserted.words)
+    if leading_inserted(text[at..]) is some(inserted) {
+      add_as_typed(edit out, inserted.words, inserted.signs)
       at += inserted.size
     } else {
       out.push(text[at])

@@ -55,9 +55,45 @@ test "a tag whose words were replaced is still removed" {
 }
 
 test "a tag that's cut short is kept" {
-  whole = each(high_street.trim_suffix("."), date)
+  whole = each(high_street.trim_suffix("."), date, a_and_e, stamped_escape)
   text = whole.bytes[..each(0..whole.size)]
   expect remove_inserted(text) == text
+}
+
+const x_tag = Tag { element: :sub, value: "x" }
+const a_and_e = `<!--auto:a9bbc82a+--><sub alias="x">A&amp;E</sub>`
+
+test "an escape follows a comment, which tells it from a typed one" {
+  written = "a <!--auto:amp-->&amp; b &amp; c & d"
+  expect insert("a & b &amp; c & d", [], Set.of([2])) == written.bytes
+  expect remove_inserted(written) == "a & b &amp; c & d".bytes
+}
+
+test "inside a tag, the stamp says which ampersands were escaped, if any were" {
+  (words, escapes, signs, saved) = each<(Str, List<Size>, Str, Str)>(
+    ("A&E", [1], "+", "A&amp;E"),
+    ("A&amp;E", [], "", "A&amp;E"),
+    ("&amp;&&#65;&", [5, 11], "=+=+", "&amp;&amp;&#65;&amp;"),
+  )
+
+  written = "<!--auto:a9bbc82a{signs}--><sub alias=\"x\">{saved}</sub>"
+  hint = Hint { start: 0, end: words.size, tag: x_tag, list_line: 2 }
+  expect insert(words, [hint], Set.of(escapes)) == written.bytes
+  expect remove_inserted(written) == words.bytes
+}
+
+test "a tag that a person corrected or took over keeps its escape" {
+  text = each(
+    a_and_e.replace("x", "y"),
+    a_and_e.replace("+", " ok"),
+    a_and_e.replace("<!--auto:a9bbc82a+-->", ""),
+  )
+  expect remove_inserted(text) == text.bytes
+}
+
+test "a tag whose words no longer fit its signs is still removed, and loses no words" {
+  words = each("", "A and E", "A&E", "A&lt;E", "A&amp")
+  expect remove_inserted(a_and_e.replace("A&amp;E", words)) == words.bytes
 }
 
 // Parts of tags, which could be mistaken for an inserted one. No stamp here is a valid one.
@@ -71,17 +107,21 @@ table Fragment | text: Str {
   opening      | `<sub alias="Street">`
   format       | `" format="dmy`
   closing      | "</sub>"
+  ampersand    | "&"
+  typed_escape | " &amp;"
+  escape_stamp | "<!--auto:amp-->"
 }
 
-test "removing the inserted tags gives back the text" (pieces: List<(Fragment, Tag?)>) {
-  var text = "", hints = List<Hint>()
-  for (fragment, maybe_tag) in pieces {
+test "removing the inserted tags gives back the text" (pieces: List<(Fragment, Tag?, Bool)>) {
+  var text = "", hints = List<Hint>(), escapes = Set<Size>()
+  for (fragment, maybe_tag, is_escaped) in pieces {
     start = text.size
     text.add(fragment.text)
+    if is_escaped { escapes.add(start) }
     if maybe_tag is some(tag) and not fragment.text.has('<') {
       hints.push(Hint { start, end: text.size, tag, list_line: 2 })
     }
   }
 
-  expect remove_inserted(insert(text, hints)) == text.bytes
+  expect remove_inserted(insert(text, hints, escapes)) == text.bytes
 }

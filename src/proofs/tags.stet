@@ -2,16 +2,17 @@
 // nothing that comes before one can join up with it to look like another.
 part of tags
 
-spec data Parsed { element: Element, attributes: List<u8>, words: List<u8> }
+spec data Parsed { element: Element, attributes: List<u8>, words: List<u8>, signs: List<u8> }
 
-spec fn stamp_of(opening_tag: [u8]) -> [u8] {
+spec fn stamp_of(opening_tag: [u8], signs: [u8]) -> [u8] {
   opaque
 
-  claim result.size == stamp_size and result[..9] == stamp_opening.bytes
+  claim result.size == stamp_size + signs.size and result[..9] == stamp_opening.bytes
   claim result[0] == '<' and result[1] == '!'
-  claim every at in 1..stamp_size { result[at] != '<' }
+  claim every at in 1..signs_start { result[at] != '<' }
+  claim result[signs_start..] == signs + "-->"
 
-  stamp_opening.bytes + hex(crc.crc32_of(0, opening_tag)) + "-->"
+  stamp_opening.bytes + hex(crc.crc32_of(0, opening_tag)) + signs + "-->"
 }
 
 spec fn attributes_of(tag: Tag) -> [u8] {
@@ -22,19 +23,25 @@ spec fn attributes_of(tag: Tag) -> [u8] {
   if tag.format is some(format) { tag.value.bytes + `" format="` + format } else { tag.value.bytes }
 }
 
-spec fn wrapped(element: Element, attributes: [u8], words: [u8]) -> [u8] {
+spec fn wrapped(tag: Parsed) -> [u8] {
   claim result.size
-    == stamp_size + element.opening.size + attributes.size + 2 + words.size + element.closing.size
+    == stamp_size
+      + tag.signs.size
+      + tag.element.opening.size
+      + tag.attributes.size
+      + 2
+      + tag.words.size
+      + tag.element.closing.size
   claim result[..9] == stamp_opening.bytes and result[0] == '<' and result[1] == '!'
 
-  opening_tag = element.opening.bytes + attributes + `">`
-  stamp_of(opening_tag) + opening_tag + words + element.closing
+  opening_tag = tag.element.opening.bytes + tag.attributes + `">`
+  stamp_of(opening_tag, tag.signs) + opening_tag + tag.words + tag.element.closing
 }
 
-spec fn size_of(tag: Parsed) -> Int { wrapped(tag.element, tag.attributes, tag.words).size }
-
-spec fn can_wrap(attributes: [u8], words: [u8]) -> Bool {
-  (every byte in attributes { byte != '<' and byte != '>' }) and every byte in words { byte != '<' }
+spec fn can_wrap(tag: Parsed) -> Bool {
+  (every byte in tag.attributes { byte != '<' and byte != '>' })
+    and (every byte in tag.words { byte != '<' })
+    and every byte in tag.signs { byte == '+' or byte == '=' }
 }
 
 spec fn element_at_start(text: [u8]) -> Element? {
@@ -47,46 +54,41 @@ spec fn element_at_start(text: [u8]) -> Element? {
 spec fn tag_at_start(text: [u8]) -> Parsed? {
   opaque
 
-  claim if result is some(tag) {
-    can_wrap(tag.attributes, tag.words)
-      and appears_at(text, wrapped(tag.element, tag.attributes, tag.words), 0)
-  }
+  claim if result is some(tag) { can_wrap(tag) and appears_at(text, wrapped(tag), 0) }
 
   if text.size < stamp_size { return none }
-  tagged = text[stamp_size..]
+  after_checksum = text[signs_start..]
+  signs = after_checksum[..try after_checksum.find_where(byte => byte != '+' and byte != '=')]
+  if text.size < stamp_size + signs.size { return none }
+  tagged = text[stamp_size + signs.size..]
   element = try element_at_start(tagged)
   rest = tagged[element.opening.size..]
   inside = rest[..try rest.find('<')]
   bracket = try inside.find('>')
   if bracket == 0 { return none }
-  attributes = inside[..bracket - 1]
-  words = inside[bracket + 1..]
-  if appears_at(text, wrapped(element, attributes, words), 0) {
-    Parsed { element, attributes, words }
-  } else {
-    none
-  }
+  tag = Parsed { element, attributes: inside[..bracket - 1], words: inside[bracket + 1..], signs }
+  if appears_at(text, wrapped(tag), 0) { tag } else { none }
 }
 
-proof fn tag_is_found(text: [u8], element: Element, attributes: [u8], words: [u8]) {
-  require can_wrap(attributes, words), appears_at(text, wrapped(element, attributes, words), 0)
-  claim tag_at_start(text) == Parsed { element, attributes, words }
+proof fn tag_is_found(text: [u8], tag: Parsed) {
+  require can_wrap(tag), appears_at(text, wrapped(tag), 0)
+  claim tag_at_start(text) == tag
 
-  whole = wrapped(element, attributes, words)
+  whole = wrapped(tag)
+  Parsed { element, attributes, words, signs } = tag
   inside = attributes + `">` + words
   rest = inside + element.closing + text[whole.size..]
-  prove text[stamp_size..] == element.opening.bytes + rest
+  prove text[stamp_size + signs.size..] == element.opening.bytes + rest
   prove element_at_start(element.opening.bytes + rest) == element
   prove rest[inside.size] == '<'
   prove rest.find('<') == inside.size
   prove inside.find('>') == attributes.size + 1
 }
 
-proof fn has_one_stamp(element: Element, attributes: [u8], words: [u8], at: Int) {
-  require can_wrap(attributes, words), 0 < at < wrapped(element, attributes, words).size
-  require wrapped(element, attributes, words)[at] == '<'
-  claim at + 1 < wrapped(element, attributes, words).size
-    and wrapped(element, attributes, words)[at + 1] != '!'
+proof fn has_one_stamp(tag: Parsed, at: Int) {
+  require can_wrap(tag), 0 < at < wrapped(tag).size
+  require wrapped(tag)[at] == '<'
+  claim at + 1 < wrapped(tag).size and wrapped(tag)[at + 1] != '!'
 }
 
 proof fn no_tag_spans_a_stamp(first: [u8], second: [u8]) {
@@ -94,14 +96,14 @@ proof fn no_tag_spans_a_stamp(first: [u8], second: [u8]) {
   claim tag_at_start(first + second) == tag_at_start(first)
 
   if tag_at_start(first) is some(tag) {
-    tag_is_found(first + second, tag.element, tag.attributes, tag.words)
+    tag_is_found(first + second, tag)
   } else if tag_at_start(first + second) is some(tag) {
-    if first.size < size_of(tag) {
+    if first.size < wrapped(tag).size {
       // The tag would have the `<!` of `second` in its middle, which no tag has.
-      has_one_stamp(tag.element, tag.attributes, tag.words, first.size)
+      has_one_stamp(tag, first.size)
     } else {
       // The tag lies within `first`, so it's found there too.
-      tag_is_found(first, tag.element, tag.attributes, tag.words)
+      tag_is_found(first, tag)
     }
   }
 }
@@ -113,24 +115,18 @@ proof fn splits_at_a_stamp(first: [u8], second: [u8]) {
 
   if first.size > 0 {
     no_tag_spans_a_stamp(first, second)
-    step = if tag_at_start(first) is some(tag) { size_of(tag) } else { 1 }
+    step = if tag_at_start(first) is some(tag) { wrapped(tag).size } else { 1 }
     splits_at_a_stamp(first[step..], second)
   }
 }
 
-proof fn added_tag_is_removed(
-  done: [u8],
-  element: Element,
-  attributes: [u8],
-  words: [u8],
-  rest: [u8],
-) {
-  require can_wrap(attributes, words)
-  claim stripped(done + wrapped(element, attributes, words) + rest)
-    == stripped(done) + words + stripped(rest)
+proof fn added_tag_is_removed(done: [u8], tag: Parsed, rest: [u8]) {
+  require can_wrap(tag)
+  claim stripped(done + wrapped(tag) + rest)
+    == stripped(done) + as_typed(tag.words, tag.signs) + stripped(rest)
 
-  whole = wrapped(element, attributes, words)
-  tag_is_found(whole + rest, element, attributes, words)
+  whole = wrapped(tag)
+  tag_is_found(whole + rest, tag)
   splits_at_a_stamp(done, whole + rest)
 }
 
@@ -140,9 +136,7 @@ proof fn part_is_kept(text: [u8], start: Int, end: Int) {
   decreases end - start
 
   if start < end {
-    if tag_at_start(text[start..end]) is some(tag) {
-      tag_is_found(text[start..], tag.element, tag.attributes, tag.words)
-    }
+    if tag_at_start(text[start..end]) is some(tag) { tag_is_found(text[start..], tag) }
 
     part_is_kept(text, start + 1, end)
   }
