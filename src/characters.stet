@@ -34,6 +34,12 @@ pub fn reference_at(text: [u8], at: Size) -> (Char, Size)? {
   (try named(text[at + 1..end]), end + 1 - at)
 }
 
+// The & here starts a reference, or what was probably meant for one, such as &nbsp; or &#0;.
+pub fn looks_like_reference(text: [u8], at: Size) -> Bool {
+  end = text.skip(at + 1, reference_bytes)
+  end - (at + 1) >= 2 and text.get(end) == ';'
+}
+
 // A word processor swaps in its own apostrophe, hyphens, en dash, minus sign and line breaks.
 table as_on_keyboard(c: Char) -> Char {
   '’'                                    => '\''

@@ -99,7 +99,7 @@ pub fn mark(contents: [u8], list: ApprovedList, with_readings: Bool = false) -> 
   claim if succeeds {
     message = tags.remove_inserted(contents)
     planned = planner.plan(script.parse(message), list)
-    tags.is_tagged(result.contents, message, planned.hints, Set())
+    tags.is_tagged(result.contents, message, planned.hints, planned.escapes)
       and are_reported(
         planned.unresolved,
         if with_readings { planned.hints } else { [] },
@@ -115,7 +115,7 @@ pub fn mark(contents: [u8], list: ApprovedList, with_readings: Bool = false) -> 
   source = script.parse(original)
   plan = planner.plan(source, list)
   Marked {
-    contents: tags.insert(original, plan.hints),
+    contents: tags.insert(original, plan.hints, plan.escapes),
     report: report_of(source.text, plan.unresolved, if with_readings { plan.hints } else { [] }),
   }
 }

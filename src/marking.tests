@@ -5,6 +5,7 @@ const list_text = """
   Moe Moe,,,,,sub,two
   St,,@name,@word|@edge,,sub,Street
   000,,,,call,sub,triple zero
+  Moe & Moe|& &,,,,,sub,both
   """
 
 fn marked(text: Str, list: Str = list_text) -> Text {
@@ -67,7 +68,7 @@ test "each kind of doubt is explained, and its words are left as written" {
       `ambiguous: "Moe Moe Moe" can be divided into listed terms in more than one way`,
     ),
     ("Moe\nMoe", `ambiguous: "Moe Moe" is split by a tag or a line break`),
-    ("&", `invalid: "&" isn't allowed in SSML, so write it as a word`),
+    ("&nbsp;", `invalid: "&" isn't allowed in SSML, so write it as a word`),
   )
 
   text = "District: East\n{message}"
@@ -128,6 +129,8 @@ table Fragment | text: Str {
   pause        | "<break/>"
   stressed     | "<emphasis>Moe</emphasis>"
   hinted       | `<sub alias="mine">Moe St</sub>`
+  ampersand    | "&"
+  typed_escape | "&amp;"
 }
 
 test "any message is restored, keeps its people's hints, and is marked the same twice" (

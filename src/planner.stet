@@ -1,5 +1,6 @@
 // Decides which words of a script get a tag, and which are listed for staff.
 import unicode
+import ./ampersands
 import ./approved { ApprovedList, Row, spelling_of }
 import ./characters { has_line_break }
 import ./choice { District, Doubt, Mention }
@@ -23,7 +24,9 @@ pub type Reason =
 
 // The bytes start..end of the script, which were left as they're written.
 pub data Unresolved { start: Size, end: Size, reason: Reason }
-pub data Plan { hints: List<Hint>, unresolved: List<Unresolved> }
+
+// `escapes` has the position of each bare & that's saved as &amp;.
+pub data Plan { hints: List<Hint>, unresolved: List<Unresolved>, escapes: Set<Size> }
 
 // A term whose tag is withheld is listed for that reason, unless it turns out to be split.
 type Verdict = leave | tag(Tag, list_line: Int) | withhold_tag(Reason) | report(Reason)
@@ -192,7 +195,13 @@ fn judge_term(
 }
 
 // Judges whatever starts at this token, and returns the index of the token after it.
-fn judge(list: ApprovedList, district: District, message: [Token], start: Size) -> (Verdict, Size) {
+fn judge(
+  list: ApprovedList,
+  district: District,
+  message: [Token],
+  escapes: Set<Size>,
+  start: Size,
+) -> (Verdict, Size) {
   claim start < result.1 <= message.size
   claim if result.0 is :tag(tag, _) {
     is_approved(tag, list, district.key, message, start, result.1) and not message[start].is_hinted
@@ -204,7 +213,7 @@ fn judge(list: ApprovedList, district: District, message: [Token], start: Size) 
       and is_unbroken(message, start, result.1)
   }
 
-  claim result.0 is :report(_) or not has_reserved(message, start, result.1)
+  claim result.0 is :report(_) or not has_reserved(message, escapes, start, result.1)
   claim if result.0 is :leave {
     every at in start..result.1 {
       if needs_reading(list, message, at) { is_plain(list, district, message, at) }
@@ -216,7 +225,7 @@ fn judge(list: ApprovedList, district: District, message: [Token], start: Size) 
       if is_whole_term(list, message, start, end)
           and is_settled(list, district, message, start, end, tag)
           and is_unbroken(message, start, end)
-          and not has_reserved(message, start, end) {
+          and not has_reserved(message, escapes, start, end) {
         result.0 is :tag(given, _) and given == tag and result.1 == end
       }
     }
@@ -231,7 +240,7 @@ fn judge(list: ApprovedList, district: District, message: [Token], start: Size) 
   end = listed_end else (start + 1)
 
   // Neither a row nor a hint can make these valid SSML.
-  if message[start..end].any(token => token.is_bare()) {
+  if message[start..end].any(token => token.is_bare() and not escapes.has(token.start)) {
     return (:report(:reserved_symbol), overlap_end(list, message, start, end))
   }
 
@@ -288,14 +297,14 @@ pub fn plan(source: Script, list: ApprovedList) -> Plan {
     }
   }
 
-  // A bare & or < is always listed.
+  // A bare < is always listed, and so is a bare & that isn't escaped.
   claim every token in words_found {
-    if is_reserved(token) { is_reported(token, result.unresolved) }
+    if is_reserved(token, result.escapes) { is_reported(token, result.unresolved) }
   }
 
   // A term that's settled gets its tag, unless it's split, has a rival or isn't valid SSML.
   claim every index in 0..words_found.size {
-    has_its_tag(result.hints, list, place, source.text, words_found, index)
+    has_its_tag(result.hints, list, place, source.text, words_found, result.escapes, index)
   }
 
   // What's listed is left as it's written.
@@ -306,6 +315,7 @@ pub fn plan(source: Script, list: ApprovedList) -> Plan {
   key = approved.district_key(source.district)
   district = District { key, is_listed: list.districts.has(key) }
   message = tokens.split(source.text, source.passages)
+  escapes = ampersands.to_escape(source)
   var hints = List<Hint>(), unresolved = List<Unresolved>(), at = 0
   while at < message.size {
     invariant every hint in hints { at == message.size or hint.end <= message[at].start }
@@ -319,14 +329,14 @@ pub fn plan(source: Script, list: ApprovedList) -> Plan {
     }
 
     invariant every index in 0..at {
-      has_its_tag(hints, list, district, source.text, message, index)
+      has_its_tag(hints, list, district, source.text, message, escapes, index)
     }
 
     invariant every index in 0..at {
-      if is_reserved(message[index]) { is_reported(message[index], unresolved) }
+      if is_reserved(message[index], escapes) { is_reported(message[index], unresolved) }
     }
 
-    (verdict, next) = judge(list, district, message, at)
+    (verdict, next) = judge(list, district, message, escapes, at)
     (start, end) = (message[at].start, message[next - 1].end)
     words = source.text.bytes[start..end]
     match verdict {
@@ -342,5 +352,5 @@ pub fn plan(source: Script, list: ApprovedList) -> Plan {
     at = next
   }
 
-  Plan { hints, unresolved }
+  Plan { hints, unresolved, escapes }
 }

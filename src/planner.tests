@@ -91,11 +91,12 @@ test "a tag never crosses another tag or a line break" {
   expect outcome("Watch and\nAct") == ""
 }
 
-expect outcome("this & that, <5, this &amp; that") == "&?reserved_symbol, <?reserved_symbol"
+expect outcome("this & that, <5, this &amp; that") == "<?reserved_symbol"
+expect outcome("go to A&E & stay", "A&E|&,,,,,sub,x") == "A&E=x, &=x"
 
-test "a bare & is listed even in a listed term or a person's hint" {
-  row = "A&E|&,,,,,{each("sub,x", "plain,")}"
-  expect outcome("go to A&E & stay", row) == "A&E?reserved_symbol, &?reserved_symbol"
+test "a bare & that isn't escaped is listed even in a listed term or a person's hint" {
+  row = "A&ED|&,,,,,{each("sub,x", "plain,")}"
+  expect outcome("go to A&ED; &stay;", row) == "A&ED?reserved_symbol, &?reserved_symbol"
   expect outcome(`<sub alias="x">A&E < 5</sub>`) == "&?reserved_symbol, <?reserved_symbol"
 }
 

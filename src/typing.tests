@@ -99,11 +99,12 @@ test "a paragraph or sentence tag parts words as a blank line does" (_run: u32) 
 }
 
 // XML, and so SSML, only has five named entities, and no reference to a control character.
-test "an & is listed just if it doesn't start a reference that XML allows" {
+test "an & is listed just if it seems to start a reference, but not one that XML allows" {
   allowed = "amp lt gt quot apos #9 #32 #0065 #xe9 #xE9 #xfffd #x10ffff".words().list()
   refused = "nbsp AMP flood # #x #X41 #6a #0 #11 #xd800 #xffff #x110000 #x100000041".words().list()
   name = each(allowed + refused)
   (before, end) = (each("", "fire", "5"), each(";", ""))
   found = outcome(["{before}&{name}{end} now"])
-  expect found.any(each => each.ends_with("reserved_symbol")) == (refused.has(name) or end == "")
+  is_mistaken = refused.has(name) and name.size >= 2 and end == ";"
+  expect found.any(each => each.ends_with("reserved_symbol")) == is_mistaken
 }

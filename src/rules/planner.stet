@@ -113,12 +113,14 @@ spec fn is_right(hint: Hint, list: ApprovedList, district: District, message: [T
   }
 }
 
-spec fn is_reserved(token: Token) -> Bool {
-  (token.text == "&" or token.text == "<") and token.end - token.start == 1
+spec fn is_reserved(token: Token, escapes: Set<Size>) -> Bool {
+  (token.text == "&" or token.text == "<")
+    and token.end - token.start == 1
+    and not escapes.has(token.start)
 }
 
-spec fn has_reserved(message: [Token], start: Int, end: Int) -> Bool {
-  any at, token in message { start <= at < end and is_reserved(token) }
+spec fn has_reserved(message: [Token], escapes: Set<Size>, start: Int, end: Int) -> Bool {
+  any at, token in message { start <= at < end and is_reserved(token, escapes) }
 }
 
 // A name, a number of three digits or more, or any other word that starts a listed term, unless a
@@ -165,13 +167,14 @@ spec fn can_be_tagged(
   list: ApprovedList,
   text: [u8],
   message: [Token],
+  escapes: Set<Size>,
   start: Int,
   end: Int,
 ) -> Bool {
   is_whole_term(list, message, start, end)
     and not is_inside_term(list, message, start)
     and is_unbroken(message, start, end)
-    and not has_reserved(message, start, end)
+    and not has_reserved(message, escapes, start, end)
     and text.slice(message[start].start, message[end - 1].end) is some(words)
     and not words.has('<')
     and not has_line_break(words)
@@ -184,11 +187,12 @@ spec fn has_its_tag(
   district: District,
   text: [u8],
   message: [Token],
+  escapes: Set<Size>,
   start: Int,
 ) -> Bool {
   every end in start + 1..=message.size {
     every tag: Tag {
-      if can_be_tagged(list, text, message, start, end)
+      if can_be_tagged(list, text, message, escapes, start, end)
           and is_settled(list, district, message, start, end, tag) {
         any hint in hints { is_around(hint, message, start, end) and hint.tag == tag }
       }
