@@ -1,7 +1,7 @@
 // Shows the script with a * for each & that's escaped.
 fn starred(text: Str) -> Text {
   var shown = copy text.bytes
-  for at in to_escape(script.parse(text)) { shown[at] = '*' }
+  for at in to_escape(script.parse(text), Set()) { shown[at] = '*' }
   shown.utf8_lossy()
 }
 

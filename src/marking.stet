@@ -97,9 +97,9 @@ pub fn mark(contents: [u8], list: ApprovedList, with_readings: Bool = false) -> 
 
   // What's written and reported is just what was planned for the original message.
   claim if succeeds {
-    message = tags.remove_inserted(contents)
-    planned = planner.plan(script.parse(message), list)
-    tags.is_tagged(result.contents, message, planned.hints, planned.escapes)
+    message = tags.original_of(contents)
+    planned = planner.plan(script.parse(message.text), list, message.escapes)
+    tags.is_tagged(result.contents, message.text, planned.hints, planned.escapes)
       and are_reported(
         planned.unresolved,
         if with_readings { planned.hints } else { [] },
@@ -107,15 +107,17 @@ pub fn mark(contents: [u8], list: ApprovedList, with_readings: Bool = false) -> 
       )
   }
 
-  original = tags.remove_inserted(contents)
+  original = tags.original_of(contents)
 
   // One is only left if somebody pasted another inside it.
-  if tags.find_inserted(original) is some(at) { fail script.malformed(original, at, :tag_in_hint) }
+  if tags.find_inserted(original.text) is some(at) {
+    fail script.malformed(original.text, at, :tag_in_hint)
+  }
 
-  source = script.parse(original)
-  plan = planner.plan(source, list)
+  source = script.parse(original.text)
+  plan = planner.plan(source, list, original.escapes)
   Marked {
-    contents: tags.insert(original, plan.hints, plan.escapes),
+    contents: tags.insert(original.text, plan.hints, plan.escapes),
     report: report_of(source.text, plan.unresolved, if with_readings { plan.hints } else { [] }),
   }
 }

@@ -29,6 +29,28 @@ test "a person's hint around an inserted tag takes its place" {
   expect marked(wrapped) == "District: East\n<sub alias=\"x\">Moe</sub>"
 }
 
+test "an & stays escaped when a person corrects its tag, or deletes that tag's comment" {
+  once = marked("District: East\nMoe & Moe")
+  theirs = each(once.replace("both", "mine"), "District: East\n<sub{once.split_text("<sub")[1]}")
+  expect theirs.ends_with(">Moe &amp; Moe</sub>")
+  expect mark(theirs, approved.parse(list_text)) == Marked { contents: theirs.bytes, report: [] }
+  expect tags.remove_inserted(theirs) == theirs.bytes
+}
+
+test "an & stays escaped when a person puts a hint around it" {
+  (words, name) = (each("P&O", "Moe & Moe"), each("sub", "lang"))
+  wrapped = marked("District: East\n{words}").replace("\n", "\n<{name}>") + "</{name}>"
+  typed = "District: East\n<{name}>{words}</{name}>"
+  saved = typed.replace("&", "<!--auto:amp-->&amp;")
+  expect mark(wrapped, approved.parse(list_text)) == Marked { contents: saved.bytes, report: [] }
+  expect marked(saved) == saved and tags.remove_inserted(saved) == typed.bytes
+}
+
+test "an & stays escaped when an edit makes it look like a mistaken escape" {
+  edited = marked("District: East\nB&Bs.").replace(".", ";")
+  expect edited.ends_with("&amp;Bs;") and marked(edited) == edited
+}
+
 test "a tag that's pasted inside an inserted one is refused" {
   east = marked("District: East\nMoe")
   pasted = each(`<sub alias="x">Moe</sub>`, east.lines()[1])

@@ -259,7 +259,7 @@ fn judge(
   (judge_term(list, district, message, start, end), end)
 }
 
-pub fn plan(source: Script, list: ApprovedList) -> Plan {
+pub fn plan(source: Script, list: ApprovedList, earlier_escapes: Set<Size> = Set()) -> Plan {
   proved require script.lie_between_tags(source.text, source.passages)
 
   // Tags never overlap each other, or hold any part of a person's tag.
@@ -315,7 +315,7 @@ pub fn plan(source: Script, list: ApprovedList) -> Plan {
   key = approved.district_key(source.district)
   district = District { key, is_listed: list.districts.has(key) }
   message = tokens.split(source.text, source.passages)
-  escapes = ampersands.to_escape(source)
+  escapes = ampersands.to_escape(source, earlier_escapes)
   var hints = List<Hint>(), unresolved = List<Unresolved>(), at = 0
   while at < message.size {
     invariant every hint in hints { at == message.size or hint.end <= message[at].start }

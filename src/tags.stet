@@ -33,6 +33,9 @@ pub data Tag { element: Element, value: Value, format: Format? = none }
 // A tag to put around the bytes start..end of a script, and the line of the list that gave it.
 pub data Hint { start: Size, end: Size, tag: Tag, list_line: Int }
 
+// A script without what was inserted, and the position of each & in it that had been escaped.
+pub data Original { text: List<u8>, escapes: Set<Size> }
+
 // An inserted tag or escape that was found: its words as saved, their signs, and its whole size.
 data Inserted { words: [u8], signs: [u8], size: Size }
 
@@ -264,34 +267,42 @@ pub fn find_inserted(text: [u8]) -> Size? {
   none
 }
 
-fn add_as_typed(edit out: List<u8>, words: [u8], signs: [u8]) {
-  claim out == old out + as_typed(words, signs)
+fn Original.add_as_typed(edit self, words: [u8], signs: [u8]) {
+  claim @text == old @text + as_typed(words, signs)
 
   var at = 0, signs_read = 0
   while at < words.size and signs_read < signs.size {
     is_escaped = signs[signs_read] == '+' and words[at..].starts_with(escape)
+    if is_escaped { @escapes.add(@text.size) }
     if words[at] == '&' { signs_read += 1 }
-    out.push(words[at])
+    @text.push(words[at])
     at += if is_escaped { escape.size } else { 1 }
   }
 
-  out.extend(words[at..])
+  @text.extend(words[at..])
+}
+
+pub fn original_of(text: [u8]) -> Original {
+  claim result.text == stripped(text)
+  claim if not text.contains(stamp_opening) { result.text == text and result.escapes.is_empty() }
+
+  var original = Original { text: [], escapes: Set() }, at = 0
+  while at < text.size {
+    if leading_inserted(text[at..]) is some(inserted) {
+      original.add_as_typed(inserted.words, inserted.signs)
+      at += inserted.size
+    } else {
+      original.text.push(text[at])
+      at += 1
+    }
+  }
+
+  original
 }
 
 pub fn remove_inserted(text: [u8]) -> List<u8> {
   claim result == stripped(text)
   claim if not text.contains(stamp_opening) { result == text }
 
-  var out = List<u8>(), at = 0
-  while at < text.size {
-    if leading_inserted(text[at..]) is some(inserted) {
-      add_as_typed(edit out, inserted.words, inserted.signs)
-      at += inserted.size
-    } else {
-      out.push(text[at])
-      at += 1
-    }
-  }
-
-  out
+  original_of(text).text
 }
