@@ -1,3 +1,5 @@
+import sim
+
 const list_text = """
   written,district,previous,next,nearby,tag,value
   Moe,East,,,,phoneme,ˈmoʊi
@@ -186,4 +188,86 @@ test "rows agree just if their formats are the same" {
     7/1,,,,,say-as,date,{second}
     """
   expect marked("District: East\non 7/1", list).contains("</say-as>") == (first == second)
+}
+
+fn without_comments(saved: [u8]) -> Text {
+  saved.utf8_lossy().split_text("<!--").map(part => part.cut_text("-->").1 else part).join("")
+}
+
+// These give each kind of outcome for a term that has an & in it, or beside it.
+const ampersand_list = """
+  written,district,previous,next,nearby,tag,value
+  A&E|E&&A|Moe & A,,,,,sub,x
+  A|E|Moe|& call,,,,,plain,
+  &,,@word|@number,@word|@name,,sub,and
+  &,,@number,,,sub,plus
+  E&A,West,,,,sub,west
+  MOE & A,East,,,,sub,east
+  000,,&,,,sub,triple zero
+  \{a}&\{b},,,,,sub,\{a} and \{b}
+  """
+
+// Each * stands for an ampersand.
+const ampersand_pieces: List<Text> = [
+  "*",
+  "*",
+  " * ",
+  "A*E",
+  "E**A",
+  "Moe * A",
+  "A",
+  "E",
+  "Moe",
+  "call",
+  "5",
+  "000",
+  "$",
+  "#",
+  " ",
+  ".",
+  "\n",
+  "\u{200b}",
+  "\u{301}",
+  "&amp;",
+  "&#38;",
+  "< ",
+  "<break/>",
+  "<s>*</s>",
+  "<w>E</w>",
+]
+
+fn random_script(pieces: [Text]) -> Text {
+  "District: East\n" + List.filled_by(Sim.below(12), _ => pieces[Sim.below(pieces.size)]).join("")
+}
+
+test "an escaped & is saved and reported as a typed one is, and stripped as it was typed" (
+  _run: u32,
+) {
+  list = approved.parse(ampersand_list)
+  for _ in 0..10 {
+    outline = random_script(ampersand_pieces)
+    bare = outline.replace("*", "&")
+    actual = mark(bare, list, with_readings: true)
+    typed = mark(outline.replace("*", "&amp;"), list, with_readings: true)
+    expect without_comments(actual.contents) == without_comments(typed.contents)
+    expect actual.report.map(unescaped_line) == typed.report.map(unescaped_line)
+    expect tags.remove_inserted(actual.contents) == bare.bytes
+    expect mark(actual.contents, list, with_readings: true) == actual
+  }
+}
+
+fn unescaped_line(entry: Entry) -> Text {
+  "{entry.line}: {entry.message("list").replace("&amp;", "&")}"
+}
+
+test "a saved message has a bare & just if something is listed as invalid" (_run: u32) {
+  list = approved.parse(ampersand_list)
+  pieces: List<Text> = [
+    "&", "&", "A&E", "A", "E", "amp", "#", "0", ";", ";", " ", "<break/>", "<w>&</w>",
+  ]
+  for _ in 0..10 {
+    outcome = mark(random_script(pieces), list)
+    expect without_comments(outcome.contents).replace("&amp;", "").has('&')
+      == outcome.report.any(entry => entry.message("list").starts_with("invalid"))
+  }
 }

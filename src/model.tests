@@ -17,6 +17,7 @@ table Word     | text: Str | class: Str {
   short_number | "12"      | "@number"
   money        | "$5"      | "none"
   stop         | "!"       | "@edge"
+  ampersand    | "&"       | "@edge"
 }
 
 table Term     | written: Str {
@@ -27,6 +28,8 @@ table Term     | written: Str {
   port_moe     | "Port Moe"
   half_shouted | "PORT Moe"
   three_words  | "Moe Port Port"
+  ampersand    | "&"
+  port_and_moe | "Port & Moe"
   territory    | "ACT"
   verb         | "act"
   phone        | "112"
@@ -121,9 +124,10 @@ fn Case.meets(self, cell: Str, at: Int) -> Bool {
 }
 
 fn Case.fits_context(self, cues: Cues, start: Int, end: Int) -> Bool {
-  has_nearby = cues.nearby.is_empty() or any at in max(start - 6, 0)..min(end + 6, @message.size) {
+  has_nearby = cues.nearby.is_empty() or any at in 0..@message.size {
     not (start <= at < end)
       and @meets(cues.nearby, at)
+      and @message[min(at + 1, end)..max(at, start)].count(each => each.word != :ampersand) < 6
       and @message[min(at, start)..max(at, start)].all(each => each.word != :stop)
   }
 
@@ -219,10 +223,22 @@ fn Case.is_unknown_name(self, at: Int) -> Bool {
     and @term_end(at) == at
 }
 
+// Returns the end of the terms that share words with these, or with each other.
+fn Case.chain_end(self, start: Int, first_end: Int) -> Int {
+  var end = first_end
+  for at in start..@message.size {
+    if at < end { end = max(end, @term_end(at)) }
+  }
+
+  end
+}
+
 // Returns what happens to the words that start here, and where they end.
 fn Case.outcome(self, start: Int) -> (Outcome, Int) {
   term_end = @term_end(start)
   var end = max(term_end, start + 1)
+  is_invalid = @message[start..end].has(Use { word: :ampersand, is_hinted: true })
+  if is_invalid { return (:listed("reserved_symbol"), @chain_end(start, end)) }
   if @message[start..end].all(each => each.is_hinted) { return (:left, end) }
   if @is_unknown_name(start) {
     while @is_unknown_name(end) { end += 1 }
@@ -236,10 +252,7 @@ fn Case.outcome(self, start: Int) -> (Outcome, Int) {
     )
   }
 
-  for at in start..@message.size {
-    if at < end { end = max(end, @term_end(at)) }
-  }
-
+  end = @chain_end(start, end)
   (if end > term_end { :listed("overlap") } else { @choose(start, end) }, end)
 }
 
@@ -258,7 +271,7 @@ fn Case.expected(self) -> (Text, List<Text>) {
     at = end
   }
 
-  (pieces.join(" "), report)
+  (pieces.join(" ").replace("&", "&amp;").replace("<w>&amp;", "<w>&"), report)
 }
 
 fn Case.actual(self) -> (Text, List<Text>) {

@@ -194,6 +194,11 @@ fn judge_term(
   }
 }
 
+// Neither a row nor a hint can make these words valid SSML.
+fn is_invalid(words: [Token], escapes: Set<Size>) -> Bool {
+  words.any(token => token.is_bare() and not escapes.has(token.start))
+}
+
 // Judges whatever starts at this token, and returns the index of the token after it.
 fn judge(
   list: ApprovedList,
@@ -239,8 +244,7 @@ fn judge(
   listed_end = term_end(list, message, start)
   end = listed_end else (start + 1)
 
-  // Neither a row nor a hint can make these valid SSML.
-  if message[start..end].any(token => token.is_bare() and not escapes.has(token.start)) {
+  if is_invalid(message[start..end], escapes) {
     return (:report(:reserved_symbol), overlap_end(list, message, start, end))
   }
 
@@ -255,6 +259,7 @@ fn judge(
   }
 
   chain_end = overlap_end(list, message, start, end)
+  if is_invalid(message[end..chain_end], escapes) { return (:report(:reserved_symbol), chain_end) }
   if chain_end > end { return (:report(:overlap), chain_end) }
   (judge_term(list, district, message, start, end), end)
 }

@@ -100,6 +100,12 @@ test "a bare & that isn't escaped is listed even in a listed term or a person's 
   expect outcome(`<sub alias="x">A&E < 5</sub>`) == "&?reserved_symbol, <?reserved_symbol"
 }
 
+test "overlapping terms are listed as invalid if any of them is" {
+  row = "A&E|E&A,,,,,sub,x"
+  expect outcome("A&E&A", row) == "A&E&A?overlap"
+  expect outcome("A&E<w>&</w>A", row) == "A&E<w>&</w>A?reserved_symbol"
+}
+
 test "an escaped character is read as the one that it stands for" {
   expect outcome("Phone lines to &lt;10 000 homes") == "10 000?unknown_number"
   expect outcome("Please call&#160;000") == "000=triple zero"
