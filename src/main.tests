@@ -368,7 +368,8 @@ fn expect_readings(rows: [Str], lines: [Str], printed: [Str], district: Str = "G
   saved = read_file("a.txt") else panic("the script is still there")
   readings =
     printed.filter_map(line => "{(try line.cut_text(": reading: ").1).cut_text(" (list").0}")
-  expect saved.split_text("<!--auto:")[1..].map(as_reading) == readings
+  unescaped = saved.replace("<!--auto:amp-->", "").replace("&amp;", "&")
+  expect unescaped.split_text("<!--auto:")[1..].map(as_reading) == readings
   expect run_command("strip a.txt") == CommandResult {} and read_file("a.txt") == original
   expect run_command("mark --list list.csv a.txt")
     == CommandResult { ..expected, stdout: findings.join("") }
@@ -567,5 +568,122 @@ test "other capitals don't hide a local row from a misspelled district, or in ev
       ["Leave Wind Creek now. Avoid the wind creek area."],
       [`2: unknown: "Wind Creek" is only listed with other capitals`],
     )
+  })
+}
+
+const ampersand_list = """
+  written,district,previous,next,nearby,tag,value
+  Watch & Act|Sale,,,,,plain,
+  Moe,Gippsland,,,,phoneme,ˈmoʊi
+  A&E,,,,,sub,A and E
+  B&B,,,,,sub,B and B
+  P&O,Kimberley,,,,sub,P and O
+  """
+
+// The lines of the message that `expect_readings` saved, without the inserted comments.
+fn saved_lines() -> List<Text> {
+  saved = read_file("a.txt") else panic("the script is still there")
+  parts = saved.split_text("<!--auto:")
+  unstamped =
+    parts[0] + parts[1..].map(part => part.cut_text("-->").1 else panic("a comment ends")).join("")
+  unstamped.lines()[1..].map(line => "{line}")
+}
+
+test "an escape gets no line, and leaves the exit code at 0" with scenarios {
+  rows = ampersand_list.lines()
+  lines = ["Watch & Act for Moe & Sale.", "Take <emphasis>food & water</emphasis>."]
+  printed = [`2: reading: "Moe" phoneme "ˈmoʊi" (list.csv:3)`]
+  with_tool(() => {
+    expect_readings(rows, lines, printed)
+    expect saved_lines() == [
+      `Watch &amp; Act for <phoneme alphabet="ipa" ph="ˈmoʊi">Moe</phoneme> &amp; Sale.`,
+      "Take <emphasis>food &amp; water</emphasis>.",
+    ]
+  })
+}
+
+test "a reading shows an & as it was typed" with scenarios {
+  rows = ampersand_list.lines()
+  lines = ["Take food & water to A&E at Moe.", "Leave the B&B; it is not safe."]
+  printed = [
+    `2: reading: "A&E" sub "A and E" (list.csv:4)`,
+    `2: reading: "Moe" phoneme "ˈmoʊi" (list.csv:3)`,
+    `3: reading: "B&B" sub "B and B" (list.csv:5)`,
+  ]
+  with_tool(() => {
+    expect_readings(rows, lines, printed)
+    expect saved_lines() == [
+      `Take food &amp; water to <sub alias="A and E">A&amp;E</sub> at `
+        + `<phoneme alphabet="ipa" ph="ˈmoʊi">Moe</phoneme>.`,
+      `Leave the <sub alias="B and B">B&amp;B</sub>; it is not safe.`,
+    ]
+  })
+}
+
+test "a row for & itself applies" with scenarios {
+  rows = ["written,district,previous,next,nearby,tag,value", "&,,@word,@word,,sub,and"]
+  lines = ["Take food & water.", "Avoid gates 4 & 5."]
+  printed = [
+    `2: reading: "&" sub "and" (list.csv:2)`,
+    `3: ambiguous: "&" isn't settled by the words around it`,
+  ]
+  with_tool(() => {
+    expect_readings(rows, lines, printed)
+    expect saved_lines()
+      == [`Take food <sub alias="and">&amp;</sub> water.`, "Avoid gates 4 &amp; 5."]
+  })
+}
+
+test "a finding shows an & as it was typed, and it's still escaped" with scenarios {
+  rows = ampersand_list.lines()
+  lines = ["Leave Buchan & Sarsfield.", "Avoid the P&O wharf & go to A&E."]
+  printed = [
+    `2: unknown: "Buchan" isn't in the approved list`,
+    `2: unknown: "Sarsfield" isn't in the approved list`,
+    `3: unknown: "P&O" is only listed for other districts`,
+    `3: reading: "A&E" sub "A and E" (list.csv:4)`,
+  ]
+  with_tool(() => {
+    expect_readings(rows, lines, printed)
+    expect saved_lines() == [
+      "Leave Buchan &amp; Sarsfield.",
+      `Avoid the P&amp;O wharf &amp; go to <sub alias="A and E">A&amp;E</sub>.`,
+    ]
+  })
+}
+
+test "a bare < and a mistaken escape stay, and are listed" with scenarios {
+  rows = ampersand_list.lines()
+  lines = ["Leave&nbsp;now.", "The fire is < 5 minutes away & moving.", "Leave &#0; now."]
+  printed = [
+    `2: invalid: "&" isn't allowed in SSML, so write it as a word`,
+    `3: invalid: "<" isn't allowed in SSML, so write it as a word`,
+    `4: invalid: "&" isn't allowed in SSML, so write it as a word`,
+  ]
+  with_tool(() => {
+    expect_readings(rows, lines, printed)
+    expect saved_lines()
+      == ["Leave&nbsp;now.", "The fire is < 5 minutes away &amp; moving.", "Leave &#0; now."]
+  })
+}
+
+test "an & is left in the district's line, a comment, a tag and a person's hint" with scenarios {
+  rows = ["written,district,previous,next,nearby,tag,value", "Moe,Bass & Latrobe,,,,phoneme,ˈmoʊi"]
+  lines = [
+    `<!-- read & checked --><audio src="siren?a=1&b=2"/>`,
+    "Leave Moe & go north.",
+    `Avoid <sub alias="the inn">Rose & Crown</sub>.`,
+  ]
+  printed = [
+    `3: reading: "Moe" phoneme "ˈmoʊi" (list.csv:2)`,
+    `4: invalid: "&" isn't allowed in SSML, so write it as a word`,
+  ]
+  with_tool(() => {
+    expect_readings(rows, lines, printed, district: "Bass & Latrobe")
+    expect saved_lines() == [
+      `<!-- read & checked --><audio src="siren?a=1&b=2"/>`,
+      `Leave <phoneme alphabet="ipa" ph="ˈmoʊi">Moe</phoneme> &amp; go north.`,
+      `Avoid <sub alias="the inn">Rose & Crown</sub>.`,
+    ]
   })
 }

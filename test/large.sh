@@ -27,3 +27,18 @@ sed 's|.*|Expect <sub alias="& to 0&">&-0&</sub> mm.|' numbers > expected
 sed '1d; s/<!--auto:........-->//' script | cmp expected -
 "$PROGRAM" strip script
 cmp original script
+
+# Each bare & is escaped and restored, even if a line has 200,000 of them.
+echo 'A&E,,,,,sub,A and E,,' >> list.csv
+{
+  echo 'District: Gippsland'
+  seq 50000 | sed 's/.*/Take food \& water to A\&E or A\&amp;E./'
+  seq 200000 | awk '{ printf "&a" }'
+} > original
+cp original script
+sed 's/&amp;/\&/g; s/&/\&amp;/g' original > typed
+"$PROGRAM" mark --list list.csv script typed
+sed 's/<!--[^>]*>//g' typed > expected
+sed 's/<!--[^>]*>//g' script | cmp expected -
+"$PROGRAM" strip script
+cmp original script
