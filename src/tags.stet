@@ -101,6 +101,14 @@ fn leading_tag(text: [u8]) -> Inserted? {
 }
 
 fn leading_inserted(text: [u8]) -> Inserted? {
+  claim (result is none) == (tag_at_start(text) is none and not appears_at(text, stamped_escape, 0))
+  claim if result is some(found) {
+    text.starts_with(stamp_opening)
+      and found.size <= text.size
+      and stripped(text) == as_typed(found.words, found.signs) + stripped(text[found.size..])
+  }
+
+  if text.first() != '<' { return none }
   if not text.starts_with(stamped_escape) { return leading_tag(text) }
   Inserted { words: escape.bytes, signs: "+".bytes, size: stamped_escape.size }
 }
@@ -242,13 +250,14 @@ pub fn insert(text: [u8], hints: [Hint], escapes: Set<Size> = Set()) -> List<u8>
   claim stripped(result) == text
 
   var out = with_escapes(text, escapes, 0, start_or_end(text, hints, 0), stamped_escape)
-  proof part_is_kept(text, 0, start_or_end(text, hints, 0))
+  proof escapes_are_removed(text, escapes, 0, 0, start_or_end(text, hints, 0))
   for index, hint in hints {
     invariant stripped(out) == text[..start_or_end(text, hints, index)]
 
     next_start = start_or_end(text, hints, index + 1)
     untagged = with_escapes(text, escapes, hint.end, next_start, stamped_escape)
-    proof part_is_kept(text, hint.end, next_start)
+    proof signs_undo_escapes(text, escapes, hint.start, hint.end)
+    proof escapes_are_removed(text, escapes, hint.end, hint.end, next_start)
     proof added_tag_is_removed(out, tag_for(text, escapes, hint), untagged)
     out.append(hint.written(text, escapes))
     out.extend(untagged)
@@ -272,6 +281,10 @@ fn Original.add_as_typed(edit self, words: [u8], signs: [u8]) {
 
   var at = 0, signs_read = 0
   while at < words.size and signs_read < signs.size {
+    invariant 0 <= at <= words.size and 0 <= signs_read <= signs.size
+    invariant @text + as_typed(words[at..], signs[signs_read..])
+      == old @text + as_typed(words, signs)
+
     is_escaped = signs[signs_read] == '+' and words[at..].starts_with(escape)
     if is_escaped { @escapes.add(@text.size) }
     if words[at] == '&' { signs_read += 1 }
@@ -288,6 +301,11 @@ pub fn original_of(text: [u8]) -> Original {
 
   var original = Original { text: [], escapes: Set() }, at = 0
   while at < text.size {
+    invariant 0 <= at <= text.size and original.text + stripped(text[at..]) == stripped(text)
+    invariant if not text.contains(stamp_opening) {
+      original.text == text[..at] and original.escapes.is_empty()
+    }
+
     if leading_inserted(text[at..]) is some(inserted) {
       original.add_as_typed(inserted.words, inserted.signs)
       at += inserted.size

@@ -108,6 +108,13 @@ proof fn no_tag_spans_a_stamp(first: [u8], second: [u8]) {
   }
 }
 
+proof fn no_escape_spans_a_stamp(first: [u8], second: [u8]) {
+  require first.size > 0, second.size > 0 and second[0] == '<'
+  claim appears_at(first + second, stamped_escape, 0) == appears_at(first, stamped_escape, 0)
+
+  prove (first + second)[first.size] == '<'
+}
+
 proof fn splits_at_a_stamp(first: [u8], second: [u8]) {
   require second.size >= 2 and second[0] == '<' and second[1] == '!'
   claim stripped(first + second) == stripped(first) + stripped(second)
@@ -115,7 +122,15 @@ proof fn splits_at_a_stamp(first: [u8], second: [u8]) {
 
   if first.size > 0 {
     no_tag_spans_a_stamp(first, second)
-    step = if tag_at_start(first) is some(tag) { wrapped(tag).size } else { 1 }
+    no_escape_spans_a_stamp(first, second)
+    step = if appears_at(first, stamped_escape, 0) {
+      stamped_escape.size
+    } else if tag_at_start(first) is some(tag) {
+      wrapped(tag).size
+    } else {
+      1
+    }
+
     splits_at_a_stamp(first[step..], second)
   }
 }
@@ -127,6 +142,8 @@ proof fn added_tag_is_removed(done: [u8], tag: Parsed, rest: [u8]) {
 
   whole = wrapped(tag)
   tag_is_found(whole + rest, tag)
+  prove (whole + rest)[signs_start] is '+' | '=' | '-'
+  prove not appears_at(whole + rest, stamped_escape, 0)
   splits_at_a_stamp(done, whole + rest)
 }
 
@@ -140,4 +157,41 @@ proof fn part_is_kept(text: [u8], start: Int, end: Int) {
 
     part_is_kept(text, start + 1, end)
   }
+}
+
+// The bytes start..at are those that have been passed since the last escape.
+proof fn escapes_are_removed(text: [u8], escapes: Set<Size>, start: Int, at: Int, end: Int) {
+  require has_no_inserted(text), 0 <= start <= at <= end <= text.size
+  claim stripped(text[start..at] + escaped(text, escapes, at, end, stamped_escape))
+    == text[start..end]
+  decreases end - at
+
+  part_is_kept(text, start, at)
+  if at < end {
+    rest = escaped(text, escapes, at + 1, end, stamped_escape)
+    if text[at] == '&' and escapes.has(at) {
+      splits_at_a_stamp(text[start..at], stamped_escape.bytes + rest)
+      escapes_are_removed(text, escapes, at + 1, at + 1, end)
+      prove stripped(stamped_escape.bytes + rest) == "&".bytes + stripped(rest)
+    } else {
+      escapes_are_removed(text, escapes, start, at + 1, end)
+      prove text[start..at] + escaped(text, escapes, at, end, stamped_escape)
+        == text[start..at + 1] + rest
+    }
+  }
+}
+
+proof fn signs_undo_escapes(text: [u8], escapes: Set<Size>, start: Int, end: Int) {
+  require 0 <= start <= end <= text.size
+
+  spec words = escaped(text, escapes, start, end, escape)
+  spec signs = all_signs(text, escapes, start, end)
+  claim as_typed(words, signs) == text[start..end]
+  claim signs.has('+') or words == text[start..end]
+  claim every byte in signs { byte == '+' or byte == '=' }
+  claim if not text[start..end].has('<') { not words.has('<') }
+
+  decreases end - start
+
+  if start < end { signs_undo_escapes(text, escapes, start + 1, end) }
 }
