@@ -34,6 +34,29 @@ pub fn reference_at(text: [u8], at: Size) -> (Char, Size)? {
   (try named(text[at + 1..end]), end + 1 - at)
 }
 
+pub spec fn is_bare_ampersand(text: [u8], at: Int) -> Bool {
+  0 <= at < text.size and text[at] == '&' and reference_at(text, at) is none
+}
+
+pub spec fn has_no_bare_ampersand(text: [u8], start: Int, end: Int) -> Bool {
+  every at in start..end { not is_bare_ampersand(text, at) }
+}
+
+proof fn reference_is_kept(text: [u8], start: Size, end: Size, at: Size) {
+  require start <= at < end <= text.size, text.size <= 1 << 48
+  claim if is_bare_ampersand(text, at) { is_bare_ampersand(text[start..end], at - start) }
+}
+
+// A reference in a part of a text is also one in the whole text.
+pub proof fn references_are_kept(text: [u8], start: Size, end: Size) {
+  require start <= end <= text.size, text.size <= 1 << 48
+  claim every at in start..end {
+    if is_bare_ampersand(text, at) { is_bare_ampersand(text[start..end], at - start) }
+  } by {
+    reference_is_kept(text, start, end, at)
+  }
+}
+
 // The & here starts a reference, or what was probably meant for one, such as &nbsp; or &#0;.
 pub fn looks_like_reference(text: [u8], at: Size) -> Bool {
   end = text.skip(at + 1, reference_bytes)
@@ -55,6 +78,9 @@ fn unescaped_at(text: [u8], at: Size) -> (Char, Size)? {
 
 // Returns the character that starts here, and how many bytes it takes.
 pub fn char_at(text: [u8], at: Size) -> (Char, Size)? {
+  claim if result is some((_, size)) { has_no_bare_ampersand(text, at + 1, at + size) }
+  claim if is_bare_ampersand(text, at) { result is some(('&', 1)) }
+
   (c, size) = try unescaped_at(text, at)
 
   // CR LF is only one line break.
@@ -75,6 +101,8 @@ pub fn is_blank(c: Char) -> Bool { c.is_space() or is_invisible(c) }
 
 // Returns the next character that can be seen, and how many bytes away its end is.
 pub fn next_visible(text: [u8], from: Size) -> (Char, Size)? {
+  claim if result is some((c, size)) and c != '&' { has_no_bare_ampersand(text, from, from + size) }
+
   var end = from
   loop {
     (c, size) = try char_at(text, end)
@@ -85,10 +113,14 @@ pub fn next_visible(text: [u8], from: Size) -> (Char, Size)? {
 
 // Texts that look the same give the same result, however they were typed or escaped.
 pub fn normalized(text: Str) -> Text {
+  claim if text == "&" { result == "&" }
+
   if text.is_ascii() and not text.has('&') and not text.has_controls() { return text }
 
   var plain = "", at = 0
   while next_visible(text, at) is some((c, size)) {
+    invariant if text == "&" { (at == 0 and plain == "") or (at == 1 and plain == "&") }
+
     plain.push_char(c)
     at += size
   }

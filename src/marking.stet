@@ -2,6 +2,7 @@
 import scan
 import unicode
 import ./approved { ApprovedList }
+import ./characters
 import ./planner { Reason, Unresolved }
 import ./script
 import ./tags { Hint, Tag }
@@ -105,6 +106,18 @@ pub fn mark(contents: [u8], list: ApprovedList, with_readings: Bool = false) -> 
         if with_readings { planned.hints } else { [] },
         result.report,
       )
+  }
+
+  // If nothing is listed, every bare & in the message's words is one of those that were escaped.
+  claim if succeeds and every entry in result.report { entry.outcome is :reading(_) } {
+    message = tags.original_of(contents)
+    parsed = script.parse(message.text)
+    escapes = planner.plan(parsed, list, message.escapes).escapes
+    every passage in parsed.passages {
+      every at in passage.start..passage.end {
+        if characters.is_bare_ampersand(parsed.text, at) { escapes.has(at) }
+      }
+    }
   }
 
   original = tags.original_of(contents)

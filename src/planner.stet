@@ -219,6 +219,7 @@ fn judge(
   }
 
   claim result.0 is :report(_) or not has_reserved(message, escapes, start, result.1)
+  claim if result.0 is :report(:reserved_symbol) { has_reserved(message, escapes, start, result.1) }
   claim if result.0 is :leave {
     every at in start..result.1 {
       if needs_reading(list, message, at) { is_plain(list, district, message, at) }
@@ -306,6 +307,16 @@ pub fn plan(source: Script, list: ApprovedList, earlier_escapes: Set<Size> = Set
   claim every token in words_found {
     if is_reserved(token, result.escapes) { is_reported(token, result.unresolved) }
   }
+
+  claim every passage in source.passages {
+    every at in passage.start..passage.end {
+      if characters.is_bare_ampersand(source.text, at) {
+        result.escapes.has(at) or any each in result.unresolved { each.start <= at < each.end }
+      }
+    }
+  }
+
+  claim result.escapes == ampersands.to_escape(source, earlier_escapes)
 
   // A term that's settled gets its tag, unless it's split, has a rival or isn't valid SSML.
   claim every index in 0..words_found.size {

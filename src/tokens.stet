@@ -1,6 +1,6 @@
 // Splits a message into words, numbers and symbols, and decides which words look like names.
 import unicode
-import ./characters { char_at, next_visible, normalized }
+import ./characters { char_at, has_no_bare_ampersand, next_visible, normalized }
 import ./english
 import ./script { Passage }
 
@@ -54,6 +54,8 @@ fn is_word_char(c: Char) -> Bool {
 
 // A word keeps an apostrophe between its letters, and the whole of a number that has run into it.
 fn word_size(text: [u8]) -> Size {
+  claim result <= text.size and has_no_bare_ampersand(text, 0, result)
+
   var end = 0
   while next_visible(text, end) is some((c, size)) {
     is_inner_apostrophe = end > 0
@@ -61,6 +63,7 @@ fn word_size(text: [u8]) -> Size {
       and next_visible(text, end + size) is some((next, _))
       and is_word_char(next)
     if not (is_word_char(c) or is_inner_apostrophe) { break }
+    proof characters.references_are_kept(text, end, text.size)
     end += if is_digit(c) { number_size(text[end..], false) } else { size }
   }
 
@@ -71,6 +74,8 @@ fn word_size(text: [u8]) -> Size {
 fn is_digit(c: Char) -> Bool { c is '0'..='9' | '#' }
 
 fn skip_digits(text: [u8], from: Size) -> Size {
+  claim has_no_bare_ampersand(text, from, result)
+
   var end = from
   while next_visible(text, end) is some((c, size)) and is_digit(c) { end += size }
   end
@@ -81,6 +86,8 @@ fn joins_digits(c: Char) -> Bool { c is '.' | ',' | ':' | '/' | '-' | '\'' | '·
 
 // A number keeps its sign and its punctuation, so that no tag can turn .5 into five.
 fn number_size(text: [u8], may_have_prefix: Bool) -> Size {
+  claim result <= text.size and has_no_bare_ampersand(text, 0, result)
+
   var end = skip_digits(text, 0)
   while next_visible(text, end) is some((c, size)) {
     joins = if end == 0 { may_have_prefix and is_number_prefix(c) } else { joins_digits(c) }
@@ -95,8 +102,14 @@ fn number_size(text: [u8], may_have_prefix: Bool) -> Size {
 // Returns the size of the token that the text starts with, and its kind as far as its form shows.
 fn measure(text: Str, first_size: Size, follows_word: Bool) -> (Size, Kind) {
   claim result.0 <= max(text.size, first_size)
+  claim if result.1 == :symbol {
+    result.0 == first_size
+  } else {
+    result.0 > 0 and has_no_bare_ampersand(text, 0, result.0)
+  }
 
   number_end = number_size(text, not follows_word)
+  proof characters.references_are_kept(text, number_end, text.size)
   word_end = number_end + word_size(text[number_end..])
   if word_end == 0 { return (first_size, :symbol) }
   if number_end == 0 { return (word_end, :word) }
@@ -204,6 +217,17 @@ spec fn take_in(tokens: [Token], text: [u8], passage: Passage, limit: Int) -> Bo
   }
 }
 
+// Each bare & of the passage, up to the limit, is a token by itself.
+spec fn have_ampersands(tokens: [Token], text: [u8], passage: Passage, limit: Int) -> Bool {
+  every at in passage.start..limit {
+    if characters.is_bare_ampersand(text, at) {
+      any token in tokens {
+        token.start == at and token.end == at + 1 and token.kind == :symbol and token.text == "&"
+      }
+    }
+  }
+}
+
 spec fn is_spelled_as_in(token: Token, text: Str) -> Bool {
   text.slice(token.start, token.end) is some(words) and token.text == normalized(words)
 }
@@ -214,6 +238,7 @@ pub fn split(text: Str, passages: [Passage]) -> List<Token> {
 
   // No word is dropped.
   claim every passage in passages { take_in(result, text, passage, passage.end) }
+  claim every passage in passages { have_ampersands(result, text, passage, passage.end) }
 
   // A token is spelled as the words that it stands for. A number's groups are joined by one space.
   claim every token in result { token.kind == :number or is_spelled_as_in(token, text) }
@@ -222,6 +247,7 @@ pub fn split(text: Str, passages: [Passage]) -> List<Token> {
   for index, passage in passages {
     invariant every token in tokens { token.kind == :number or is_spelled_as_in(token, text) }
     invariant every done in passages[..index] { take_in(tokens, text, done, done.end) }
+    invariant every done in passages[..index] { have_ampersands(tokens, text, done, done.end) }
 
     if passage.is_set_apart {
       gap = :blank_line
@@ -235,10 +261,14 @@ pub fn split(text: Str, passages: [Passage]) -> List<Token> {
       invariant text.is_boundary(at)
       invariant every token in tokens { token.kind == :number or is_spelled_as_in(token, text) }
       invariant every done in passages[..index] { take_in(tokens, text, done, done.end) }
+      invariant every done in passages[..index] { have_ampersands(tokens, text, done, done.end) }
+      invariant have_ampersands(tokens, text, passage, at)
 
       // Only blanks are skipped, and the loop only stops at the passage's end.
       invariant take_in(tokens, text, passage, at)
 
+      proof characters.references_are_kept(text, 0, passage.end)
+      proof characters.references_are_kept(text, at, passage.end)
       if characters.is_blank(first) {
         if first.is_space() { gap = gap.widened(first == '\n') }
         if first == '\n' { starts_sentence = true }
