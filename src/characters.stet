@@ -42,18 +42,11 @@ pub spec fn has_no_bare_ampersand(text: [u8], start: Int, end: Int) -> Bool {
   every at in start..end { not is_bare_ampersand(text, at) }
 }
 
-proof fn reference_is_kept(text: [u8], start: Size, end: Size, at: Size) {
-  require start <= at < end <= text.size, text.size <= 1 << 48
-  claim if is_bare_ampersand(text, at) { is_bare_ampersand(text[start..end], at - start) }
-}
-
 // A reference in a part of a text is also one in the whole text.
 pub proof fn references_are_kept(text: [u8], start: Size, end: Size) {
   require start <= end <= text.size, text.size <= 1 << 48
   claim every at in start..end {
     if is_bare_ampersand(text, at) { is_bare_ampersand(text[start..end], at - start) }
-  } by {
-    reference_is_kept(text, start, end, at)
   }
 }
 

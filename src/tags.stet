@@ -281,7 +281,6 @@ fn Original.add_as_typed(edit self, words: [u8], signs: [u8]) {
 
   var at = 0, signs_read = 0
   while at < words.size and signs_read < signs.size {
-    invariant 0 <= at <= words.size and 0 <= signs_read <= signs.size
     invariant @text + as_typed(words[at..], signs[signs_read..])
       == old @text + as_typed(words, signs)
 

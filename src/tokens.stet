@@ -63,7 +63,6 @@ fn word_size(text: [u8]) -> Size {
       and next_visible(text, end + size) is some((next, _))
       and is_word_char(next)
     if not (is_word_char(c) or is_inner_apostrophe) { break }
-    proof characters.references_are_kept(text, end, text.size)
     end += if is_digit(c) { number_size(text[end..], false) } else { size }
   }
 
@@ -109,7 +108,6 @@ fn measure(text: Str, first_size: Size, follows_word: Bool) -> (Size, Kind) {
   }
 
   number_end = number_size(text, not follows_word)
-  proof characters.references_are_kept(text, number_end, text.size)
   word_end = number_end + word_size(text[number_end..])
   if word_end == 0 { return (first_size, :symbol) }
   if number_end == 0 { return (word_end, :word) }

@@ -111,8 +111,6 @@ proof fn no_tag_spans_a_stamp(first: [u8], second: [u8]) {
 proof fn no_escape_spans_a_stamp(first: [u8], second: [u8]) {
   require first.size > 0, second.size > 0 and second[0] == '<'
   claim appears_at(first + second, stamped_escape, 0) == appears_at(first, stamped_escape, 0)
-
-  prove (first + second)[first.size] == '<'
 }
 
 proof fn splits_at_a_stamp(first: [u8], second: [u8]) {
@@ -142,7 +140,6 @@ proof fn added_tag_is_removed(done: [u8], tag: Parsed, rest: [u8]) {
 
   whole = wrapped(tag)
   tag_is_found(whole + rest, tag)
-  prove (whole + rest)[signs_start] is '+' | '=' | '-'
   prove not appears_at(whole + rest, stamped_escape, 0)
   splits_at_a_stamp(done, whole + rest)
 }
@@ -175,8 +172,6 @@ proof fn escapes_are_removed(text: [u8], escapes: Set<Size>, start: Int, at: Int
       prove stripped(stamped_escape.bytes + rest) == "&".bytes + stripped(rest)
     } else {
       escapes_are_removed(text, escapes, start, at + 1, end)
-      prove text[start..at] + escaped(text, escapes, at, end, stamped_escape)
-        == text[start..at + 1] + rest
     }
   }
 }
