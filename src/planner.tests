@@ -347,6 +347,8 @@ test "a slot gets the digits that are heard, however they were typed" {
 }
 
 expect outcome("A&amp;5x41;", `A&{n}x41;,,,,,sub,{n}`) == "A&amp;5x41;=5"
+expect outcome("in A$5", `{n},,,,,sub,{n}`).starts_with("5=5")
+expect outcome("in A$5", `{n}|A${n},,,,,sub,{n}`) == "A$5=5"
 expect outcome("THE 21ST", `{day}st,,,,,sub,day {day}`) == "21ST=day 21"
 
 test "a row with slots does just what one with a # for each digit would" {
