@@ -34,7 +34,7 @@
 - Everyday words aren't taken for a listed term that has other capitals, unless there are several, they have a capital, and the row names a district. So a local row for WIND CREEK lists "Wind Creek", but not "wind creek". Another district's row does too, while a row for "Watch and Act" that names no district doesn't list "Watch and act".
 - `{n}` matches the 5 of "A$5", as `#` does, since a `$` that follows a letter is a symbol of its own. A row for `A${n}` takes the whole amount.
 - A value may put a slot beside digits or another slot, so `{n}k` can be read as `{n}000`.
-- A listed term that has a bare `&` which can't be escaped is listed as invalid, and gets no tag.
+- A listed term that has a bare `&` which can't be escaped is listed as invalid, along with any terms that share its words, and gets no tag.
 - If a person corrects an inserted tag or deletes its comment, any `&amp;` inside it becomes theirs too, and `strip` leaves it.
 - An `&` that an earlier run escaped stays escaped if an edit makes it look like a mistaken escape, as when "B&Bs." becomes "B&Bs;".
 - An escaped character, such as `&amp;` or `&#160;`, counts as the one that it stands for, so a row for "A&E" matches `A&amp;E`. SSML doesn't have HTML's names, so the `&` of `&nbsp;` is bare.

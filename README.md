@@ -37,6 +37,19 @@ The comment holds a checksum of the opening tag, including any format. If you wr
 
 Unknown names are found by their capitals. An everyday word (src/english.stet) isn't listed if it starts a sentence or a line, or is all in capitals.
 
+### Ampersands
+
+`mark` saves a bare `&` as `&amp;`, and judges it as if that had been typed, so rows for `Watch & Act`, `A&E` or `&` apply. The escape gets no line and doesn't affect the exit code, and findings and readings show the words as they were typed. A comment records it, so that `strip` gives back the `&` and leaves a typed `&amp;` alone. Inside an inserted tag, a `+` in the tag's own comment does that:
+
+    food <!--auto:amp-->&amp; water to <!--auto:299c670e+--><sub alias="A and E">A&amp;E</sub>
+
+These stay as typed, and are listed as invalid:
+- A bare `<`.
+- A bare `&` inside a person's hint.
+- A bare `&` that looks like a mistaken escape, as in `&nbsp;` or `&#0;`, because two or more ASCII letters, digits or `#`s follow it, and then a `;`.
+
+An `&` in the `District:` line, in a comment or between a tag's angle brackets is left alone.
+
 ## The approved list
 
 It's a CSV file with these columns, of which only `format` may be left out, and any others that you like. The rows in [example/list.csv](example/list.csv) are only samples, which nobody has approved.
@@ -77,6 +90,7 @@ In a `sub`'s value, each `{name}` becomes the digits that its slot matched, with
 ## Limits
 
 - Changing only the words inside an inserted tag isn't a correction, so the next run removes that tag. To keep it, delete its comment.
+- If you reword an escaped `&amp;`, delete its comment too. Otherwise that stays, as any other comment does.
 - An unlisted name that's in lower case, or looks like an everyday word, may go unnoticed.
 - There's no fixed list of districts, so a row's misspelled district goes unnoticed.
 - `nearby` is followed as it was approved, so the sample list finds a phone number in "Call if 112 homes are lost".
@@ -90,20 +104,21 @@ Proved, for every input on which the code finishes, along with the helpers that 
 
 | Rule | What's proved | Where the proof stops, and tests take over |
 |-|-|-|
-| The message comes back | Removing the inserted tags, formats and all, from a marked message gives back the original, byte for byte, less any tags from an earlier run. | That a tag which a person has corrected isn't taken for an inserted one. |
+| The message comes back | Removing the inserted tags, formats and escapes from a marked message gives back the original, byte for byte, less any from an earlier run. | That a tag which a person has corrected isn't taken for an inserted one. |
 | Readings are approved, and never guessed | A tag's reading comes from a row for the term inside it, the script's district and the words around it. The most specific of the rows that apply all agree on it. If no row names the district, a term that has a local row gets no tag. | Reading the list and the `District:` line, comparing spellings and district names, and finding each term, its rows and the words around it, including which numbers are money. That a cue matches whatever its capitals. |
 | Slots keep their digits | A filled value is the row's value with each slot replaced by a run of digits from the words inside that tag. The same digits make the row spell those words, and are within the slot's bounds. A `sub`'s value has every slot of its spelling, and no other. | Reading the slots from the list, the text of a number, and dividing a term into runs of digits. That every row whose slots fit is found. |
 | A doubtful match gets no tag | No tag is given in the three cases above: a local row with other capitals, an everyday word in capitals, and a group such as 000 after a digit. In the first, a `plain` row doesn't approve the term either. | Finding the rows with other capitals, which words are everyday or end in a digit, and where a paragraph ends. Which reason is given. |
-| What isn't settled is listed | Outside people's hints, every name and every number of three digits or more is tagged, approved as it's written, or listed. What's listed gets no tag. A bare `&` or `<` is listed, even in a hint. | Where a word ends, which words are names or numbers, and which `&` is bare. Each entry's line, words and reason. That nothing is listed without cause. |
-| What's settled is tagged | A term for which the rows settle a tag gets it, unless it shares words with a longer or overlapping term, is hinted, holds a bare `&` or `<`, is split by a tag or a line break, or is one of the three cases above. | Finding the terms, as above, and noticing a line break, or that a tag has cut a number. |
+| What isn't settled is listed | Outside people's hints, every name and every number of three digits or more is tagged, approved as it's written, or listed. What's listed gets no tag. A bare `<` is listed, even in a hint, and so is a bare `&` that isn't escaped. | Where a word ends, which words are names or numbers, and which escapes SSML allows. Each entry's line, words and reason. That nothing is listed without cause. |
+| What's settled is tagged | A term for which the rows settle a tag gets it, unless it shares words with a longer or overlapping term, is hinted, holds a `&` or `<` that stays bare, is split by a tag or a line break, or is one of the three cases above. | Finding the terms, as above, and noticing a line break, or that a tag has cut a number. |
+| Bare ampersands are escaped | The ampersands that are escaped are just the bare ones in the message's words that aren't hinted and don't look like an escape, or that an earlier run escaped. Each is written as `&amp;`. If marking returns no finding, that's every bare `&` of those words. One that's escaped never makes a term invalid, or keeps a settled term from its tag. | Which escapes SSML allows, finding an earlier run's escapes, and that no inserted tag cuts a typed one. That an escaped `&` gets the same tags and reasons as a typed `&amp;`. |
 | No words are overlooked | Every ASCII letter, digit and symbol of the message that's outside a tag or a comment is in one of the words that are judged, unless it's part of an escape for some other character, such as `&#160;`. Apart from numbers, each word is judged by its own text. | Other characters, the text of a number, reading escapes, and treating the ways to type an accent, an apostrophe or a hyphen alike. |
-| A person's hint wins | Nothing is inserted in a tag, in a comment, or at any depth inside a `phoneme`, `sub`, `say-as`, `w`, `token`, `lang`, `lookup`, `desc` or `metadata`. | Finding where each tag or comment starts and ends, its name, and whether it opens or closes. |
+| A person's hint wins | No tag is inserted in a tag, in a comment, or at any depth inside a `phoneme`, `sub`, `say-as`, `w`, `token`, `lang`, `lookup`, `desc` or `metadata`. | Finding where each tag or comment starts and ends, its name, and whether it opens or closes. |
 | Tags never overlap | The chosen tags don't overlap each other, or hold any part of a person's tag. Just those tags are put in the message, each around its own words and with its own value and format. | How each element is spelled in SSML, refusing people's tags that overlap, and that the marked message is what's saved. |
 | A script is never half written | Files are only written by the library call that replaces one whole, and a dry run never makes that call. | That a script survives a crash, a power cut or two runs at once. |
 | Every finding is printed | Unless an error is reported, each finding that marking a file returned is printed, once and in order. | That marking the file passes on all of its findings, and what each line says. |
 | The readings are the tags inserted | If readings are asked for, marking a message returns one for each tag that it inserts, with that tag's value and format, and no others. Asking changes neither its tags nor its findings. Readings are printed just as findings are. | Passing on the option and the readings, what each line says, including the list's line, and that readings and findings are merged in the script's order. |
 | Exit code 0 means that all is settled | Unless an error is reported, a script counts as settled just if marking its file returned no finding, and `mark`'s code is no lower than that of any script that it tried. | That it tries every script, passes on each one's findings, and exits with that code. |
 
-Tests also compare marking with a slow model of these rules (src/model.tests) on generated lists and messages, try damaged input, and mark a script with a list of 400,000 names.
+Tests also compare marking with a slow model of these rules (src/model.tests) on generated lists and messages, compare generated messages typed with `&` and with `&amp;`, try damaged input, and mark a script with a list of 400,000 names.
 
 `stet prove --list-claims` prints the claims.

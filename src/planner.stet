@@ -271,7 +271,7 @@ pub fn plan(source: Script, list: ApprovedList, earlier_escapes: Set<Size> = Set
   // Tags never overlap each other, or hold any part of a person's tag.
   claim tags.are_apart(source.text, result.hints)
 
-  // Nothing is inserted inside a person's hint, or inside a tag or a comment.
+  // No tag is inserted inside a person's hint, or inside a tag or a comment.
   claim every hint in result.hints { is_in_open_text(hint, source.passages) }
 
   spec words_found = tokens.split(source.text, source.passages)
