@@ -100,24 +100,29 @@ In a `sub`'s value, each `{name}` becomes the digits that its slot matched, with
 
 ## How far it's checked
 
-Proved, for every input on which the code finishes, along with the helpers that its claims call:
+The proofs cover the decisions in the middle of the job, for every input on which the code finishes. The steps before and after are only tested, so a mistake in one of them could break any rule below:
+- **Reading the list,** including its slots, and the `District:` line.
+- **Reading the message:** what's a tag, a comment or an escape, where each word, number and sentence ends, and which words are names, everyday words or money.
+- **Matching the two:** finding each term, its rows and the words around it, and comparing spellings, capitals and districts.
+- **Passing on the result:** that the marked or stripped message is what's saved, that all its findings and readings are handed on to be printed and to set the exit code, and what each printed line says, including its reason.
 
-| Rule | What's proved | Where the proof stops, and tests take over |
+| Rule | What's proved | What else is only tested |
 |-|-|-|
-| The message comes back | Removing the inserted tags, formats and escapes from a marked message gives back the original, byte for byte, less any from an earlier run. | That a tag which a person has corrected isn't taken for an inserted one. |
-| Readings are approved, and never guessed | A tag's reading comes from a row for the term inside it, the script's district and the words around it. The most specific of the rows that apply all agree on it. If no row names the district, a term that has a local row gets no tag. | Reading the list and the `District:` line, comparing spellings and district names, and finding each term, its rows and the words around it, including which numbers are money. That a cue matches whatever its capitals. |
-| Slots keep their digits | A filled value is the row's value with each slot replaced by a run of digits from the words inside that tag. The same digits make the row spell those words, and are within the slot's bounds. A `sub`'s value has every slot of its spelling, and no other. | Reading the slots from the list, the text of a number, and dividing a term into runs of digits. That every row whose slots fit is found. |
-| A doubtful match gets no tag | No tag is given in the three cases above: a local row with other capitals, an everyday word in capitals, and a group such as 000 after a digit. In the first, a `plain` row doesn't approve the term either. | Finding the rows with other capitals, which words are everyday or end in a digit, and where a paragraph ends. Which reason is given. |
-| What isn't settled is listed | Outside people's hints, every name and every number of three digits or more is tagged, approved as it's written, or listed. What's listed gets no tag. A bare `<` is listed, even in a hint, and so is a bare `&` that isn't escaped. | Where a word ends, which words are names or numbers, and which escapes SSML allows. Each entry's line, words and reason. That nothing is listed without cause. |
-| What's settled is tagged | A term for which the rows settle a tag gets it, unless it shares words with a longer or overlapping term, is hinted, holds a `&` or `<` that stays bare, is split by a tag or a line break, or is one of the three cases above. | Finding the terms, as above, and noticing a line break, or that a tag has cut a number. |
-| Bare ampersands are escaped | The ampersands that are escaped are just the bare ones in the message's words that aren't hinted and don't look like an escape, or that an earlier run escaped. Each is written as `&amp;`. If marking returns no finding, that's every bare `&` of those words. One that's escaped never makes a term invalid, or keeps a settled term from its tag. | Which escapes SSML allows, finding an earlier run's escapes, and that no inserted tag cuts a typed one. That an escaped `&` gets the same tags and reasons as a typed `&amp;`. |
-| No words are overlooked | Every ASCII letter, digit and symbol of the message that's outside a tag or a comment is in one of the words that are judged, unless it's part of an escape for some other character, such as `&#160;`. Apart from numbers, each word is judged by its own text. | Other characters, the text of a number, reading escapes, and treating the ways to type an accent, an apostrophe or a hyphen alike. |
-| A person's hint wins | No tag is inserted in a tag, in a comment, or at any depth inside a `phoneme`, `sub`, `say-as`, `w`, `token`, `lang`, `lookup`, `desc` or `metadata`. | Finding where each tag or comment starts and ends, its name, and whether it opens or closes. |
-| Tags never overlap | The chosen tags don't overlap each other, or hold any part of a person's tag. Just those tags are put in the message, each around its own words and with its own value and format. | How each element is spelled in SSML, refusing people's tags that overlap, and that the marked message is what's saved. |
-| A script is never half written | Files are only written by the library call that replaces one whole, and a dry run never makes that call. | That a script survives a crash, a power cut or two runs at once. |
-| Every finding is printed | Unless an error is reported, each finding that marking a file returned is printed, once and in order. | That marking the file passes on all of its findings, and what each line says. |
-| The readings are the tags inserted | If readings are asked for, marking a message returns one for each tag that it inserts, with that tag's value and format, and no others. Asking changes neither its tags nor its findings. Readings are printed just as findings are. | Passing on the option and the readings, what each line says, including the list's line, and that readings and findings are merged in the script's order. |
-| Exit code 0 means that all is settled | Unless an error is reported, a script counts as settled just if marking its file returned no finding, and `mark`'s code is no lower than that of any script that it tried. | That it tries every script, passes on each one's findings, and exits with that code. |
+| The message comes back | Stripping a marked message gives back the original, byte for byte, without any tags or escapes from an earlier run. | That a tag which a person has corrected isn't taken for an inserted one. |
+| Readings are approved, and never guessed | A tag's reading comes from a row that fits its term, the script's district and the words around it. The most specific rows that fit all agree on it. If no row names the district, a term that has a row for any district gets no tag. | |
+| Slots keep their digits | Each slot in a value is filled with the digits that it matched inside that tag, and they're within its bounds. A `sub`'s value uses every slot of its term, and no other. | |
+| A doubtful match gets no tag | No tag is given in the three doubtful cases under "The approved list": a local row with other capitals, an everyday word in capitals, and a group such as 000 after a digit. In the first, a `plain` row doesn't approve the term either. | |
+| What isn't settled is listed | Outside people's hints, every name is tagged, approved as it's written, or listed. So is every number of three digits or more, except an ordinal such as 100th. What's listed gets no tag. | That nothing is listed without cause. |
+| What's settled is tagged | If the rows settle a tag for a term, it gets that tag. The exceptions are the three doubtful cases, and a term that is hinted, shares words with a longer or overlapping term, is split by a tag or a line break, or holds a `&` or `<` that stays bare. | |
+| Bare ampersands are escaped | A bare `&` in the message's words becomes `&amp;`, unless it's in a hint or looks like a mistaken escape. One that an earlier run escaped stays escaped, and no other `&` is changed. An escaped `&` never keeps a settled term from its tag. | That an escaped `&` gets the same tags and reasons as a typed `&amp;`, and so isn't listed as invalid. Finding an earlier run's escapes, and that no inserted tag cuts a typed one. |
+| A `&` or `<` that stays bare is listed | Each one in the message's words is listed, even in a hint. This leaves out whatever is taken for a tag, as `<https://example.org/>` is. | |
+| No words are overlooked | Outside tags and comments, every ASCII letter, digit and symbol of the message is in a word that's judged, unless it's part of an escape such as `&#160;`. Each word that isn't a number is judged by its own text. | The same for other characters, and for numbers. That it doesn't matter how an accent, an apostrophe or a hyphen is typed. |
+| A person's hint wins | No tag is inserted in a comment, between a tag's angle brackets, or at any depth inside a `phoneme`, `sub`, `say-as`, `w`, `token`, `lang`, `lookup`, `desc` or `metadata`. | |
+| Tags never overlap | Inserted tags don't overlap each other, or hold any part of a person's tag. Each goes around its own words, with its own value and format. | That each is written as SSML requires, and that people's tags are refused if they overlap. |
+| A script is never half written | A file is only ever written by asking Stet's library to replace it whole. A dry run writes no file. | That a script survives a crash, a power cut or two runs at once. |
+| Every finding is printed | Unless an error is reported, each finding or reading that's handed on is printed, once and in order. | |
+| The readings are the tags inserted | If readings are asked for, there's one for each inserted tag, with that tag's value and format, and no others. Asking for them changes neither the tags nor the findings. | That `--readings` asks for them, and that they come among the findings in the script's order. |
+| Exit code 0 means that all is settled | Unless an error is reported, a script's own code is 0 if no finding was handed on, and 1 otherwise. One script's success never hides another's findings or error. | That `mark` tries every script, and exits with the code that it worked out. |
 
 Tests also compare marking with a slow model of these rules (src/model.tests) on generated lists and messages, compare generated messages typed with `&` and with `&amp;`, try damaged input, and mark a script with a list of 400,000 names.
 
