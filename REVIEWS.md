@@ -54,3 +54,59 @@ These follow the written rules, or may be deliberate, but could hurt a listener.
 - The sample list reads `Leave by 3:30 this afternoon.` as a 24-hour time, which is in the morning.
 
 README.md's other limits that I tried (a changed word inside a tag, a name in lower case, `nearby`, 31/2/2027 and 1:50) behave as it says.
+
+## 2027-01-08, second review, at af2478a
+
+The code hasn't changed since the review above, so its bugs stand, and I looked elsewhere. I ran the built program on about 140 messages and lists, which tried SSML laid out over several lines, unspoken text, mistyped hints, edits to a marked script, and CSV as spreadsheets save it. On 6,000 generated rows with slots, escapes and odd characters, nothing panicked, and for the 4,757 that were accepted, the readings were as many as the tags and `strip` restored the script. A script that was added to or replaced during a run kept the change, and a killed run or a failed write left it whole. A list of 50,000 phone numbers, one town in 5,000 districts, and tags nested 100,000 deep each took under 2 seconds.
+
+Each case below uses example/list.csv, with any rows that it gives added, and the district Gippsland, unless it says otherwise. `⏎` is a line break.
+
+### Bugs, worst first
+
+In each of these, `mark` saved a wrong reading, listed nothing, and exited with 0.
+
+1. **A line that holds only a tag or a comment ends the paragraph, as if it were blank.**
+   - Input: `Avoid High⏎<!-- checked -->⏎St Moe.` A `<break/>` or an `<emphasis>` on that line does the same.
+   - Right answer: "St" is listed as ambiguous, as it is in `Avoid High⏎St Moe.` and `Avoid High <break/> St Moe.` NOTES.md only lets a blank line, a `<p>` or an `<s>` end a paragraph, and a comment isn't even spoken.
+   - What it did: read "St" as Saint.
+   - It also parts a number, though NOTES.md says that groups with only spaces or tags between them are one. `About 10⏎<!-- checked -->⏎000 homes will get a call.` gets "triple zero".
+   - Ordinary SSML layout is enough. With the row `### ###,,,,,say-as,cardinal,,`, the number in `Call⏎<emphasis>⏎131 444⏎</emphasis>⏎now.` gets `cardinal`, and on one line it gets `telephone`.
+
+2. **Words that aren't spoken decide how the spoken ones are read.**
+   - Input: `<audio src="alert.wav"><desc>phone ringing</desc></audio> 112 homes are lost.`
+   - Right answer: 112 is listed, as it is without the `<desc>`. NOTES.md says that a `desc` or `metadata` isn't spoken, so the sentence has no "phone" in it.
+   - What it did: tagged 112 as `telephone`. So did `<metadata>phone script</metadata>⏎106 homes are lost.` for 106.
+   - Such words also hide real ones. `Avoid High <audio src="a.wav"><desc>tone</desc></audio> St Moe.` gets Saint. With the `### ###` row above, `Call <audio src="a.wav"><desc>A tone.</desc></audio> 131 444.` gets `cardinal`.
+
+3. **A possessive that ends in an apostrophe isn't a name to the word after it.**
+   - Input: `Avoid Jones' Dr Moe.`, with the row `Jones,,,,,plain,,,` or `Jones',,,,,plain,,,`.
+   - Right answer: "Dr" is listed as ambiguous, as it is after "Jones's" with a row for that. NOTES.md says that a possessive is a word of its own, so "Dr" is between two names. It also says that a possessive needs its own row, so the row for `Jones` shouldn't approve it.
+   - What it did: read "Dr" as Doctor, with either row. "St" becomes Saint in the same way.
+
+4. **The last stop of an ellipsis becomes a decimal point.**
+   - Input: `Leave now...5 km is closed.`, with the row `.{n},,,,,sub,point {n},,`.
+   - Right answer: five kilometres, as in `Go.5 km.`, or a finding. Nobody wrote a fraction.
+   - What it did: saved "point 5 kilometres", a tenth of the distance. Without any added row, `Call...000` lists ".000" as an unknown number.
+
+5. **A fraction with a typeset slash (U+2044) is cut in two.**
+   - Input: `Go 1⁄2 km.`, with the row `{n} km,,,,,sub,{n} kilometres,,`.
+   - Right answer: that row doesn't match, just as it doesn't match "1/2 km". README.md says that rows only match whole numbers, and NOTES.md that a number keeps its inner punctuation.
+   - What it did: saved `1⁄<sub alias="2 kilometres">2 km</sub>`.
+
+### Gaps for the owner to decide
+
+These follow the written rules, or may be deliberate, but could hurt a listener. Each exits with 0, and none is listed for staff.
+
+- **A pasted correction is undone.** If a person corrects a "St" by copying the other reading's tag, comment and all, from elsewhere in the script, the next `mark` puts the old reading back. README.md says that a corrected tag is theirs.
+- **An inserted tag becomes a person's though nobody corrected it.** That happens if an editor wraps the line inside the opening tag, or a line break or an `<emphasis>` comes between the tag and its comment. A Kimberley script that's then reused for North East Tasmania keeps Kimberley's Derby, and `strip` leaves the tag.
+- **A broken hint counts as settled.** Examples are `<sub alias=“Lonnie”>` with a word processor's quotes, which isn't well-formed XML, and `<sub>Branxholm</sub>`, which gives no reading. A misspelled `<phonem ph="mo">Moe</phonem>` gets the list's tag inside it.
+- **A forgotten `-->` hides words up to the end of the next comment,** as in `Leave <!-- check this⏎Branxholm & Moe now. <!-- ok -->`.
+- **A unit matches in capitals, where it means something else.** `1.5M people` gets "metres", and a row for `mL` reads a dam's `50 ML` as millilitres.
+- **Some money is read as a distance.** `£5m`, `€5m` and `$ 5m` get "metres". So does `A$5m` with a row for `{n}m`, by the rule that the owner has accepted, though `$5m` is listed.
+- **`nearby` reaches across the items of a list,** so `- Do not phone⏎- 112 homes are lost` gets `telephone`.
+- **The initial "A" isn't a name,** so `Listen to SES Dr A. Moe.` gets Drive.
+- **A tag inside a word leaves a term behind,** so `5 <emphasis>m</emphasis>inutes` gets "metres".
+- **A row that ends in a stop takes the sentence's.** With a row for `St.`, `Avoid Main St. Leave now.` has no full stop left to speak between the two.
+- **Some damage to the list is accepted, and a general row then settles a local name.** A `"` typed as a ditto mark in two notes swallows the rows after the first, up to and including the second. Spellings or districts on separate lines of one cell are taken for one.
+- **Values aren't checked.** IPA that has lost its symbols, as in `?d??bi`, and a `say-as` of `telefone` are inserted as they are.
+- **A script's other hard links keep the unmarked text.**
