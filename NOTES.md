@@ -1,11 +1,10 @@
 # Notes
 
 ## Open questions for the owner
-- **Should `strip` turn an escaped `&` back into a bare one?** It does, since rule 1 asks for the message exactly, and a typed `&amp;` stays. So `mark` records each escape in a comment.
-- **Should an escape survive when a person puts a hint around it?** It does, so tagging a listed "P&O" by hand doesn't make its `&` invalid. `strip` still gives back the bare `&`, which is then listed, as any other in a hint is.
+None.
 
 ## Rules that must always hold
-1. Removing the inserted tags, formats and all, gives back my message exactly. That includes each `&`, as I typed it.
+1. Removing the inserted tags, formats and all, gives back my message exactly. That includes each `&`: a bare one comes back bare, and a typed `&amp;` stays.
 2. Every inserted pronunciation comes from the approved list, and never from another district's row.
 3. A name that the list doesn't settle is never guessed. Whatever the rules leave unsettled is listed for staff, and gets no tag.
 4. A hint that a person placed or corrected always wins.
@@ -35,6 +34,7 @@
 - `{n}` matches the 5 of "A$5", as `#` does, since a `$` that follows a letter is a symbol of its own. A row for `A${n}` takes the whole amount.
 - A value may put a slot beside digits or another slot, so `{n}k` can be read as `{n}000`.
 - A listed term that has a bare `&` which can't be escaped is listed as invalid, along with any terms that share its words, and gets no tag.
+- An escape survives when a person puts a hint around it, so tagging a listed "P&O" by hand doesn't make its `&` invalid. `strip` still gives back the bare `&`, which is then listed, as any other in a hint is.
 - If a person corrects an inserted tag or deletes its comment, any `&amp;` inside it becomes theirs too, and `strip` leaves it.
 - An `&` that an earlier run escaped stays escaped if an edit makes it look like a mistaken escape, as when "B&Bs." becomes "B&Bs;".
 - An escaped character, such as `&amp;` or `&#160;`, counts as the one that it stands for, so a row for "A&E" matches `A&amp;E`. SSML doesn't have HTML's names, so the `&` of `&nbsp;` is bare.
