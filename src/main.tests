@@ -687,3 +687,30 @@ test "an & is left in the district's line, a comment, a tag and a person's hint"
     ]
   })
 }
+
+test "the dash of a range isn't read as a minus" with scenarios {
+  rows = [
+    "written,district,previous,next,nearby,tag,value",
+    `{n}°,,,,,sub,{n} degrees`,
+    `-{n}°,,,,,sub,minus {n} degrees`,
+    `-{n},,,,,sub,minus {n}`,
+    `{a:50-99}%-{b}%,,,,,sub,{a} to {b} per cent`,
+  ]
+  lines = [
+    "Expect 35°-40° today.",
+    "Expect 10%–20% or 60%-70%, and 8℃-9℃.",
+    "Expect 5°/-3° or 5° -3° or -5°--3°.",
+  ]
+  printed = [
+    `2: reading: "35°" sub "35 degrees" (list.csv:2)`,
+    `2: reading: "40°" sub "40 degrees" (list.csv:2)`,
+    `3: reading: "60%-70%" sub "60 to 70 per cent" (list.csv:5)`,
+    `4: reading: "5°" sub "5 degrees" (list.csv:2)`,
+    `4: reading: "-3°" sub "minus 3 degrees" (list.csv:3)`,
+    `4: reading: "5°" sub "5 degrees" (list.csv:2)`,
+    `4: reading: "-3°" sub "minus 3 degrees" (list.csv:3)`,
+    `4: reading: "-5°" sub "minus 5 degrees" (list.csv:3)`,
+    `4: reading: "-3°" sub "minus 3 degrees" (list.csv:3)`,
+  ]
+  with_tool(() => expect_readings(rows, lines, printed))
+}
