@@ -377,3 +377,31 @@ test "a row with slots does just what one with a # for each digit would" {
   expect outcome(message, with_slots) == outcome(message, fixed)
   expect outcome(term, with_slots) == "{term}={second} and {first}".replace(":", "")
 }
+
+test "a dash is a sign just if it isn't directly after °, ℃ or %, however it and its row are typed" {
+  unit = each("°", "℃", "%", "&#176;")
+  directly = ["", "\u{200b}", "<!-- x -->", "<break/>"]
+  gap = each(directly[..] + [" ", "\n", "/", "-"])
+  (dash, row) = each(
+    ("-", "-"),
+    ("\u{2011}", "-"),
+    ("\u{2013}", "-"),
+    ("&#x2212;", "-"),
+    ("\u{2014}", "\u{2014}"),
+    ("-", "- "),
+    ("-.", "-."),
+  )
+
+  rows = "{row}\{n}°,,,,,sub,minus \{n}\n\{n}°|.\{n}°,,,,,sub,plus \{n}"
+  found = outcome("35{unit}{gap}{dash}40°", rows)
+  expect found.ends_with(if directly.has(gap) { "40°=plus 40" } else { "40°=minus 40" })
+}
+
+test "what follows a dash is judged the same after °, ℃ or % as after a letter" {
+  rest =
+    "{each("", "<break/>")}-{each("", "-", " ", "<!-- x -->")}{each("3", ".5", "10 000", "3rd")}"
+  rows = `{n}|-{n}|.{n}|{n}rd,,,,,sub,{n}`
+  expect outcome("2{each("°", "℃", "%")}{rest}", rows) == outcome("2m{rest}", rows)
+}
+
+expect outcome("5°+3°", `+{n}°,,,,,sub,plus {n}`) == "+3°=plus 3"
