@@ -1,7 +1,7 @@
 # Notes
 
 ## Open questions for the owner
-None.
+- **Is a dash still directly after a `°` if a tag comes between them?** It is, as it is after a letter, so the 3 of `5°<break/>-3°` has no sign. A space before the dash keeps it one.
 
 ## Rules that must always hold
 1. Removing the inserted tags, formats and all, gives back my message exactly. That includes each `&`: a bare one comes back bare, and a typed `&amp;` stays.
@@ -15,6 +15,7 @@ None.
 9. The readings printed are exactly the tags inserted.
 10. When `mark` saves a script and exits with 0, the words of its message have no bare `&`.
 11. An `&` that `mark` escapes gets the same tags, and the same reasons for being listed, as a typed `&amp;`.
+12. A number is never read as negative because of a dash directly after `°`, `℃` or `%`.
 
 ## Other rules that a user would notice
 - The longest listed term wins. If it can't be settled, a shorter one inside it isn't used instead.
@@ -23,6 +24,7 @@ None.
 - A listed name beside an unlisted one is still tagged, so "Moe Hospital" tags Moe and lists Hospital.
 - A possessive, such as "Moe's", is a word of its own, and needs its own row.
 - Groups of digits with only spaces or tags between them are one number, so "10 000" never contains 000. A number also keeps its sign and inner punctuation, as in ".5" and "5-10". If a hint covers only part of a number, or a tag comes beside its sign or punctuation, a part that would get a tag is listed instead.
+- A dash of any kind directly after `°`, `℃` or `%` isn't a sign, and no row that starts with that dash takes in the number after it. A row for the dash alone still applies, as it does in "2m-3m". The 3 of "5°/-3°", "5° -3°" and "-5°--3°" keeps its sign, and a row for `{a}%-{b}%` takes a whole range.
 - A number after a `$` is still money if a tag comes between them or cuts the number, but not if a space comes between them. A cue that spells it out, such as `$5`, still matches it.
 - A tag or a comment ends a word, so `Moe<break/>Sale` is two names. A `<p>` or an `<s>` also ends a paragraph, and so the words around a term, as a blank line does.
 - A number of one or two digits that no row fits is left alone, and isn't listed. A longer one is listed, unless it's an ordinal, such as 100th. A word that has a digit in it, such as "M1" or "call000", counts as a name.

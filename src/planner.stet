@@ -64,6 +64,9 @@ fn term_end(list: ApprovedList, message: [Token], start: Size) -> Size? {
     spelling = spelling_of(words)
     if not list.may_start_with(spelling) { break }
     if is_term(list, words, spelling) { longest = last + 1 }
+
+    // A row such as -.{n} would take the dash for a sign.
+    if tokens.is_range_dash(message, start) { break }
   }
 
   longest

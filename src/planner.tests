@@ -388,7 +388,7 @@ test "a dash is a sign just if it isn't directly after °, ℃ or %, however it 
     ("\u{2013}", "-"),
     ("&#x2212;", "-"),
     ("\u{2014}", "\u{2014}"),
-    ("-", "- "),
+    ("- ", "- "),
     ("-.", "-."),
   )
 
@@ -404,4 +404,5 @@ test "what follows a dash is judged the same after °, ℃ or % as after a lette
   expect outcome("2{each("°", "℃", "%")}{rest}", rows) == outcome("2m{rest}", rows)
 }
 
+expect outcome("5°-3°", `- {n}°,,,,,sub,minus {n}`) == ""
 expect outcome("5°+3°", `+{n}°,,,,,sub,plus {n}`) == "+3°=plus 3"

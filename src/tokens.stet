@@ -83,6 +83,19 @@ fn skip_digits(text: [u8], from: Size) -> Size {
 fn is_number_prefix(c: Char) -> Bool { c is '.' | '-' | '+' | '$' }
 fn joins_digits(c: Char) -> Bool { c is '.' | ',' | ':' | '/' | '-' | '\'' | '·' }
 
+// A dash that's directly after a unit, as in 35°-40°, joins a range and isn't a sign.
+fn joins_range(previous: Token, c: Char) -> Bool {
+  previous.text is "°" | "℃" | "%" and unicode.category(c) == :dash_punctuation
+}
+
+// The token is such a dash, and a number follows it.
+pub fn is_range_dash(message: [Token], at: Size) -> Bool {
+  message.get(at + 1)?.kind == :number
+    and message[at].gap == :nothing
+    and message.get(at - 1) is some(previous)
+    and message[at].text.chars.all(c => joins_range(previous, c))
+}
+
 // A number keeps its sign and its punctuation, so that no tag can turn .5 into five.
 fn number_size(text: [u8], may_have_prefix: Bool) -> Size {
   claim result <= text.size and has_no_bare_ampersand(text, 0, result)
@@ -99,7 +112,7 @@ fn number_size(text: [u8], may_have_prefix: Bool) -> Size {
 }
 
 // Returns the size of the token that the text starts with, and its kind as far as its form shows.
-fn measure(text: Str, first_size: Size, follows_word: Bool) -> (Size, Kind) {
+fn measure(text: Str, first_size: Size, may_have_prefix: Bool) -> (Size, Kind) {
   claim result.0 <= max(text.size, first_size)
   claim if result.1 == :symbol {
     result.0 == first_size
@@ -107,7 +120,7 @@ fn measure(text: Str, first_size: Size, follows_word: Bool) -> (Size, Kind) {
     result.0 > 0 and has_no_bare_ampersand(text, 0, result.0)
   }
 
-  number_end = number_size(text, not follows_word)
+  number_end = number_size(text, may_have_prefix)
   word_end = number_end + word_size(text[number_end..])
   if word_end == 0 { return (first_size, :symbol) }
   if number_end == 0 { return (word_end, :word) }
@@ -151,6 +164,7 @@ fn joined_to(message: [Token], at: Size) -> Size? {
   number = message[at]
   if previous.kind == :number and number.gap != :blank_line { return at - 1 }
   if number.gap != :nothing or skip_digits(number.text, 0) == 0 { return none }
+  if is_range_dash(message, at - 1) { return none }
 
   follows_word = at >= 2 and previous.gap == :nothing and message[at - 2].kind != :symbol
   if not follows_word {
@@ -275,7 +289,8 @@ pub fn split(text: Str, passages: [Passage]) -> List<Token> {
       }
 
       follows_word = gap == :nothing and tokens.last()?.kind != :symbol
-      (size, form) = measure(text[at..passage.end], first_size, follows_word)
+      is_in_range = gap == :nothing and tokens.last() is some(last) and joins_range(last, first)
+      (size, form) = measure(text[at..passage.end], first_size, not (follows_word or is_in_range))
       spelling = normalized(text[at..at + size])
       kind = if form == :word { word_kind(spelling, starts_sentence) } else { form }
       token = Token {
