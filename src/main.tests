@@ -714,3 +714,31 @@ test "the dash of a range isn't read as a minus" with scenarios {
   ]
   with_tool(() => expect_readings(rows, lines, printed))
 }
+
+test "separate words aren't read as a term that has no space" with scenarios {
+  rows = [
+    "written,district,previous,next,nearby,tag,value",
+    `{n}in,,,,,sub,{n} inches`,
+    "S.A,,,,,sub,South Australia",
+    "B&B,,,,,sub,bed and breakfast",
+    `{n} km,,,,,sub,{n} kilometres`,
+  ]
+  lines = [
+    "There is no power in 1 in 5 homes after 3in of rain.",
+    "The fire is heading S. A crew is there from S.A today.",
+    "Leave the B&B and the B & B, and go 5km.",
+    "Expect 2",
+    "in of rain.",
+  ]
+  printed = [
+    `2: reading: "3in" sub "3 inches" (list.csv:2)`,
+    `3: unknown: "S" isn't in the approved list`,
+    `3: reading: "S.A" sub "South Australia" (list.csv:3)`,
+    `4: reading: "B&B" sub "bed and breakfast" (list.csv:4)`,
+    `4: unknown: "B" isn't in the approved list`,
+    `4: unknown: "B" isn't in the approved list`,
+    `4: reading: "5km" sub "5 kilometres" (list.csv:5)`,
+    `5: ambiguous: "2 in" is split by a tag or a line break`,
+  ]
+  with_tool(() => expect_readings(rows, lines, printed))
+}
