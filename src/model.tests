@@ -30,6 +30,8 @@ table Term     | written: Str {
   three_words  | "Moe Port Port"
   ampersand    | "&"
   port_and_moe | "Port & Moe"
+  unspaced     | "Port&Moe"
+  run_together | `{n}call`
   territory    | "ACT"
   verb         | "act"
   phone        | "112"
@@ -44,19 +46,20 @@ table Term     | written: Str {
 
 // What a term stands for among these words, as it would be written without slots.
 table Term.forms(self) -> Str {
-  :any_number => "112|000|12"
-  :bounded    => "12"
-  :route      => "M1"
-  :two_slots  => "### Moe 112|### Moe 12|12 Moe 112|12 Moe 12"
-  else        => @written
+  :any_number   => "112|000|12"
+  :bounded      => "12"
+  :route        => "M1"
+  :run_together => "112call|000call|12call"
+  :two_slots    => "### Moe 112|### Moe 12|12 Moe 112|12 Moe 12"
+  else          => @written
 }
 
 // What follows a reading's name in the row's value. The phone's can agree with a filled one.
 table Term.value_ending(self) -> Str {
-  :any_number or :bounded or :route => ` {n}`
-  :two_slots                        => ` {b} {a} {b}`
-  :phone                            => " 112"
-  else                              => ""
+  :any_number or :bounded or :route or :run_together => ` {n}`
+  :two_slots => ` {b} {a} {b}`
+  :phone     => " 112"
+  else       => ""
 }
 
 table Districts | cell: Str {
@@ -300,7 +303,7 @@ fn summary(entry: marking.Entry) -> Text {
 fn one_of<T: Copy>(choices: [T]) -> T { choices[Sim.below(choices.size)] }
 
 fn random_case() -> Case {
-  rows = List.filled_by(Sim.below(34), _ => Row {
+  rows = List.filled_by(Sim.below(38), _ => Row {
     term: one_of(Term.all),
     districts: one_of(Districts.all),
     cues: one_of(Cues.all),

@@ -406,3 +406,28 @@ test "what follows a dash is judged the same after °, ℃ or % as after a lette
 
 expect outcome("5°-3°", `- {n}°,,,,,sub,minus {n}`) == ""
 expect outcome("5°+3°", `+{n}°,,,,,sub,plus {n}`) == "+3°=plus 3"
+
+test "a row counts for nothing if the words have a space that it lacks, and otherwise as usual" {
+  (first, second, third) =
+    each(("S", ".", "A"), ("B", "&", "B"), ("Moe", "-", "Albert"), ("1", "in", ")"))
+  spaces = [" ", "&#160;", "<!-- x --> "]
+  gaps = List.filled_by(2, _ => each(spaces[..] + ["", " \n"]))
+  row_gaps = each(["", ""], ["", " "], ["\n", ""])
+  message = "{first}{gaps[0]}{second}{gaps[1]}{third}"
+
+  (start, cells) = each(
+    ("{first}", ",,,,sub,x"),
+    (first.replace("1", `{n}`), ",,,,plain,"),
+    (first.upper_ascii(), "Gippsland,,,,sub,x"),
+  )
+
+  found = outcome(message, "\"{start}{row_gaps[0]}{second}{row_gaps[1]}{third}\",{cells}")
+  lacks_space = any at in 0..2 { spaces.has(gaps[at]) and row_gaps[at] == "" }
+  expect found
+    == outcome(message, if lacks_space { "" } else { "{start} {second} {third},{cells}" })
+}
+
+test "a row that lacks a space is no rival to one that has it" {
+  rival = each("Moe-Sale,,,,,sub,y", "Moe-Sale,Gippsland,,,,sub,y", "MOE-SALE,Gippsland,,,,sub,y")
+  expect outcome("Moe - Sale", "Moe - Sale,,,,,sub,x\n{rival}") == "Moe - Sale=x"
+}
