@@ -16,11 +16,13 @@
 10. When `mark` saves a script and exits with 0, the words of its message have no bare `&`.
 11. An `&` that `mark` escapes gets the same tags, and the same reasons for being listed, as a typed `&amp;`.
 12. A number is never read as negative because of a dash directly after `°`, `℃` or `%`.
+13. No inserted tag joins words across a space that its row doesn't have.
 
 ## Other rules that a user would notice
 - The longest listed term wins. If it can't be settled, a shorter one inside it isn't used instead.
 - Listed terms that share a word, as in "Mount Victoria Pass", are listed as ambiguous.
 - A term that needs a tag, but is split by a line break or another tag, is listed and not tagged. A `plain` term on two lines is listed too, unless it's all everyday words, as "Watch and Act" is.
+- Words that have a space where a row has none are judged as if that row weren't there, even beside an `&`, so a row for B&B does nothing for "B & B". If they have a line break there, they're still a term that's split.
 - A listed name beside an unlisted one is still tagged, so "Moe Hospital" tags Moe and lists Hospital.
 - A possessive, such as "Moe's", is a word of its own, and needs its own row.
 - Groups of digits with only spaces or tags between them are one number, so "10 000" never contains 000. A number also keeps its sign and inner punctuation, as in ".5" and "5-10". If a hint covers only part of a number, or a tag comes beside its sign or punctuation, a part that would get a tag is listed instead.

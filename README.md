@@ -56,7 +56,7 @@ It's a CSV file with these columns, of which only `format` may be left out, and 
 
 | Column | What it holds |
 |-|-|
-| `written` | The term. It matches with the same capitals, or all in capitals. `#` stands for one digit, and a slot such as `{low}` for a whole run of them. |
+| `written` | The term. It matches with the same capitals, or all in capitals. Where it has no space, it doesn't match words that have one, so `{n}in` isn't found in "1 in 5", though `{n} km` matches "5km". `#` stands for one digit, and a slot such as `{low}` for a whole run of them. |
 | `district` | Where the row applies. If it's empty, the row applies everywhere. |
 | `previous`, `next` | What has to come just before or just after the term, if that matters. |
 | `nearby` | What has to be within six words of it in the same sentence, if that matters. |

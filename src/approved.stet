@@ -4,7 +4,7 @@ import unicode
 import ./characters
 import ./slots { Piece }
 import ./tags { Element, Format, Tag, Value }
-import ./tokens { Token }
+import ./tokens { Gap, Token }
 
 // What a word next to a term can be. An edge is punctuation, or the start or end of a paragraph.
 pub type Class = name | word | number | edge
@@ -58,17 +58,33 @@ pub data BadList { line: Int, message: Text }
 // These are all required, since a misspelled "district" would make every row apply everywhere.
 const columns: List<Text> = ["written", "district", "previous", "next", "nearby", "tag", "value"]
 
-pub fn spelling_of(term: [Token]) -> Text { term.map(token => token.text[..]).join(" ") }
+// A spelling has one of these between each token and the next. Each is one byte, so that spellings
+// line up however they were spaced.
+table separator(gap: Gap) -> Char {
+  :nothing                   => '\t'
+  :space                     => ' '
+  :line_break or :blank_line => '\n'
+}
+
+pub fn spelling_of(term: [Token]) -> Text {
+  var spelling = ""
+  for at, token in term {
+    if at > 0 { spelling.push_char(separator(token.gap)) }
+    spelling.add(token.text)
+  }
+
+  spelling
+}
 
 pub fn district_key(name: Str) -> Text {
-  unicode.fold_simple(spelling_of(tokens.split_plain(name)))
+  unicode.fold_simple(tokens.split_plain(name).map(token => token.text).join(" "))
 }
 
 fn key_char(c: Char) -> Char {
-  if c.is_digit() { '#' } else { unicode.fold_char(c) }
+  if c.is_digit() { '#' } else if c.is_space() { ' ' } else { unicode.fold_char(c) }
 }
 
-// Spellings share a key if they only differ in their capitals and digits.
+// Spellings share a key if they only differ in their capitals, digits and separators.
 fn key_of(spelling: Str) -> Text {
   var key = ""
   for c in spelling.chars { key.push_char(key_char(c)) }
@@ -88,7 +104,14 @@ fn shape_of(spelling: Str) -> Text {
 
 fn fits_pattern(pattern: [u8], text: [u8]) -> Bool {
   pattern.size == text.size and every at, byte in pattern {
-    if byte == '#' { text[at].is_digit() } else { text[at] == byte }
+    match byte {
+      '#' => text[at].is_digit()
+      ' ' | '\n' => text[at].is_space()
+
+      // "1 in" isn't 1in, but a term that has wrapped is still found, so that it can be listed.
+      '\t' => text[at] is '\t' | '\n'
+      else => text[at] == byte
+    }
   }
 }
 
