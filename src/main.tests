@@ -742,3 +742,55 @@ test "separate words aren't read as a term that has no space" with scenarios {
   ]
   with_tool(() => expect_readings(rows, lines, printed))
 }
+
+const context_list = """
+  written,district,previous,next,nearby,tag,value
+  Moe,Gippsland,,,,phoneme,ˈmoʊi
+  High|Sale,,,,,plain,
+  St,,@name,@word|@number|@edge,,sub,Street
+  St,,@word|@number|@edge,@name,,sub,Saint
+  000,,,,call|phone,sub,triple zero
+  112|13# ###,,,,call|phone,say-as,telephone
+  ### ###,,,,,say-as,cardinal
+  m,,@number,,,sub,metres
+  km,,@number,,,sub,kilometres
+  """
+
+test "a line that holds only a comment doesn't part a name or a number" with scenarios {
+  rows = context_list.lines()
+  lines = [
+    "Avoid High",
+    "<!-- checked -->",
+    "St Moe.",
+    "About 10",
+    "<!-- checked -->",
+    "000 homes will get a call.",
+  ]
+  printed = [
+    `4: ambiguous: "St" isn't settled by the words around it`,
+    `4: reading: "Moe" phoneme "ˈmoʊi" (list.csv:2)`,
+    `5: unknown: "10 <!-- checked --> 000" fits no number in the approved list`,
+  ]
+  with_tool(() => expect_readings(rows, lines, printed))
+}
+
+test "a line that holds only a tag doesn't end a paragraph, but a blank one does" with scenarios {
+  rows = context_list.lines()
+  lines = [
+    "Call",
+    "  <emphasis>",
+    "    131 444",
+    "  </emphasis>",
+    "now.",
+    "Avoid High St",
+    "<!-- checked -->",
+    "",
+    "Moe is not safe.",
+  ]
+  printed = [
+    `4: reading: "131 444" say-as "telephone" (list.csv:7)`,
+    `7: reading: "St" sub "Street" (list.csv:4)`,
+    `10: reading: "Moe" phoneme "ˈmoʊi" (list.csv:2)`,
+  ]
+  with_tool(() => expect_readings(rows, lines, printed))
+}
