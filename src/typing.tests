@@ -98,6 +98,25 @@ test "a paragraph or sentence tag parts words as a blank line does" (_run: u32) 
   expect (tagged, outcome(tagged)) == (tagged, outcome(spaced))
 }
 
+const markup: List<Text> = [
+  "<!-- call Moe. -->",
+  "<!--\n\n-->",
+  "<?note ?>",
+  "<mark name='Moe'/>",
+  "<emphasis></emphasis>",
+]
+
+test "lines that hold only tags or comments change nothing" (_run: u32) {
+  message = random_message().char_list().map(c => "{c}")
+  laid_out = message.map(each => {
+    tag = one_of(markup + ["<break/>", "<voice>\n</voice>", "<break/> <break/>"])
+    (indent, line_break) = (one_of(["", " \t", "\u{200b}"]), one_of(["\n", "\r\n", "\u{b}"]))
+    each.replace("\n", line_break + "{indent}{tag}{indent}{line_break}".repeat(Sim.below(3)))
+  })
+
+  expect (laid_out, outcome(laid_out)) == (laid_out, outcome(message))
+}
+
 // XML, and so SSML, only has five named entities, and no reference to a control character.
 test "an & is listed just if it seems to start a reference, but not one that XML allows" {
   allowed = "amp lt gt quot apos #9 #32 #0065 #xe9 #xE9 #xfffd #x10ffff".words().list()
