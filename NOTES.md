@@ -28,7 +28,8 @@
 - Groups of digits with only spaces or tags between them are one number, so "10 000" never contains 000. A number also keeps its sign and inner punctuation, as in ".5" and "5-10". If a hint covers only part of a number, or a tag comes beside its sign or punctuation, a part that would get a tag is listed instead.
 - A dash of any kind directly after `°`, `℃` or `%` isn't a sign, and no row that starts with that dash takes in the number after it. A row for the dash alone still applies, as it does in "2m-3m". The 3 of "5°/-3°", "5° -3°" and "-5°--3°" keeps its sign, and a row for `{a}%-{b}%` takes a whole range.
 - A number after a `$` is still money if a tag comes between them or cuts the number, but not if a space comes between them. A cue that spells it out, such as `$5`, still matches it.
-- A tag or a comment ends a word, so `Moe<break/>Sale` is two names. A `<p>` or an `<s>` also ends a paragraph, and so the words around a term, as a blank line does.
+- A tag or a comment ends a word, so `Moe<break/>Sale` is two names.
+- Only a line with nothing visible typed on it, a `<p>` or an `<s>` ends a paragraph, and so the words around a term. An empty `<p/>` or `<s/>` counts too. Other lines that hold only tags or comments count, with the line breaks around them, as one line break. Line numbers still count them.
 - A number of one or two digits that no row fits is left alone, and isn't listed. A longer one is listed, unless it's an ordinal, such as 100th. A word that has a digit in it, such as "M1" or "call000", counts as a name.
 - If a full stop or a hyphen and then a name follow a term, as in "St. Kilda", that name is its `next` word.
 - A cue matches whatever its capitals, in any alphabet. It's compared letter for letter, so ß doesn't match SS.

@@ -179,6 +179,7 @@ test "SSML's paragraphs and sentences end a term's context" {
   expect outcome("<p>Avoid the main St</p><p>Moe is safe</p>") == "Moe=MO-ee, St?doubtful(context)"
   expect outcome("<s>Phone us</s><s>000 is the code</s>") == "000?doubtful(context)"
   expect outcome("<p>High St</p><p>Stay inside</p>") == "St=Street"
+  expect outcome("Phone us{each("\n<p/>\n", " <s/> ")}000 is the code") == "000?doubtful(context)"
 }
 
 test "a plain row doesn't settle names that are on separate lines" {
@@ -309,8 +310,8 @@ test "a number is only money if the $ is directly before it" {
 test "just a group such as 000 that closely follows a word's last digit may be part of it" {
   (word, ends_in_digit) =
     each(("over10", true), ("M1", true), ("<w>M1</w>", true), ("M1a", false), ("over", false))
-  near = [" ", " \u{a0}\t", "\n", " \r\n ", "<break/>", " <!-- x -->\n"]
-  gap = each(near[..] + [", ", ". ", " (", "\n\n", "\n<break/>\n", "</p><p>"])
+  near = [" ", " \u{a0}\t", "\n", " \r\n ", "<break/>", " <!-- x -->\n", "\n<break/>\n"]
+  gap = each(near[..] + [", ", ". ", " (", "\n\n", "\n<break/>\n\n", "</p><p>"])
   groups = ["000", "050", "000 000", "000,000", "000.5", "000th", "000 km"]
   term = each(groups[..] + ["100", "00", "0000", "00 000", "0.00", "(000)", "0491 570 156"])
   found = outcome("<p>{word}{gap}{term}</p>", "\"{term}\",,,,,sub,x").split_text(", ")

@@ -23,7 +23,7 @@ pub table Problem | message: Str {
 
 pub data Malformed { line: Int, problem: Problem }
 
-type Markup = opening(Str) | closing(Str) | standalone
+type Markup = opening(Str) | closing(Str) | empty(Str) | comment
 data OpenTag { name: Str, at: Size, is_hinted: Bool }
 
 const district_label = "district:"
@@ -49,7 +49,7 @@ fn role(name: Str) -> Role {
 }
 
 fn Markup.sets_apart(self) -> Bool {
-  self is :opening(name) | :closing(name) and local_name(name) is "p" | "s"
+  self is :opening(name) | :closing(name) | :empty(name) and local_name(name) is "p" | "s"
 }
 
 pub fn malformed(text: [u8], at: Size, problem: Problem) -> Malformed {
@@ -100,14 +100,14 @@ fn read_district(text: Str) -> Str {
 fn read_markup(text: Str) -> (Markup, Size)? {
   claim if result is some((_, size)) { 0 < size <= text.size and text.is_boundary(size) }
 
-  if text.starts_with("<!--") { return (:standalone, (try text[4..].find_bytes("-->")) + 7) }
-  if text.starts_with("<?") { return (:standalone, (try text.find_bytes("?>")) + 2) }
+  if text.starts_with("<!--") { return (:comment, (try text[4..].find_bytes("-->")) + 7) }
+  if text.starts_with("<?") { return (:comment, (try text.find_bytes("?>")) + 2) }
   if text.starts_with("<!") { return none }
 
   tag = text[..try tag_size(text)]
   if tag.starts_with("</") { return (:closing(tag[2..].cut_in(name_ends).0), tag.size) }
-  if tag.ends_with("/>") { return (:standalone, tag.size) }
-  (:opening(tag[1..].cut_in(name_ends).0), tag.size)
+  name = tag[1..].cut_in(name_ends).0
+  (if tag.ends_with("/>") { :empty(name) } else { :opening(name) }, tag.size)
 }
 
 // A `>` between quotes doesn't end a tag.

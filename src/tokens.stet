@@ -11,7 +11,7 @@ pub type Kind =
   | number
   | symbol
 
-// What separates a token from the one before it, apart from tags.
+// What separates a token from the one before it, apart from tags, from narrowest to widest.
 pub type Gap = nothing | space | line_break | blank_line
 
 pub data Token {
@@ -38,11 +38,8 @@ pub fn Token.is_everyday(self) -> Bool {
   english.never_names.has(lower) or english.common_words.has(lower)
 }
 
-table Gap.widened(self, by_newline: Bool) -> Gap {
-  :nothing or :space | false => :space
-  :nothing or :space | true  => :line_break
-  :line_break        | false => :line_break
-  _                  | _     => :blank_line
+fn Gap.at_least(self, other: Gap) -> Gap {
+  if Int(self) < Int(other) { other } else { self }
 }
 
 fn is_word_char(c: Char) -> Bool {
@@ -266,7 +263,8 @@ pub fn split(text: Str, passages: [Passage]) -> List<Token> {
       starts_sentence = true
     }
 
-    var at = passage.start
+    // The passage's first line isn't blank, since it has the tag before the passage on it.
+    var at = passage.start, is_line_blank = false
     while char_at(text.bytes[..passage.end], at) is some((first, first_size)) {
       invariant passage.start <= at <= passage.end
       invariant are_in_order(tokens, at) and start_in(tokens, passages)
@@ -282,8 +280,13 @@ pub fn split(text: Str, passages: [Passage]) -> List<Token> {
       proof characters.references_are_kept(text, 0, passage.end)
       proof characters.references_are_kept(text, at, passage.end)
       if characters.is_blank(first) {
-        if first.is_space() { gap = gap.widened(first == '\n') }
-        if first == '\n' { starts_sentence = true }
+        if first.is_space() { gap = gap.at_least(:space) }
+        if first == '\n' {
+          gap = gap.at_least(if is_line_blank { :blank_line } else { :line_break })
+          is_line_blank = true
+          starts_sentence = true
+        }
+
         at += first_size
         continue
       }
@@ -307,6 +310,7 @@ pub fn split(text: Str, passages: [Passage]) -> List<Token> {
       prove is_spelled_as_in(token, text)
       add_token(edit tokens, token)
       gap = :nothing
+      is_line_blank = false
       at += size
     }
   }

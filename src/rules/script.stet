@@ -43,7 +43,7 @@ spec fn place_of(text: Str, at: Int, from: Int, open: [Str]) -> Place {
   still_open = match markup {
     :opening(name) => open + [name]
     :closing(_) => open[..max(open.size - 1, 0)]
-    :standalone => open
+    :empty(_) | :comment => open
   }
 
   place_of(text, at, next_tag + size, still_open)
