@@ -794,3 +794,25 @@ test "a line that holds only a tag doesn't end a paragraph, but a blank one does
   ]
   with_tool(() => expect_readings(rows, lines, printed))
 }
+
+test "words that aren't spoken don't decide a reading" with scenarios {
+  rows = context_list.lines()
+  lines = [
+    `<audio src="a.wav"><desc>phone ringing</desc></audio> 112 homes are lost.`,
+    `Avoid High <audio src="a.wav"><desc>tone</desc></audio> St Moe.`,
+    `Call <audio src="a.wav"><desc>A tone.</desc></audio> 131 444.`,
+    "<metadata>",
+    "phone & text script",
+    "</metadata>",
+    "112 homes are lost.",
+  ]
+  printed = [
+    `2: ambiguous: "112" isn't settled by the words around it`,
+    `3: ambiguous: "St" isn't settled by the words around it`,
+    `3: reading: "Moe" phoneme "ˈmoʊi" (list.csv:2)`,
+    `4: reading: "131 444" say-as "telephone" (list.csv:7)`,
+    `6: invalid: "&" isn't allowed in SSML, so write it as a word`,
+    `8: ambiguous: "112" isn't settled by the words around it`,
+  ]
+  with_tool(() => expect_readings(rows, lines, printed))
+}
