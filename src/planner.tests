@@ -432,3 +432,13 @@ test "a row that lacks a space is no rival to one that has it" {
   rival = each("Moe-Sale,,,,,sub,y", "Moe-Sale,Gippsland,,,,sub,y", "MOE-SALE,Gippsland,,,,sub,y")
   expect outcome("Moe - Sale", "Moe - Sale,,,,,sub,x\n{rival}") == "Moe - Sale=x"
 }
+
+test "a bare & or < that isn't spoken is listed in its place, and affects no spoken word" {
+  expect outcome("Omeo <desc>Orbost & <b/> < 5</desc>, Moe, Yung")
+    == "Moe=MO-ee, Omeo?unknown_name, &?reserved_symbol, <?reserved_symbol, Yung?unknown_name"
+  expect outcome("<desc>A&E</desc>", "A&E,,,,,sub,x") == "A&E?reserved_symbol"
+  expect outcome("Moe <desc>&</desc> Sale", "Moe & Sale,,,,,sub,x")
+    == "Moe=MO-ee, Sale=sail, &?reserved_symbol"
+  expect outcome("Wagga <desc>&</desc> Wagga")
+    == "Wagga <desc>&</desc> Wagga?split, &?reserved_symbol"
+}

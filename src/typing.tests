@@ -117,6 +117,25 @@ test "lines that hold only tags or comments change nothing" (_run: u32) {
   expect (laid_out, outcome(laid_out)) == (laid_out, outcome(message))
 }
 
+fn random_unspoken() -> Text {
+  name = one_of(["desc", "metadata", "ssml:DESC"])
+  inner = one_of(["p", "s", "audio", "title", "desc", "sub"])
+  tag = one_of(markup + ["", "<break/>", "<p/>", "<{inner}>{random_message()}</{inner}>"])
+  "<{name}>{random_message()}{tag}{random_message()}</{name}>"
+}
+
+test "a desc, a metadata or a comment counts as an empty comment, wherever it is" (_run: u32) {
+  message = random_message().char_list().map(c => "{c}")
+  var described = copy message, commented = copy message
+  for at in 0..message.size {
+    if Sim.below(5) > 0 { continue }
+    described[at].add(one_of([random_unspoken(), random_unspoken(), "<!--{random_message()} -->"]))
+    commented[at].add("<!---->")
+  }
+
+  expect (described, outcome(described)) == (described, outcome(commented))
+}
+
 // XML, and so SSML, only has five named entities, and no reference to a control character.
 test "an & is listed just if it seems to start a reference, but not one that XML allows" {
   allowed = "amp lt gt quot apos #9 #32 #0065 #xe9 #xE9 #xfffd #x10ffff".words().list()
