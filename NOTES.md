@@ -17,6 +17,7 @@
 11. An `&` that `mark` escapes gets the same tags, and the same reasons for being listed, as a typed `&amp;`.
 12. A number is never read as negative because of a dash directly after `°`, `℃` or `%`.
 13. No inserted tag joins words across a space that its row doesn't have.
+14. Words in a comment, a `desc` or a `metadata` never decide how a spoken word is read.
 
 ## Other rules that a user would notice
 - The longest listed term wins. If it can't be settled, a shorter one inside it isn't used instead.
@@ -45,7 +46,8 @@
 - An escaped character, such as `&amp;` or `&#160;`, counts as the one that it stands for, so a row for "A&E" matches `A&amp;E`. SSML doesn't have HTML's names, so the `&` of `&nbsp;` is bare.
 - Invisible characters, such as a soft hyphen or a zero-width space, are ignored in a message and in the list's terms. An en dash, a minus sign and any kind of hyphen all count as `-`. A lone CR, or a word processor's line or page break, counts as a line break, though line numbers only count LFs.
 - Those rules for escapes, invisible characters and hyphens hold for a slot in `written` too, so `{n:1–12}` may have an en dash, and `&#123;` is a brace.
-- Words inside a person's `w`, `token`, `lang` or `lookup` tag count as hinted too, and so do those in a `desc` or `metadata`, which aren't spoken. Words inside other tags, such as `emphasis`, are marked as usual.
+- Words inside a person's `w`, `token`, `lang` or `lookup` tag count as hinted too. Words inside other tags, such as `emphasis`, are marked as usual.
+- A `desc` or `metadata` isn't spoken, so it gets no tags, and the other words are judged as if it were a comment, with all that it holds. A bare `&` or `<` inside one is still listed, as in a hint, and a script can still be refused for what's in one.
 - `mark` refuses a script that isn't UTF-8, has a second `District:` line or unbalanced tags, or has a tag inside a `phoneme`, `sub` or `say-as`. `strip` takes any file.
 - A second `District:` counts if it starts a line or a sentence, or has a capital and no space before it, as when two files are joined. "In the Mallee District: leave" is just part of the message.
 - One bad row in the list stops the run before any script changes.

@@ -268,6 +268,28 @@ fn judge(
   (judge_term(list, district, message, start, end), end)
 }
 
+// Words that aren't spoken need no reading, but still have to be valid SSML.
+fn invalid_terms(
+  text: Str,
+  passage: Passage,
+  list: ApprovedList,
+  district: District,
+  escapes: Set<Size>,
+) -> List<Unresolved> {
+  words = tokens.split(text, [passage])
+  var invalid = List<Unresolved>(), at = 0
+  while at < words.size {
+    (verdict, next) = judge(list, district, words, escapes, at)
+    if verdict is :report(reason) {
+      invalid.push(Unresolved { start: words[at].start, end: words[next - 1].end, reason })
+    }
+
+    at = next
+  }
+
+  invalid
+}
+
 pub fn plan(source: Script, list: ApprovedList, earlier_escapes: Set<Size> = Set()) -> Plan {
   proved require script.lie_between_tags(source.text, source.passages)
 
@@ -277,7 +299,7 @@ pub fn plan(source: Script, list: ApprovedList, earlier_escapes: Set<Size> = Set
   // No tag is inserted inside a person's hint, or inside a tag or a comment.
   claim every hint in result.hints { is_in_open_text(hint, source.passages) }
 
-  spec words_found = tokens.split(source.text, source.passages)
+  spec words_found = tokens.split(source.text, source.spoken_passages())
   spec named = approved.district_key(source.district)
   spec place = District {
     key: named,
@@ -333,7 +355,7 @@ pub fn plan(source: Script, list: ApprovedList, earlier_escapes: Set<Size> = Set
 
   key = approved.district_key(source.district)
   district = District { key, is_listed: list.districts.has(key) }
-  message = tokens.split(source.text, source.passages)
+  message = tokens.split(source.text, source.spoken_passages())
   escapes = ampersands.to_escape(source, earlier_escapes)
   var hints = List<Hint>(), unresolved = List<Unresolved>(), at = 0
   while at < message.size {
@@ -371,5 +393,11 @@ pub fn plan(source: Script, list: ApprovedList, earlier_escapes: Set<Size> = Set
     at = next
   }
 
+  for passage in source.passages {
+    if passage.is_spoken { continue }
+    unresolved.append(invalid_terms(source.text, passage, list, district, escapes))
+  }
+
+  unresolved.sort_by_int(each => each.start)
   Plan { hints, unresolved, escapes }
 }

@@ -6,10 +6,16 @@ part rules/script
 
 pub data Script { text: Str, district: Str, passages: List<Passage> }
 
-// The bytes start..end of the text, which lie between tags. `is_hinted` means that a person has
-// said how to read them, and `is_set_apart` that a <p> or an <s> parts them from the passage
-// before.
-pub data Passage { start: Size, end: Size, is_hinted: Bool, is_set_apart: Bool = false }
+// The bytes start..end of the text, which lie between tags.
+pub data Passage {
+  start: Size,
+  end: Size,
+  is_hinted: Bool,  // A person has said how to read them, or not to.
+  is_spoken: Bool = true,
+  is_set_apart: Bool = false,  // A <p> or an <s> parts them from the spoken passage before.
+}
+
+pub fn Script.spoken_passages(self) -> List<Passage> { @passages.filter(each => each.is_spoken) }
 
 pub table Problem | message: Str {
   not_utf8        | "this isn't UTF-8 text"
@@ -24,14 +30,14 @@ pub table Problem | message: Str {
 pub data Malformed { line: Int, problem: Problem }
 
 type Markup = opening(Str) | closing(Str) | empty(Str) | comment
-data OpenTag { name: Str, at: Size, is_hinted: Bool }
+data OpenTag { name: Str, at: Size, is_hinted: Bool, is_spoken: Bool }
 
 const district_label = "district:"
 const name_ends = ascii_set(" \t\r\n/>")
 
 // SSML only allows words in a hint. A scope, such as <lang>, also says how to read its words, but
 // may hold other tags. What isn't spoken, such as a <desc>, is left alone like a scope.
-type Role = hint | scope | other
+type Role = hint | scope | unspoken | other
 
 fn local_name(name: Str) -> Text {
   (first, after_namespace) = name.cut(':')
@@ -43,7 +49,8 @@ fn role(name: Str) -> Role {
 
   match local_name(name) {
     "phoneme" | "sub" | "say-as" => :hint
-    "w" | "token" | "lang" | "lookup" | "desc" | "metadata" => :scope
+    "w" | "token" | "lang" | "lookup" => :scope
+    "desc" | "metadata" => :unspoken
     else => :other
   }
 }
@@ -173,9 +180,10 @@ pub fn parse(contents: [u8]) -> Script {
 
     at = find_markup(text, start)
     is_hinted = open.last()?.is_hinted else false
+    is_spoken = open.last()?.is_spoken else true
     if start < at {
-      passages.push(Passage { start, end: at, is_hinted, is_set_apart })
-      is_set_apart = false
+      passages.push(Passage { start, end: at, is_hinted, is_spoken, is_set_apart })
+      if is_spoken { is_set_apart = false }
     }
 
     if at == text.size { break }
@@ -186,10 +194,15 @@ pub fn parse(contents: [u8]) -> Script {
     } else if open.last() is some(outer) and role(outer.name) == :hint {
       fail malformed(text, at, :tag_in_hint)
     } else if markup is :opening(name) {
-      open.push(OpenTag { name, at, is_hinted: is_hinted or role(name) != :other })
+      open.push(OpenTag {
+        name,
+        at,
+        is_hinted: is_hinted or role(name) != :other,
+        is_spoken: is_spoken and role(name) != :unspoken,
+      })
     }
 
-    if markup.sets_apart() { is_set_apart = true }
+    if is_spoken and markup.sets_apart() { is_set_apart = true }
     start = at + size
   }
 
