@@ -816,3 +816,40 @@ test "words that aren't spoken don't decide a reading" with scenarios {
   ]
   with_tool(() => expect_readings(rows, lines, printed))
 }
+
+test "part of a word is listed, and gets no reading of its own" with scenarios {
+  rows = context_list.lines()
+  lines = [
+    `Avoid High St<phoneme ph="x">awell</phoneme>.`,
+    "Leave in 5 <emphasis>m</emphasis>inutes.",
+    "Leave Moe<!-- x -->ller and High<!-- x -->ton.",
+    "Call if over10,<emphasis>000</emphasis> homes are lost.",
+  ]
+  printed = [
+    `2: ambiguous: "St" is split by a tag or a line break`,
+    `3: ambiguous: "m" is split by a tag or a line break`,
+    `4: ambiguous: "Moe" is split by a tag or a line break`,
+    `4: ambiguous: "High" is split by a tag or a line break`,
+    `5: unknown: "over10" isn't in the approved list`,
+    `5: ambiguous: "000" is split by a tag or a line break`,
+  ]
+  with_tool(() => expect_readings(rows, lines, printed))
+}
+
+test "a whole word is still tagged beside a tag or a comment" with scenarios {
+  rows = context_list.lines()
+  lines = [
+    "Leave Moe<break/>Sale and <emphasis>Moe</emphasis>.",
+    "Go <emphasis>5</emphasis>km from Moe<!-- x -->.",
+    `<s>Leave Moe</s><s>Sale<audio src="a.wav"/>Moe</s>`,
+  ]
+  printed = [
+    `2: reading: "Moe" phoneme "ˈmoʊi" (list.csv:2)`,
+    `2: reading: "Moe" phoneme "ˈmoʊi" (list.csv:2)`,
+    `3: reading: "km" sub "kilometres" (list.csv:10)`,
+    `3: reading: "Moe" phoneme "ˈmoʊi" (list.csv:2)`,
+    `4: reading: "Moe" phoneme "ˈmoʊi" (list.csv:2)`,
+    `4: reading: "Moe" phoneme "ˈmoʊi" (list.csv:2)`,
+  ]
+  with_tool(() => expect_readings(rows, lines, printed))
+}
