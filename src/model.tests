@@ -80,13 +80,19 @@ type Reading = plain | first | second
 type District = east | west | misspelled
 
 data Row { term: Term, districts: Districts, cues: Cues, reading: Reading }
-data Use { word: Word, is_hinted: Bool }
+
+// A word that's joined has only a tag and a desc between it and the one before.
+data Use { word: Word, is_hinted: Bool, is_joined: Bool = false }
 data Case { rows: List<Row>, district: District, message: List<Use> }
 
 // What happens to the next few words: they're left, get a reading, or are listed for a reason.
 type Outcome = left | read(Text, line: Int) | listed(Text)
 
 fn Word.is_number(self) -> Bool { @class == "@number" or self == :money }
+
+fn Word.has_letters(self) -> Bool { @class is "@name" | "@word" }
+
+const joint = "<mark name='call'/><desc>call Port</desc>"
 
 fn Row.line(self) -> Text {
   tag = if @reading == :plain { "plain," } else { "sub,{@reading.name}{@term.value_ending()}" }
@@ -141,10 +147,19 @@ fn Case.spelling(self, start: Int, end: Int) -> Text {
   @message[start..end].map(each => each.word.text).join(" ")
 }
 
+fn Use.gap(self) -> Text {
+  if @is_joined { joint } else { " " }
+}
+
 fn Case.written(self, start: Int, end: Int) -> Text {
   @message[start..end]
-    .map(each => if each.is_hinted { "<w>{each.word.text}</w>" } else { "{each.word.text}" })
-    .join(" ")
+    .map(
+      each => each.gap()
+        + if each.is_hinted { "<w>{each.word.text}</w>" } else { "{each.word.text}" }
+    )
+    .join("")
+    .trim_prefix(" ")
+    .trim_prefix(joint)
 }
 
 // Returns the end of the longest term that starts here, or `start` if none does.
@@ -181,7 +196,8 @@ fn Case.choose(self, start: Int, end: Int) -> Outcome {
     return :listed("conflict")
   }
 
-  if best.reading != :plain and @message[start..end].any(each => each.is_hinted) {
+  if @message[start].is_joined or @message.get(end)?.is_joined == true { return :listed("split") }
+  if best.reading != :plain and @message[start..end].any(each => each.is_hinted or each.is_joined) {
     return :listed("split")
   }
 
@@ -244,7 +260,7 @@ fn Case.outcome(self, start: Int) -> (Outcome, Int) {
   if is_invalid { return (:listed("reserved_symbol"), @chain_end(start, end)) }
   if @message[start..end].all(each => each.is_hinted) { return (:left, end) }
   if @is_unknown_name(start) {
-    while @is_unknown_name(end) { end += 1 }
+    while @is_unknown_name(end) and not @message[end].is_joined { end += 1 }
     return (:listed("unknown_name"), end)
   }
 
@@ -266,6 +282,7 @@ fn Case.expected(self) -> (Text, List<Text>) {
     (outcome, end) = @outcome(at)
     if outcome is :listed(reason) { report.push("{@spelling(at, end)}: {reason}") }
     if outcome is :read(value, line) { report.push("{@spelling(at, end)}: {value} ({line})") }
+    if at > 0 { pieces.push(@message[at].gap()) }
     pieces.push(match outcome {
       :left | :listed(_) => @written(at, end)
       :read(reading, _) => "<sub alias=\"{reading}\">{@written(at, end)}</sub>"
@@ -274,7 +291,7 @@ fn Case.expected(self) -> (Text, List<Text>) {
     at = end
   }
 
-  (pieces.join(" ").replace("&", "&amp;").replace("<w>&amp;", "<w>&"), report)
+  (pieces.join("").replace("&", "&amp;").replace("<w>&amp;", "<w>&"), report)
 }
 
 fn Case.actual(self) -> (Text, List<Text>) {
@@ -297,7 +314,8 @@ fn summary(entry: marking.Entry) -> Text {
     :finding(found) => if found.reason is :doubtful(doubt) { "{doubt}" } else { "{found.reason}" }
   }
 
-  "{entry.words.replace("<w>", "").replace("</w>", "")}: {detail.trim_prefix(":")}"
+  words = entry.words.replace("<w>", "").replace("</w>", "").replace(joint, " ")
+  "{words}: {detail.trim_prefix(":")}"
 }
 
 fn one_of<T: Copy>(choices: [T]) -> T { choices[Sim.below(choices.size)] }
@@ -316,7 +334,12 @@ fn random_case() -> Case {
 
     // Two numbers in a row would be one word, which tokens.tests covers.
     if word.is_number() and message.last() is some(last) and last.word.is_number() { continue }
-    message.push(Use { word, is_hinted: Sim.below(8) == 0 })
+    can_join = word.has_letters() and message.last() is some(last) and last.word.has_letters()
+    message.push(Use {
+      word,
+      is_hinted: Sim.below(8) == 0,
+      is_joined: can_join and Sim.below(4) == 0,
+    })
   }
 
   Case { rows, district: one_of(District.all), message }

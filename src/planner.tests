@@ -442,3 +442,48 @@ test "a bare & or < that isn't spoken is listed in its place, and affects no spo
   expect outcome("Wagga <desc>&</desc> Wagga")
     == "Wagga <desc>&</desc> Wagga?split, &?reserved_symbol"
 }
+
+test "no row settles any part of a word that tags have cut off" {
+  word = each("Orbost", "O’Connor's", "E\u{301}meo", "over10,000", "M1.5km", "21st").char_list()
+  start = each(0..word.size)
+  end = each(start + 1..=word.size)
+  [before, part, after] = [word[..start], word[start..end], word[end..]].map(
+    chars => chars.map(c => "{c}").join("")
+  ) else panic("there are three")
+  (open, close) =
+    each(("<emphasis>", "</emphasis>"), ("<!-- x -->\u{ad}<?x ?>", "<desc> x </desc>"))
+  found = outcome("{before}{open}{part}{close}{after}", "\"{part}\",,,,,{each("sub,x", "plain,")}")
+  if end - start == word.size {
+    expect not found.has('?')
+  } else {
+    expect found.has('?') and not found.has('=')
+  }
+}
+
+test "just a break, audio, p or s tag ends a word" {
+  ending = ["break", "audio", "p", "s", "ssml:BREAK"]
+  name = each(ending[..] + ["speak", "emphasis", "prosody", "voice", "mark", "meta"])
+  message =
+    each("Moe<{name}/><!-- x -->Sale", "Moe<{name}>Sale</{name}>", "<{name}>Moe</{name}>Sale")
+  expect outcome(message)
+    == if ending.has(name) { "Moe=MO-ee, Sale=sail" } else { "Moe?split, Sale?split" }
+}
+
+test "it's the word without its tags that counts, wherever in it they are" {
+  expect outcome("Call <emphasis>over</emphasis>10,000") == "10,000?unknown_number"
+  expect outcome("Call <w>over10</w>,000") == "000?split"
+  expect outcome("<emphasis>Moe</emphasis>'s") == "Moe?split"
+  expect outcome("'<emphasis>Moe</emphasis>'") == "Moe=MO-ee"
+  expect outcome("<w>M</w>1<!-- x -->km") == "1?split, km?split"
+  expect outcome("<emphasis>5</emphasis>km") == "5=cardinal, km=kilometres"
+  expect outcome("5<w>th</w>", "5,,,,,sub,x") == "5?split"
+  expect outcome("5<w>th</w>ousand", "5,,,,,sub,x") == "5=x"
+  expect outcome("Moe&<w>#108;</w>") == "Moe=MO-ee"
+}
+
+test "part of a word is only listed as split if the rows would have settled it" {
+  expect outcome("St<w>awell</w>, moe<w>ller</w>") == "St?doubtful(context), moe?doubtful(capitals)"
+  expect outcome("5<w>th</w>") == ""
+  rows = "Omeo,,,,,{each("sub,x", "plain,")}\nOMEO,Gippsland,,,,sub,y"
+  expect outcome("Omeo<w>s</w>", rows) == "Omeo?split"
+}

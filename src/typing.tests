@@ -4,6 +4,7 @@ import unicode
 import ./approved
 import ./planner
 import ./script
+import ./tokens
 
 const list_text = """
   written,district,previous,next,nearby,tag,value
@@ -134,6 +135,24 @@ test "a desc, a metadata or a comment counts as an empty comment, wherever it is
   }
 
   expect (described, outcome(described)) == (described, outcome(commented))
+}
+
+test "wherever tags and comments are, no inserted tag starts or ends inside a word" (_run: u32) {
+  message = random_message()
+  whole_words = tokens.split_plain(message).filter(token => token.kind != :number)
+  var text = "District: Gippsland\n", inside = Set<Int>()
+  for (at, c) in unicode.char_indices(message) {
+    before = text.size
+    if Sim.below(3) == 0 { text.add(one_of(markup)) }
+    if whole_words.any(word => word.start < at < word.end) { inside.extend([before, text.size]) }
+    text.push_char(c)
+  }
+
+  letters = words.join("").char_list().map(c => "{c}").join("|")
+  list = approved.parse("{list_text}\n{letters}|##|###|.|-,,,,,sub,x")
+  for hint in planner.plan(script.parse(text), list).hints {
+    expect (text, inside.has(hint.start) or inside.has(hint.end)) == (text, false)
+  }
 }
 
 // XML, and so SSML, only has five named entities, and no reference to a control character.
