@@ -2,6 +2,8 @@
 
 ## Open questions for the owner
 - **Is a dash still directly after a `°` if a tag comes between them?** It is, as it is after a letter, so the 3 of `5°<break/>-3°` has no sign. A space before the dash keeps it one.
+- **Should a `plain` row settle part of a number that a tag cuts?** It still does, as with a row for `###` and `<emphasis>10</emphasis>,000`, since nothing is inserted. An ordinal counts as a word, so its parts are listed.
+- **Should part of a word count as a cue?** It still does, so the "call" of `<emphasis>call</emphasis>ous` is a nearby word.
 
 ## Rules that must always hold
 1. Removing the inserted tags, formats and all, gives back my message exactly. That includes each `&`: a bare one comes back bare, and a typed `&amp;` stays.
@@ -16,7 +18,7 @@
 10. When `mark` saves a script and exits with 0, the words of its message have no bare `&`.
 11. An `&` that `mark` escapes gets the same tags, and the same reasons for being listed, as a typed `&amp;`.
 12. A number is never read as negative because of a dash directly after `°`, `℃` or `%`.
-13. No inserted tag joins words across a space that its row doesn't have.
+13. No inserted tag holds only part of a word, or joins words across a space that its row doesn't have.
 14. Words in a comment, a `desc` or a `metadata` never decide how a spoken word is read.
 
 ## Other rules that a user would notice
@@ -29,7 +31,8 @@
 - Groups of digits with only spaces or tags between them are one number, so "10 000" never contains 000. A number also keeps its sign and inner punctuation, as in ".5" and "5-10". If a hint covers only part of a number, or a tag comes beside its sign or punctuation, a part that would get a tag is listed instead.
 - A dash of any kind directly after `°`, `℃` or `%` isn't a sign, and no row that starts with that dash takes in the number after it. A row for the dash alone still applies, as it does in "2m-3m". The 3 of "5°/-3°", "5° -3°" and "-5°--3°" keeps its sign, and a row for `{a}%-{b}%` takes a whole range.
 - A number after a `$` is still money if a tag comes between them or cuts the number, but not if a space comes between them. A cue that spells it out, such as `$5`, still matches it.
-- A tag or a comment ends a word, so `Moe<break/>Sale` is two names.
+- If a term would start or end inside a word once the tags and comments were left out, the rows don't settle it, even as `plain`. Where they would have, it's listed as split. `<emphasis>5</emphasis>km` is tagged as "5km" is.
+- A `break`, `audio`, `p` or `s` tag ends a word, so `Moe<break/>Sale` is two names.
 - Only a line with nothing visible typed on it, a `<p>` or an `<s>` ends a paragraph, and so the words around a term. An empty `<p/>` or `<s/>` counts too. Other lines that hold only tags or comments count, with the line breaks around them, as one line break. Line numbers still count them.
 - A number of one or two digits that no row fits is left alone, and isn't listed. A longer one is listed, unless it's an ordinal, such as 100th. A word that has a digit in it, such as "M1" or "call000", counts as a name.
 - If a full stop or a hyphen and then a name follow a term, as in "St. Kilda", that name is its `next` word.

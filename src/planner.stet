@@ -5,6 +5,7 @@ import ./approved { ApprovedList, Row, spelling_of }
 import ./characters { has_line_break }
 import ./choice { District, Doubt, Mention }
 import ./context
+import ./cut_words
 import ./script { Passage, Script }
 import ./tags { Hint, Tag }
 import ./tokens { Token }
@@ -123,6 +124,10 @@ fn is_split(message: [Token], start: Size, end: Size) -> Bool {
   }
 }
 
+fn is_part_of_word(message: [Token], start: Size, end: Size) -> Bool {
+  message[start].starts_mid_word or (message.get(end) is some(next) and next.starts_mid_word)
+}
+
 // Names on separate lines may be items of a list, and each may need a reading of its own.
 fn may_be_two_names(term: [Token]) -> Bool {
   term[1..].any(token => token.gap is :line_break | :blank_line)
@@ -182,6 +187,7 @@ fn judge_term(
   }
 
   match choice.choose(rows, mention) {
+    :settled(_, _) if is_part_of_word(message, start, end) => :report(:split)
     :settled(none, _) if may_be_two_names(term) => :report(:split)
     :settled(none, _) if choice.misses_local_row(list, rows, mention) => :report(missed_row)
     :settled(none, _) => :leave
@@ -268,6 +274,11 @@ fn judge(
   (judge_term(list, district, message, start, end), end)
 }
 
+fn spoken_words(source: Script) -> List<Token> {
+  passages = source.spoken_passages()
+  tokens.split(source.text, passages, cut_words.inner_positions(source.text, passages))
+}
+
 // Words that aren't spoken need no reading, but still have to be valid SSML.
 fn invalid_terms(
   text: Str,
@@ -299,7 +310,7 @@ pub fn plan(source: Script, list: ApprovedList, earlier_escapes: Set<Size> = Set
   // No tag is inserted inside a person's hint, or inside a tag or a comment.
   claim every hint in result.hints { is_in_open_text(hint, source.passages) }
 
-  spec words_found = tokens.split(source.text, source.spoken_passages())
+  spec words_found = spoken_words(source)
   spec named = approved.district_key(source.district)
   spec place = District {
     key: named,
@@ -355,7 +366,7 @@ pub fn plan(source: Script, list: ApprovedList, earlier_escapes: Set<Size> = Set
 
   key = approved.district_key(source.district)
   district = District { key, is_listed: list.districts.has(key) }
-  message = tokens.split(source.text, source.spoken_passages())
+  message = spoken_words(source)
   escapes = ampersands.to_escape(source, earlier_escapes)
   var hints = List<Hint>(), unresolved = List<Unresolved>(), at = 0
   while at < message.size {

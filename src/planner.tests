@@ -444,7 +444,7 @@ test "a bare & or < that isn't spoken is listed in its place, and affects no spo
 }
 
 test "no row settles any part of a word that tags have cut off" {
-  word = each("Orbost", "O’Connor's", "E\u{301}meo", "over10,000", "M1.5km", "21st").char_list()
+  word = each("Orbost", "O’Connor's", "E\u{301}meo", "over10,000", "M1.5km", "1st").char_list()
   start = each(0..word.size)
   end = each(start + 1..=word.size)
   [before, part, after] = [word[..start], word[start..end], word[end..]].map(
@@ -487,3 +487,6 @@ test "part of a word is only listed as split if the rows would have settled it" 
   rows = "Omeo,,,,,{each("sub,x", "plain,")}\nOMEO,Gippsland,,,,sub,y"
   expect outcome("Omeo<w>s</w>", rows) == "Omeo?split"
 }
+
+// The 2 and the 1 are one short number, so the row doesn't match at all.
+expect outcome("2<emphasis>1s</emphasis>t", "1s,,,,,sub,x") == ""

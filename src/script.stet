@@ -12,8 +12,11 @@ pub data Passage {
   end: Size,
   is_hinted: Bool,  // A person has said how to read them, or not to.
   is_spoken: Bool = true,
-  is_set_apart: Bool = false,  // A <p> or an <s> parts them from the spoken passage before.
+  boundary: Boundary = :nothing,
 }
+
+// What's ended by the tags between a passage and the spoken one before it.
+pub type Boundary = nothing | word | paragraph
 
 pub fn Script.spoken_passages(self) -> List<Passage> { @passages.filter(each => each.is_spoken) }
 
@@ -55,8 +58,13 @@ fn role(name: Str) -> Role {
   }
 }
 
-fn Markup.sets_apart(self) -> Bool {
-  self is :opening(name) | :closing(name) | :empty(name) and local_name(name) is "p" | "s"
+fn Boundary.after(self, markup: Markup) -> Boundary {
+  :opening(name) | :closing(name) | :empty(name) = markup else return self
+  match local_name(name) {
+    "p" | "s" => :paragraph
+    "break" | "audio" if self == :nothing => :word
+    else => self
+  }
 }
 
 pub fn malformed(text: [u8], at: Size, problem: Problem) -> Malformed {
@@ -165,7 +173,7 @@ pub fn parse(contents: [u8]) -> Script {
   text = decode(contents)
   district = read_district(text)
   var passages = List<Passage>(), open = List<OpenTag>(), start = text.find_or_end('\n')
-  var is_set_apart = false
+  var boundary = Boundary.nothing
   loop {
     invariant every each in passages { each.end <= start }
     invariant text.is_boundary(start)
@@ -182,8 +190,8 @@ pub fn parse(contents: [u8]) -> Script {
     is_hinted = open.last()?.is_hinted else false
     is_spoken = open.last()?.is_spoken else true
     if start < at {
-      passages.push(Passage { start, end: at, is_hinted, is_spoken, is_set_apart })
-      if is_spoken { is_set_apart = false }
+      passages.push(Passage { start, end: at, is_hinted, is_spoken, boundary })
+      if is_spoken { boundary = :nothing }
     }
 
     if at == text.size { break }
@@ -202,7 +210,7 @@ pub fn parse(contents: [u8]) -> Script {
       })
     }
 
-    if is_spoken and markup.sets_apart() { is_set_apart = true }
+    if is_spoken { boundary = boundary.after(markup) }
     start = at + size
   }
 

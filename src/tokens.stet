@@ -22,6 +22,7 @@ pub data Token {
   gap: Gap,
   is_hinted: Bool,
   has_dollar: Bool = false,  // A $ leads it, or leads a number that it's the rest of.
+  starts_mid_word: Bool,
 }
 
 pub fn Token.is_money(self) -> Bool { @kind == :number and @has_dollar }
@@ -241,7 +242,8 @@ spec fn is_spelled_as_in(token: Token, text: Str) -> Bool {
   text.slice(token.start, token.end) is some(words) and token.text == normalized(words)
 }
 
-pub fn split(text: Str, passages: [Passage]) -> List<Token> {
+// A tag always ends a word's token, so `mid_word` has the positions inside the words that are cut.
+pub fn split(text: Str, passages: [Passage], mid_word: Set<Size> = Set()) -> List<Token> {
   proved require script.lie_between_tags(text, passages)
   claim are_in_order(result, text.size) and start_in(result, passages)
 
@@ -258,7 +260,7 @@ pub fn split(text: Str, passages: [Passage]) -> List<Token> {
     invariant every done in passages[..index] { take_in(tokens, text, done, done.end) }
     invariant every done in passages[..index] { have_ampersands(tokens, text, done, done.end) }
 
-    if passage.is_set_apart {
+    if passage.boundary == :paragraph {
       gap = :blank_line
       starts_sentence = true
     }
@@ -303,6 +305,7 @@ pub fn split(text: Str, passages: [Passage]) -> List<Token> {
         kind,
         gap,
         is_hinted: passage.is_hinted,
+        starts_mid_word: mid_word.has(at),
       }
 
       starts_sentence =
