@@ -274,22 +274,26 @@ fn judge(
   (judge_term(list, district, message, start, end), end)
 }
 
-fn spoken_words(source: Script) -> List<Token> {
-  passages = source.spoken_passages()
-  tokens.split(source.text, passages, cut_words.inner_positions(source.text, passages))
-}
-
 // Words that aren't spoken need no reading, but still have to be valid SSML.
-fn invalid_terms(
+fn invalid_in(
   text: Str,
   passage: Passage,
   list: ApprovedList,
   district: District,
   escapes: Set<Size>,
 ) -> List<Unresolved> {
+  proved require script.lie_between_tags(text, [passage])
+  claim every each in result { passage.start <= each.start and each.end <= passage.end }
+  claim has_bare_symbols_listed(text, passage, escapes, result)
+
   words = tokens.split(text, [passage])
   var invalid = List<Unresolved>(), at = 0
   while at < words.size {
+    invariant every each in invalid { passage.start <= each.start and each.end <= passage.end }
+    invariant every index in 0..at {
+      if is_reserved(words[index], escapes) { is_reported(words[index], invalid) }
+    }
+
     (verdict, next) = judge(list, district, words, escapes, at)
     if verdict is :report(reason) {
       invalid.push(Unresolved { start: words[at].start, end: words[next - 1].end, reason })
@@ -301,6 +305,38 @@ fn invalid_terms(
   invalid
 }
 
+// Adds the findings for what isn't spoken, and returns them all in the order of the script.
+fn with_unspoken(
+  findings: [Unresolved],
+  source: Script,
+  list: ApprovedList,
+  district: District,
+  escapes: Set<Size>,
+) -> List<Unresolved> {
+  proved require script.lie_between_tags(source.text, source.passages)
+  claim every each in findings { result.has(each) }
+  claim every each in result { findings.has(each) or is_unspoken(each, source.passages) }
+  claim every passage in source.passages {
+    passage.is_spoken or has_bare_symbols_listed(source.text, passage, escapes, result)
+  }
+
+  var all = copy findings
+  for index, passage in source.passages {
+    invariant every each in findings { all.has(each) }
+    invariant every each in all { findings.has(each) or is_unspoken(each, source.passages) }
+    invariant every done in source.passages[..index] {
+      done.is_spoken or has_bare_symbols_listed(source.text, done, escapes, all)
+    }
+
+    if not passage.is_spoken {
+      all.append(invalid_in(source.text, passage, list, district, escapes))
+    }
+  }
+
+  all.sort_by_int(each => each.start)
+  all
+}
+
 pub fn plan(source: Script, list: ApprovedList, earlier_escapes: Set<Size> = Set()) -> Plan {
   proved require script.lie_between_tags(source.text, source.passages)
 
@@ -310,7 +346,8 @@ pub fn plan(source: Script, list: ApprovedList, earlier_escapes: Set<Size> = Set
   // No tag is inserted inside a person's hint, or inside a tag or a comment.
   claim every hint in result.hints { is_in_open_text(hint, source.passages) }
 
-  spec words_found = spoken_words(source)
+  spec heard = source.spoken_passages()
+  spec words_found = tokens.split(source.text, heard, cut_words.inner_positions(source.text, heard))
   spec named = approved.district_key(source.district)
   spec place = District {
     key: named,
@@ -345,11 +382,12 @@ pub fn plan(source: Script, list: ApprovedList, earlier_escapes: Set<Size> = Set
   }
 
   claim every passage in source.passages {
-    every at in passage.start..passage.end {
-      if characters.is_bare_ampersand(source.text, at) {
-        result.escapes.has(at) or any each in result.unresolved { each.start <= at < each.end }
-      }
-    }
+    passage.is_spoken
+      or has_bare_symbols_listed(source.text, passage, result.escapes, result.unresolved)
+  }
+
+  claim every passage in source.passages {
+    has_ampersands_listed(source.text, passage, result.escapes, result.unresolved)
   }
 
   claim result.escapes == ampersands.to_escape(source, earlier_escapes)
@@ -366,10 +404,12 @@ pub fn plan(source: Script, list: ApprovedList, earlier_escapes: Set<Size> = Set
 
   key = approved.district_key(source.district)
   district = District { key, is_listed: list.districts.has(key) }
-  message = spoken_words(source)
+  spoken = source.spoken_passages()
+  message = tokens.split(source.text, spoken, cut_words.inner_positions(source.text, spoken))
   escapes = ampersands.to_escape(source, earlier_escapes)
   var hints = List<Hint>(), unresolved = List<Unresolved>(), at = 0
   while at < message.size {
+    invariant every hint in hints { is_in_open_text(hint, spoken) }
     invariant every hint in hints { at == message.size or hint.end <= message[at].start }
     invariant every each in unresolved { at == message.size or each.end <= message[at].start }
     invariant every index in 0..at {
@@ -404,11 +444,14 @@ pub fn plan(source: Script, list: ApprovedList, earlier_escapes: Set<Size> = Set
     at = next
   }
 
-  for passage in source.passages {
-    if passage.is_spoken { continue }
-    unresolved.append(invalid_terms(source.text, passage, list, district, escapes))
+  prove identical(words_found, message) and identical(place, district)
+  prove every index in 0..words_found.size {
+    has_its_tag(hints, list, place, source.text, words_found, escapes, index)
   }
 
-  unresolved.sort_by_int(each => each.start)
-  Plan { hints, unresolved, escapes }
+  prove every passage in spoken {
+    has_ampersands_listed(source.text, passage, escapes, unresolved)
+  }
+
+  Plan { hints, unresolved: with_unspoken(unresolved, source, list, district, escapes), escapes }
 }

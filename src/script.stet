@@ -18,7 +18,16 @@ pub data Passage {
 // What's ended by the tags between a passage and the spoken one before it.
 pub type Boundary = nothing | word | paragraph
 
-pub fn Script.spoken_passages(self) -> List<Passage> { @passages.filter(each => each.is_spoken) }
+pub fn Script.spoken_passages(self) -> List<Passage> {
+  claim if lie_between_tags(@text, @passages) { lie_between_tags(@text, result) }
+  claim every each in @passages {
+    if each.is_spoken { result.has(each) }
+  }
+
+  claim every each in result { each.is_spoken and @passages.has(each) }
+
+  @passages.filter(each => each.is_spoken)
+}
 
 pub table Problem | message: Str {
   not_utf8        | "this isn't UTF-8 text"
@@ -49,6 +58,7 @@ fn local_name(name: Str) -> Text {
 
 fn role(name: Str) -> Role {
   claim (result != :other) == is_hint_name(name)
+  claim (result == :unspoken) == is_unspoken_name(name)
 
   match local_name(name) {
     "phoneme" | "sub" | "say-as" => :hint
@@ -180,6 +190,10 @@ pub fn parse(contents: [u8]) -> Script {
     invariant are_all_found(text, passages, start)
     invariant every depth, tag in open {
       tag.is_hinted == any outer in 0..=depth { is_hint_name(open[outer].name) }
+    }
+
+    invariant every depth, tag in open {
+      tag.is_spoken != any outer in 0..=depth { is_unspoken_name(open[outer].name) }
     }
 
     invariant every later in start..text.size {

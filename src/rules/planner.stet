@@ -45,9 +45,16 @@ spec fn is_settled(
   spelling = spelling_of(message[start..end])
   mention = Mention { spelling, district, context: context.around(message, start, end) }
   choice.settles(list.rows_like(spelling), mention, reading)
+    and is_word_edge(message, start)
+    and is_word_edge(message, end)
     and not choice.is_local_but_for_capitals(list, mention)
     and (reading is none or not is_shouted_word(list, message[start..end], mention))
     and (reading is none or not is_group_after_digit(message, start))
+}
+
+// No word that a tag has cut carries on into this token.
+spec fn is_word_edge(message: [Token], at: Int) -> Bool {
+  not (0 <= at < message.size and message[at].starts_mid_word)
 }
 
 // The token starts with just three digits, the first being 0, and the one before it in its
@@ -138,6 +145,39 @@ spec fn needs_reading(list: ApprovedList, message: [Token], at: Int) -> Bool {
 
 spec fn is_reported(token: Token, unresolved: [Unresolved]) -> Bool {
   any each in unresolved { each.start <= token.start and token.end <= each.end }
+}
+
+spec fn is_unspoken(finding: Unresolved, passages: [Passage]) -> Bool {
+  any each in passages {
+    not each.is_spoken and each.start <= finding.start and finding.end <= each.end
+  }
+}
+
+spec fn has_ampersands_listed(
+  text: Str,
+  passage: Passage,
+  escapes: Set<Size>,
+  unresolved: [Unresolved],
+) -> Bool {
+  every at in passage.start..passage.end {
+    if characters.is_bare_ampersand(text, at) {
+      escapes.has(at) or any each in unresolved { each.start <= at < each.end }
+    }
+  }
+}
+
+// Each bare < of the passage is listed, and so is each bare & that isn't escaped.
+spec fn has_bare_symbols_listed(
+  text: Str,
+  passage: Passage,
+  escapes: Set<Size>,
+  unresolved: [Unresolved],
+) -> Bool {
+  script.lie_between_tags(text, [passage])
+    and has_ampersands_listed(text, passage, escapes, unresolved)
+    and every token in tokens.split(text, [passage]) {
+      if is_reserved(token, escapes) { is_reported(token, unresolved) }
+    }
 }
 
 spec fn is_in_hint(token: Token, hints: [Hint]) -> Bool {

@@ -8,13 +8,20 @@ pub spec fn lie_between_tags(text: Str, passages: [Passage]) -> Bool {
     each.start <= each.end <= text.size
       and (each.end == text.size or text[each.end] == '<')
       and text.is_boundary(each.start)
-  }) and every i in 1..passages.size { passages[i - 1].end <= passages[i].start }
+  })
+    and every later in 0..passages.size {
+      every earlier in 0..later { passages[earlier].end <= passages[later].start }
+    }
 }
 
-// These are the elements that NOTES.md counts as a person's hint, in any case and namespace.
+spec fn without_namespace(name: [u8]) -> [u8] {
+  if name.find(':') is some(colon) { name[colon + 1..] } else { name }
+}
+
+// These are the elements in which NOTES.md allows no inserted tag, in any case and namespace.
 // They're kept apart from `role`, so that a slip there can't hide itself.
 spec fn is_hint_name(name: [u8]) -> Bool {
-  local = (if name.find(':') is some(colon) { name[colon + 1..] } else { name }).lower_ascii()
+  local = without_namespace(name).lower_ascii()
   local == "phoneme".bytes
     or local == "sub".bytes
     or local == "say-as".bytes
@@ -22,11 +29,15 @@ spec fn is_hint_name(name: [u8]) -> Bool {
     or local == "token".bytes
     or local == "lang".bytes
     or local == "lookup".bytes
-    or local == "desc".bytes
-    or local == "metadata".bytes
+    or is_unspoken_name(name)
 }
 
-spec type Place = markup | open_text | hinted_text
+spec fn is_unspoken_name(name: [u8]) -> Bool {
+  local = without_namespace(name).lower_ascii()
+  local == "desc".bytes or local == "metadata".bytes
+}
+
+spec type Place = markup | text(is_hinted: Bool, is_spoken: Bool)
 
 // What the byte at `at` is part of, reading on from `from`, where the named elements are open.
 spec fn place_of(text: Str, at: Int, from: Int, open: [Str]) -> Place {
@@ -36,7 +47,9 @@ spec fn place_of(text: Str, at: Int, from: Int, open: [Str]) -> Place {
 
   next_tag = find_markup(text, from)
   if at < next_tag {
-    return if any name in open { is_hint_name(name) } { :hinted_text } else { :open_text }
+    return :text(any name in open { is_hint_name(name) }, not any name in open {
+      is_unspoken_name(name)
+    })
   }
 
   (markup, size) = read_markup(text[next_tag..]) else return :markup
@@ -55,11 +68,12 @@ spec fn place_in_message(text: Str, at: Int) -> Place {
 }
 
 // The passages hold just the bytes before `limit` that are outside tags and comments, and each is
-// hinted just if it's inside a person's hint, at any depth.
+// hinted just if it's inside a person's hint, at any depth. It's spoken unless it's in a desc or a
+// metadata.
 spec fn are_all_found(text: Str, passages: [Passage], limit: Int) -> Bool {
   (every each in passages {
     every at in each.start..each.end {
-      place_in_message(text, at) == if each.is_hinted { :hinted_text } else { :open_text }
+      place_in_message(text, at) == :text(each.is_hinted, each.is_spoken)
     }
   })
     and every at in 0..limit {
