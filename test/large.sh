@@ -42,3 +42,20 @@ sed 's/<!--[^>]*>//g' typed > expected
 sed 's/<!--[^>]*>//g' script | cmp expected -
 "$PROGRAM" strip script
 cmp original script
+
+# One word can have 200,000 tags in it, and one paragraph as many lines that aren't spoken.
+{
+  echo 'District: Gippsland'
+  printf 'Leave Moe'
+  seq 200000 | awk '{ printf "<!-- x -->a" }'
+  echo '. Avoid High'
+  seq 200000 | sed 's|.*|<desc>phone ringing</desc>|'
+  echo 'St Helens.'
+} > original
+cp original script
+"$PROGRAM" mark --list list.csv script > out || [ $? -eq 1 ]
+diff - out <<'END'
+script:2: ambiguous: "Moe" is split by a tag or a line break
+script:200003: ambiguous: "St" isn't settled by the words around it
+END
+cmp original script
