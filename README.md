@@ -37,6 +37,8 @@ The comment holds a checksum of the opening tag, including any format. If you wr
 
 Unknown names are found by their capitals. An everyday word (src/english.stet) isn't listed if it starts a sentence or a line, or is all in capitals.
 
+Comments, and whatever is in a `desc` or a `metadata`, aren't spoken and never decide a reading. Most tags don't end a word, so the "m" of `5 <emphasis>m</emphasis>inutes` is listed as split, and isn't read as metres. NOTES.md has the details.
+
 ### Ampersands
 
 `mark` saves a bare `&` as `&amp;`, and judges it as if that had been typed, so rows for `Watch & Act`, `A&E` or `&` apply. The escape gets no line and doesn't affect the exit code, and findings and readings show the words as they were typed. A comment records it, so that `strip` gives back the `&` and leaves a typed `&amp;` alone. Inside an inserted tag, a `+` in the tag's own comment does that:
@@ -102,8 +104,8 @@ In a `sub`'s value, each `{name}` becomes the digits that its slot matched, with
 
 The proofs cover the decisions in the middle of the job, for every input on which the code finishes. The steps before and after are only tested, so a mistake in one of them could break any rule below:
 - **Reading the list,** including its slots, and the `District:` line.
-- **Reading the message:** what's a tag, a comment or an escape, where each word, number and sentence ends, and which words are names, everyday words or money.
-- **Matching the two:** finding each term, its rows and the words around it, and comparing spellings, capitals and districts.
+- **Reading the message:** what's a tag, a comment or an escape, where each word, number, sentence and paragraph starts and ends, which words a tag cuts, which dashes are signs, and which words are names, everyday words or money.
+- **Matching the two:** finding each term, its rows and the words around it, and comparing spellings, spaces, capitals and districts.
 - **Passing on the result:** that the marked or stripped message is what's saved, that all its findings and readings are handed on to be printed and to set the exit code, and what each printed line says, including its reason.
 
 | Rule | What's proved | What else is only tested |
@@ -112,8 +114,10 @@ The proofs cover the decisions in the middle of the job, for every input on whic
 | Readings are approved, and never guessed | A tag's reading comes from a row that fits its term, the script's district and the words around it. The most specific rows that fit all agree on it. If no row names the district, a term that has a row for any district gets no tag. | |
 | Slots keep their digits | Each slot in a value is filled with the digits that it matched inside that tag, and they're within its bounds. A `sub`'s value uses every slot of its term, and no other. | |
 | A doubtful match gets no tag | No tag is given in the three doubtful cases under "The approved list": a local row with other capitals, an everyday word in capitals, and a group such as 000 after a digit. In the first, a `plain` row doesn't approve the term either. | |
+| Unspoken words decide nothing | Each tag's term, and the words around it, are taken just from the text outside tags, comments and any `desc` or `metadata`. | That a tag or a line break inside a `desc` or a `metadata` has no effect either. |
+| Part of a word gets no reading | A term that was found to start or end inside a word gets no tag, and isn't approved by a `plain` row. | Finding the words that a tag or a comment cuts. |
 | What isn't settled is listed | Outside people's hints, every name is tagged, approved as it's written, or listed. So is every number of three digits or more, except an ordinal such as 100th. What's listed gets no tag. | That nothing is listed without cause. |
-| What's settled is tagged | If the rows settle a tag for a term, it gets that tag. The exceptions are the three doubtful cases, and a term that is hinted, shares words with a longer or overlapping term, is split by a tag or a line break, or holds a `&` or `<` that stays bare. | |
+| What's settled is tagged | If the rows settle a tag for a term, it gets that tag. The exceptions are the three doubtful cases, and a term that is hinted, shares words with a longer or overlapping term, is split by a tag or a line break, starts or ends inside a word, or holds a `&` or `<` that stays bare. | |
 | Bare ampersands are escaped | A bare `&` in the message's words becomes `&amp;`, unless it's in a hint or looks like a mistaken escape. One that an earlier run escaped stays escaped, and no other `&` is changed. An escaped `&` never keeps a settled term from its tag. | That an escaped `&` gets the same tags and reasons as a typed `&amp;`, and so isn't listed as invalid. Finding an earlier run's escapes, and that no inserted tag cuts a typed one. |
 | A `&` or `<` that stays bare is listed | Each one in the message's words is listed, even in a hint. This leaves out whatever is taken for a tag, as `<https://example.org/>` is. | |
 | No words are overlooked | Outside tags and comments, every ASCII letter, digit and symbol of the message is in a word that's judged, unless it's part of an escape such as `&#160;`. Each word that isn't a number is judged by its own text. | The same for other characters, and for numbers. That it doesn't matter how an accent, an apostrophe or a hyphen is typed. |
@@ -124,6 +128,6 @@ The proofs cover the decisions in the middle of the job, for every input on whic
 | The readings are the tags inserted | If readings are asked for, there's one for each inserted tag, with that tag's value and format, and no others. Asking for them changes neither the tags nor the findings. | That `--readings` asks for them, and that they come among the findings in the script's order. |
 | Exit code 0 means that all is settled | Unless an error is reported, a script's own code is 0 if no finding was handed on, and 1 otherwise. One script's success never hides another's findings or error. | That `mark` tries every script, and exits with the code that it worked out. |
 
-Tests also compare marking with a slow model of these rules (src/model.tests) on generated lists and messages, compare generated messages typed with `&` and with `&amp;`, try damaged input, and mark a script with a list of 400,000 names.
+Tests also compare marking with a slow model of these rules (src/model.tests) on generated lists and messages, compare generated messages typed with `&` and with `&amp;`, or with and without unspoken words and lines of tags, try damaged input, and mark a script with a list of 400,000 names.
 
 `stet prove --list-claims` prints the claims.
