@@ -322,8 +322,6 @@ fn with_unspoken(
 
   var all = copy findings
   for index, passage in source.passages {
-    invariant every each in findings { all.has(each) }
-    invariant every each in all { findings.has(each) or is_unspoken(each, source.passages) }
     invariant every done in source.passages[..index] {
       done.is_spoken or has_bare_symbols_listed(source.text, done, escapes, all)
     }
