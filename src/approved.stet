@@ -70,7 +70,17 @@ pub fn spelling_of(term: [Token]) -> Text {
   var spelling = ""
   for at, token in term {
     if at > 0 { spelling.push_char(separator(token.gap)) }
-    spelling.add(token.text)
+
+    // If a range wraps before its dash, that looks like a sign, but its row still has to match.
+    may_end_range = at > 0
+      and token.gap is :line_break | :blank_line
+      and token.kind == :number
+      and tokens.joins_range(term[at - 1], '-')
+    if may_end_range and token.text.strip_prefix("-") is some(number) {
+      spelling.add("-{separator(:nothing)}{number}")
+    } else {
+      spelling.add(token.text)
+    }
   }
 
   spelling

@@ -405,6 +405,13 @@ test "what follows a dash is judged the same after °, ℃ or % as after a lette
   expect outcome("2{each("°", "℃", "%")}{rest}", rows) == outcome("2m{rest}", rows)
 }
 
+test "a listed range that wraps beside its dash is split, and has no minus" {
+  rows = `{a}°-{b}°,,,,,sub,{a} to {b}` + "\n" + `-{n}°,,,,,sub,minus {n}`
+  range = "35°{each("\n-", "-\n", "\n\n–", "\n<break/>\n-")}40°"
+  expect outcome(range, rows) == "{range}?split"
+  expect outcome("5° -3°", rows) == "-3°=minus 3"
+}
+
 expect outcome("5°-3°", `- {n}°,,,,,sub,minus {n}`) == ""
 expect outcome("5°+3°", `+{n}°,,,,,sub,plus {n}`) == "+3°=plus 3"
 

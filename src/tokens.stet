@@ -82,7 +82,7 @@ fn is_number_prefix(c: Char) -> Bool { c is '.' | '-' | '+' | '$' }
 fn joins_digits(c: Char) -> Bool { c is '.' | ',' | ':' | '/' | '-' | '\'' | '·' }
 
 // A dash that's directly after a unit, as in 35°-40°, joins a range and isn't a sign.
-fn joins_range(previous: Token, c: Char) -> Bool {
+pub fn joins_range(previous: Token, c: Char) -> Bool {
   previous.text is "°" | "℃" | "%" and unicode.category(c) == :dash_punctuation
 }
 
