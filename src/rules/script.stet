@@ -47,9 +47,9 @@ spec fn place_of(text: Str, at: Int, from: Int, open: [Str]) -> Place {
 
   next_tag = find_markup(text, from)
   if at < next_tag {
-    return :text(any name in open { is_hint_name(name) }, not any name in open {
-      is_unspoken_name(name)
-    })
+    is_hinted = any name in open { is_hint_name(name) }
+    is_unspoken = any name in open { is_unspoken_name(name) }
+    return :text(is_hinted, not is_unspoken)
   }
 
   (markup, size) = read_markup(text[next_tag..]) else return :markup
