@@ -853,3 +853,171 @@ test "a whole word is still tagged beside a tag or a comment" with scenarios {
   ]
   with_tool(() => expect_readings(rows, lines, printed))
 }
+
+test "each script gets its own district's readings, though one between them is refused"
+    with scenarios {
+  rows = """
+    written,district,previous,next,nearby,tag,value
+    Derby,Kimberley,,,,sub,DER-bee
+    Derby,North East Tasmania,,,,sub,DAR-bee
+    Moe,Gippsland,,,,sub,MO-ee
+    """
+  bad = "District: Kimberley\nLeave Derby for <TOWN> now.\n"
+  with_tool(() => {
+    write_file("list.csv", rows)
+    write_file("a.txt", "District: Kimberley\nLeave Derby now.\n")
+    write_file("bad.txt", bad)
+    write_file("b.txt", "District: north east  TASMANIA\nLeave Derby now.\n")
+    write_file("c.txt", "District: Gippsland\nLeave Derby now.\n")
+    expect run_command("mark --list list.csv --readings a.txt bad.txt b.txt c.txt")
+      == CommandResult {
+        exit_code: 2,
+        stdout: """
+          a.txt:2: reading: "Derby" sub "DER-bee" (list.csv:2)
+          b.txt:2: reading: "Derby" sub "DAR-bee" (list.csv:3)
+          c.txt:2: unknown: "Derby" is only listed for other districts
+
+          """,
+        stderr: "saymark: bad.txt:2: a tag is never closed\n",
+      }
+
+    expect read_file("bad.txt") == bad
+  })
+}
+
+test "a term is judged whole, and apart from an unlisted name beside it" with scenarios {
+  rows = [
+    "written,district,previous,next,nearby,tag,value",
+    "Mount Victoria|Victoria Pass,,,,,plain,",
+    "Albert,,,,,sub,AL-bert",
+    "Port Albert,Mallee,,,,plain,",
+    "Moe,Gippsland,,,,sub,MO-ee",
+    "A&E,,,,,sub,A and E",
+  ]
+  lines = [
+    "Avoid Mount Victoria Pass and Port Albert.",
+    "Go to Moe Hospital or Moe's hall.",
+    `<audio src="a.wav"><desc>Orbost A&E siren, < 5 seconds</desc></audio> Go to A&E.`,
+  ]
+  printed = [
+    `2: ambiguous: "Mount Victoria Pass" can be divided into listed terms in more than one way`,
+    `2: unknown: "Port Albert" is only listed for other districts`,
+    `3: reading: "Moe" sub "MO-ee" (list.csv:5)`,
+    `3: unknown: "Hospital" isn't in the approved list`,
+    `3: unknown: "Moe's" isn't in the approved list`,
+    `4: invalid: "A&E" isn't allowed in SSML, so write it as a word`,
+    `4: invalid: "<" isn't allowed in SSML, so write it as a word`,
+    `4: reading: "A&E" sub "A and E" (list.csv:6)`,
+  ]
+  with_tool(() => expect_readings(rows, lines, printed))
+}
+
+test "being split comes before a local row's capitals, but a tag doesn't split a plain term"
+    with scenarios {
+  rows = [
+    "written,district,previous,next,nearby,tag,value",
+    "Wy Yung,,,,,sub,why young",
+    "WY YUNG|MOE SOUTH,Gippsland,,,,sub,local",
+    "Moe South|Port Albert|Watch and Act,,,,,plain,",
+  ]
+  lines = [
+    "Leave Wy Yung now.",
+    "Leave Wy <break/>Yung and Wy",
+    "Yung now.",
+    "Leave Moe <break/>South and Moe",
+    "South now.",
+    "Go to Port <emphasis>Albert</emphasis>. Watch and",
+    "Act.",
+  ]
+  printed = [
+    `2: ambiguous: "Wy Yung" has a row for this district with other capitals`,
+    `3: ambiguous: "Wy <break/>Yung" is split by a tag or a line break`,
+    `3: ambiguous: "Wy Yung" is split by a tag or a line break`,
+    `5: ambiguous: "Moe <break/>South" has a row for this district with other capitals`,
+    `5: ambiguous: "Moe South" is split by a tag or a line break`,
+  ]
+  with_tool(() => expect_readings(rows, lines, printed))
+}
+
+test "a range's dash can have a row of its own, and a range that wraps is split" with scenarios {
+  rows = [
+    "written,district,previous,next,nearby,tag,value",
+    `{n}°,,,,,sub,{n} degrees`,
+    `-{n}°,,,,,sub,minus {n} degrees`,
+    `{a:30-50}°-{b}°,,,,,sub,{a} to {b} degrees`,
+    "-,,%|°,@number,,sub,to",
+  ]
+  lines = [
+    "Expect 35°",
+    "-40° today.",
+    "Expect 5°<!-- checked -->-8° and 10%-20% humidity.",
+    "Expect 5° <break/>-3° tonight.",
+  ]
+  printed = [
+    `2: ambiguous: "35° -40°" is split by a tag or a line break`,
+    `4: reading: "5°" sub "5 degrees" (list.csv:2)`,
+    `4: reading: "-" sub "to" (list.csv:5)`,
+    `4: reading: "8°" sub "8 degrees" (list.csv:2)`,
+    `4: reading: "-" sub "to" (list.csv:5)`,
+    `5: reading: "5°" sub "5 degrees" (list.csv:2)`,
+    `5: reading: "-3°" sub "minus 3 degrees" (list.csv:3)`,
+  ]
+  with_tool(() => expect_readings(rows, lines, printed))
+}
+
+test "money, a plain number and a cue count though a tag cuts them, but a <p/> parts a cue"
+    with scenarios {
+  rows = [
+    "written,district,previous,next,nearby,tag,value",
+    "m,,@number,,,sub,metres",
+    "5##,,,,,plain,",
+    "000,,,,call,sub,triple zero",
+  ]
+  lines = [
+    "It cost $<emphasis>5</emphasis>m.",
+    "It cost in 2019 $5m.",
+    "About <emphasis>10</emphasis>,500 homes are lost.",
+    "Keep <emphasis>call</emphasis>ing 000.",
+    "Do not call<p/>000 is the code.",
+  ]
+  printed = [
+    `2: ambiguous: "m" isn't settled by the words around it`,
+    `3: unknown: "2019 $5" fits no number in the approved list`,
+    `3: ambiguous: "m" isn't settled by the words around it`,
+    `5: reading: "000" sub "triple zero" (list.csv:4)`,
+    `6: ambiguous: "000" isn't settled by the words around it`,
+  ]
+  with_tool(() => expect_readings(rows, lines, printed))
+}
+
+test "strip keeps a corrected tag, and gives back the bare & in a person's hint" with scenarios {
+  rows = """
+    written,district,previous,next,nearby,tag,value
+    St,,@name,@word,,sub,Street
+    Main|Helens,,,,,plain,
+    """
+  edited = """
+    District: Gippsland
+    Main <!--auto:bce61c91--><sub alias="Street">St</sub> is closed.
+    Leave for <!--auto:bce61c91--><sub alias="Saint">St</sub> Helens.
+    Avoid the <sub alias="P and O">P<!--auto:amp-->&amp;O</sub> wharf.
+
+    """
+  stripped = """
+    District: Gippsland
+    Main St is closed.
+    Leave for <!--auto:bce61c91--><sub alias="Saint">St</sub> Helens.
+    Avoid the <sub alias="P and O">P&O</sub> wharf.
+
+    """
+  reading = "a.txt:2: reading: \"St\" sub \"Street\" (list.csv:2)\n"
+  finding = "a.txt:4: invalid: \"&\" isn't allowed in SSML, so write it as a word\n"
+  with_tool(() => {
+    write_file("list.csv", rows)
+    write_file("a.txt", edited)
+    expect run_command("mark --list list.csv --readings a.txt") == CommandResult { stdout: reading }
+    expect run_command("strip a.txt") == CommandResult {} and read_file("a.txt") == stripped
+    expect run_command("mark --list list.csv --readings --dry-run a.txt")
+      == CommandResult { exit_code: 1, stdout: reading + finding }
+  })
+}
