@@ -29,8 +29,7 @@ pub data Unresolved { start: Size, end: Size, reason: Reason }
 // `escapes` has the position of each bare & that's saved as &amp;.
 pub data Plan { hints: List<Hint>, unresolved: List<Unresolved>, escapes: Set<Size> }
 
-// A term whose tag is withheld is listed for that reason, unless it turns out to be split.
-type Verdict = leave | tag(Tag, list_line: Int) | withhold_tag(Reason) | report(Reason)
+type Verdict = leave | tag(Tag, list_line: Int) | report(Reason)
 
 // The shortest phone numbers, such as 000, have this many digits.
 const min_phone_digits = 3
@@ -114,24 +113,35 @@ fn judge_unlisted(token: Token) -> Verdict {
   }
 }
 
-// A tag around this term would take in words that a person has hinted, or only part of a number.
-fn is_split(message: [Token], start: Size, end: Size) -> Bool {
-  proved require end <= message.size
-  claim result == not is_unbroken(message, start, end)
+// Decides whether a term that the rows settle with this reading is listed as split instead.
+fn is_split(text: [u8], message: [Token], start: Size, end: Size, reading: Tag?) -> Bool {
+  proved require start < end <= message.size
 
-  any at in start..end {
+  spec has_whole_words = is_word_edge(message, start) and is_word_edge(message, end)
+  claim result or has_whole_words
+  claim if reading is not none {
+    result
+      != (has_whole_words
+        and is_unbroken(message, start, end)
+        and is_one_stretch(text, message, start, end))
+  }
+
+  // No row settles part of a word.
+  term = message[start..end]
+  if term[0].starts_mid_word or message.get(end)?.starts_mid_word == true { return true }
+
+  // A plain term may have tags in it. But names on separate lines may be items of a list, and each
+  // may need a reading of its own.
+  if reading is none {
+    return term[1..].any(token => token.gap is :line_break | :blank_line)
+      and not term.all(token => token.is_everyday())
+  }
+
+  // An inserted tag can't hold another tag, a line break, hinted words or part of a number.
+  written = text[message[start].start..message[end - 1].end]
+  written.has('<') or has_line_break(written) or any at in start..end {
     message[at].is_hinted or tokens.is_part_of_number(message, at)
   }
-}
-
-fn is_part_of_word(message: [Token], start: Size, end: Size) -> Bool {
-  message[start].starts_mid_word or (message.get(end) is some(next) and next.starts_mid_word)
-}
-
-// Names on separate lines may be items of a list, and each may need a reading of its own.
-fn may_be_two_names(term: [Token]) -> Bool {
-  term[1..].any(token => token.gap is :line_break | :blank_line)
-    and not term.all(token => token.is_everyday())
 }
 
 fn may_be_everyday_word(rows: [Row], term: [Token], mention: Mention) -> Bool {
@@ -151,6 +161,7 @@ fn may_continue_number(message: [Token], at: Size) -> Bool {
 fn judge_term(
   list: ApprovedList,
   district: District,
+  text: [u8],
   message: [Token],
   start: Size,
   end: Size,
@@ -158,7 +169,9 @@ fn judge_term(
   proved require start < end <= message.size
   claim if result is :tag(tag, _) { is_approved(tag, list, district.key, message, start, end) }
   claim if result is :tag(tag, _) {
-    is_settled(list, district, message, start, end, tag) and is_unbroken(message, start, end)
+    is_settled(list, district, message, start, end, tag)
+      and is_unbroken(message, start, end)
+      and is_one_stretch(text, message, start, end)
   }
 
   claim if result is :leave {
@@ -167,7 +180,9 @@ fn judge_term(
   }
 
   claim every tag: Tag {
-    if is_settled(list, district, message, start, end, tag) and is_unbroken(message, start, end) {
+    if is_settled(list, district, message, start, end, tag)
+        and is_unbroken(message, start, end)
+        and is_one_stretch(text, message, start, end) {
       result is :tag(given, _) and given == tag
     }
   }
@@ -180,27 +195,23 @@ fn judge_term(
   }
 
   rows = list.rows_like(mention.spelling)
-  missed_row: Reason = if district.is_listed {
-    :local_capitals
-  } else {
-    :doubtful(:unlisted_district)
+  (reading, list_line) = match choice.choose(rows, mention) {
+    :settled(chosen, line) => (chosen, line)
+    :doubtful(:context | :other_district) if term is [only] and is_short_number(only) =>
+      return :leave
+    :doubtful(doubt) => return :report(:doubtful(doubt))
   }
 
-  match choice.choose(rows, mention) {
-    :settled(_, _) if is_part_of_word(message, start, end) => :report(:split)
-    :settled(none, _) if may_be_two_names(term) => :report(:split)
-    :settled(none, _) if choice.misses_local_row(list, rows, mention) => :report(missed_row)
-    :settled(none, _) => :leave
-    :settled(some(_), _) if is_split(message, start, end) => :report(:split)
-    :settled(some(_), _) if choice.misses_local_row(list, rows, mention) =>
-      :withhold_tag(missed_row)
-    :settled(some(_), _) if may_be_everyday_word(rows, term, mention) =>
-      :withhold_tag(:everyday_word)
-    :settled(some(_), _) if may_continue_number(message, start) => :withhold_tag(:part_of_number)
-    :settled(some(tag), list_line) => :tag(tag, list_line)
-    :doubtful(:context | :other_district) if term is [only] and is_short_number(only) => :leave
-    :doubtful(doubt) => :report(:doubtful(doubt))
+  // The rows settle it, but it's still listed for the first of these reasons that applies.
+  if is_split(text, message, start, end, reading) { return :report(:split) }
+  if choice.misses_local_row(list, rows, mention) {
+    return :report(if district.is_listed { :local_capitals } else { :doubtful(:unlisted_district) })
   }
+
+  tag = reading else return :leave
+  if may_be_everyday_word(rows, term, mention) { return :report(:everyday_word) }
+  if may_continue_number(message, start) { return :report(:part_of_number) }
+  :tag(tag, list_line)
 }
 
 // Neither a row nor a hint can make these words valid SSML.
@@ -212,6 +223,7 @@ fn is_invalid(words: [Token], escapes: Set<Size>) -> Bool {
 fn judge(
   list: ApprovedList,
   district: District,
+  text: [u8],
   message: [Token],
   escapes: Set<Size>,
   start: Size,
@@ -225,6 +237,7 @@ fn judge(
     is_whole_term(list, message, start, result.1)
       and is_settled(list, district, message, start, result.1, tag)
       and is_unbroken(message, start, result.1)
+      and is_one_stretch(text, message, start, result.1)
   }
 
   claim result.0 is :report(_) or not has_reserved(message, escapes, start, result.1)
@@ -240,6 +253,7 @@ fn judge(
       if is_whole_term(list, message, start, end)
           and is_settled(list, district, message, start, end, tag)
           and is_unbroken(message, start, end)
+          and is_one_stretch(text, message, start, end)
           and not has_reserved(message, escapes, start, end) {
         result.0 is :tag(given, _) and given == tag and result.1 == end
       }
@@ -271,7 +285,7 @@ fn judge(
   chain_end = overlap_end(list, message, start, end)
   if is_invalid(message[end..chain_end], escapes) { return (:report(:reserved_symbol), chain_end) }
   if chain_end > end { return (:report(:overlap), chain_end) }
-  (judge_term(list, district, message, start, end), end)
+  (judge_term(list, district, text, message, start, end), end)
 }
 
 // Words that aren't spoken need no reading, but still have to be valid SSML.
@@ -294,7 +308,7 @@ fn invalid_in(
       if is_reserved(words[index], escapes) { is_reported(words[index], invalid) }
     }
 
-    (verdict, next) = judge(list, district, words, escapes, at)
+    (verdict, next) = judge(list, district, text, words, escapes, at)
     if verdict is :report(reason) {
       invalid.push(Unresolved { start: words[at].start, end: words[next - 1].end, reason })
     }
@@ -426,17 +440,12 @@ pub fn plan(source: Script, list: ApprovedList, earlier_escapes: Set<Size> = Set
       if is_reserved(message[index], escapes) { is_reported(message[index], unresolved) }
     }
 
-    (verdict, next) = judge(list, district, message, escapes, at)
+    (verdict, next) = judge(list, district, source.text, message, escapes, at)
     (start, end) = (message[at].start, message[next - 1].end)
-    words = source.text.bytes[start..end]
     match verdict {
       :leave => {}
-
-      // Words on two lines may be one name that has wrapped, or two items of a list.
-      :tag(_, _) | :withhold_tag(_) if words.has('<') or has_line_break(words) =>
-        unresolved.push(Unresolved { start, end, reason: :split })
       :tag(tag, list_line) => hints.push(Hint { start, end, tag, list_line })
-      :withhold_tag(reason) | :report(reason) => unresolved.push(Unresolved { start, end, reason })
+      :report(reason) => unresolved.push(Unresolved { start, end, reason })
     }
 
     at = next

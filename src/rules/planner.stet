@@ -109,6 +109,14 @@ spec fn is_unbroken(message: [Token], start: Int, end: Int) -> Bool {
   }
 }
 
+// No tag, comment or line break comes between the first of these words and the last.
+spec fn is_one_stretch(text: [u8], message: [Token], start: Int, end: Int) -> Bool {
+  0 <= start < end <= message.size
+    and text.slice(message[start].start, message[end - 1].end) is some(words)
+    and not words.has('<')
+    and not has_line_break(words)
+}
+
 // The hint is around a whole term, and has the reading that the list settles for it.
 spec fn is_right(hint: Hint, list: ApprovedList, district: District, message: [Token]) -> Bool {
   any start in 0..message.size {
@@ -215,9 +223,7 @@ spec fn can_be_tagged(
     and not is_inside_term(list, message, start)
     and is_unbroken(message, start, end)
     and not has_reserved(message, escapes, start, end)
-    and text.slice(message[start].start, message[end - 1].end) is some(words)
-    and not words.has('<')
-    and not has_line_break(words)
+    and is_one_stretch(text, message, start, end)
 }
 
 // If the list settles a tag for a term that starts here, and it can be tagged, then it is.
