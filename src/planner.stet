@@ -288,38 +288,66 @@ fn judge(
   (judge_term(list, district, text, message, start, end), end)
 }
 
-// Words that aren't spoken need no reading, but still have to be valid SSML.
-fn invalid_in(
-  text: Str,
-  passage: Passage,
+// Returns the tags to insert around these words, and the findings about them.
+fn judge_all(
   list: ApprovedList,
   district: District,
+  text: [u8],
+  message: [Token],
   escapes: Set<Size>,
-) -> List<Unresolved> {
-  proved require script.lie_between_tags(text, [passage])
-  claim every each in result { passage.start <= each.start and each.end <= passage.end }
-  claim has_bare_symbols_listed(text, passage, escapes, result)
+) -> (List<Hint>, List<Unresolved>) {
+  proved require tokens.are_in_order(message, text.size)
 
-  words = tokens.split(text, [passage])
-  var invalid = List<Unresolved>(), at = 0
-  while at < words.size {
-    invariant every each in invalid { passage.start <= each.start and each.end <= passage.end }
+  // These are what the claims on `plan` need.
+  claim tags.are_apart(text, result.0)
+  claim every hint in result.0 { is_from_list(hint, list, district.key, message) }
+  claim every hint in result.0 { is_right(hint, list, district, message) }
+  claim every at in 0..message.size {
+    is_dealt_with(list, district, message, result.0, result.1, at)
+  }
+
+  claim every at in 0..message.size {
+    has_its_tag(result.0, list, district, text, message, escapes, at)
+  }
+
+  claim every token in message {
+    if is_reserved(token, escapes) { is_reported(token, result.1) }
+  }
+
+  claim every each in result.1 { is_untagged(each, result.0) and lies_among(each, message) }
+
+  var hints = List<Hint>(), unresolved = List<Unresolved>(), at = 0
+  while at < message.size {
+    invariant every hint in hints { at == message.size or hint.end <= message[at].start }
+    invariant every each in unresolved { at == message.size or each.end <= message[at].start }
     invariant every index in 0..at {
-      if is_reserved(words[index], escapes) { is_reported(words[index], invalid) }
+      is_dealt_with(list, district, message, hints, unresolved, index)
     }
 
-    (verdict, next) = judge(list, district, text, words, escapes, at)
-    if verdict is :report(reason) {
-      invalid.push(Unresolved { start: words[at].start, end: words[next - 1].end, reason })
+    invariant every index in 0..at {
+      has_its_tag(hints, list, district, text, message, escapes, index)
+    }
+
+    invariant every index in 0..at {
+      if is_reserved(message[index], escapes) { is_reported(message[index], unresolved) }
+    }
+
+    (verdict, next) = judge(list, district, text, message, escapes, at)
+    (start, end) = (message[at].start, message[next - 1].end)
+    match verdict {
+      :leave => {}
+      :tag(tag, list_line) => hints.push(Hint { start, end, tag, list_line })
+      :report(reason) => unresolved.push(Unresolved { start, end, reason })
     }
 
     at = next
   }
 
-  invalid
+  (hints, unresolved)
 }
 
-// Adds the findings for what isn't spoken, and returns them all in the order of the script.
+// Adds the findings for what isn't spoken, and returns them all in the order of the script. Those
+// words count as hinted, so they're only listed if they aren't valid SSML.
 fn with_unspoken(
   findings: [Unresolved],
   source: Script,
@@ -341,7 +369,10 @@ fn with_unspoken(
     }
 
     if not passage.is_spoken {
-      all.append(invalid_in(source.text, passage, list, district, escapes))
+      words = tokens.split(source.text, [passage])
+      (_, invalid) = judge_all(list, district, source.text, words, escapes)
+      prove every each in invalid { passage.start <= each.start and each.end <= passage.end }
+      all.append(invalid)
     }
   }
 
@@ -368,24 +399,14 @@ pub fn plan(source: Script, list: ApprovedList, earlier_escapes: Set<Size> = Set
 
   // Pronunciations come only from the approved list, and never from another district's row. Slots
   // are only filled from the words inside the tag.
-  claim every hint in result.hints {
-    any start in 0..words_found.size {
-      term_end(list, words_found, start) is some(end)
-        and is_around(hint, words_found, start, end)
-        and is_approved(hint.tag, list, named, words_found, start, end)
-    }
-  }
+  claim every hint in result.hints { is_from_list(hint, list, named, words_found) }
 
   // A tag is never a guess, or another term's reading.
   claim every hint in result.hints { is_right(hint, list, place, words_found) }
 
   // Nothing that needs a reading is passed over: it's tagged, approved as it is, or listed.
-  claim every index, token in words_found {
-    if needs_reading(list, words_found, index) {
-      is_in_hint(token, result.hints)
-        or is_plain(list, place, words_found, index)
-        or is_reported(token, result.unresolved)
-    }
+  claim every index in 0..words_found.size {
+    is_dealt_with(list, place, words_found, result.hints, result.unresolved, index)
   }
 
   // A bare < is always listed, and so is a bare & that isn't escaped.
@@ -410,46 +431,14 @@ pub fn plan(source: Script, list: ApprovedList, earlier_escapes: Set<Size> = Set
   }
 
   // What's listed is left as it's written.
-  claim every each in result.unresolved {
-    every hint in result.hints { hint.end <= each.start or each.end <= hint.start }
-  }
+  claim every each in result.unresolved { is_untagged(each, result.hints) }
 
   key = approved.district_key(source.district)
   district = District { key, is_listed: list.districts.has(key) }
   spoken = source.spoken_passages()
   message = tokens.split(source.text, spoken, cut_words.inner_positions(source.text, spoken))
   escapes = ampersands.to_escape(source, earlier_escapes)
-  var hints = List<Hint>(), unresolved = List<Unresolved>(), at = 0
-  while at < message.size {
-    invariant every hint in hints { is_in_open_text(hint, spoken) }
-    invariant every hint in hints { at == message.size or hint.end <= message[at].start }
-    invariant every each in unresolved { at == message.size or each.end <= message[at].start }
-    invariant every index in 0..at {
-      if needs_reading(list, message, index) {
-        is_in_hint(message[index], hints)
-          or is_plain(list, district, message, index)
-          or is_reported(message[index], unresolved)
-      }
-    }
-
-    invariant every index in 0..at {
-      has_its_tag(hints, list, district, source.text, message, escapes, index)
-    }
-
-    invariant every index in 0..at {
-      if is_reserved(message[index], escapes) { is_reported(message[index], unresolved) }
-    }
-
-    (verdict, next) = judge(list, district, source.text, message, escapes, at)
-    (start, end) = (message[at].start, message[next - 1].end)
-    match verdict {
-      :leave => {}
-      :tag(tag, list_line) => hints.push(Hint { start, end, tag, list_line })
-      :report(reason) => unresolved.push(Unresolved { start, end, reason })
-    }
-
-    at = next
-  }
+  (hints, unresolved) = judge_all(list, district, source.text, message, escapes)
 
   prove identical(words_found, message) and identical(place, district)
   prove every index in 0..words_found.size {

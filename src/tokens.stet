@@ -246,6 +246,7 @@ spec fn is_spelled_as_in(token: Token, text: Str) -> Bool {
 pub fn split(text: Str, passages: [Passage], mid_word: Set<Size> = Set()) -> List<Token> {
   proved require script.lie_between_tags(text, passages)
   claim are_in_order(result, text.size) and start_in(result, passages)
+  claim if passages.last() is some(last) { are_in_order(result, last.end) }
 
   // No word is dropped.
   claim every passage in passages { take_in(result, text, passage, passage.end) }

@@ -23,6 +23,15 @@ spec fn is_approved(
   }
 }
 
+// The hint is around a listed term, and its tag is approved for that term.
+spec fn is_from_list(hint: Hint, list: ApprovedList, district_key: Text, message: [Token]) -> Bool {
+  any start in 0..message.size {
+    term_end(list, message, start) is some(end)
+      and is_around(hint, message, start, end)
+      and is_approved(hint.tag, list, district_key, message, start, end)
+  }
+}
+
 spec fn is_in_open_text(hint: Hint, passages: [Passage]) -> Bool {
   any each in passages {
     not each.is_hinted and each.start <= hint.start and hint.end <= each.end
@@ -153,6 +162,30 @@ spec fn needs_reading(list: ApprovedList, message: [Token], at: Int) -> Bool {
 
 spec fn is_reported(token: Token, unresolved: [Unresolved]) -> Bool {
   any each in unresolved { each.start <= token.start and token.end <= each.end }
+}
+
+// If the token needs a reading, it's tagged, approved as it's written, or listed.
+spec fn is_dealt_with(
+  list: ApprovedList,
+  district: District,
+  message: [Token],
+  hints: [Hint],
+  unresolved: [Unresolved],
+  at: Int,
+) -> Bool {
+  not needs_reading(list, message, at)
+    or is_in_hint(message[at], hints)
+    or is_plain(list, district, message, at)
+    or is_reported(message[at], unresolved)
+}
+
+spec fn is_untagged(finding: Unresolved, hints: [Hint]) -> Bool {
+  every hint in hints { hint.end <= finding.start or finding.end <= hint.start }
+}
+
+spec fn lies_among(finding: Unresolved, message: [Token]) -> Bool {
+  (any token in message { token.start == finding.start })
+    and any token in message { token.end == finding.end }
 }
 
 spec fn is_unspoken(finding: Unresolved, passages: [Passage]) -> Bool {
