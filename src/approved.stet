@@ -68,20 +68,10 @@ table separator(gap: Gap) -> Char {
 
 pub fn spelling_of(term: [Token]) -> Text {
   var spelling = ""
-  for at, token in term {
-    if at > 0 { spelling.push_char(separator(token.gap)) }
-
-    // If a range wraps before its dash, that looks like a sign, but its row still has to match.
-    may_end_range = at > 0
-      and token.gap is :line_break | :blank_line
-      and token.kind == :number
-      and tokens.joins_range(term[at - 1], '-')
-    if may_end_range and token.text.strip_prefix("-") is some(number) {
-      spelling.add("-{separator(:nothing)}{number}")
-    } else {
-      spelling.add(token.text)
-    }
-  }
+  tokens.for_each_part(term, (gap, part) => {
+    if not spelling.is_empty() { spelling.push_char(separator(gap)) }
+    spelling.add(part)
+  })
 
   spelling
 }

@@ -59,14 +59,11 @@ fn term_end(list: ApprovedList, message: [Token], start: Size) -> Size? {
   claim if result is some(end) { start < end <= message.size }
 
   var longest: Size? = none
-  for last in start..message.size {
+  for last in start..tokens.term_limit(message, start) {
     words = message[start..last + 1]
     spelling = spelling_of(words)
     if not list.may_start_with(spelling) { break }
     if is_term(list, words, spelling) { longest = last + 1 }
-
-    // A row such as -.{n} would take the dash for a sign.
-    if tokens.is_range_dash(message, start) { break }
   }
 
   longest

@@ -14,12 +14,22 @@ pub type Kind =
 // What separates a token from the one before it, apart from tags, from narrowest to widest.
 pub type Gap = nothing | space | line_break | blank_line
 
+// How a token is tied to the one before it, which decides whether it can start with a number's
+// prefix, such as a sign.
+pub table Link | may_have_prefix: Bool {
+  free         | true
+  after_word   | false  // It touches a word or a number, as the dash of 2m-3m does.
+  range_dash   | false  // It's a dash that touches a °, ℃ or %, as in 35°-40°.
+  wrapped_dash | true   // It starts with such a dash, but on a new line, where that may be a sign.
+}
+
 pub data Token {
   start: Size,
   end: Size,
   text: Text,  // This is the same however its characters and spaces were typed.
   kind: Kind,
   gap: Gap,
+  link: Link,
   is_hinted: Bool,
   has_dollar: Bool = false,  // A $ leads it, or leads a number that it's the rest of.
   starts_mid_word: Bool,
@@ -81,19 +91,6 @@ fn skip_digits(text: [u8], from: Size) -> Size {
 fn is_number_prefix(c: Char) -> Bool { c is '.' | '-' | '+' | '$' }
 fn joins_digits(c: Char) -> Bool { c is '.' | ',' | ':' | '/' | '-' | '\'' | '·' }
 
-// A dash that's directly after a unit, as in 35°-40°, joins a range and isn't a sign.
-pub fn joins_range(previous: Token, c: Char) -> Bool {
-  previous.text is "°" | "℃" | "%" and unicode.category(c) == :dash_punctuation
-}
-
-// The token is such a dash, and a number follows it.
-pub fn is_range_dash(message: [Token], at: Size) -> Bool {
-  message.get(at + 1)?.kind == :number
-    and message[at].gap == :nothing
-    and message.get(at - 1) is some(previous)
-    and message[at].text.chars.all(c => joins_range(previous, c))
-}
-
 // A number keeps its sign and its punctuation, so that no tag can turn .5 into five.
 fn number_size(text: [u8], may_have_prefix: Bool) -> Size {
   claim result <= text.size and has_no_bare_ampersand(text, 0, result)
@@ -138,6 +135,38 @@ fn word_kind(word: Str, starts_sentence: Bool) -> Kind {
   if english.common_words.has(lower) { :possible_name } else { :name }
 }
 
+// Returns the link of a token that starts with this character.
+fn link_after(earlier: [Token], gap: Gap, first: Char) -> Link {
+  if gap == :space { return :free }
+
+  previous = earlier.last() else return :free
+  if previous.text is "°" | "℃" | "%" and unicode.category(first) == :dash_punctuation {
+    return if gap == :nothing { :range_dash } else { :wrapped_dash }
+  }
+
+  if gap == :nothing and previous.kind != :symbol { :after_word } else { :free }
+}
+
+// Returns how far a term that starts here may reach. A range's dash stands alone before its number,
+// or a row such as -.{n} would take it for a sign.
+pub fn term_limit(message: [Token], start: Size) -> Size {
+  stands_alone = message.get(start)?.link == :range_dash and message.get(start + 1)?.kind == :number
+  if stands_alone { start + 1 } else { message.size }
+}
+
+// Gives the parts in which a term is compared with a row, each with the gap before it. They're its
+// tokens, except that a range has the same parts whether or not it wraps before its dash.
+pub fn for_each_part(term: [Token], handle: fn(Gap, Str)) {
+  for at, token in term {
+    if at > 0 and token.link == :wrapped_dash and token.kind == :number {
+      handle(token.gap, token.text[..1])
+      handle(:nothing, token.text[1..])
+    } else {
+      handle(token.gap, token.text)
+    }
+  }
+}
+
 // Groups of digits make one number, so that "10 000" never has the emergency number in it.
 fn add_token(edit tokens: List<Token>, take token: Token) {
   if token.kind == :number and token.gap != :blank_line and not tokens.is_empty() {
@@ -162,17 +191,12 @@ fn joined_to(message: [Token], at: Size) -> Size? {
   number = message[at]
   if previous.kind == :number and number.gap != :blank_line { return at - 1 }
   if number.gap != :nothing or skip_digits(number.text, 0) == 0 { return none }
-  if is_range_dash(message, at - 1) { return none }
 
-  follows_word = at >= 2 and previous.gap == :nothing and message[at - 2].kind != :symbol
-  if not follows_word {
-    return if previous.text.chars.all(is_number_prefix) { at - 1 } else { none }
-  }
-
-  if message[at - 2].kind == :number and previous.text.chars.all(joins_digits) {
-    at - 2
-  } else {
-    none
+  match previous.link {
+    :free | :wrapped_dash if previous.text.chars.all(is_number_prefix) => at - 1
+    :after_word if message.get(at - 2)?.kind == :number and previous.text.chars.all(joins_digits) =>
+      at - 2
+    else => none
   }
 }
 
@@ -294,9 +318,8 @@ pub fn split(text: Str, passages: [Passage], mid_word: Set<Size> = Set()) -> Lis
         continue
       }
 
-      follows_word = gap == :nothing and tokens.last()?.kind != :symbol
-      is_in_range = gap == :nothing and tokens.last() is some(last) and joins_range(last, first)
-      (size, form) = measure(text[at..passage.end], first_size, not (follows_word or is_in_range))
+      link = link_after(tokens, gap, first)
+      (size, form) = measure(text[at..passage.end], first_size, link.may_have_prefix)
       spelling = normalized(text[at..at + size])
       kind = if form == :word { word_kind(spelling, starts_sentence) } else { form }
       token = Token {
@@ -305,6 +328,7 @@ pub fn split(text: Str, passages: [Passage], mid_word: Set<Size> = Set()) -> Lis
         text: spelling,
         kind,
         gap,
+        link,
         is_hinted: passage.is_hinted,
         starts_mid_word: mid_word.has(at),
       }
