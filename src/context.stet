@@ -18,12 +18,14 @@ table class_of(kind: Kind) -> Class {
   :symbol                 => :edge
 }
 
-fn neighbour(token: Token) -> Neighbour {
+// A token that only ends in money, as "2019 $5" does, counts as money to the term just after it.
+fn neighbour(token: Token, is_just_before: Bool = false) -> Neighbour {
   // Capitals are folded just as a cue's are, in any alphabet.
   claim result.text == unicode.fold_simple(token.text)
 
+  is_money = token.money == :whole or (token.money == :ending and is_just_before)
   Neighbour {
-    class: if token.is_money() { none } else { class_of(token.kind) },
+    class: if token.kind == :number and is_money { none } else { class_of(token.kind) },
     text: unicode.fold_simple(token.text),
   }
 }
@@ -38,14 +40,7 @@ fn continues_sentence(message: [Token], at: Size) -> Bool {
 
 fn previous_of(message: [Token], start: Size) -> Neighbour {
   if not continues_paragraph(message, start) { return paragraph_edge }
-
-  // The groups in "2019 $5m" are one token, which only ends in money.
-  found = neighbour(message[start - 1])
-  if found.class == :number and found.text.has('$') {
-    Neighbour { ..found, class: none }
-  } else {
-    found
-  }
+  neighbour(message[start - 1], is_just_before: true)
 }
 
 fn next_of(message: [Token], end: Size) -> Neighbour {

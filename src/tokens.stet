@@ -23,6 +23,12 @@ pub table Link | may_have_prefix: Bool {
   wrapped_dash | true   // It starts with such a dash, but on a new line, where that may be a sign.
 }
 
+// How much of a number is an amount of money. Other tokens only pass that on, as in `$.<w>5</w>`.
+pub type Money =
+  | no_part
+  | ending  // A $ leads one of its later groups of digits, as in "2019 $5".
+  | whole   // A $ leads it, or leads a number that it's the rest of.
+
 pub data Token {
   start: Size,
   end: Size,
@@ -31,11 +37,9 @@ pub data Token {
   gap: Gap,
   link: Link,
   is_hinted: Bool,
-  has_dollar: Bool = false,  // A $ leads it, or leads a number that it's the rest of.
+  money: Money = :no_part,
   starts_mid_word: Bool,
 }
-
-pub fn Token.is_money(self) -> Bool { @kind == :number and @has_dollar }
 
 pub fn Token.ends_sentence(self) -> Bool { @text is "." | "!" | "?" }
 
@@ -174,13 +178,14 @@ fn add_token(edit tokens: List<Token>, take token: Token) {
     if last.kind == :number and last.is_hinted == token.is_hinted {
       last.text.add(" {token.text}")
       last.end = token.end
+      if last.money == :no_part and token.text.starts_with("$") { last.money = :ending }
       return
     }
   }
 
   at = tokens.size
   tokens.push(token)
-  tokens[at].has_dollar = starts_at_dollar(tokens, at)
+  if starts_at_dollar(tokens, at) { tokens[at].money = :whole }
 }
 
 // Returns the token that the number at this index would be part of, if no tag came between them.
@@ -211,8 +216,7 @@ fn starts_at_dollar(message: [Token], at: Size) -> Bool {
   token = message[at]
   token.text.starts_with("$")
     or (token.gap == :nothing and message.get(at - 1)?.text == "$")
-    or (joined_to(message, at) is some(part)
-      and (message[part].has_dollar or message[part].text.has('$')))
+    or (joined_to(message, at) is some(part) and message[part].money != :no_part)
 }
 
 pub spec fn are_in_order(tokens: [Token], limit: Int) -> Bool {
