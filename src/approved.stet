@@ -2,7 +2,7 @@
 import csv
 import unicode
 import ./characters
-import ./slots { Piece }
+import ./slots { Piece, Slot }
 import ./tags { Element, Format, Tag, Value }
 import ./tokens { Gap, Token }
 
@@ -25,31 +25,31 @@ pub data Row {
 
 // A row with slots, which stands for a row for each term whose digits fit them. Its own spelling
 // has a # for each slot, and its value isn't filled in.
-pub type Pattern { pub readonly row: Row, spelling: List<Piece>, value: List<Piece> }
+pub type SlotRow { pub readonly row: Row, spelling: List<Piece>, value: List<Piece> }
   // A sub says every number that its slots match, and takes none from anywhere else.
   claim if @row.tag?.element == :sub { slots.have_same_slots(@spelling, @value) }
 
 pub type ApprovedList {
   pub readonly rows_by_key: Map<Text, List<Row>> = Map(),
-  pub readonly patterns_by_shape: Map<Text, List<Pattern>> = Map(),
+  pub readonly slot_rows_by_shape: Map<Text, List<SlotRow>> = Map(),
   pub readonly districts: Set<Text> = Set(),
   shape_prefixes: Set<Text> = Set(),
 }
   // A district is listed just if a row names it.
   claim every district: Text {
-    @districts.has(district) == is_named(district, @rows_by_key, @patterns_by_shape)
+    @districts.has(district) == is_named(district, @rows_by_key, @slot_rows_by_shape)
   }
 
 pub spec fn is_named(
   district: Text,
   rows_by_key: Map<Text, List<Row>>,
-  patterns_by_shape: Map<Text, List<Pattern>>,
+  slot_rows_by_shape: Map<Text, List<SlotRow>>,
 ) -> Bool {
   (any _, rows in rows_by_key {
     any row in rows { row.districts.has(district) }
   })
-    or any _, patterns in patterns_by_shape {
-      any pattern in patterns { pattern.row.districts.has(district) }
+    or any _, slot_rows in slot_rows_by_shape {
+      any slot_row in slot_rows { slot_row.row.districts.has(district) }
     }
 }
 
@@ -124,8 +124,22 @@ fn Row.is_spelled_in_any_case(self, folded: Str) -> Bool {
   fits_pattern(unicode.fold_simple(@spelling), folded)
 }
 
+// The row's spelling has a # for each of these slots. Fails if a sub's value doesn't name just
+// them.
+pub fn SlotRow.new(take row: Row, found: [Slot]) -> SlotRow {
+  spelling = slots.pieces_of(row.spelling, found)
+  text = row.tag?.value else ""
+  value: List<Piece> = if row.tag?.element == :sub {
+    slots.parse_value(text, spelling)
+  } else {
+    [:text(text)]
+  }
+
+  SlotRow { row, spelling, value }
+}
+
 // Returns none if a slot doesn't accept the term's digits.
-fn Pattern.filled_row(self, term: Str) -> Row? {
+fn SlotRow.filled_row(self, term: Str) -> Row? {
   // Each slot has the same digits in the value as in the spelling, and nothing else is changed.
   claim if result is some(row) {
     found = slots.runs_of(term)
@@ -149,8 +163,8 @@ fn Pattern.filled_row(self, term: Str) -> Row? {
 pub spec fn ApprovedList.offers(self, row: Row, term: Str) -> Bool {
   opaque
 
-  (any _, rows in @rows_by_key { rows.has(row) }) or any _, patterns in @patterns_by_shape {
-    any pattern in patterns { pattern.filled_row(term) == row }
+  (any _, rows in @rows_by_key { rows.has(row) }) or any _, slot_rows in @slot_rows_by_shape {
+    any slot_row in slot_rows { slot_row.filled_row(term) == row }
   }
 }
 
@@ -161,10 +175,10 @@ pub fn ApprovedList.rows_like(self, spelling: Str) -> List<Row> {
   folded = unicode.fold_simple(spelling)
   fixed = @rows_by_key.get(key_of(spelling)) else []
   var rows = fixed.filter(row => row.is_spelled_in_any_case(folded))
-  if @patterns_by_shape.is_empty() { return rows }
+  if @slot_rows_by_shape.is_empty() { return rows }
 
-  for pattern in @patterns_by_shape.get(shape_of(spelling)) else [] {
-    if pattern.filled_row(spelling) is some(row) and row.is_spelled_in_any_case(folded) {
+  for slot_row in @slot_rows_by_shape.get(shape_of(spelling)) else [] {
+    if slot_row.filled_row(spelling) is some(row) and row.is_spelled_in_any_case(folded) {
       rows.push(row)
     }
   }
@@ -192,10 +206,10 @@ fn ApprovedList.add(edit self, take row: Row) {
   @rows_by_key.get_or_insert(key_of(row.spelling), []).push(row)
 }
 
-fn ApprovedList.add_pattern(edit self, take pattern: Pattern) {
-  add_prefixes(edit @shape_prefixes, pattern.row.spelling)
-  @districts.extend(pattern.row.districts)
-  @patterns_by_shape.get_or_insert(shape_of(pattern.row.spelling), []).push(pattern)
+fn ApprovedList.add_slot_row(edit self, take slot_row: SlotRow) {
+  add_prefixes(edit @shape_prefixes, slot_row.row.spelling)
+  @districts.extend(slot_row.row.districts)
+  @slot_rows_by_shape.get_or_insert(shape_of(slot_row.row.spelling), []).push(slot_row)
 }
 
 data BadRow { message: Text }
@@ -269,7 +283,7 @@ fn cell(reader: csv.Reader, column: Str) -> Str {
 fn has_brace(text: Str) -> Bool { text.has('{') or text.has('}') }
 
 // Reads the slots of a row's written form and of its value.
-fn parse_pattern(form: Str, row: Row) -> Pattern {
+fn parse_slot_row(form: Str, row: Row) -> SlotRow {
   (outline, found) = slots.parse_written(characters.normalized(form))
   (element, value) = (row.tag?.element, row.tag?.value else "")
   if element == :phoneme and not found.is_empty() {
@@ -282,12 +296,7 @@ fn parse_pattern(form: Str, row: Row) -> Pattern {
 
   // The outline's escapes have been read already, and mustn't be read twice.
   spelling = spelling_of(tokens.split_plain(outline.replace("&", "&amp;")))
-  pieces = slots.pieces_of(spelling, found)
-  Pattern {
-    row: Row { ..row, spelling },
-    spelling: pieces,
-    value: if element == :sub { slots.parse_value(value, pieces) } else { [:text(value)] },
-  }
+  SlotRow(Row { ..row, spelling }, found)
 }
 
 // Adds a row for each spelling on the reader's current line.
@@ -305,7 +314,7 @@ fn ApprovedList.add_line(edit self, reader: csv.Reader) {
     spelling = spelling_of(tokens.split_plain(form))
     row = Row { line: reader.line, spelling, districts, previous, next, nearby, tag }
     if has_brace(row.spelling) or has_brace(tag?.value else "") {
-      @add_pattern(parse_pattern(form, row) catch slots.BadSlot(e) {
+      @add_slot_row(parse_slot_row(form, row) catch slots.BadSlot(e) {
         fail BadRow { message: e.message }
       })
     } else {

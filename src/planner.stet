@@ -391,7 +391,7 @@ pub fn plan(source: Script, list: ApprovedList, earlier_escapes: Set<Size> = Set
   spec named = approved.district_key(source.district)
   spec place = District {
     key: named,
-    is_listed: approved.is_named(named, list.rows_by_key, list.patterns_by_shape),
+    is_listed: approved.is_named(named, list.rows_by_key, list.slot_rows_by_shape),
   }
 
   // Pronunciations come only from the approved list, and never from another district's row. Slots
