@@ -1,8 +1,9 @@
 import ./tokens
+import ./list_csv
 
 // Returns the value that's chosen for the second word of a text, or the doubt about it.
 fn reading(lines: [Str], district: Str, text: Str) -> Text {
-  list = approved.parse("written,district,previous,next,nearby,tag,value\n" + lines.join("\n"))
+  list = list_csv.parse("written,district,previous,next,nearby,tag,value\n" + lines.join("\n"))
   message = tokens.split_plain(text)
   mention = Mention {
     spelling: message[1].text,

@@ -7,6 +7,7 @@ import ./approved { ApprovedList }
 import ./marking { Entry }
 import ./script
 import ./tags
+import ./list_csv
 
 // Files are only written by `io.update`, which replaces one all at once.
 claim never uses files except [files.read, io.update]
@@ -99,9 +100,9 @@ fn mark_scripts(files: [cli.File], options: Mark) -> u8 {
   // A later script's success never hides an earlier one's findings or error.
   claim every mark_script(_, _, _) returned exit_code { exit_code <= result }
 
-  list = approved.parse(io.read_text(options.list.path())) catch e {
+  list = list_csv.parse(io.read_text(options.list.path())) catch e {
     return match e {
-      approved.BadList(fault) => report_line(options.list, fault.line, fault.message)
+      list_csv.BadList(fault) => report_line(options.list, fault.line, fault.message)
       io.Error(fault) => io.report(failed, "saymark: {fault}")
     }
   }

@@ -1,4 +1,5 @@
 import sim
+import ./list_csv
 
 const list_text = """
   written,district,previous,next,nearby,tag,value
@@ -11,7 +12,7 @@ const list_text = """
   """
 
 fn marked(text: Str, list: Str = list_text) -> Text {
-  mark(text, approved.parse(list)).contents.into_text() else panic("no tag cuts a character")
+  mark(text, list_csv.parse(list)).contents.into_text() else panic("no tag cuts a character")
 }
 
 test "marking again follows a change of district, or a withdrawn row" {
@@ -35,7 +36,7 @@ test "an & stays escaped when a person corrects its tag, or deletes that tag's c
   once = marked("District: East\nMoe & Moe")
   theirs = each(once.replace("both", "mine"), "District: East\n<sub{once.split_text("<sub")[1]}")
   expect theirs.ends_with(">Moe &amp; Moe</sub>")
-  expect mark(theirs, approved.parse(list_text)) == Marked { contents: theirs.bytes, report: [] }
+  expect mark(theirs, list_csv.parse(list_text)) == Marked { contents: theirs.bytes, report: [] }
   expect tags.remove_inserted(theirs) == theirs.bytes
 }
 
@@ -44,7 +45,7 @@ test "an & stays escaped when a person puts a hint around it" {
   wrapped = marked("District: East\n{words}").replace("\n", "\n<{name}>") + "</{name}>"
   typed = "District: East\n<{name}>{words}</{name}>"
   saved = typed.replace("&", "<!--auto:amp-->&amp;")
-  expect mark(wrapped, approved.parse(list_text)) == Marked { contents: saved.bytes, report: [] }
+  expect mark(wrapped, list_csv.parse(list_text)) == Marked { contents: saved.bytes, report: [] }
   expect marked(saved) == saved and tags.remove_inserted(saved) == typed.bytes
 }
 
@@ -63,7 +64,7 @@ test "a tag that's pasted inside an inserted one is refused" {
 }
 
 test "findings have their lines, and fit on one line each" {
-  findings = mark("District: East\r\nOmeo\r\n\r\nMoe\r\nMoe", approved.parse(list_text)).report
+  findings = mark("District: East\r\nOmeo\r\n\r\nMoe\r\nMoe", list_csv.parse(list_text)).report
   expect findings == [
     Entry {
       line: 2,
@@ -79,7 +80,7 @@ test "findings have their lines, and fit on one line each" {
 }
 
 test "each kind of doubt is explained, and its words are left as written" {
-  list = approved.parse(list_text + "\nSale,,,,,sub,sail\nSale,,,,,sub,sal\nOmeo,West,,,,sub,o")
+  list = list_csv.parse(list_text + "\nSale,,,,,sub,sail\nSale,,,,,sub,sal\nOmeo,West,,,,sub,o")
   (message, finding) = each(
     ("Orbost", `unknown: "Orbost" isn't in the approved list`),
     ("123", `unknown: "123" fits no number in the approved list`),
@@ -105,7 +106,7 @@ test "a misspelled district doesn't get the general reading of a town that has a
   list = list_text + "\nMoe,,,,,sub,general\nSale,North,,,,plain,"
   expect marked("District: NORTH\nMoe", list).ends_with(`<sub alias="general">Moe</sub>`)
 
-  outcome = mark("District: Eats\nMoe", approved.parse(list))
+  outcome = mark("District: Eats\nMoe", list_csv.parse(list))
   expect outcome.contents == "District: Eats\nMoe".bytes
   expect outcome.report.map(each => each.message("list"))
     == [`ambiguous: "Moe" depends on the district, and no row names this one`]
@@ -114,7 +115,7 @@ test "a misspelled district doesn't get the general reading of a town that has a
 test "nor does it get that reading if the local row has other capitals" {
   town = each("Omeo", "McKay", "Émeo", "Wy Yung", "Weißdorf", "Warning", "Wind Creek")
   local = "{each(unicode.upper(town), unicode.lower(town))},East,{each("", "in")},,,sub,local"
-  list = approved.parse("{list_text}\n{local}\n{town},,,,,{each("sub,general", "plain,")}")
+  list = list_csv.parse("{list_text}\n{local}\n{town},,,,,{each("sub,general", "plain,")}")
   text = "District: Eats\ngo to {town}"
   outcome = mark(text, list)
   expect outcome.contents == text.bytes
@@ -133,7 +134,7 @@ test "every kind of hint wins, and other tags don't" {
   inside = each("Moe", "Omeo")
   for name in "phoneme sub say-as w token lang lookup Lookup desc metadata".words() {
     text = "District: East\n<{prefix}{name} a='b'>{inside}</{prefix}{name}>"
-    expect mark(text, approved.parse(list_text)) == Marked { contents: text.bytes, report: [] }
+    expect mark(text, list_csv.parse(list_text)) == Marked { contents: text.bytes, report: [] }
   }
 
   for name in "speak p s emphasis prosody voice audio subtitle".words() {
@@ -175,7 +176,7 @@ test "a damaged script is refused or restored" (position: u16, new_byte: u8?) {
   at = Int(position) % damaged.size
   if new_byte is some(byte) { damaged[at] = byte } else { damaged.truncate(at) }
 
-  list = approved.parse(list_text)
+  list = list_csv.parse(list_text)
   again = mark(damaged, list) catch script.Malformed(_) { return }
   expect tags.remove_inserted(again.contents) == tags.remove_inserted(damaged)
 }
@@ -243,7 +244,7 @@ fn random_script(pieces: [Text]) -> Text {
 test "an escaped & is saved and reported as a typed one is, and stripped as it was typed" (
   _run: u32,
 ) {
-  list = approved.parse(ampersand_list)
+  list = list_csv.parse(ampersand_list)
   for _ in 0..10 {
     outline = random_script(ampersand_pieces)
     bare = outline.replace("*", "&")
@@ -261,7 +262,7 @@ fn unescaped_line(entry: Entry) -> Text {
 }
 
 test "a saved message has a bare & just if something is listed as invalid" (_run: u32) {
-  list = approved.parse(ampersand_list)
+  list = list_csv.parse(ampersand_list)
   pieces: List<Text> = [
     "&", "&", "A&E", "A", "E", "amp", "#", "0", ";", ";", " ", "<break/>", "<w>&</w>",
   ]

@@ -1,8 +1,8 @@
 // Compares marking with a slow model of README.md and NOTES.md, on generated lists and messages.
 // The model shares no code with the program, and knows each word because it wrote the message.
 import sim
-import ./approved
 import ./marking
+import ./list_csv
 
 table Word     | text: Str | class: Str {
   port         | "Port"    | "@name"
@@ -296,7 +296,7 @@ fn Case.expected(self) -> (Text, List<Text>) {
 
 fn Case.actual(self) -> (Text, List<Text>) {
   header = "written,district,previous,next,nearby,tag,value\n"
-  list = approved.parse(header + @rows.map(row => row.line()).join(""))
+  list = list_csv.parse(header + @rows.map(row => row.line()).join(""))
   marked = marking.mark(
     "District: {@district.name}\n{@written(0, @message.size)}",
     list,

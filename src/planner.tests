@@ -1,4 +1,5 @@
 import ./english
+import ./list_csv
 
 const list_text = """
   written,district,previous,next,nearby,tag,value
@@ -20,7 +21,7 @@ const list_text = """
 fn outcome(message: Str, extra_row: Str = "") -> Text {
   text = "District: Gippsland\n{message}"
   planned =
-    plan(script.parse(text), approved.parse("{list_text}\nSale,GIPPSLAND,,,,sub,sail\n{extra_row}"))
+    plan(script.parse(text), list_csv.parse("{list_text}\nSale,GIPPSLAND,,,,sub,sail\n{extra_row}"))
   hints = planned.hints.map(hint => "{text[hint.start..hint.end]}={hint.tag.value}")
   unresolved = planned.unresolved.map(each => "{text[each.start..each.end]}?{each.reason}")
   (hints + unresolved).join(", ").replace(":", "")
@@ -138,7 +139,7 @@ test "a number that has run into the word before it is listed" {
 test "three digits in a row are never passed over, and no tag cuts a number" {
   text = "District: Gippsland\ncall "
     + List.filled_by(4, _ => each("a", "1", "000", ",", " ", "km")).join("")
-  planned = plan(script.parse(text), approved.parse(list_text))
+  planned = plan(script.parse(text), list_csv.parse(list_text))
   spans = planned.hints.map(hint => (hint.start, hint.end))
     + planned.unresolved.map(each => (each.start, each.end))
   for at in 0..=text.size - 3 {
@@ -205,7 +206,7 @@ test "any cue that the list accepts can be met" {
     ("/", "/"),
   )
   columns = each("{cue},,", ",{cue},", ",,{cue}")
-  found = outcome("{word} Omeo {word}", "Omeo,,{columns},sub,x") catch approved.BadList(_) {
+  found = outcome("{word} Omeo {word}", "Omeo,,{columns},sub,x") catch list_csv.BadList(_) {
     expect columns is ",,@edge" | ",,/"
     return
   }

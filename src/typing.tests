@@ -1,10 +1,10 @@
 // A message sounds the same however its characters were typed, so it has to be marked the same.
 import sim
 import unicode
-import ./approved
 import ./planner
 import ./script
 import ./tokens
+import ./list_csv
 
 const list_text = """
   written,district,previous,next,nearby,tag,value
@@ -42,7 +42,7 @@ fn outcome(typed: [Text]) -> List<Text> {
     text.add(each)
   }
 
-  planned = planner.plan(script.parse(text), approved.parse(list_text))
+  planned = planner.plan(script.parse(text), list_csv.parse(list_text))
   planned.hints.map(hint => "{span(starts, hint.start, hint.end)} {hint.tag.value}")
     + planned.unresolved.map(each => "{span(starts, each.start, each.end)} {each.reason}")
 }
@@ -149,7 +149,7 @@ test "wherever tags and comments are, no inserted tag starts or ends inside a wo
   }
 
   letters = words.join("").char_list().map(c => "{c}").join("|")
-  list = approved.parse("{list_text}\n{letters}|##|###|.|-,,,,,sub,x")
+  list = list_csv.parse("{list_text}\n{letters}|##|###|.|-,,,,,sub,x")
   for hint in planner.plan(script.parse(text), list).hints {
     expect (text, inside.has(hint.start) or inside.has(hint.end)) == (text, false)
   }
