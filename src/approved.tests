@@ -2,12 +2,15 @@ import ./list_csv { parse }
 
 const header = "written,district,previous,next,nearby,tag,value\n"
 
-fn ApprovedList.has_in_any_case(self, spelling: Str) -> Bool { not @rows_like(spelling).is_empty() }
+fn ApprovedList.has_in_any_case(self, term: Str) -> Bool {
+  not @rows_like(Spelling.of_plain(term)).is_empty()
+}
 
 test "a row matches its own capitals, or all capitals" {
   list = parse(header + "Sale,,,,,plain,\n")
-  row = list.rows_like("sale")[0]
-  expect row.is_spelled("Sale") and row.is_spelled("SALE") and not row.is_spelled("sale")
+  row = list.rows_like(Spelling.of_plain("sale"))[0]
+  expect ["Sale", "SALE", "sale"].map(term => row.is_spelled(Spelling.of_plain(term)))
+    == [true, true, false]
   expect list.has_in_any_case("sale") and not list.has_in_any_case("Salem")
 }
 
@@ -27,7 +30,8 @@ test "a row with slots gives the row that would be written for the term's own di
   cells = ",East,@word,km,wind,sub,"
   list = parse(header + `{a}-{b:1-200}|{b} from {a}` + cells + `{a} to {b}`)
   term = each("080-100", "100 from 080")
-  expect list.rows_like(term) == parse("{header}{term}{cells}080 to 100").rows_like(term)
+  spelling = Spelling.of_plain(term)
+  expect list.rows_like(spelling) == parse("{header}{term}{cells}080 to 100").rows_like(spelling)
   expect list.has_in_any_case(term) and not list.has_in_any_case("80-201")
   expect list.districts.has("east")
 }

@@ -2,13 +2,14 @@
 import unicode
 import ./approved { ApprovedList, Cue, Row }
 import ./context { Context, Neighbour }
+import ./spellings { Spelling }
 import ./tags { Tag }
 
 // A district isn't listed if no row names it, so it may be a misspelling of one that is.
 pub data District { key: Text, is_listed: Bool }
 
 // One use of a term in a script.
-pub data Mention { spelling: Text, district: District, context: Context }
+pub data Mention { spelling: Spelling, district: District, context: Context }
 
 pub type Doubt = capitals | unlisted_district | other_district | context | conflict
 
@@ -200,11 +201,11 @@ pub fn misses_local_row(list: ApprovedList, rows: [Row], mention: Mention) -> Bo
   claim result == is_local_but_for_capitals(list, mention)
 
   spelling = mention.spelling
-  if not spelling.chars.any(unicode.is_upper) { return false }
+  if not spelling.has_capital() { return false }
   if rows.any(row => fits_locally(row, mention) and row.is_spelled(spelling)) { return false }
 
   // A row in capitals can have other letters, as when ß becomes SS.
-  has_local_row(rows, mention) or has_local_row(list.rows_like(unicode.upper(spelling)), mention)
+  has_local_row(rows, mention) or has_local_row(list.rows_like(spelling.upper()), mention)
 }
 
 fn has_local_row(rows: [Row], mention: Mention) -> Bool {
@@ -222,15 +223,15 @@ pub spec fn is_local_but_for_capitals(list: ApprovedList, mention: Mention) -> B
   opaque
 
   spelling = mention.spelling
-  spelling.chars.any(unicode.is_upper)
+  spelling.text.chars.any(unicode.is_upper)
     and (every row in list.rows_like(spelling) {
       if row.is_spelled(spelling) { not counts_as_local(row, mention) }
     })
     and (is_listed_locally(list, spelling, mention)
-      or is_listed_locally(list, unicode.upper(spelling), mention))
+      or is_listed_locally(list, spelling.upper(), mention))
 }
 
-spec fn is_listed_locally(list: ApprovedList, spelling: Str, mention: Mention) -> Bool {
+spec fn is_listed_locally(list: ApprovedList, spelling: Spelling, mention: Mention) -> Bool {
   any row in list.rows_like(spelling) { counts_as_local(row, mention) }
 }
 
@@ -247,19 +248,17 @@ spec fn counts_as_local(row: Row, mention: Mention) -> Bool {
 pub fn rests_on_capitals(rows: [Row], mention: Mention) -> Bool {
   claim result == is_won_by_capitals(rows, mention)
 
-  is_in_capitals(mention.spelling)
-    and winners(rows, mention).all(row => is_in_capitals(row.spelling) and not has_cues(row))
+  mention.spelling.is_in_capitals()
+    and winners(rows, mention).all(row => row.spelling.is_in_capitals() and not has_cues(row))
 }
-
-fn is_in_capitals(spelling: Str) -> Bool { not spelling.chars.any(unicode.is_lower) }
 
 // The term and every winning row are all in capitals, and none of those rows asks for a context.
 pub spec fn is_won_by_capitals(rows: [Row], mention: Mention) -> Bool {
   opaque
 
-  not mention.spelling.chars.any(unicode.is_lower) and every row in rows {
+  not mention.spelling.text.chars.any(unicode.is_lower) and every row in rows {
     if wins(row, rows, mention) {
-      not row.spelling.chars.any(unicode.is_lower)
+      not row.spelling.text.chars.any(unicode.is_lower)
         and row.previous.size + row.next.size + row.nearby.size == 0
     }
   }

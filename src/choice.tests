@@ -6,7 +6,7 @@ fn reading(lines: [Str], district: Str, text: Str) -> Text {
   list = list_csv.parse("written,district,previous,next,nearby,tag,value\n" + lines.join("\n"))
   message = tokens.split_plain(text)
   mention = Mention {
-    spelling: message[1].text,
+    spelling: Spelling.of(message[1..2]),
     district: District { key: district, is_listed: district != "typo" },
     context: context.around(message, 1, 2),
   }

@@ -4,6 +4,7 @@ import unicode
 import ./approved { ApprovedList, Class, Cue, Row, SlotRow }
 import ./characters
 import ./slots
+import ./spellings { Spelling }
 import ./tags { Element, Format, Tag, Value }
 import ./tokens
 
@@ -95,7 +96,7 @@ fn parse_slot_row(form: Str, row: Row) -> SlotRow {
   }
 
   // The outline's escapes have been read already, and mustn't be read twice.
-  spelling = approved.spelling_of(tokens.split_plain(outline.replace("&", "&amp;")))
+  spelling = Spelling.of_plain(outline.replace("&", "&amp;"))
   SlotRow(Row { ..row, spelling }, found)
 }
 
@@ -111,9 +112,9 @@ fn add_line(edit list: ApprovedList, reader: csv.Reader) {
   nearby = alternatives(cell(reader, "nearby")).map(parse_nearby_cue)
   tag = parse_tag(cell(reader, "tag"), cell(reader, "value"), trimmed(reader.get("format") else ""))
   for form in alternatives(written) {
-    spelling = approved.spelling_of(tokens.split_plain(form))
+    spelling = Spelling.of_plain(form)
     row = Row { line: reader.line, spelling, districts, previous, next, nearby, tag }
-    if has_brace(row.spelling) or has_brace(tag?.value else "") {
+    if has_brace(row.spelling.text) or has_brace(tag?.value else "") {
       list.add_slot_row(parse_slot_row(form, row) catch slots.BadSlot(e) {
         fail BadRow { message: e.message }
       })

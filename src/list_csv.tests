@@ -7,7 +7,7 @@ fn refusal(text: Str) -> Text {
 
 test "a line gives a row for each of its spellings" {
   list = parse(header + "St | Str,Far  North|Mallee,@name,Is|@edge,,sub,Street\n")
-  spelling = each("St", "Str")
+  spelling = Spelling.of_plain(each("St", "Str"))
   expect list.rows_like(spelling) == [
     Row {
       line: 2,
@@ -25,13 +25,14 @@ test "a spreadsheet's export is read, with its own columns and empty rows" {
   list = parse(
     "\u{feff}Tag,Written,District,Previous,Next,Nearby,Value,By\r\n,,,,,,,\r\nplain,Sale,,,,,,Jo\r\n"
   )
-  expect list.rows_like("Sale").map(row => row.tag) == [none]
+  expect list.rows_like(Spelling.of_plain("Sale")).map(row => row.tag) == [none]
 }
 
 test "spaces around a heading or a cell don't matter" {
   list = parse(header.replace(",", " , ") + " SES , , , , , say-as , characters \n")
-  expect list.rows_like("SES") == parse(header + "SES,,,,,say-as,characters").rows_like("SES")
-  expect list.rows_like("SES")[0].tag == Tag { element: :say_as, value: "characters" }
+  ses = Spelling.of_plain("SES")
+  expect list.rows_like(ses) == parse(header + "SES,,,,,say-as,characters").rows_like(ses)
+  expect list.rows_like(ses)[0].tag == Tag { element: :say_as, value: "characters" }
 }
 
 test "a bad row is refused, with its line" {
@@ -87,7 +88,8 @@ test "a say-as row may have a format" {
   (text, format) =
     each<(Str, Format?)>((" hms24 ", Format.of("hms24")), ("DMY", Format.of("DMY")), (" ", none))
   list = parse("{format_header}#:##,,,,,say-as,time,{text}")
-  expect list.rows_like("3:30")[0].tag == Tag { element: :say_as, value: "time", format }
+  expect list.rows_like(Spelling.of_plain("3:30"))[0].tag
+    == Tag { element: :say_as, value: "time", format }
 }
 
 test "a format is refused in any other row, or if it isn't just letters and digits" {
@@ -142,6 +144,7 @@ test "whatever surrounds a slot, its row is refused or is filled with its digits
     return
   }
 
-  term = approved.spelling_of(tokens.split_plain("{before}0987{after}"))
-  expect list.rows_like(term).map(row => row.tag) == [Tag { element: :sub, value: "0987" }]
+  term = "{before}0987{after}"
+  expect list.rows_like(Spelling.of_plain(term)).map(row => row.tag)
+    == [Tag { element: :sub, value: "0987" }]
 }

@@ -1,12 +1,12 @@
 // Decides which words of a script get a tag, and which are listed for staff.
-import unicode
 import ./ampersands
-import ./approved { ApprovedList, Row, spelling_of }
+import ./approved { ApprovedList, Row }
 import ./characters { has_line_break }
 import ./choice { District, Doubt, Mention }
 import ./context
 import ./cut_words
 import ./script { Passage, Script }
+import ./spellings { Spelling }
 import ./tags { Hint, Tag }
 import ./tokens { Token }
 
@@ -41,13 +41,13 @@ fn is_short_number(token: Token) -> Bool {
 }
 
 // Everyday words can make up a local name, as "Wind Creek" does.
-fn may_be_local_name(rows: [Row], words: [Token], spelling: Str) -> Bool {
-  words.size > 1 and spelling.chars.any(unicode.is_upper) and rows.any(choice.is_local)
+fn may_be_local_name(rows: [Row], words: [Token], spelling: Spelling) -> Bool {
+  words.size > 1 and spelling.has_capital() and rows.any(choice.is_local)
 }
 
 // A term with the wrong capitals is still found, so that "mallacoota" is listed for staff. But the
 // everyday word "act" isn't taken for ACT.
-fn is_term(list: ApprovedList, words: [Token], spelling: Str) -> Bool {
+fn is_term(list: ApprovedList, words: [Token], spelling: Spelling) -> Bool {
   rows = list.rows_like(spelling)
   rows.any(row => row.is_spelled(spelling))
     or (not rows.is_empty() and not words.all(word => word.is_everyday()))
@@ -61,7 +61,7 @@ fn term_end(list: ApprovedList, message: [Token], start: Size) -> Size? {
   var longest: Size? = none
   for last in start..tokens.term_limit(message, start) {
     words = message[start..last + 1]
-    spelling = spelling_of(words)
+    spelling = Spelling.of(words)
     if not list.may_start_with(spelling) { break }
     if is_term(list, words, spelling) { longest = last + 1 }
   }
@@ -186,7 +186,7 @@ fn judge_term(
 
   term = message[start..end]
   mention = Mention {
-    spelling: spelling_of(term),
+    spelling: Spelling.of(term),
     district,
     context: context.around(message, start, end),
   }

@@ -1,3 +1,4 @@
+import unicode
 import ./english
 import ./list_csv
 

@@ -14,7 +14,7 @@ spec fn is_approved(
   opaque
 
   if not (0 <= start < end <= message.size) { return false }
-  term = spelling_of(message[start..end])
+  term = Spelling.of(message[start..end])
   any row in list.rows_like(term) {
     list.offers(row, term)
       and row.tag == tag
@@ -51,7 +51,7 @@ spec fn is_settled(
   opaque
 
   if not (0 <= start < end <= message.size) { return false }
-  spelling = spelling_of(message[start..end])
+  spelling = Spelling.of(message[start..end])
   mention = Mention { spelling, district, context: context.around(message, start, end) }
   choice.settles(list.rows_like(spelling), mention, reading)
     and is_word_edge(message, start)
