@@ -5,10 +5,10 @@ import ./approved { ApprovedList }
 import ./characters
 import ./planner { Reason, Unresolved }
 import ./script
-import ./tags { Hint, Tag }
+import ./tags { Insertion, Tag }
 
 // What happened to some words: they were listed for staff, or were given a tag.
-pub type Outcome = finding(Unresolved) | reading(Hint)
+pub type Outcome = finding(Unresolved) | reading(Insertion)
 
 pub data Entry { line: Int, words: Text, outcome: Outcome }
 pub data Marked { contents: List<u8>, report: List<Entry> }
@@ -43,37 +43,37 @@ pub fn Entry.message(self, list_name: Str) -> Text {
       (label, explanation) = describe(unresolved.reason)
       "{label}: \"{@words}\" {explanation}"
     }
-    :reading(hint) =>
-      "reading: \"{@words}\" {describe_tag(hint.tag)} ({list_name}:{hint.list_line})"
+    :reading(insertion) =>
+      "reading: \"{@words}\" {describe_tag(insertion.tag)} ({list_name}:{insertion.list_line})"
   }
 }
 
 fn entry_of(text: Str, lines: scan.LineIndex, take outcome: Outcome) -> Entry {
   (start, end) = match outcome {
     :finding(unresolved) => (unresolved.start, unresolved.end)
-    :reading(hint) => (hint.start, hint.end)
+    :reading(insertion) => (insertion.start, insertion.end)
   }
 
   Entry { line: lines.line_at(start), words: unicode.words(text[start..end]).join(" "), outcome }
 }
 
 // Merges the two lists, which are each in the order of the script.
-fn report_of(text: Str, unresolved: [Unresolved], hints: [Hint]) -> List<Entry> {
-  claim are_reported(unresolved, hints, result)
+fn report_of(text: Str, unresolved: [Unresolved], insertions: [Insertion]) -> List<Entry> {
+  claim are_reported(unresolved, insertions, result)
 
   lines = scan.LineIndex.new(text)
   var report = List<Entry>(), findings = 0, readings = 0
-  while findings < unresolved.size or readings < hints.size {
-    invariant 0 <= findings <= unresolved.size and 0 <= readings <= hints.size
-    invariant are_reported(unresolved[..findings], hints[..readings], report)
+  while findings < unresolved.size or readings < insertions.size {
+    invariant 0 <= findings <= unresolved.size and 0 <= readings <= insertions.size
+    invariant are_reported(unresolved[..findings], insertions[..readings], report)
 
-    is_finding_next = readings == hints.size
-      or (findings < unresolved.size and unresolved[findings].start < hints[readings].start)
+    is_finding_next = readings == insertions.size
+      or (findings < unresolved.size and unresolved[findings].start < insertions[readings].start)
     if is_finding_next {
       report.push(entry_of(text, lines, :finding(unresolved[findings])))
       findings += 1
     } else {
-      report.push(entry_of(text, lines, :reading(hints[readings])))
+      report.push(entry_of(text, lines, :reading(insertions[readings])))
       readings += 1
     }
   }
@@ -81,11 +81,13 @@ fn report_of(text: Str, unresolved: [Unresolved], hints: [Hint]) -> List<Entry> 
   report
 }
 
-// The report's findings are just these terms, and its readings just these hints, each in order.
-spec fn are_reported(unresolved: [Unresolved], hints: [Hint], report: [Entry]) -> Bool {
+// The report's findings are just these terms, and its readings just these insertions, each in
+// order.
+spec fn are_reported(unresolved: [Unresolved], insertions: [Insertion], report: [Entry]) -> Bool {
   outcomes = report.map(entry => entry.outcome)
   outcomes.filter(each => each is :finding(_)) == unresolved.map(each => Outcome.finding(each))
-    and outcomes.filter(each => each is :reading(_)) == hints.map(each => Outcome.reading(each))
+    and outcomes.filter(each => each is :reading(_))
+      == insertions.map(each => Outcome.reading(each))
 }
 
 // An earlier run's tags are removed first, since the list or the district may have changed.
@@ -100,10 +102,10 @@ pub fn mark(contents: [u8], list: ApprovedList, with_readings: Bool = false) -> 
   claim if succeeds {
     message = tags.original_of(contents)
     planned = planner.plan(script.parse(message.text), list, message.escapes)
-    tags.is_tagged(result.contents, message.text, planned.hints, planned.escapes)
+    tags.is_tagged(result.contents, message.text, planned.insertions, planned.escapes)
       and are_reported(
         planned.unresolved,
-        if with_readings { planned.hints } else { [] },
+        if with_readings { planned.insertions } else { [] },
         result.report,
       )
   }
@@ -130,7 +132,11 @@ pub fn mark(contents: [u8], list: ApprovedList, with_readings: Bool = false) -> 
   source = script.parse(original.text)
   plan = planner.plan(source, list, original.escapes)
   Marked {
-    contents: tags.insert(original.text, plan.hints, plan.escapes),
-    report: report_of(source.text, plan.unresolved, if with_readings { plan.hints } else { [] }),
+    contents: tags.insert(original.text, plan.insertions, plan.escapes),
+    report: report_of(
+      source.text,
+      plan.unresolved,
+      if with_readings { plan.insertions } else { [] },
+    ),
   }
 }

@@ -310,7 +310,7 @@ fn Case.actual(self) -> (Text, List<Text>) {
 
 fn summary(entry: marking.Entry) -> Text {
   detail = match entry.outcome {
-    :reading(hint) => "{hint.tag.value} ({hint.list_line})"
+    :reading(insertion) => "{insertion.tag.value} ({insertion.list_line})"
     :finding(found) => if found.reason is :doubtful(doubt) { "{doubt}" } else { "{found.reason}" }
   }
 

@@ -7,7 +7,7 @@ import ./context
 import ./cut_words
 import ./script { Passage, Script }
 import ./spellings { Spelling }
-import ./tags { Hint, Tag }
+import ./tags { Insertion, Tag }
 import ./tokens { Token }
 
 part rules/planner
@@ -27,7 +27,7 @@ pub type Reason =
 pub data Unresolved { start: Size, end: Size, reason: Reason }
 
 // `escapes` has the position of each bare & that's saved as &amp;.
-pub data Plan { hints: List<Hint>, unresolved: List<Unresolved>, escapes: Set<Size> }
+pub data Plan { insertions: List<Insertion>, unresolved: List<Unresolved>, escapes: Set<Size> }
 
 type Verdict = leave | tag(Tag, list_line: Int) | report(Reason)
 
@@ -292,13 +292,13 @@ fn judge_all(
   text: [u8],
   message: [Token],
   escapes: Set<Size>,
-) -> (List<Hint>, List<Unresolved>) {
+) -> (List<Insertion>, List<Unresolved>) {
   proved require tokens.are_in_order(message, text.size)
 
   // These are what the claims on `plan` need.
   claim tags.are_apart(text, result.0)
-  claim every hint in result.0 { is_from_list(hint, list, district.key, message) }
-  claim every hint in result.0 { is_right(hint, list, district, message) }
+  claim every insertion in result.0 { is_from_list(insertion, list, district.key, message) }
+  claim every insertion in result.0 { is_right(insertion, list, district, message) }
   claim every at in 0..message.size {
     is_dealt_with(list, district, message, result.0, result.1, at)
   }
@@ -313,16 +313,19 @@ fn judge_all(
 
   claim every each in result.1 { is_untagged(each, result.0) and lies_among(each, message) }
 
-  var hints = List<Hint>(), unresolved = List<Unresolved>(), at = 0
+  var insertions = List<Insertion>(), unresolved = List<Unresolved>(), at = 0
   while at < message.size {
-    invariant every hint in hints { at == message.size or hint.end <= message[at].start }
+    invariant every insertion in insertions {
+      at == message.size or insertion.end <= message[at].start
+    }
+
     invariant every each in unresolved { at == message.size or each.end <= message[at].start }
     invariant every index in 0..at {
-      is_dealt_with(list, district, message, hints, unresolved, index)
+      is_dealt_with(list, district, message, insertions, unresolved, index)
     }
 
     invariant every index in 0..at {
-      has_its_tag(hints, list, district, text, message, escapes, index)
+      has_its_tag(insertions, list, district, text, message, escapes, index)
     }
 
     invariant every index in 0..at {
@@ -333,14 +336,14 @@ fn judge_all(
     (start, end) = (message[at].start, message[next - 1].end)
     match verdict {
       :leave => {}
-      :tag(tag, list_line) => hints.push(Hint { start, end, tag, list_line })
+      :tag(tag, list_line) => insertions.push(Insertion { start, end, tag, list_line })
       :report(reason) => unresolved.push(Unresolved { start, end, reason })
     }
 
     at = next
   }
 
-  (hints, unresolved)
+  (insertions, unresolved)
 }
 
 // Adds the findings for what isn't spoken, and returns them all in the order of the script. Those
@@ -381,10 +384,10 @@ pub fn plan(source: Script, list: ApprovedList, earlier_escapes: Set<Size> = Set
   proved require script.lie_between_tags(source.text, source.passages)
 
   // Tags never overlap each other, or hold any part of a person's tag.
-  claim tags.are_apart(source.text, result.hints)
+  claim tags.are_apart(source.text, result.insertions)
 
   // No tag is inserted inside a person's hint, or inside a tag or a comment.
-  claim every hint in result.hints { is_in_open_text(hint, source.passages) }
+  claim every insertion in result.insertions { is_in_open_text(insertion, source.passages) }
 
   spec heard = source.spoken_passages()
   spec words_found = tokens.split(source.text, heard, cut_words.inner_positions(source.text, heard))
@@ -396,14 +399,14 @@ pub fn plan(source: Script, list: ApprovedList, earlier_escapes: Set<Size> = Set
 
   // Pronunciations come only from the approved list, and never from another district's row. Slots
   // are only filled from the words inside the tag.
-  claim every hint in result.hints { is_from_list(hint, list, named, words_found) }
+  claim every insertion in result.insertions { is_from_list(insertion, list, named, words_found) }
 
   // A tag is never a guess, or another term's reading.
-  claim every hint in result.hints { is_right(hint, list, place, words_found) }
+  claim every insertion in result.insertions { is_right(insertion, list, place, words_found) }
 
   // Nothing that needs a reading is passed over: it's tagged, approved as it is, or listed.
   claim every index in 0..words_found.size {
-    is_dealt_with(list, place, words_found, result.hints, result.unresolved, index)
+    is_dealt_with(list, place, words_found, result.insertions, result.unresolved, index)
   }
 
   // A bare < is always listed, and so is a bare & that isn't escaped.
@@ -424,27 +427,31 @@ pub fn plan(source: Script, list: ApprovedList, earlier_escapes: Set<Size> = Set
 
   // A term that's settled gets its tag, unless it's split, has a rival or isn't valid SSML.
   claim every index in 0..words_found.size {
-    has_its_tag(result.hints, list, place, source.text, words_found, result.escapes, index)
+    has_its_tag(result.insertions, list, place, source.text, words_found, result.escapes, index)
   }
 
   // What's listed is left as it's written.
-  claim every each in result.unresolved { is_untagged(each, result.hints) }
+  claim every each in result.unresolved { is_untagged(each, result.insertions) }
 
   key = approved.district_key(source.district)
   district = District { key, is_listed: list.districts.has(key) }
   spoken = source.spoken_passages()
   message = tokens.split(source.text, spoken, cut_words.inner_positions(source.text, spoken))
   escapes = ampersands.to_escape(source, earlier_escapes)
-  (hints, unresolved) = judge_all(list, district, source.text, message, escapes)
+  (insertions, unresolved) = judge_all(list, district, source.text, message, escapes)
 
   prove identical(words_found, message) and identical(place, district)
   prove every index in 0..words_found.size {
-    has_its_tag(hints, list, place, source.text, words_found, escapes, index)
+    has_its_tag(insertions, list, place, source.text, words_found, escapes, index)
   }
 
   prove every passage in spoken {
     has_ampersands_listed(source.text, passage, escapes, unresolved)
   }
 
-  Plan { hints, unresolved: with_unspoken(unresolved, source, list, district, escapes), escapes }
+  Plan {
+    insertions,
+    unresolved: with_unspoken(unresolved, source, list, district, escapes),
+    escapes,
+  }
 }

@@ -18,14 +18,16 @@ const list_text = """
   km,,@number,,,sub,kilometres
   """
 
-// Shows each hint as words=value, and then each unresolved term as words?reason.
+// Shows each insertion as words=value, and then each unresolved term as words?reason.
 fn outcome(message: Str, extra_row: Str = "") -> Text {
   text = "District: Gippsland\n{message}"
   planned =
     plan(script.parse(text), list_csv.parse("{list_text}\nSale,GIPPSLAND,,,,sub,sail\n{extra_row}"))
-  hints = planned.hints.map(hint => "{text[hint.start..hint.end]}={hint.tag.value}")
+  insertions = planned.insertions.map(
+    insertion => "{text[insertion.start..insertion.end]}={insertion.tag.value}"
+  )
   unresolved = planned.unresolved.map(each => "{text[each.start..each.end]}?{each.reason}")
-  (hints + unresolved).join(", ").replace(":", "")
+  (insertions + unresolved).join(", ").replace(":", "")
 }
 
 test "listed terms are tagged, and only as whole words" {
@@ -141,7 +143,7 @@ test "three digits in a row are never passed over, and no tag cuts a number" {
   text = "District: Gippsland\ncall "
     + List.filled_by(4, _ => each("a", "1", "000", ",", " ", "km")).join("")
   planned = plan(script.parse(text), list_csv.parse(list_text))
-  spans = planned.hints.map(hint => (hint.start, hint.end))
+  spans = planned.insertions.map(insertion => (insertion.start, insertion.end))
     + planned.unresolved.map(each => (each.start, each.end))
   for at in 0..=text.size - 3 {
     (first, middle, last) = (text[at], text[at + 1], text[at + 2])
@@ -151,7 +153,9 @@ test "three digits in a row are never passed over, and no tag cuts a number" {
     }
 
     if middle.is_digit() or middle == ',' {
-      expect not planned.hints.any(hint => at < hint.start < at + 3 or at < hint.end < at + 3)
+      expect not planned.insertions.any(
+        insertion => at < insertion.start < at + 3 or at < insertion.end < at + 3
+      )
     }
   }
 }

@@ -10,7 +10,7 @@ pub data Script { text: Str, district: Str, passages: List<Passage> }
 pub data Passage {
   start: Size,
   end: Size,
-  is_hinted: Bool,  // A person has said how to read them, or not to.
+  is_hinted: Bool,  // A person's tag says how to read them, or that they aren't spoken.
   is_spoken: Bool = true,
   boundary: Boundary = :nothing,
 }
@@ -47,9 +47,12 @@ data OpenTag { name: Str, at: Size, is_hinted: Bool, is_spoken: Bool }
 const district_label = "district:"
 const name_ends = ascii_set(" \t\r\n/>")
 
-// SSML only allows words in a hint. A scope, such as <lang>, also says how to read its words, but
-// may hold other tags. What isn't spoken, such as a <desc>, is left alone like a scope.
-type Role = hint | scope | unspoken | other
+// No tag is inserted inside the first three.
+type Role =
+  | words_only_hint  // It says how to read its words, and SSML allows no tags among them.
+  | scope_hint       // It says that too, as <lang> does, but may hold other tags.
+  | unspoken
+  | other
 
 fn local_name(name: Str) -> Text {
   (first, after_namespace) = name.cut(':')
@@ -57,12 +60,12 @@ fn local_name(name: Str) -> Text {
 }
 
 fn role(name: Str) -> Role {
-  claim (result != :other) == is_hint_name(name)
+  claim (result != :other) == bars_insertion(name)
   claim (result == :unspoken) == is_unspoken_name(name)
 
   match local_name(name) {
-    "phoneme" | "sub" | "say-as" => :hint
-    "w" | "token" | "lang" | "lookup" => :scope
+    "phoneme" | "sub" | "say-as" => :words_only_hint
+    "w" | "token" | "lang" | "lookup" => :scope_hint
     "desc" | "metadata" => :unspoken
     else => :other
   }
@@ -189,7 +192,7 @@ pub fn parse(contents: [u8]) -> Script {
     invariant text.is_boundary(start)
     invariant are_all_found(text, passages, start)
     invariant every depth, tag in open {
-      tag.is_hinted == any outer in 0..=depth { is_hint_name(open[outer].name) }
+      tag.is_hinted == any outer in 0..=depth { bars_insertion(open[outer].name) }
     }
 
     invariant every depth, tag in open {
@@ -213,7 +216,7 @@ pub fn parse(contents: [u8]) -> Script {
     (markup, size) = read_markup(text[at..]) else fail malformed(text, at, :unfinished_tag)
     if markup is :closing(name) {
       if open.pop()?.name != name { fail malformed(text, at, :unmatched_tag) }
-    } else if open.last() is some(outer) and role(outer.name) == :hint {
+    } else if open.last() is some(outer) and role(outer.name) == :words_only_hint {
       fail malformed(text, at, :tag_in_hint)
     } else if markup is :opening(name) {
       open.push(OpenTag {

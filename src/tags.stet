@@ -30,14 +30,15 @@ pub type Format = Text where it.bytes.all(byte => byte.is_letter() or byte.is_di
 
 pub data Tag { element: Element, value: Value, format: Format? = none }
 
-// A tag to put around the bytes start..end of a script, and the line of the list that gave it.
-pub data Hint { start: Size, end: Size, tag: Tag, list_line: Int }
+// A tag that the program puts around the bytes start..end of a script, and the line of the list
+// that gave it. Only a person's tag is called a hint.
+pub data Insertion { start: Size, end: Size, tag: Tag, list_line: Int }
 
 // A script without what was inserted, and the position of each & in it that had been escaped.
 pub data Original { text: List<u8>, escapes: Set<Size> }
 
 // An inserted tag or escape that was found: its words as saved, their signs, and its whole size.
-data Inserted { words: [u8], signs: [u8], size: Size }
+data Stamped { words: [u8], signs: [u8], size: Size }
 
 const stamp_opening = "<!--auto:"
 const signs_start = 17
@@ -81,7 +82,7 @@ fn wrap(element: Element, attributes: [u8], words: [u8], signs: [u8]) -> List<u8
 }
 
 // Returns the inserted tag that the text starts with, if it's exactly as `wrap` would write it.
-fn leading_tag(text: [u8]) -> Inserted? {
+fn leading_tag(text: [u8]) -> Stamped? {
   claim (result is none) == (tag_at_start(text) is none)
   claim if result is some(found) and tag_at_start(text) is some(tag) {
     found.words == tag.words and found.signs == tag.signs and found.size == wrapped(tag).size
@@ -97,10 +98,10 @@ fn leading_tag(text: [u8]) -> Inserted? {
   if bracket == 0 { return none }
   (attributes, words) = (inside[..bracket - 1], inside[bracket + 1..])
   whole = wrap(element, attributes, words, signs)
-  if text.starts_with(whole) { Inserted { words, signs, size: whole.size } } else { none }
+  if text.starts_with(whole) { Stamped { words, signs, size: whole.size } } else { none }
 }
 
-fn leading_inserted(text: [u8]) -> Inserted? {
+fn leading_inserted(text: [u8]) -> Stamped? {
   claim (result is none) == (tag_at_start(text) is none and not appears_at(text, stamped_escape, 0))
   claim if result is some(found) {
     text.starts_with(stamp_opening)
@@ -110,14 +111,15 @@ fn leading_inserted(text: [u8]) -> Inserted? {
 
   if text.first() != '<' { return none }
   if not text.starts_with(stamped_escape) { return leading_tag(text) }
-  Inserted { words: escape.bytes, signs: "+".bytes, size: stamped_escape.size }
+  Stamped { words: escape.bytes, signs: "+".bytes, size: stamped_escape.size }
 }
 
-// The hints are in order and apart, and none holds the start of another tag.
-pub spec fn are_apart(text: [u8], hints: [Hint]) -> Bool {
-  (every hint in hints {
-    hint.start <= hint.end <= text.size and not text[hint.start..hint.end].has('<')
-  }) and every i in 1..hints.size { hints[i - 1].end <= hints[i].start }
+// The insertions are in order and apart, and none holds the start of another tag.
+pub spec fn are_apart(text: [u8], insertions: [Insertion]) -> Bool {
+  (every insertion in insertions {
+    insertion.start <= insertion.end <= text.size
+      and not text[insertion.start..insertion.end].has('<')
+  }) and every i in 1..insertions.size { insertions[i - 1].end <= insertions[i].start }
 }
 
 pub spec fn has_no_inserted(text: [u8]) -> Bool {
@@ -152,8 +154,8 @@ pub spec fn stripped(text: [u8]) -> [u8] {
   [text[0]] + stripped(text[1..])
 }
 
-fn start_or_end(text: [u8], hints: [Hint], index: Size) -> Size {
-  if index < hints.size { hints[index].start } else { text.size }
+fn start_or_end(text: [u8], insertions: [Insertion], index: Size) -> Size {
+  if index < insertions.size { insertions[index].start } else { text.size }
 }
 
 // The bytes start..end of the text, with each & whose position is in `escapes` spelled this way.
@@ -179,34 +181,41 @@ spec fn all_signs(text: [u8], escapes: Set<Size>, start: Int, end: Int) -> [u8] 
   }
 }
 
-spec fn tag_for(text: [u8], escapes: Set<Size>, hint: Hint) -> Parsed {
-  signs = all_signs(text, escapes, hint.start, hint.end)
+spec fn tag_for(text: [u8], escapes: Set<Size>, insertion: Insertion) -> Parsed {
+  signs = all_signs(text, escapes, insertion.start, insertion.end)
   Parsed {
-    element: hint.tag.element,
-    attributes: attributes_of(hint.tag),
-    words: escaped(text, escapes, hint.start, hint.end, "&amp;"),
+    element: insertion.tag.element,
+    attributes: attributes_of(insertion.tag),
+    words: escaped(text, escapes, insertion.start, insertion.end, "&amp;"),
     signs: if signs.has('+') { signs } else { [] },
   }
 }
 
-// The text with each hint's words put inside that hint's tag, as far as the hint at `count`.
-spec fn tagged_before(text: [u8], hints: [Hint], escapes: Set<Size>, count: Int) -> [u8] {
-  require are_apart(text, hints), 0 <= count <= hints.size
+// The text with each insertion's words put inside that insertion's tag, as far as the insertion at
+// `count`.
+spec fn tagged_before(text: [u8], insertions: [Insertion], escapes: Set<Size>, count: Int) -> [u8] {
+  require are_apart(text, insertions), 0 <= count <= insertions.size
 
-  start = if count == 0 { 0 } else { hints[count - 1].end }
-  end = if count < hints.size { hints[count].start } else { text.size }
+  start = if count == 0 { 0 } else { insertions[count - 1].end }
+  end = if count < insertions.size { insertions[count].start } else { text.size }
   untagged = escaped(text, escapes, start, end, "<!--auto:amp-->&amp;")
   if count == 0 { return untagged }
 
-  tagged_before(text, hints, escapes, count - 1)
-    + wrapped(tag_for(text, escapes, hints[count - 1]))
+  tagged_before(text, insertions, escapes, count - 1)
+    + wrapped(tag_for(text, escapes, insertions[count - 1]))
     + untagged
 }
 
-// Every hint is written around its own words, with its own tag, every & in `escapes` is escaped,
-// and nothing else is changed.
-pub spec fn is_tagged(marked: [u8], text: [u8], hints: [Hint], escapes: Set<Size>) -> Bool {
-  are_apart(text, hints) and marked == tagged_before(text, hints, escapes, hints.size)
+// Every insertion is written around its own words, with its own tag, every & in `escapes` is
+// escaped, and nothing else is changed.
+pub spec fn is_tagged(
+  marked: [u8],
+  text: [u8],
+  insertions: [Insertion],
+  escapes: Set<Size>,
+) -> Bool {
+  are_apart(text, insertions)
+    and marked == tagged_before(text, insertions, escapes, insertions.size)
 }
 
 fn with_escapes(
@@ -228,7 +237,7 @@ fn with_escapes(
   out
 }
 
-fn Hint.written(self, text: [u8], escapes: Set<Size>) -> List<u8> {
+fn Insertion.written(self, text: [u8], escapes: Set<Size>) -> List<u8> {
   proved require @start <= @end <= text.size
   claim result == wrapped(tag_for(text, escapes, self))
 
@@ -244,22 +253,22 @@ fn Hint.written(self, text: [u8], escapes: Set<Size>) -> List<u8> {
 }
 
 // `escapes` has the position of each & to escape.
-pub fn insert(text: [u8], hints: [Hint], escapes: Set<Size> = Set()) -> List<u8> {
-  proved require are_apart(text, hints) and has_no_inserted(text)
-  claim is_tagged(result, text, hints, escapes)
+pub fn insert(text: [u8], insertions: [Insertion], escapes: Set<Size> = Set()) -> List<u8> {
+  proved require are_apart(text, insertions) and has_no_inserted(text)
+  claim is_tagged(result, text, insertions, escapes)
   claim stripped(result) == text
 
-  var out = with_escapes(text, escapes, 0, start_or_end(text, hints, 0), stamped_escape)
-  proof escapes_are_removed(text, escapes, 0, 0, start_or_end(text, hints, 0))
-  for index, hint in hints {
-    invariant stripped(out) == text[..start_or_end(text, hints, index)]
+  var out = with_escapes(text, escapes, 0, start_or_end(text, insertions, 0), stamped_escape)
+  proof escapes_are_removed(text, escapes, 0, 0, start_or_end(text, insertions, 0))
+  for index, insertion in insertions {
+    invariant stripped(out) == text[..start_or_end(text, insertions, index)]
 
-    next_start = start_or_end(text, hints, index + 1)
-    untagged = with_escapes(text, escapes, hint.end, next_start, stamped_escape)
-    proof signs_undo_escapes(text, escapes, hint.start, hint.end)
-    proof escapes_are_removed(text, escapes, hint.end, hint.end, next_start)
-    proof added_tag_is_removed(out, tag_for(text, escapes, hint), untagged)
-    out.append(hint.written(text, escapes))
+    next_start = start_or_end(text, insertions, index + 1)
+    untagged = with_escapes(text, escapes, insertion.end, next_start, stamped_escape)
+    proof signs_undo_escapes(text, escapes, insertion.start, insertion.end)
+    proof escapes_are_removed(text, escapes, insertion.end, insertion.end, next_start)
+    proof added_tag_is_removed(out, tag_for(text, escapes, insertion), untagged)
+    out.append(insertion.written(text, escapes))
     out.extend(untagged)
   }
 

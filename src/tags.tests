@@ -1,7 +1,7 @@
 const high_street = `High <!--auto:bce61c91--><sub alias="Street">St</sub>.`
 
 test "a tag goes around its words, after a stamp" {
-  street = Hint { start: 5, end: 7, tag: Tag { element: :sub, value: "Street" }, list_line: 2 }
+  street = Insertion { start: 5, end: 7, tag: Tag { element: :sub, value: "Street" }, list_line: 2 }
   expect insert("High St.", [street]) == high_street.bytes
   expect remove_inserted(high_street) == "High St.".bytes
 }
@@ -14,8 +14,9 @@ test "each element is written as SSML" {
     (Element.say_as, `<!--auto:e3d6ebe5--><say-as interpret-as="x">a</say-as>`),
   )
 
-  expect insert("a", [Hint { start: 0, end: 1, tag: Tag { element, value: "x" }, list_line: 2 }])
-    == written.bytes
+  expect insert("a", [
+    Insertion { start: 0, end: 1, tag: Tag { element, value: "x" }, list_line: 2 },
+  ]) == written.bytes
 }
 
 test "a tag that a person wrote, corrected or took over is kept" {
@@ -34,7 +35,7 @@ const date_without_format = `<!--auto:35739c1c--><say-as interpret-as="date">7/1
 test "a format is written after the value, and is removed with its tag" {
   (format, written) = each<(Format?, Str)>((Format.of("dmy"), date), (none, date_without_format))
   tag = Tag { element: :say_as, value: "date", format }
-  expect insert("7/1", [Hint { start: 0, end: 3, tag, list_line: 2 }]) == written.bytes
+  expect insert("7/1", [Insertion { start: 0, end: 3, tag, list_line: 2 }]) == written.bytes
   expect remove_inserted(written) == "7/1".bytes
 }
 
@@ -77,8 +78,8 @@ test "inside a tag, the stamp says which ampersands were escaped, if any were" {
   )
 
   written = "<!--auto:a9bbc82a{signs}--><sub alias=\"x\">{saved}</sub>"
-  hint = Hint { start: 0, end: words.size, tag: x_tag, list_line: 2 }
-  expect insert(words, [hint], Set.of(escapes)) == written.bytes
+  insertion = Insertion { start: 0, end: words.size, tag: x_tag, list_line: 2 }
+  expect insert(words, [insertion], Set.of(escapes)) == written.bytes
   expect remove_inserted(written) == words.bytes
 }
 
@@ -113,15 +114,15 @@ table Fragment | text: Str {
 }
 
 test "removing the inserted tags gives back the text" (pieces: List<(Fragment, Tag?, Bool)>) {
-  var text = "", hints = List<Hint>(), escapes = Set<Size>()
+  var text = "", insertions = List<Insertion>(), escapes = Set<Size>()
   for (fragment, maybe_tag, is_escaped) in pieces {
     start = text.size
     text.add(fragment.text)
     if is_escaped { escapes.add(start) }
     if maybe_tag is some(tag) and not fragment.text.has('<') {
-      hints.push(Hint { start, end: text.size, tag, list_line: 2 })
+      insertions.push(Insertion { start, end: text.size, tag, list_line: 2 })
     }
   }
 
-  expect remove_inserted(insert(text, hints, escapes)) == text.bytes
+  expect remove_inserted(insert(text, insertions, escapes)) == text.bytes
 }

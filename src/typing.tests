@@ -43,8 +43,9 @@ fn outcome(typed: [Text]) -> List<Text> {
   }
 
   planned = planner.plan(script.parse(text), list_csv.parse(list_text))
-  planned.hints.map(hint => "{span(starts, hint.start, hint.end)} {hint.tag.value}")
-    + planned.unresolved.map(each => "{span(starts, each.start, each.end)} {each.reason}")
+  planned.insertions.map(
+    insertion => "{span(starts, insertion.start, insertion.end)} {insertion.tag.value}"
+  ) + planned.unresolved.map(each => "{span(starts, each.start, each.end)} {each.reason}")
 }
 
 fn span(starts: [Int], start: Int, end: Int) -> Text {
@@ -150,8 +151,8 @@ test "wherever tags and comments are, no inserted tag starts or ends inside a wo
 
   letters = words.join("").char_list().map(c => "{c}").join("|")
   list = list_csv.parse("{list_text}\n{letters}|##|###|.|-,,,,,sub,x")
-  for hint in planner.plan(script.parse(text), list).hints {
-    expect (text, inside.has(hint.start) or inside.has(hint.end)) == (text, false)
+  for insertion in planner.plan(script.parse(text), list).insertions {
+    expect (text, inside.has(insertion.start) or inside.has(insertion.end)) == (text, false)
   }
 }
 

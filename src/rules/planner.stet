@@ -23,18 +23,23 @@ spec fn is_approved(
   }
 }
 
-// The hint is around a listed term, and its tag is approved for that term.
-spec fn is_from_list(hint: Hint, list: ApprovedList, district_key: Text, message: [Token]) -> Bool {
+// The insertion is around a listed term, and its tag is approved for that term.
+spec fn is_from_list(
+  insertion: Insertion,
+  list: ApprovedList,
+  district_key: Text,
+  message: [Token],
+) -> Bool {
   any start in 0..message.size {
     term_end(list, message, start) is some(end)
-      and is_around(hint, message, start, end)
-      and is_approved(hint.tag, list, district_key, message, start, end)
+      and is_around(insertion, message, start, end)
+      and is_approved(insertion.tag, list, district_key, message, start, end)
   }
 }
 
-spec fn is_in_open_text(hint: Hint, passages: [Passage]) -> Bool {
+spec fn is_in_open_text(insertion: Insertion, passages: [Passage]) -> Bool {
   any each in passages {
-    not each.is_hinted and each.start <= hint.start and hint.end <= each.end
+    not each.is_hinted and each.start <= insertion.start and insertion.end <= each.end
   }
 }
 
@@ -90,10 +95,10 @@ spec fn is_shouted_word(list: ApprovedList, term: [Token], mention: Mention) -> 
     and choice.is_won_by_capitals(list.rows_like(mention.spelling), mention)
 }
 
-spec fn is_around(hint: Hint, message: [Token], start: Int, end: Int) -> Bool {
+spec fn is_around(insertion: Insertion, message: [Token], start: Int, end: Int) -> Bool {
   0 <= start < end <= message.size
-    and hint.start == message[start].start
-    and hint.end == message[end - 1].end
+    and insertion.start == message[start].start
+    and insertion.end == message[end - 1].end
 }
 
 // No listed term that starts in message[start..end] runs past its end.
@@ -126,13 +131,18 @@ spec fn is_one_stretch(text: [u8], message: [Token], start: Int, end: Int) -> Bo
     and not has_line_break(words)
 }
 
-// The hint is around a whole term, and has the reading that the list settles for it.
-spec fn is_right(hint: Hint, list: ApprovedList, district: District, message: [Token]) -> Bool {
+// The insertion is around a whole term, and has the reading that the list settles for it.
+spec fn is_right(
+  insertion: Insertion,
+  list: ApprovedList,
+  district: District,
+  message: [Token],
+) -> Bool {
   any start in 0..message.size {
     term_end(list, message, start) is some(end)
       and is_whole_term(list, message, start, end)
-      and is_around(hint, message, start, end)
-      and is_settled(list, district, message, start, end, hint.tag)
+      and is_around(insertion, message, start, end)
+      and is_settled(list, district, message, start, end, insertion.tag)
       and is_unbroken(message, start, end)
   }
 }
@@ -169,18 +179,20 @@ spec fn is_dealt_with(
   list: ApprovedList,
   district: District,
   message: [Token],
-  hints: [Hint],
+  insertions: [Insertion],
   unresolved: [Unresolved],
   at: Int,
 ) -> Bool {
   not needs_reading(list, message, at)
-    or is_in_hint(message[at], hints)
+    or is_in_insertion(message[at], insertions)
     or is_plain(list, district, message, at)
     or is_reported(message[at], unresolved)
 }
 
-spec fn is_untagged(finding: Unresolved, hints: [Hint]) -> Bool {
-  every hint in hints { hint.end <= finding.start or finding.end <= hint.start }
+spec fn is_untagged(finding: Unresolved, insertions: [Insertion]) -> Bool {
+  every insertion in insertions {
+    insertion.end <= finding.start or finding.end <= insertion.start
+  }
 }
 
 spec fn lies_among(finding: Unresolved, message: [Token]) -> Bool {
@@ -221,8 +233,10 @@ spec fn has_bare_symbols_listed(
     }
 }
 
-spec fn is_in_hint(token: Token, hints: [Hint]) -> Bool {
-  any hint in hints { hint.start <= token.start and token.end <= hint.end }
+spec fn is_in_insertion(token: Token, insertions: [Insertion]) -> Bool {
+  any insertion in insertions {
+    insertion.start <= token.start and token.end <= insertion.end
+  }
 }
 
 // The token is in a whole term that the list approves to be read as it's written.
@@ -261,7 +275,7 @@ spec fn can_be_tagged(
 
 // If the list settles a tag for a term that starts here, and it can be tagged, then it is.
 spec fn has_its_tag(
-  hints: [Hint],
+  insertions: [Insertion],
   list: ApprovedList,
   district: District,
   text: [u8],
@@ -273,7 +287,9 @@ spec fn has_its_tag(
     every tag: Tag {
       if can_be_tagged(list, text, message, escapes, start, end)
           and is_settled(list, district, message, start, end, tag) {
-        any hint in hints { is_around(hint, message, start, end) and hint.tag == tag }
+        any insertion in insertions {
+          is_around(insertion, message, start, end) and insertion.tag == tag
+        }
       }
     }
   }

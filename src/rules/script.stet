@@ -18,9 +18,9 @@ spec fn without_namespace(name: [u8]) -> [u8] {
   if name.find(':') is some(colon) { name[colon + 1..] } else { name }
 }
 
-// These are the elements in which NOTES.md allows no inserted tag, in any case and namespace.
+// These are the elements in which README.md allows no inserted tag, in any case and namespace.
 // They're kept apart from `role`, so that a slip there can't hide itself.
-spec fn is_hint_name(name: [u8]) -> Bool {
+spec fn bars_insertion(name: [u8]) -> Bool {
   local = without_namespace(name).lower_ascii()
   local == "phoneme".bytes
     or local == "sub".bytes
@@ -47,7 +47,7 @@ spec fn place_of(text: Str, at: Int, from: Int, open: [Str]) -> Place {
 
   next_tag = find_markup(text, from)
   if at < next_tag {
-    is_hinted = any name in open { is_hint_name(name) }
+    is_hinted = any name in open { bars_insertion(name) }
     is_unspoken = any name in open { is_unspoken_name(name) }
     return :text(is_hinted, not is_unspoken)
   }
@@ -68,8 +68,8 @@ spec fn place_in_message(text: Str, at: Int) -> Place {
 }
 
 // The passages hold just the bytes before `limit` that are outside tags and comments, and each is
-// hinted just if it's inside a person's hint, at any depth. It's spoken unless it's in a desc or a
-// metadata.
+// hinted just if it's inside an element that bars insertion, at any depth. It's spoken unless it's
+// in a desc or a metadata.
 spec fn are_all_found(text: Str, passages: [Passage], limit: Int) -> Bool {
   (every each in passages {
     every at in each.start..each.end {
