@@ -28,7 +28,7 @@ fn describe(reason: Reason) -> (Str, Str) {
     :local_capitals => ("ambiguous", "has a row for this district with other capitals")
     :everyday_word => ("ambiguous", "may be an everyday word")
     :part_of_number => ("ambiguous", "may be part of the number before it")
-    :reserved_symbol => ("invalid", "isn't allowed in SSML, so write it as a word")
+    :invalid_symbol => ("invalid", "isn't allowed in SSML, so write it as a word")
   }
 }
 

@@ -256,8 +256,8 @@ fn Case.chain_end(self, start: Int, first_end: Int) -> Int {
 fn Case.outcome(self, start: Int) -> (Outcome, Int) {
   term_end = @term_end(start)
   var end = max(term_end, start + 1)
-  is_invalid = @message[start..end].has(Use { word: :ampersand, is_hinted: true })
-  if is_invalid { return (:listed("reserved_symbol"), @chain_end(start, end)) }
+  has_invalid_symbol = @message[start..end].has(Use { word: :ampersand, is_hinted: true })
+  if has_invalid_symbol { return (:listed("invalid_symbol"), @chain_end(start, end)) }
   if @message[start..end].all(each => each.is_hinted) { return (:left, end) }
   if @is_unknown_name(start) {
     while @is_unknown_name(end) and not @message[end].is_joined { end += 1 }

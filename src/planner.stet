@@ -18,7 +18,7 @@ pub type Reason =
   | doubtful(Doubt)
   | overlap
   | split
-  | reserved_symbol
+  | invalid_symbol
   | local_capitals
   | everyday_word
   | part_of_number
@@ -212,7 +212,7 @@ fn judge_term(
 }
 
 // Neither a row nor a hint can make these words valid SSML.
-fn is_invalid(words: [Token], escapes: Set<Size>) -> Bool {
+fn has_invalid_symbol(words: [Token], escapes: Set<Size>) -> Bool {
   words.any(token => token.is_bare() and not escapes.has(token.start))
 }
 
@@ -237,8 +237,11 @@ fn judge(
       and is_one_stretch(text, message, start, result.1)
   }
 
-  claim result.0 is :report(_) or not has_reserved(message, escapes, start, result.1)
-  claim if result.0 is :report(:reserved_symbol) { has_reserved(message, escapes, start, result.1) }
+  claim result.0 is :report(_) or not spans_invalid_symbol(message, escapes, start, result.1)
+  claim if result.0 is :report(:invalid_symbol) {
+    spans_invalid_symbol(message, escapes, start, result.1)
+  }
+
   claim if result.0 is :leave {
     every at in start..result.1 {
       if needs_reading(list, message, at) { is_plain(list, district, message, at) }
@@ -251,7 +254,7 @@ fn judge(
           and is_settled(list, district, message, start, end, tag)
           and is_unbroken(message, start, end)
           and is_one_stretch(text, message, start, end)
-          and not has_reserved(message, escapes, start, end) {
+          and not spans_invalid_symbol(message, escapes, start, end) {
         result.0 is :tag(given, _) and given == tag and result.1 == end
       }
     }
@@ -265,8 +268,8 @@ fn judge(
   listed_end = term_end(list, message, start)
   end = listed_end else (start + 1)
 
-  if is_invalid(message[start..end], escapes) {
-    return (:report(:reserved_symbol), overlap_end(list, message, start, end))
+  if has_invalid_symbol(message[start..end], escapes) {
+    return (:report(:invalid_symbol), overlap_end(list, message, start, end))
   }
 
   if message[start..end].all(token => token.is_hinted) { return (:leave, end) }
@@ -280,7 +283,10 @@ fn judge(
   }
 
   chain_end = overlap_end(list, message, start, end)
-  if is_invalid(message[end..chain_end], escapes) { return (:report(:reserved_symbol), chain_end) }
+  if has_invalid_symbol(message[end..chain_end], escapes) {
+    return (:report(:invalid_symbol), chain_end)
+  }
+
   if chain_end > end { return (:report(:overlap), chain_end) }
   (judge_term(list, district, text, message, start, end), end)
 }
@@ -308,7 +314,7 @@ fn judge_all(
   }
 
   claim every token in message {
-    if is_reserved(token, escapes) { is_reported(token, result.1) }
+    if is_invalid_symbol(token, escapes) { is_reported(token, result.1) }
   }
 
   claim every each in result.1 { is_untagged(each, result.0) and lies_among(each, message) }
@@ -329,7 +335,7 @@ fn judge_all(
     }
 
     invariant every index in 0..at {
-      if is_reserved(message[index], escapes) { is_reported(message[index], unresolved) }
+      if is_invalid_symbol(message[index], escapes) { is_reported(message[index], unresolved) }
     }
 
     (verdict, next) = judge(list, district, text, message, escapes, at)
@@ -359,13 +365,13 @@ fn with_unspoken(
   claim every each in findings { result.has(each) }
   claim every each in result { findings.has(each) or is_unspoken(each, source.passages) }
   claim every passage in source.passages {
-    passage.is_spoken or has_bare_symbols_listed(source.text, passage, escapes, result)
+    passage.is_spoken or has_invalid_symbols_listed(source.text, passage, escapes, result)
   }
 
   var all = copy findings
   for index, passage in source.passages {
     invariant every done in source.passages[..index] {
-      done.is_spoken or has_bare_symbols_listed(source.text, done, escapes, all)
+      done.is_spoken or has_invalid_symbols_listed(source.text, done, escapes, all)
     }
 
     if not passage.is_spoken {
@@ -411,12 +417,12 @@ pub fn plan(source: Script, list: ApprovedList, earlier_escapes: Set<Size> = Set
 
   // A bare < is always listed, and so is a bare & that isn't escaped.
   claim every token in words_found {
-    if is_reserved(token, result.escapes) { is_reported(token, result.unresolved) }
+    if is_invalid_symbol(token, result.escapes) { is_reported(token, result.unresolved) }
   }
 
   claim every passage in source.passages {
     passage.is_spoken
-      or has_bare_symbols_listed(source.text, passage, result.escapes, result.unresolved)
+      or has_invalid_symbols_listed(source.text, passage, result.escapes, result.unresolved)
   }
 
   claim every passage in source.passages {

@@ -95,19 +95,19 @@ test "a tag never crosses another tag or a line break" {
   expect outcome("Watch and\nAct") == ""
 }
 
-expect outcome("this & that, <5, this &amp; that") == "<?reserved_symbol"
+expect outcome("this & that, <5, this &amp; that") == "<?invalid_symbol"
 expect outcome("go to A&E & stay", "A&E|&,,,,,sub,x") == "A&E=x, &=x"
 
 test "a bare & that isn't escaped is listed even in a listed term or a person's hint" {
   row = "A&ED|&,,,,,{each("sub,x", "plain,")}"
-  expect outcome("go to A&ED; &stay;", row) == "A&ED?reserved_symbol, &?reserved_symbol"
-  expect outcome(`<sub alias="x">A&E < 5</sub>`) == "&?reserved_symbol, <?reserved_symbol"
+  expect outcome("go to A&ED; &stay;", row) == "A&ED?invalid_symbol, &?invalid_symbol"
+  expect outcome(`<sub alias="x">A&E < 5</sub>`) == "&?invalid_symbol, <?invalid_symbol"
 }
 
 test "overlapping terms are listed as invalid if any of them is" {
   row = "A&E|E&A,,,,,sub,x"
   expect outcome("A&E&A", row) == "A&E&A?overlap"
-  expect outcome("A&E<w>&</w>A", row) == "A&E<w>&</w>A?reserved_symbol"
+  expect outcome("A&E<w>&</w>A", row) == "A&E<w>&</w>A?invalid_symbol"
 }
 
 test "an escaped character is read as the one that it stands for" {
@@ -117,7 +117,7 @@ test "an escaped character is read as the one that it stands for" {
   expect outcome("go to A&amp;E", "A&E,,,,,sub,x") == "A&amp;E=x"
 }
 
-expect outcome("fire&nbsp;danger") == "&?reserved_symbol"
+expect outcome("fire&nbsp;danger") == "&?invalid_symbol"
 
 // A phone wraps a copied number in U+202A and U+202C, and an emoji ends with U+FE0F.
 test "an invisible character doesn't hide a number or a word" {
@@ -448,12 +448,12 @@ test "a row that lacks a space is no rival to one that has it" {
 
 test "a bare & or < that isn't spoken is listed in its place, and affects no spoken word" {
   expect outcome("Omeo <desc>Orbost & <b/> < 5</desc>, Moe, Yung")
-    == "Moe=MO-ee, Omeo?unknown_name, &?reserved_symbol, <?reserved_symbol, Yung?unknown_name"
-  expect outcome("<desc>A&E</desc>", "A&E,,,,,sub,x") == "A&E?reserved_symbol"
+    == "Moe=MO-ee, Omeo?unknown_name, &?invalid_symbol, <?invalid_symbol, Yung?unknown_name"
+  expect outcome("<desc>A&E</desc>", "A&E,,,,,sub,x") == "A&E?invalid_symbol"
   expect outcome("Moe <desc>&</desc> Sale", "Moe & Sale,,,,,sub,x")
-    == "Moe=MO-ee, Sale=sail, &?reserved_symbol"
+    == "Moe=MO-ee, Sale=sail, &?invalid_symbol"
   expect outcome("Wagga <desc>&</desc> Wagga")
-    == "Wagga <desc>&</desc> Wagga?split, &?reserved_symbol"
+    == "Wagga <desc>&</desc> Wagga?split, &?invalid_symbol"
 }
 
 test "no row settles any part of a word that tags have cut off" {

@@ -164,5 +164,5 @@ test "an & is listed just if it seems to start a reference, but not one that XML
   (before, end) = (each("", "fire", "5"), each(";", ""))
   found = outcome(["{before}&{name}{end} now"])
   is_mistaken = refused.has(name) and name.size >= 2 and end == ";"
-  expect found.any(each => each.ends_with("reserved_symbol")) == is_mistaken
+  expect found.any(each => each.ends_with("invalid_symbol")) == is_mistaken
 }

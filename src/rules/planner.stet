@@ -147,14 +147,14 @@ spec fn is_right(
   }
 }
 
-spec fn is_reserved(token: Token, escapes: Set<Size>) -> Bool {
+spec fn is_invalid_symbol(token: Token, escapes: Set<Size>) -> Bool {
   (token.text == "&" or token.text == "<")
     and token.end - token.start == 1
     and not escapes.has(token.start)
 }
 
-spec fn has_reserved(message: [Token], escapes: Set<Size>, start: Int, end: Int) -> Bool {
-  any at, token in message { start <= at < end and is_reserved(token, escapes) }
+spec fn spans_invalid_symbol(message: [Token], escapes: Set<Size>, start: Int, end: Int) -> Bool {
+  any at, token in message { start <= at < end and is_invalid_symbol(token, escapes) }
 }
 
 // A name, a number of three digits or more, or any other word that starts a listed term, unless a
@@ -220,7 +220,7 @@ spec fn has_ampersands_listed(
 }
 
 // Each bare < of the passage is listed, and so is each bare & that isn't escaped.
-spec fn has_bare_symbols_listed(
+spec fn has_invalid_symbols_listed(
   text: Str,
   passage: Passage,
   escapes: Set<Size>,
@@ -229,7 +229,7 @@ spec fn has_bare_symbols_listed(
   script.lie_between_tags(text, [passage])
     and has_ampersands_listed(text, passage, escapes, unresolved)
     and every token in tokens.split(text, [passage]) {
-      if is_reserved(token, escapes) { is_reported(token, unresolved) }
+      if is_invalid_symbol(token, escapes) { is_reported(token, unresolved) }
     }
 }
 
@@ -269,7 +269,7 @@ spec fn can_be_tagged(
   is_whole_term(list, message, start, end)
     and not is_inside_term(list, message, start)
     and is_unbroken(message, start, end)
-    and not has_reserved(message, escapes, start, end)
+    and not spans_invalid_symbol(message, escapes, start, end)
     and is_one_stretch(text, message, start, end)
 }
 
