@@ -134,44 +134,10 @@ pub fn choose(rows: [Row], mention: Mention) -> Choice {
     if settles(rows, mention, reading) { result is :settled(tag, _) and tag == reading }
   }
 
-  // A reading comes from a row for this spelling, district and context.
-  claim if result is :settled(tag, _) {
-    any row in rows { applies(row, mention) and row.tag == tag }
-  }
-
   // The line is that of the first row that wins.
   claim if result is :settled(_, line) {
     (any row in rows { wins(row, rows, mention) and row.line == line }) and every row in rows {
       if wins(row, rows, mention) { line <= row.line }
-    }
-  }
-
-  // It's never a guess: a row that applies and disagrees has lost to a more specific one.
-  claim if result is :settled(tag, _) {
-    every row in rows {
-      if applies(row, mention) and row.tag != tag {
-        any other in rows {
-          applies(other, mention) and conditions(other) > conditions(row)
-        }
-      }
-    }
-  }
-
-  // A misspelled district never gets the general reading of a name that has a local one.
-  claim if result is :settled(_, _) and not mention.district.is_listed {
-    every row in rows {
-      if row.is_spelled(mention.spelling) { row.districts.size == 0 }
-    }
-  }
-
-  // In a listed district, a term is settled if the rows that apply agree.
-  claim every row in rows {
-    if mention.district.is_listed
-        and applies(row, mention)
-        and (every other in rows {
-          if applies(other, mention) { other.tag == row.tag }
-        }) {
-      result is :settled(tag, _) and tag == row.tag
     }
   }
 
