@@ -1,9 +1,10 @@
-import ./tokens
+import ./helpers { heading }
 import ./list_csv
+import ./tokens
 
 // Returns the value that's chosen for the second word of a text, or the doubt about it.
 fn reading(lines: [Str], district: Str, text: Str) -> Text {
-  list = list_csv.parse("written,district,previous,next,nearby,tag,value\n" + lines.join("\n"))
+  list = list_csv.parse(heading + lines.join("\n"))
   message = tokens.split_plain(text)
   mention = Mention {
     spelling: Spelling.of(message[1..2]),

@@ -1,4 +1,4 @@
-const header = "written,district,previous,next,nearby,tag,value\n"
+import ./helpers { heading }
 
 fn refusal(text: Str) -> Text {
   _ = parse(text) catch e { return "{e.line}: {e.message}" }
@@ -6,7 +6,7 @@ fn refusal(text: Str) -> Text {
 }
 
 test "a line gives a row for each of its spellings" {
-  list = parse(header + "St | Str,Far  North|Mallee,@name,Is|@edge,,sub,Street\n")
+  list = parse(heading + "St | Str,Far  North|Mallee,@name,Is|@edge,,sub,Street\n")
   spelling = Spelling.of_plain(each("St", "Str"))
   expect list.rows_like(spelling) == [
     Row {
@@ -29,9 +29,9 @@ test "a spreadsheet's export is read, with its own columns and empty rows" {
 }
 
 test "spaces around a heading or a cell don't matter" {
-  list = parse(header.replace(",", " , ") + " SES , , , , , say-as , characters \n")
+  list = parse(heading.replace(",", " , ") + " SES , , , , , say-as , characters \n")
   ses = Spelling.of_plain("SES")
-  expect list.rows_like(ses) == parse(header + "SES,,,,,say-as,characters").rows_like(ses)
+  expect list.rows_like(ses) == parse(heading + "SES,,,,,say-as,characters").rows_like(ses)
   expect list.rows_like(ses)[0].tag == Tag { element: :say_as, value: "characters" }
 }
 
@@ -50,21 +50,21 @@ test "a bad row is refused, with its line" {
     ("St,,,,,sub,A & E", `a value can't have <, >, & or " in it`),
   )
 
-  expect refusal("{header}Sale,,,,,plain,\n{row}\n") == "3: {message}"
+  expect refusal("{heading}Sale,,,,,plain,\n{row}\n") == "3: {message}"
 }
 
-expect refusal(header.replace("district", "distrcit")) == "1: there's no column called district"
+expect refusal(heading.replace("district", "distrcit")) == "1: there's no column called district"
 expect refusal("") == "1: there's no column called written"
-expect refusal(header + "St,sub").starts_with("2: ")
+expect refusal(heading + "St,sub").starts_with("2: ")
 
 test "a value can't hold anything that would end its tag" {
   value = each("<", ">", `""""`)
-  expect refusal("{header}St,,,,,sub,{value}") == `2: a value can't have <, >, & or " in it`
+  expect refusal("{heading}St,,,,,sub,{value}") == `2: a value can't have <, >, & or " in it`
 }
 
-expect refusal(header + "St,,,,@edge,sub,x") == `2: "@edge" can't be nearby, since it isn't a word`
+expect refusal(heading + "St,,,,@edge,sub,x") == `2: "@edge" can't be nearby, since it isn't a word`
 
-expect refusal(header + "Moe,,,,,sub,\u{200b}") == "2: a sub row needs a value"
+expect refusal(heading + "Moe,,,,,sub,\u{200b}") == "2: a sub row needs a value"
 
 test "an invisible character at the edge of any cell changes nothing" {
   row = each(
@@ -77,26 +77,27 @@ test "an invisible character at the edge of any cell changes nothing" {
   (column, unseen) = (each(0..7), each("\u{200b}", "\u{feff} "))
   var cells = row.split(',').map(cell => "{cell}")
   cells[column] = each("{unseen}{cells[column]}", "{cells[column]}{unseen}")
-  (clean, pasted) = (header + row, header + cells.join(","))
+  (clean, pasted) = (heading + row, heading + cells.join(","))
   expect refusal(pasted) == refusal(clean)
   if refusal(clean) == "accepted" { expect parse(pasted) == parse(clean) }
 }
 
-const format_header = header.replace("value", "value, Format")
+const spaced_format_heading = heading.replace("value", "value, Format")
 
 test "a say-as row may have a format" {
   (text, format) =
     each<(Str, Format?)>((" hms24 ", Format.of("hms24")), ("DMY", Format.of("DMY")), (" ", none))
-  list = parse("{format_header}#:##,,,,,say-as,time,{text}")
+  list = parse("{spaced_format_heading}#:##,,,,,say-as,time,{text}")
   expect list.rows_like(Spelling.of_plain("3:30"))[0].tag
     == Tag { element: :say_as, value: "time", format }
 }
 
 test "a format is refused in any other row, or if it isn't just letters and digits" {
-  expect refusal("{format_header}1,,,,,{each("sub,x", "phoneme,x", "plain,")},dmy")
+  expect refusal("{spaced_format_heading}1,,,,,{each("sub,x", "phoneme,x", "plain,")},dmy")
     == "2: only a say-as row can have a format"
-  expect refusal("{format_header}1,,,,,say-as,date,{each("d m", "d-m", "é", "２", `"d""m"`, ">")}")
-    == "2: a format can only have ASCII letters and digits"
+  expect refusal(
+    "{spaced_format_heading}1,,,,,say-as,date,{each("d m", "d-m", "é", "２", `"d""m"`, ">")}"
+  ) == "2: a format can only have ASCII letters and digits"
 }
 
 test "a row with a misplaced slot or brace is refused, with its line" {
@@ -116,10 +117,10 @@ test "a row with a misplaced slot or brace is refused, with its line" {
     ("\{a}\u{200b}\{b},,,,,say-as,x", beside),
   )
 
-  expect refusal("{header}Sale,,,,,plain,\n{row}\n") == "3: {message}"
+  expect refusal("{heading}Sale,,,,,plain,\n{row}\n") == "3: {message}"
 }
 
-expect refusal(header + `{a}|{a}-{b}|M,,,,,say-as,x`) == "accepted"
+expect refusal(heading + `{a}|{a}-{b}|M,,,,,say-as,x`) == "accepted"
 
 test "whatever surrounds a slot, its row is refused or is filled with its digits" {
   parts = [
@@ -139,7 +140,7 @@ test "whatever surrounds a slot, its row is refused or is filled with its digits
     "}",
   ]
   (before, after) = ("{each(parts)}{each(parts)}", each(parts))
-  list = parse("{header}{before}\{n}{after},,,,,sub,\{n}") catch e {
+  list = parse("{heading}{before}\{n}{after},,,,,sub,\{n}") catch e {
     expect "{before}{after}".has('}') or e.message.contains("directly beside")
     return
   }

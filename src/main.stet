@@ -4,10 +4,10 @@ import io
 import printf
 import system
 import ./approved { ApprovedList }
+import ./list_csv
 import ./marking { Entry }
 import ./script
 import ./tags
-import ./list_csv
 
 // Files are only written by `io.update`, which replaces one all at once.
 claim never uses files except [files.read, io.update]

@@ -2,10 +2,11 @@
 import server/scenarios {
   CommandResult, check_all_or_nothing, check_concurrent, read_file, run_command, write_file,
 }
+import ./helpers { format_heading, heading }
 
 const plain = "District: Gippsland\nHigh St is closed.\n"
 const marked = plain.replace("St", `<!--auto:bce61c91--><sub alias="Street">St</sub>`)
-const list = "written,district,previous,next,nearby,tag,value\nSt,,@name,@word,,sub,Street\n"
+const list = heading + "St,,@name,@word,,sub,Street\n"
 
 fn with_tool(scene: fn()) {
   scenarios.run(
@@ -133,7 +134,7 @@ fn expect_marking(
   district: Str = "Gippsland",
 ) {
   original = "District: {district}\n{lines.join("\n")}\n"
-  write_file("list", "written,district,previous,next,nearby,tag,value\n{rows.join("\n")}\n")
+  write_file("list", "{heading}{rows.join("\n")}\n")
   write_file("a", original)
   expect run_command("mark --list list a") == CommandResult {
     exit_code: if listed.is_empty() { 0 } else { 1 },
@@ -350,9 +351,15 @@ fn as_reading(text: Str) -> Text {
 
 // Checks all that --readings prints, that its readings are the tags in the file, that it changes
 // nothing else, and that `strip` gives the script back.
-fn expect_readings(rows: [Str], lines: [Str], printed: [Str], district: Str = "Gippsland") {
+fn expect_readings(
+  rows: [Str],
+  lines: [Str],
+  printed: [Str],
+  district: Str = "Gippsland",
+  columns: Str = heading,
+) {
   original = "District: {district}\n{lines.join("\n")}\n"
-  write_file("list.csv", rows.join("\n"))
+  write_file("list.csv", columns + rows.join("\n"))
   write_file("a.txt", original)
   report = printed.map(line => "a.txt:{line}\n")
   findings = report.filter(line => not line.contains(": reading: "))
@@ -378,7 +385,6 @@ fn expect_readings(rows: [Str], lines: [Str], printed: [Str], district: Str = "G
 
 test "ranges, money and routes are read from rows with slots" with scenarios {
   rows = [
-    "written,district,previous,next,nearby,tag,value",
     `{low}-{high},,,km|mm,,sub,{low} to {high}`,
     "km/h,,@number,,,sub,kilometres per hour",
     "Moe,Gippsland,,,,phoneme,ˈmoʊi",
@@ -408,7 +414,6 @@ test "ranges, money and routes are read from rows with slots" with scenarios {
 
 test "a slot takes a whole number of any length, or none of it" with scenarios {
   rows = [
-    "written,district,previous,next,nearby,tag,value",
     `{n},,,,,sub,number {n}`,
     `{n:1-12},,,hours,,say-as,cardinal`,
     `{a}-{b},,,,,sub,{a} to {b}`,
@@ -439,7 +444,6 @@ test "a slot takes a whole number of any length, or none of it" with scenarios {
 
 test "slots don't affect which rows win, and winners agree once they're filled in" with scenarios {
   rows = [
-    "written,district,previous,next,nearby,tag,value,format",
     `{a}-{b},,,,,sub,{a} to {b},`,
     "5-10,,,,,sub,5 to 10,",
     "24-7,,,,,sub,all hours,",
@@ -467,12 +471,11 @@ test "slots don't affect which rows win, and winners agree once they're filled i
     `4: reading: "11/12" sub "month 12 day 11" (list.csv:10)`,
   ]
 
-  with_tool(() => expect_readings(rows, lines, printed))
+  with_tool(() => expect_readings(rows, lines, printed, columns: format_heading))
 }
 
 test "a plain row and a person's hint get no reading" with scenarios {
   rows = [
-    "written,district,previous,next,nearby,tag,value,format",
     `{n:1-9999},,at,@name,,plain,,`,
     "Main,,,,,plain,,",
     "St,,@name,,,sub,Street,",
@@ -491,12 +494,11 @@ test "a plain row and a person's hint get no reading" with scenarios {
     `3: reading: "-4" sub "minus 4" (list.csv:5)`,
   ]
 
-  with_tool(() => expect_readings(rows, lines, printed))
+  with_tool(() => expect_readings(rows, lines, printed, columns: format_heading))
 }
 
 test "dates and times get formats, unless a person has corrected theirs" with scenarios {
   rows = [
-    "written,district,previous,next,nearby,tag,value,format",
     `{day:1-31}/{month:1-12}/####,,,,,say-as,date,dmy`,
     `{hour:0-23}:{minute:0-59},,,,,say-as,time,hms24`,
   ]
@@ -520,7 +522,7 @@ test "dates and times get formats, unless a person has corrected theirs" with sc
   ]
 
   with_tool(() => {
-    write_file("list.csv", rows.join("\n"))
+    write_file("list.csv", format_heading + rows.join("\n"))
     write_file("a.txt", "{original} {old_tag}.\n")
     expect run_command("mark --list list.csv a.txt")
       == CommandResult { exit_code: 1, stdout: printed[2..4].join("\n") + "\n" }
@@ -548,7 +550,6 @@ test "a value that leaves out a slot stops the run" with scenarios {
 test "other capitals don't hide a local row from a misspelled district, or in everyday words"
     with scenarios {
   rows = [
-    "written,district,previous,next,nearby,tag,value",
     "Omeo,,,,,sub,oh may oh",
     "OMEO,Gippsland,,,,sub,oh me oh",
     "WIND CREEK,Gippsland,,,,sub,wined creek",
@@ -571,8 +572,7 @@ test "other capitals don't hide a local row from a misspelled district, or in ev
   })
 }
 
-const ampersand_list = """
-  written,district,previous,next,nearby,tag,value
+const ampersand_rows = """
   Watch & Act|Sale,,,,,plain,
   Moe,Gippsland,,,,phoneme,ˈmoʊi
   A&E,,,,,sub,A and E
@@ -590,7 +590,7 @@ fn saved_lines() -> List<Text> {
 }
 
 test "an escape gets no line, and leaves the exit code at 0" with scenarios {
-  rows = ampersand_list.lines()
+  rows = ampersand_rows.lines()
   lines = ["Watch & Act for Moe & Sale.", "Take <emphasis>food & water</emphasis>."]
   printed = [`2: reading: "Moe" phoneme "ˈmoʊi" (list.csv:3)`]
   with_tool(() => {
@@ -603,7 +603,7 @@ test "an escape gets no line, and leaves the exit code at 0" with scenarios {
 }
 
 test "a reading shows an & as it was typed" with scenarios {
-  rows = ampersand_list.lines()
+  rows = ampersand_rows.lines()
   lines = ["Take food & water to A&E at Moe.", "Leave the B&B; it is not safe."]
   printed = [
     `2: reading: "A&E" sub "A and E" (list.csv:4)`,
@@ -621,7 +621,7 @@ test "a reading shows an & as it was typed" with scenarios {
 }
 
 test "a row for & itself applies" with scenarios {
-  rows = ["written,district,previous,next,nearby,tag,value", "&,,@word,@word,,sub,and"]
+  rows = ["&,,@word,@word,,sub,and"]
   lines = ["Take food & water.", "Avoid gates 4 & 5."]
   printed = [
     `2: reading: "&" sub "and" (list.csv:2)`,
@@ -635,7 +635,7 @@ test "a row for & itself applies" with scenarios {
 }
 
 test "a finding shows an & as it was typed, and it's still escaped" with scenarios {
-  rows = ampersand_list.lines()
+  rows = ampersand_rows.lines()
   lines = ["Leave Buchan & Sarsfield.", "Avoid the P&O wharf & go to A&E."]
   printed = [
     `2: unknown: "Buchan" isn't in the approved list`,
@@ -653,7 +653,7 @@ test "a finding shows an & as it was typed, and it's still escaped" with scenari
 }
 
 test "a bare < and a mistaken escape stay, and are listed" with scenarios {
-  rows = ampersand_list.lines()
+  rows = ampersand_rows.lines()
   lines = ["Leave&nbsp;now.", "The fire is < 5 minutes away & moving.", "Leave &#0; now."]
   printed = [
     `2: invalid: "&" isn't allowed in SSML, so write it as a word`,
@@ -668,7 +668,7 @@ test "a bare < and a mistaken escape stay, and are listed" with scenarios {
 }
 
 test "an & is left in the district's line, a comment, a tag and a person's hint" with scenarios {
-  rows = ["written,district,previous,next,nearby,tag,value", "Moe,Bass & Latrobe,,,,phoneme,ˈmoʊi"]
+  rows = ["Moe,Bass & Latrobe,,,,phoneme,ˈmoʊi"]
   lines = [
     `<!-- read & checked --><audio src="siren?a=1&b=2"/>`,
     "Leave Moe & go north.",
@@ -690,7 +690,6 @@ test "an & is left in the district's line, a comment, a tag and a person's hint"
 
 test "the dash of a range isn't read as a minus" with scenarios {
   rows = [
-    "written,district,previous,next,nearby,tag,value",
     `{n}°,,,,,sub,{n} degrees`,
     `-{n}°,,,,,sub,minus {n} degrees`,
     `-{n},,,,,sub,minus {n}`,
@@ -717,7 +716,6 @@ test "the dash of a range isn't read as a minus" with scenarios {
 
 test "separate words aren't read as a term that has no space" with scenarios {
   rows = [
-    "written,district,previous,next,nearby,tag,value",
     `{n}in,,,,,sub,{n} inches`,
     "S.A,,,,,sub,South Australia",
     "B&B,,,,,sub,bed and breakfast",
@@ -743,8 +741,7 @@ test "separate words aren't read as a term that has no space" with scenarios {
   with_tool(() => expect_readings(rows, lines, printed))
 }
 
-const context_list = """
-  written,district,previous,next,nearby,tag,value
+const context_rows = """
   Moe,Gippsland,,,,phoneme,ˈmoʊi
   High|Sale,,,,,plain,
   St,,@name,@word|@number|@edge,,sub,Street
@@ -757,7 +754,7 @@ const context_list = """
   """
 
 test "a line that holds only a comment doesn't part a name or a number" with scenarios {
-  rows = context_list.lines()
+  rows = context_rows.lines()
   lines = [
     "Avoid High",
     "<!-- checked -->",
@@ -775,7 +772,7 @@ test "a line that holds only a comment doesn't part a name or a number" with sce
 }
 
 test "a line that holds only a tag doesn't end a paragraph, but a blank one does" with scenarios {
-  rows = context_list.lines()
+  rows = context_rows.lines()
   lines = [
     "Call",
     "  <emphasis>",
@@ -796,7 +793,7 @@ test "a line that holds only a tag doesn't end a paragraph, but a blank one does
 }
 
 test "words that aren't spoken don't decide a reading" with scenarios {
-  rows = context_list.lines()
+  rows = context_rows.lines()
   lines = [
     `<audio src="a.wav"><desc>phone ringing</desc></audio> 112 homes are lost.`,
     `Avoid High <audio src="a.wav"><desc>tone</desc></audio> St Moe.`,
@@ -818,7 +815,7 @@ test "words that aren't spoken don't decide a reading" with scenarios {
 }
 
 test "part of a word is listed, and gets no reading of its own" with scenarios {
-  rows = context_list.lines()
+  rows = context_rows.lines()
   lines = [
     `Avoid High St<phoneme ph="x">awell</phoneme>.`,
     "Leave in 5 <emphasis>m</emphasis>inutes.",
@@ -837,7 +834,7 @@ test "part of a word is listed, and gets no reading of its own" with scenarios {
 }
 
 test "a whole word is still tagged beside a tag or a comment" with scenarios {
-  rows = context_list.lines()
+  rows = context_rows.lines()
   lines = [
     "Leave Moe<break/>Sale and <emphasis>Moe</emphasis>.",
     "Go <emphasis>5</emphasis>km from Moe<!-- x -->.",
@@ -856,8 +853,7 @@ test "a whole word is still tagged beside a tag or a comment" with scenarios {
 
 test "each script gets its own district's readings, though one between them is refused"
     with scenarios {
-  rows = """
-    written,district,previous,next,nearby,tag,value
+  rows = heading + """
     Derby,Kimberley,,,,sub,DER-bee
     Derby,North East Tasmania,,,,sub,DAR-bee
     Moe,Gippsland,,,,sub,MO-ee
@@ -887,7 +883,6 @@ test "each script gets its own district's readings, though one between them is r
 
 test "a term is judged whole, and apart from an unlisted name beside it" with scenarios {
   rows = [
-    "written,district,previous,next,nearby,tag,value",
     "Mount Victoria|Victoria Pass,,,,,plain,",
     "Albert,,,,,sub,AL-bert",
     "Port Albert,Mallee,,,,plain,",
@@ -915,7 +910,6 @@ test "a term is judged whole, and apart from an unlisted name beside it" with sc
 test "being split comes before a local row's capitals, but a tag doesn't split a plain term"
     with scenarios {
   rows = [
-    "written,district,previous,next,nearby,tag,value",
     "Wy Yung,,,,,sub,why young",
     "WY YUNG|MOE SOUTH,Gippsland,,,,sub,local",
     "Moe South|Port Albert|Watch and Act,,,,,plain,",
@@ -941,7 +935,6 @@ test "being split comes before a local row's capitals, but a tag doesn't split a
 
 test "a range's dash can have a row of its own, and a range that wraps is split" with scenarios {
   rows = [
-    "written,district,previous,next,nearby,tag,value",
     `{n}°,,,,,sub,{n} degrees`,
     `-{n}°,,,,,sub,minus {n} degrees`,
     `{a:30-50}°-{b}°,,,,,sub,{a} to {b} degrees`,
@@ -967,12 +960,7 @@ test "a range's dash can have a row of its own, and a range that wraps is split"
 
 test "money, a plain number and a cue count though a tag cuts them, but a <p/> parts a cue"
     with scenarios {
-  rows = [
-    "written,district,previous,next,nearby,tag,value",
-    "m,,@number,,,sub,metres",
-    "5##,,,,,plain,",
-    "000,,,,call,sub,triple zero",
-  ]
+  rows = ["m,,@number,,,sub,metres", "5##,,,,,plain,", "000,,,,call,sub,triple zero"]
   lines = [
     "It cost $<emphasis>5</emphasis>m.",
     "It cost in 2019 $5m.",
@@ -991,8 +979,7 @@ test "money, a plain number and a cue count though a tag cuts them, but a <p/> p
 }
 
 test "strip keeps a corrected tag, and gives back the bare & in a person's hint" with scenarios {
-  rows = """
-    written,district,previous,next,nearby,tag,value
+  rows = heading + """
     St,,@name,@word,,sub,Street
     Main|Helens,,,,,plain,
     """

@@ -1,8 +1,8 @@
 import sim
+import ./helpers { format_heading, heading }
 import ./list_csv
 
-const list_text = """
-  written,district,previous,next,nearby,tag,value
+const list_text = heading + """
   Moe,East,,,,phoneme,ˈmoʊi
   Moe,West,,,,phoneme,moʊ
   Moe Moe,,,,,sub,two
@@ -183,8 +183,7 @@ test "a damaged script is refused or restored" (position: u16, new_byte: u8?) {
 
 test "rows agree just if their formats are the same" {
   (first, second) = (each("", "dm", "md"), each("", "dm", "DM"))
-  list = """
-    written,district,previous,next,nearby,tag,value,format
+  list = format_heading + """
     #/#,,,,,say-as,date,{first}
     7/1,,,,,say-as,date,{second}
     """
@@ -196,8 +195,7 @@ fn without_comments(saved: [u8]) -> Text {
 }
 
 // These give each kind of outcome for a term that has an & in it, or beside it.
-const ampersand_list = """
-  written,district,previous,next,nearby,tag,value
+const ampersand_list = heading + """
   A&E|E&&A|Moe & A,,,,,sub,x
   A|E|Moe|& call,,,,,plain,
   &,,@word|@number,@word|@name,,sub,and

@@ -1,8 +1,9 @@
 // Compares marking with a slow model of README.md and NOTES.md, on generated lists and messages.
 // The model shares no code with the program, and knows each word because it wrote the message.
 import sim
-import ./marking
+import ./helpers { heading, one_of }
 import ./list_csv
+import ./marking
 
 table Word     | text: Str | class: Str {
   port         | "Port"    | "@name"
@@ -295,8 +296,7 @@ fn Case.expected(self) -> (Text, List<Text>) {
 }
 
 fn Case.actual(self) -> (Text, List<Text>) {
-  header = "written,district,previous,next,nearby,tag,value\n"
-  list = list_csv.parse(header + @rows.map(row => row.line()).join(""))
+  list = list_csv.parse(heading + @rows.map(row => row.line()).join(""))
   marked = marking.mark(
     "District: {@district.name}\n{@written(0, @message.size)}",
     list,
@@ -317,8 +317,6 @@ fn summary(entry: marking.Entry) -> Text {
   words = entry.words.replace("<w>", "").replace("</w>", "").replace(joint, " ")
   "{words}: {detail.trim_prefix(":")}"
 }
-
-fn one_of<T: Copy>(choices: [T]) -> T { choices[Sim.below(choices.size)] }
 
 fn random_case() -> Case {
   rows = List.filled_by(Sim.below(38), _ => Row {

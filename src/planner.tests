@@ -1,9 +1,9 @@
 import unicode
 import ./english
+import ./helpers { heading }
 import ./list_csv
 
-const list_text = """
-  written,district,previous,next,nearby,tag,value
+const list_text = heading + """
   Moe,,,,,sub,MO-ee
   Albert,,,,,sub,AL-bert
   Port Albert,Mallee,,,,sub,port

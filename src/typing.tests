@@ -1,13 +1,13 @@
 // A message sounds the same however its characters were typed, so it has to be marked the same.
 import sim
 import unicode
+import ./helpers { heading, one_of }
+import ./list_csv
 import ./planner
 import ./script
 import ./tokens
-import ./list_csv
 
-const list_text = """
-  written,district,previous,next,nearby,tag,value
+const list_text = heading + """
   Moe|Émeo|O'Connor|Wagga Wagga|Moe-Sale,,,,,sub,town
   St,,@name,@word|@number|@edge,,sub,Street
   St,,@word|@number|@edge,@name,,sub,Saint
@@ -25,8 +25,6 @@ const separators: List<Text> = [" ", " ", " ", "", "\n", "\n\n", ". ", ".", ",",
 
 const invisible: List<Char> =
   "\u{ad}\u{200b}\u{200d}\u{200e}\u{202a}\u{202c}\u{2060}\u{fe0f}\u{feff}".char_list()
-
-fn one_of<T: Copy>(choices: [T]) -> T { choices[Sim.below(choices.size)] }
 
 fn random_message() -> Text {
   List.filled_by(Sim.below(8), _ => one_of(words) + one_of(separators)).join("")
