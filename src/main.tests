@@ -17,6 +17,64 @@ fn with_tool(scene: fn()) {
   )
 }
 
+// A marked script without its stamps, and each of its inserted tags as --readings would show it.
+data Unstamped { text: Text, readings: List<Text> = [] }
+
+fn unstamp(marked_script: Str) -> Unstamped {
+  parts = marked_script.split_text("<!--auto:")
+  var found = Unstamped { text: parts[0] }
+  for part in parts[1..] {
+    (stamp, some(rest)) = part.cut_text("-->") else panic("each stamp ends")
+    found.text.add(rest)
+    if stamp == "amp" { continue }
+
+    (opening, some(inside)) = rest.cut('>') else panic("a tag follows each other stamp")
+    name = opening[1..].cut(' ').0
+    attributes = opening.replace(` alphabet="ipa"`, "").split('=').list()[1..].join(" ")
+    words = inside.cut('<').0.replace("&amp;", "&")
+    found.readings.push("\"{words}\" {name} {attributes}")
+  }
+
+  found
+}
+
+// Marks a message with these rows, and checks all that's printed, that the readings are the tags in
+// the file, that --dry-run and --readings change nothing else, and that `strip` gives it back.
+// `saved` has the marked message's lines, without their stamps.
+fn expect_marking(
+  rows: [Str],
+  lines: [Str],
+  printed: [Str],
+  saved: [Str]? = none,
+  district: Str = "Gippsland",
+  columns: Str = heading,
+) {
+  original = "District: {district}\n{lines.join("\n")}\n"
+  write_file("list.csv", columns + rows.join("\n"))
+  write_file("a.txt", original)
+  report = printed.map(line => "a.txt:{line}\n")
+  findings = report.filter(line => not line.contains(": reading: "))
+  expected = CommandResult {
+    exit_code: if findings.is_empty() { 0 } else { 1 },
+    stdout: report.join(""),
+  }
+
+  expect run_command("mark --list list.csv --readings --dry-run a.txt") == expected
+  expect read_file("a.txt") == original
+  expect run_command("mark --list list.csv --readings a.txt") == expected
+
+  contents = read_file("a.txt") else panic("the script is still there")
+  found = unstamp(contents)
+  expect found.readings
+    == printed.filter_map(line => "{(try line.cut_text(": reading: ").1).cut_text(" (list").0}")
+  if saved is some(saved_lines) { expect found.text.lines()[1..] == saved_lines }
+
+  expect run_command("strip a.txt") == CommandResult {} and read_file("a.txt") == original
+  expect run_command("mark --list list.csv a.txt")
+    == CommandResult { ..expected, stdout: findings.join("") }
+  expect read_file("a.txt") == contents
+}
+
 test "strip restores a script, and leaves a plain one alone" with scenarios {
   with_tool(() => {
     expect run_command("strip marked plain") == CommandResult {}
@@ -125,86 +183,51 @@ test "two commands at once act as if one ran after the other" (
   with_tool(() => check_concurrent(first.arguments, second.arguments))
 }
 
-// Marks a script, and checks all that's tagged and printed, and that `strip` gives it back.
-fn expect_marking(
-  rows: [Str],
-  lines: [Str],
-  tagged: [Str],
-  listed: [Str],
-  district: Str = "Gippsland",
-) {
-  original = "District: {district}\n{lines.join("\n")}\n"
-  write_file("list", "{heading}{rows.join("\n")}\n")
-  write_file("a", original)
-  expect run_command("mark --list list a") == CommandResult {
-    exit_code: if listed.is_empty() { 0 } else { 1 },
-    stdout: listed.map(finding => "a:{finding}\n").join(""),
-  }
-
-  saved = read_file("a") else panic("the script is still there")
-  inserted = saved.split_text("<!--auto:").list()[1..].map(tagged_words)
-  expect inserted.join(", ") == tagged.join(", ")
-  expect run_command("strip a") == CommandResult {} and read_file("a") == original
-}
-
-// Shows the first tag of a text as words=value.
-fn tagged_words(text: Str) -> Text {
-  (opening, some(rest)) = text.cut_text(`">`) else panic("a tag follows each comment")
-  (_, some(value)) = opening.cut_last('"') else panic("its value is in quotes")
-  "{rest.cut('<').0}={value}"
-}
-
 test "a local row with other capitals doesn't give way to a general one" with scenarios {
   rows = [
     "Omeo,,,,,sub,Oh-may-oh", "OMEO,Gippsland,,,,sub,Oh-mee-oh", "McKay,,,,,plain,",
     "Mckay,Gippsland,,,,sub,Ma-kye", "Sale,Gippsland,,,,plain,", "sale,,,,,plain,",
     "Ouyen,Mallee,,,,sub,Oh-yen",
   ]
-
+  lines = ["Leave Omeo now.", "OMEO IS CLOSED.", "Avoid McKay.", "The sale at Sale is off."]
+  printed = [
+    `2: ambiguous: "Omeo" has a row for this district with other capitals`,
+    `3: reading: "OMEO" sub "Oh-mee-oh" (list.csv:3)`,
+    `4: ambiguous: "McKay" has a row for this district with other capitals`,
+  ]
+  printed_elsewhere = [
+    `2: reading: "Omeo" sub "Oh-may-oh" (list.csv:2)`,
+    `2: reading: "Ouyen" sub "Oh-yen" (list.csv:8)`,
+  ]
   with_tool(() => {
-    expect_marking(
-      rows,
-      ["Leave Omeo now.", "OMEO IS CLOSED.", "Avoid McKay.", "The sale at Sale is off."],
-      tagged: ["OMEO=Oh-mee-oh"],
-      listed: [
-        `2: ambiguous: "Omeo" has a row for this district with other capitals`,
-        `4: ambiguous: "McKay" has a row for this district with other capitals`,
-      ],
-    )
-    expect_marking(
-      rows,
-      ["Avoid Omeo, McKay and Ouyen."],
-      tagged: ["Omeo=Oh-may-oh", "Ouyen=Oh-yen"],
-      listed: [],
-      district: "Mallee",
-    )
+    expect_marking(rows, lines, printed)
+    expect_marking(rows, ["Avoid Omeo, McKay and Ouyen."], printed_elsewhere, district: "Mallee")
   })
 }
 
 test "an everyday word in capitals isn't taken for an abbreviation" with scenarios {
-  with_tool(
-    () => expect_marking(
-      [
-        "ACT|SES,,,,,say-as,characters",
-        "ACT,,the,,,say-as,characters",
-        "wind,,,,,phoneme,wɪnd",
-        "STOP,,,,,plain,",
-        "Watch and Act,,,,,plain,",
-      ],
-      [
-        "You are in danger. ACT NOW.",
-        "You must ACT now.",
-        "Smoke is over the ACT. Call the SES.",
-        "WATCH AND ACT. THE WIND IS RISING. STOP.",
-        "Act now, and act fast.",
-      ],
-      tagged: ["ACT=characters", "SES=characters", "WIND=wɪnd"],
-      listed: [
-        `2: ambiguous: "ACT" may be an everyday word`,
-        `3: ambiguous: "ACT" may be an everyday word`,
-      ],
-    )
-  )
+  rows = [
+    "ACT|SES,,,,,say-as,characters",
+    "ACT,,the,,,say-as,characters",
+    "wind,,,,,phoneme,wɪnd",
+    "STOP,,,,,plain,",
+    "Watch and Act,,,,,plain,",
+  ]
+  lines = [
+    "You are in danger. ACT NOW.",
+    "You must ACT now.",
+    "Smoke is over the ACT. Call the SES.",
+    "WATCH AND ACT. THE WIND IS RISING. STOP.",
+    "Act now, and act fast.",
+  ]
+  printed = [
+    `2: ambiguous: "ACT" may be an everyday word`,
+    `3: ambiguous: "ACT" may be an everyday word`,
+    `4: reading: "ACT" say-as "characters" (list.csv:3)`,
+    `4: reading: "SES" say-as "characters" (list.csv:2)`,
+    `5: reading: "WIND" phoneme "wɪnd" (list.csv:4)`,
+  ]
+  with_tool(() => expect_marking(rows, lines, printed))
 }
 
 test "a person's hint, or a local row that does apply, leaves nothing to list" with scenarios {
@@ -214,7 +237,8 @@ test "a person's hint, or a local row that does apply, leaves nothing to list" w
   ]
 
   line = `<sub alias="act">ACT</sub> NOW. Leave <sub alias="Oh-mee-oh">Omeo</sub> for Moe.`
-  with_tool(() => expect_marking(rows, [line], tagged: ["Moe=Mow-ee"], listed: []))
+  printed = [`2: reading: "Moe" sub "Mow-ee" (list.csv:5)`]
+  with_tool(() => expect_marking(rows, [line], printed))
 }
 
 test "money isn't read as a distance" with scenarios {
@@ -225,14 +249,13 @@ test "money isn't read as a distance" with scenarios {
     "The damage is $25m.",
     "The river is at 5m.",
   ]
-  listed = [
+  printed = [
     `2: ambiguous: "m" isn't settled by the words around it`,
     `3: ambiguous: "m" isn't settled by the words around it`,
+    `4: reading: "$25m" say-as "currency" (list.csv:3)`,
+    `5: reading: "m" sub "metres" (list.csv:2)`,
   ]
-
-  with_tool(
-    () => expect_marking(rows, lines, tagged: ["$25m=currency", "m=metres"], listed: listed)
-  )
+  with_tool(() => expect_marking(rows, lines, printed))
 }
 
 test "the end of a number that has run into a word isn't read as a phone number" with scenarios {
@@ -251,15 +274,17 @@ test "the end of a number that has run into a word isn't read as a phone number"
     "On the M1, 000 is the number to call.",
   ]
 
-  tagged = ["100=cardinal", "0491 570 156=telephone", "000=triple zero"]
-  listed = [
+  printed = [
     `2: unknown: "over10" isn't in the approved list`,
     `2: ambiguous: "000" may be part of the number before it`,
     `3: unknown: "over10" isn't in the approved list`,
     `3: ambiguous: "000" may be part of the number before it`,
+    `4: reading: "100" say-as "cardinal" (list.csv:4)`,
+    `5: reading: "0491 570 156" say-as "telephone" (list.csv:5)`,
+    `6: reading: "000" sub "triple zero" (list.csv:2)`,
   ]
 
-  with_tool(() => expect_marking(rows, lines, tagged, listed))
+  with_tool(() => expect_marking(rows, lines, printed))
 }
 
 test "a term that the rows don't settle keeps that reason" with scenarios {
@@ -272,14 +297,14 @@ test "a term that the rows don't settle keeps that reason" with scenarios {
   ]
 
   lines = ["Leave Omeo now.", "Leave Dargo now.", "There are over10 000 homes."]
-  listed = [
+  printed = [
     `2: ambiguous: "Omeo" fits rows that disagree`,
     `3: unknown: "Dargo" is only listed with other capitals`,
     `4: unknown: "over10" isn't in the approved list`,
     `4: ambiguous: "000" isn't settled by the words around it`,
   ]
 
-  with_tool(() => expect_marking(rows, lines, [], listed))
+  with_tool(() => expect_marking(rows, lines, printed))
 }
 
 test "every finding is printed" with scenarios {
@@ -290,13 +315,13 @@ test "every finding is printed" with scenarios {
     """.words()
     .list()
   lines = towns.map(town => "Leave {town} now.")
-  listed = List.filled_by(25, at => "{at + 2}: unknown: \"{towns[at]}\" isn't in the approved list")
+  printed =
+    List.filled_by(25, at => "{at + 2}: unknown: \"{towns[at]}\" isn't in the approved list")
   with_tool(
     () => expect_marking(
       ["Moe,Gippsland,,,,sub,Mow-ee"],
       lines.map(each => each[..]),
-      [],
-      listed.map(each => each[..]),
+      printed.map(each => each[..]),
     )
   )
 }
@@ -304,7 +329,11 @@ test "every finding is printed" with scenarios {
 test "a cue with an accent matches in capitals" with scenarios {
   rows = ["Café,,,,,plain,", "St,,café,,,sub,Street"]
   lines = ["CAFÉ ST IS CLOSED.", "Café St is closed."]
-  with_tool(() => expect_marking(rows, lines, tagged: ["ST=Street", "St=Street"], listed: []))
+  printed = [
+    `2: reading: "ST" sub "Street" (list.csv:3)`,
+    `3: reading: "St" sub "Street" (list.csv:3)`,
+  ]
+  with_tool(() => expect_marking(rows, lines, printed))
 }
 
 test "--readings only adds a line for each tag, even one that an earlier run inserted"
@@ -340,49 +369,6 @@ test "a reading shows words as a finding does, and counts the list's lines as an
   })
 }
 
-// Reads an inserted tag from the text that follows its comment's opening, and shows it as a
-// reading.
-fn as_reading(text: Str) -> Text {
-  [_, opening, rest, ..] = text.split('>').list() else panic("a tag follows each comment")
-  (name, some(attributes)) =
-    opening[1..].replace(` alphabet="ipa"`, "").cut(' ') else panic("it has a value")
-  "\"{rest.cut('<').0}\" {name} {attributes.split('=').list()[1..].join(" ")}"
-}
-
-// Checks all that --readings prints, that its readings are the tags in the file, that it changes
-// nothing else, and that `strip` gives the script back.
-fn expect_readings(
-  rows: [Str],
-  lines: [Str],
-  printed: [Str],
-  district: Str = "Gippsland",
-  columns: Str = heading,
-) {
-  original = "District: {district}\n{lines.join("\n")}\n"
-  write_file("list.csv", columns + rows.join("\n"))
-  write_file("a.txt", original)
-  report = printed.map(line => "a.txt:{line}\n")
-  findings = report.filter(line => not line.contains(": reading: "))
-  expected = CommandResult {
-    exit_code: if findings.is_empty() { 0 } else { 1 },
-    stdout: report.join(""),
-  }
-
-  expect run_command("mark --list list.csv --readings --dry-run a.txt") == expected
-  expect read_file("a.txt") == original
-  expect run_command("mark --list list.csv --readings a.txt") == expected
-
-  saved = read_file("a.txt") else panic("the script is still there")
-  readings =
-    printed.filter_map(line => "{(try line.cut_text(": reading: ").1).cut_text(" (list").0}")
-  unescaped = saved.replace("<!--auto:amp-->", "").replace("&amp;", "&")
-  expect unescaped.split_text("<!--auto:")[1..].map(as_reading) == readings
-  expect run_command("strip a.txt") == CommandResult {} and read_file("a.txt") == original
-  expect run_command("mark --list list.csv a.txt")
-    == CommandResult { ..expected, stdout: findings.join("") }
-  expect read_file("a.txt") == saved
-}
-
 test "ranges, money and routes are read from rows with slots" with scenarios {
   rows = [
     `{low}-{high},,,km|mm,,sub,{low} to {high}`,
@@ -409,7 +395,7 @@ test "ranges, money and routes are read from rows with slots" with scenarios {
     `4: ambiguous: "200-300" isn't settled by the words around it`,
   ]
 
-  with_tool(() => expect_readings(rows, lines, printed))
+  with_tool(() => expect_marking(rows, lines, printed))
 }
 
 test "a slot takes a whole number of any length, or none of it" with scenarios {
@@ -439,7 +425,7 @@ test "a slot takes a whole number of any length, or none of it" with scenarios {
     `5: ambiguous: "100" is split by a tag or a line break`,
   ]
 
-  with_tool(() => expect_readings(rows, lines, printed))
+  with_tool(() => expect_marking(rows, lines, printed))
 }
 
 test "slots don't affect which rows win, and winners agree once they're filled in" with scenarios {
@@ -471,7 +457,7 @@ test "slots don't affect which rows win, and winners agree once they're filled i
     `4: reading: "11/12" sub "month 12 day 11" (list.csv:10)`,
   ]
 
-  with_tool(() => expect_readings(rows, lines, printed, columns: format_heading))
+  with_tool(() => expect_marking(rows, lines, printed, columns: format_heading))
 }
 
 test "a plain row and a person's hint get no reading" with scenarios {
@@ -494,7 +480,7 @@ test "a plain row and a person's hint get no reading" with scenarios {
     `3: reading: "-4" sub "minus 4" (list.csv:5)`,
   ]
 
-  with_tool(() => expect_readings(rows, lines, printed, columns: format_heading))
+  with_tool(() => expect_marking(rows, lines, printed, columns: format_heading))
 }
 
 test "dates and times get formats, unless a person has corrected theirs" with scenarios {
@@ -558,13 +544,13 @@ test "other capitals don't hide a local row from a misspelled district, or in ev
   ]
 
   with_tool(() => {
-    expect_readings(
+    expect_marking(
       rows,
       ["Leave Omeo now."],
       [`2: ambiguous: "Omeo" depends on the district, and no row names this one`],
       district: "Gipsland",
     )
-    expect_readings(
+    expect_marking(
       rows,
       ["Leave Wind Creek now. Avoid the wind creek area."],
       [`2: unknown: "Wind Creek" is only listed with other capitals`],
@@ -580,26 +566,15 @@ const ampersand_rows = """
   P&O,Kimberley,,,,sub,P and O
   """
 
-// The lines of the message that `expect_readings` saved, without the inserted comments.
-fn saved_lines() -> List<Text> {
-  saved = read_file("a.txt") else panic("the script is still there")
-  parts = saved.split_text("<!--auto:")
-  unstamped =
-    parts[0] + parts[1..].map(part => part.cut_text("-->").1 else panic("a comment ends")).join("")
-  unstamped.lines()[1..].map(line => "{line}")
-}
-
 test "an escape gets no line, and leaves the exit code at 0" with scenarios {
   rows = ampersand_rows.lines()
   lines = ["Watch & Act for Moe & Sale.", "Take <emphasis>food & water</emphasis>."]
   printed = [`2: reading: "Moe" phoneme "ˈmoʊi" (list.csv:3)`]
-  with_tool(() => {
-    expect_readings(rows, lines, printed)
-    expect saved_lines() == [
-      `Watch &amp; Act for <phoneme alphabet="ipa" ph="ˈmoʊi">Moe</phoneme> &amp; Sale.`,
-      "Take <emphasis>food &amp; water</emphasis>.",
-    ]
-  })
+  saved = [
+    `Watch &amp; Act for <phoneme alphabet="ipa" ph="ˈmoʊi">Moe</phoneme> &amp; Sale.`,
+    "Take <emphasis>food &amp; water</emphasis>.",
+  ]
+  with_tool(() => expect_marking(rows, lines, printed, saved))
 }
 
 test "a reading shows an & as it was typed" with scenarios {
@@ -610,14 +585,12 @@ test "a reading shows an & as it was typed" with scenarios {
     `2: reading: "Moe" phoneme "ˈmoʊi" (list.csv:3)`,
     `3: reading: "B&B" sub "B and B" (list.csv:5)`,
   ]
-  with_tool(() => {
-    expect_readings(rows, lines, printed)
-    expect saved_lines() == [
-      `Take food &amp; water to <sub alias="A and E">A&amp;E</sub> at `
-        + `<phoneme alphabet="ipa" ph="ˈmoʊi">Moe</phoneme>.`,
-      `Leave the <sub alias="B and B">B&amp;B</sub>; it is not safe.`,
-    ]
-  })
+  saved = [
+    `Take food &amp; water to <sub alias="A and E">A&amp;E</sub> at `
+      + `<phoneme alphabet="ipa" ph="ˈmoʊi">Moe</phoneme>.`,
+    `Leave the <sub alias="B and B">B&amp;B</sub>; it is not safe.`,
+  ]
+  with_tool(() => expect_marking(rows, lines, printed, saved))
 }
 
 test "a row for & itself applies" with scenarios {
@@ -627,11 +600,8 @@ test "a row for & itself applies" with scenarios {
     `2: reading: "&" sub "and" (list.csv:2)`,
     `3: ambiguous: "&" isn't settled by the words around it`,
   ]
-  with_tool(() => {
-    expect_readings(rows, lines, printed)
-    expect saved_lines()
-      == [`Take food <sub alias="and">&amp;</sub> water.`, "Avoid gates 4 &amp; 5."]
-  })
+  saved = [`Take food <sub alias="and">&amp;</sub> water.`, "Avoid gates 4 &amp; 5."]
+  with_tool(() => expect_marking(rows, lines, printed, saved))
 }
 
 test "a finding shows an & as it was typed, and it's still escaped" with scenarios {
@@ -643,13 +613,11 @@ test "a finding shows an & as it was typed, and it's still escaped" with scenari
     `3: unknown: "P&O" is only listed for other districts`,
     `3: reading: "A&E" sub "A and E" (list.csv:4)`,
   ]
-  with_tool(() => {
-    expect_readings(rows, lines, printed)
-    expect saved_lines() == [
-      "Leave Buchan &amp; Sarsfield.",
-      `Avoid the P&amp;O wharf &amp; go to <sub alias="A and E">A&amp;E</sub>.`,
-    ]
-  })
+  saved = [
+    "Leave Buchan &amp; Sarsfield.",
+    `Avoid the P&amp;O wharf &amp; go to <sub alias="A and E">A&amp;E</sub>.`,
+  ]
+  with_tool(() => expect_marking(rows, lines, printed, saved))
 }
 
 test "a bare < and a mistaken escape stay, and are listed" with scenarios {
@@ -660,11 +628,8 @@ test "a bare < and a mistaken escape stay, and are listed" with scenarios {
     `3: invalid: "<" isn't allowed in SSML, so write it as a word`,
     `4: invalid: "&" isn't allowed in SSML, so write it as a word`,
   ]
-  with_tool(() => {
-    expect_readings(rows, lines, printed)
-    expect saved_lines()
-      == ["Leave&nbsp;now.", "The fire is < 5 minutes away &amp; moving.", "Leave &#0; now."]
-  })
+  saved = ["Leave&nbsp;now.", "The fire is < 5 minutes away &amp; moving.", "Leave &#0; now."]
+  with_tool(() => expect_marking(rows, lines, printed, saved))
 }
 
 test "an & is left in the district's line, a comment, a tag and a person's hint" with scenarios {
@@ -678,14 +643,12 @@ test "an & is left in the district's line, a comment, a tag and a person's hint"
     `3: reading: "Moe" phoneme "ˈmoʊi" (list.csv:2)`,
     `4: invalid: "&" isn't allowed in SSML, so write it as a word`,
   ]
-  with_tool(() => {
-    expect_readings(rows, lines, printed, district: "Bass & Latrobe")
-    expect saved_lines() == [
-      `<!-- read & checked --><audio src="siren?a=1&b=2"/>`,
-      `Leave <phoneme alphabet="ipa" ph="ˈmoʊi">Moe</phoneme> &amp; go north.`,
-      `Avoid <sub alias="the inn">Rose & Crown</sub>.`,
-    ]
-  })
+  saved = [
+    `<!-- read & checked --><audio src="siren?a=1&b=2"/>`,
+    `Leave <phoneme alphabet="ipa" ph="ˈmoʊi">Moe</phoneme> &amp; go north.`,
+    `Avoid <sub alias="the inn">Rose & Crown</sub>.`,
+  ]
+  with_tool(() => expect_marking(rows, lines, printed, saved, district: "Bass & Latrobe"))
 }
 
 test "the dash of a range isn't read as a minus" with scenarios {
@@ -711,7 +674,7 @@ test "the dash of a range isn't read as a minus" with scenarios {
     `4: reading: "-5°" sub "minus 5 degrees" (list.csv:3)`,
     `4: reading: "-3°" sub "minus 3 degrees" (list.csv:3)`,
   ]
-  with_tool(() => expect_readings(rows, lines, printed))
+  with_tool(() => expect_marking(rows, lines, printed))
 }
 
 test "separate words aren't read as a term that has no space" with scenarios {
@@ -738,7 +701,7 @@ test "separate words aren't read as a term that has no space" with scenarios {
     `4: reading: "5km" sub "5 kilometres" (list.csv:5)`,
     `5: ambiguous: "2 in" is split by a tag or a line break`,
   ]
-  with_tool(() => expect_readings(rows, lines, printed))
+  with_tool(() => expect_marking(rows, lines, printed))
 }
 
 const context_rows = """
@@ -768,7 +731,7 @@ test "a line that holds only a comment doesn't part a name or a number" with sce
     `4: reading: "Moe" phoneme "ˈmoʊi" (list.csv:2)`,
     `5: unknown: "10 <!-- checked --> 000" fits no number in the approved list`,
   ]
-  with_tool(() => expect_readings(rows, lines, printed))
+  with_tool(() => expect_marking(rows, lines, printed))
 }
 
 test "a line that holds only a tag doesn't end a paragraph, but a blank one does" with scenarios {
@@ -789,7 +752,7 @@ test "a line that holds only a tag doesn't end a paragraph, but a blank one does
     `7: reading: "St" sub "Street" (list.csv:4)`,
     `10: reading: "Moe" phoneme "ˈmoʊi" (list.csv:2)`,
   ]
-  with_tool(() => expect_readings(rows, lines, printed))
+  with_tool(() => expect_marking(rows, lines, printed))
 }
 
 test "words that aren't spoken don't decide a reading" with scenarios {
@@ -811,7 +774,7 @@ test "words that aren't spoken don't decide a reading" with scenarios {
     `6: invalid: "&" isn't allowed in SSML, so write it as a word`,
     `8: ambiguous: "112" isn't settled by the words around it`,
   ]
-  with_tool(() => expect_readings(rows, lines, printed))
+  with_tool(() => expect_marking(rows, lines, printed))
 }
 
 test "part of a word is listed, and gets no reading of its own" with scenarios {
@@ -830,7 +793,7 @@ test "part of a word is listed, and gets no reading of its own" with scenarios {
     `5: unknown: "over10" isn't in the approved list`,
     `5: ambiguous: "000" is split by a tag or a line break`,
   ]
-  with_tool(() => expect_readings(rows, lines, printed))
+  with_tool(() => expect_marking(rows, lines, printed))
 }
 
 test "a whole word is still tagged beside a tag or a comment" with scenarios {
@@ -848,7 +811,7 @@ test "a whole word is still tagged beside a tag or a comment" with scenarios {
     `4: reading: "Moe" phoneme "ˈmoʊi" (list.csv:2)`,
     `4: reading: "Moe" phoneme "ˈmoʊi" (list.csv:2)`,
   ]
-  with_tool(() => expect_readings(rows, lines, printed))
+  with_tool(() => expect_marking(rows, lines, printed))
 }
 
 test "each script gets its own district's readings, though one between them is refused"
@@ -904,7 +867,7 @@ test "a term is judged whole, and apart from an unlisted name beside it" with sc
     `4: invalid: "<" isn't allowed in SSML, so write it as a word`,
     `4: reading: "A&E" sub "A and E" (list.csv:6)`,
   ]
-  with_tool(() => expect_readings(rows, lines, printed))
+  with_tool(() => expect_marking(rows, lines, printed))
 }
 
 test "being split comes before a local row's capitals, but a tag doesn't split a plain term"
@@ -930,7 +893,7 @@ test "being split comes before a local row's capitals, but a tag doesn't split a
     `5: ambiguous: "Moe <break/>South" has a row for this district with other capitals`,
     `5: ambiguous: "Moe South" is split by a tag or a line break`,
   ]
-  with_tool(() => expect_readings(rows, lines, printed))
+  with_tool(() => expect_marking(rows, lines, printed))
 }
 
 test "a range's dash can have a row of its own, and a range that wraps is split" with scenarios {
@@ -955,7 +918,7 @@ test "a range's dash can have a row of its own, and a range that wraps is split"
     `5: reading: "5°" sub "5 degrees" (list.csv:2)`,
     `5: reading: "-3°" sub "minus 3 degrees" (list.csv:3)`,
   ]
-  with_tool(() => expect_readings(rows, lines, printed))
+  with_tool(() => expect_marking(rows, lines, printed))
 }
 
 test "money, a plain number and a cue count though a tag cuts them, but a <p/> parts a cue"
@@ -975,7 +938,7 @@ test "money, a plain number and a cue count though a tag cuts them, but a <p/> p
     `5: reading: "000" sub "triple zero" (list.csv:4)`,
     `6: ambiguous: "000" isn't settled by the words around it`,
   ]
-  with_tool(() => expect_readings(rows, lines, printed))
+  with_tool(() => expect_marking(rows, lines, printed))
 }
 
 test "strip keeps a corrected tag, and gives back the bare & in a person's hint" with scenarios {
