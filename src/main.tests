@@ -75,24 +75,7 @@ fn expect_marking(
   expect read_file("a.txt") == contents
 }
 
-test "strip restores a script, and leaves a plain one alone" with scenarios {
-  with_tool(() => {
-    expect run_command("strip marked plain") == CommandResult {}
-    expect read_file("marked") == plain and read_file("plain") == plain
-  })
-}
-
-test "a missing script isn't created, and doesn't hold up the next" with scenarios {
-  with_tool(() => {
-    expect run_command("strip x marked")
-      == CommandResult { exit_code: 2, stderr: "saymark: \"x\": no such file or folder\n" }
-    expect read_file("x") is none and read_file("marked") == plain
-  })
-}
-
-test "whatever fails, strip leaves the old script or the new one" with scenarios {
-  with_tool(() => check_all_or_nothing("strip marked"))
-}
+// --- Marking and stripping files ---
 
 test "mark adds tags in place" with scenarios {
   with_tool(() => {
@@ -121,6 +104,44 @@ test "what's unresolved is listed, and the rest is marked unless it's a dry run"
   })
 }
 
+test "strip restores a script, and leaves a plain one alone" with scenarios {
+  with_tool(() => {
+    expect run_command("strip marked plain") == CommandResult {}
+    expect read_file("marked") == plain and read_file("plain") == plain
+  })
+}
+
+test "strip keeps a corrected tag, and gives back the bare & in a person's hint" with scenarios {
+  rows = heading + """
+    St,,@name,@word,,sub,Street
+    Main|Helens,,,,,plain,
+    """
+  edited = """
+    District: Gippsland
+    Main <!--auto:bce61c91--><sub alias="Street">St</sub> is closed.
+    Leave for <!--auto:bce61c91--><sub alias="Saint">St</sub> Helens.
+    Avoid the <sub alias="P and O">P<!--auto:amp-->&amp;O</sub> wharf.
+
+    """
+  stripped = """
+    District: Gippsland
+    Main St is closed.
+    Leave for <!--auto:bce61c91--><sub alias="Saint">St</sub> Helens.
+    Avoid the <sub alias="P and O">P&O</sub> wharf.
+
+    """
+  reading = "a.txt:2: reading: \"St\" sub \"Street\" (list.csv:2)\n"
+  finding = "a.txt:4: invalid: \"&\" isn't allowed in SSML, so write it as a word\n"
+  with_tool(() => {
+    write_file("list.csv", rows)
+    write_file("a.txt", edited)
+    expect run_command("mark --list list.csv --readings a.txt") == CommandResult { stdout: reading }
+    expect run_command("strip a.txt") == CommandResult {} and read_file("a.txt") == stripped
+    expect run_command("mark --list list.csv --readings --dry-run a.txt")
+      == CommandResult { exit_code: 1, stdout: reading + finding }
+  })
+}
+
 test "each script has its own district and findings, and the worst sets the exit code"
     with scenarios {
   with_tool(() => {
@@ -136,6 +157,46 @@ test "each script has its own district and findings, and the worst sets the exit
     expect read_file("North") == "District: North\nDerby"
     expect read_file("South")?.ends_with(`<sub alias="DAR">Derby</sub>`) == true
     expect run_command("mark --list list x North").exit_code == 2
+  })
+}
+
+test "each script gets its own district's readings, though one between them is refused"
+    with scenarios {
+  rows = heading + """
+    Derby,Kimberley,,,,sub,DER-bee
+    Derby,North East Tasmania,,,,sub,DAR-bee
+    Moe,Gippsland,,,,sub,MO-ee
+    """
+  bad = "District: Kimberley\nLeave Derby for <TOWN> now.\n"
+  with_tool(() => {
+    write_file("list.csv", rows)
+    write_file("a.txt", "District: Kimberley\nLeave Derby now.\n")
+    write_file("bad.txt", bad)
+    write_file("b.txt", "District: north east  TASMANIA\nLeave Derby now.\n")
+    write_file("c.txt", "District: Gippsland\nLeave Derby now.\n")
+    expect run_command("mark --list list.csv --readings a.txt bad.txt b.txt c.txt")
+      == CommandResult {
+        exit_code: 2,
+        stdout: """
+          a.txt:2: reading: "Derby" sub "DER-bee" (list.csv:2)
+          b.txt:2: reading: "Derby" sub "DAR-bee" (list.csv:3)
+          c.txt:2: unknown: "Derby" is only listed for other districts
+
+          """,
+        stderr: "saymark: bad.txt:2: a tag is never closed\n",
+      }
+
+    expect read_file("bad.txt") == bad
+  })
+}
+
+// --- Errors, crashes and runs at the same time ---
+
+test "a missing script isn't created, and doesn't hold up the next" with scenarios {
+  with_tool(() => {
+    expect run_command("strip x marked")
+      == CommandResult { exit_code: 2, stderr: "saymark: \"x\": no such file or folder\n" }
+    expect read_file("x") is none and read_file("marked") == plain
   })
 }
 
@@ -166,8 +227,22 @@ test "a bad list changes no script" with scenarios {
   })
 }
 
+test "a value that leaves out a slot stops the run" with scenarios {
+  with_tool(() => {
+    write_file("list", list + `{low}-{high},,,km,,sub,{low} to {low}`)
+    write_file("a", plain + "It is 80-100 km away.\n")
+    expect run_command("mark --list list a")
+      == CommandResult { exit_code: 2, stderr: "saymark: list:3: the value leaves out \{high}\n" }
+    expect read_file("a") == plain + "It is 80-100 km away.\n"
+  })
+}
+
 test "whatever fails, mark leaves the old script or the new one" with scenarios {
   with_tool(() => check_all_or_nothing("mark --list list plain"))
+}
+
+test "whatever fails, strip leaves the old script or the new one" with scenarios {
+  with_tool(() => check_all_or_nothing("strip marked"))
 }
 
 table Concurrent | arguments: Str {
@@ -182,6 +257,186 @@ test "two commands at once act as if one ran after the other" (
 ) with scenarios {
   with_tool(() => check_concurrent(first.arguments, second.arguments))
 }
+
+// --- What's printed ---
+
+test "every finding is printed" with scenarios {
+  towns = """
+    Sarsfield Bruthen Ensay Benambra Dargo Orbost Marlo Genoa Metung Lindenow Stratford Maffra
+    Heyfield Licola Walhalla Erica Yarram Toora Foster Mirboo Boolarra Yinnar Rosedale Seaspray
+    Briagolong
+    """.words()
+    .list()
+  lines = towns.map(town => "Leave {town} now.")
+  printed =
+    List.filled_by(25, at => "{at + 2}: unknown: \"{towns[at]}\" isn't in the approved list")
+  with_tool(
+    () => expect_marking(
+      ["Moe,Gippsland,,,,sub,Mow-ee"],
+      lines.map(each => each[..]),
+      printed.map(each => each[..]),
+    )
+  )
+}
+
+test "--readings only adds a line for each tag, even one that an earlier run inserted"
+    with scenarios {
+  with_tool(() => {
+    printed =
+      ["plain", "marked"].map(name => "{name}:2: reading: \"St\" sub \"Street\" (./list:2)\n")
+    expected = CommandResult { stdout: printed.join("") }
+    expect run_command("mark --list ./list --readings --dry-run plain marked") == expected
+    expect read_file("plain") == plain
+    expect run_command("mark --list ./list --readings plain marked") == expected
+    expect read_file("plain") == marked and read_file("marked") == marked
+  })
+}
+
+test "a reading shows words as a finding does, and counts the list's lines as an error does"
+    with scenarios {
+  rows = """
+    written,district,previous,next,nearby,tag,value,note
+    Sale,,,,,plain,,"two
+    lines"
+
+    Wy Yung,,,,,sub,why  young,"and
+    two more"
+    """
+  with_tool(() => {
+    write_file("list", rows)
+    write_file("a", "District: East\r\n\r\nWy \t Yung")
+    expect run_command("mark --list list --readings a").stdout
+      == "a:3: reading: \"Wy Yung\" sub \"why  young\" (list:5)\n"
+    write_file("list", rows.replace("sub", "bus"))
+    expect run_command("mark --list list --readings a").stderr.starts_with("saymark: list:5: ")
+  })
+}
+
+test "a plain row and a person's hint get no reading" with scenarios {
+  rows = [
+    `{n:1-9999},,at,@name,,plain,,`,
+    "Main,,,,,plain,,",
+    "St,,@name,,,sub,Street,",
+    `-{n},,,degrees,,sub,minus {n},`,
+    "SES,,,,,say-as,characters,",
+  ]
+
+  lines = [
+    "The SES is at 1200 Main St.",
+    `Expect -4 degrees, then <sub alias="six below">-6</sub> degrees.`,
+  ]
+
+  printed = [
+    `2: reading: "SES" say-as "characters" (list.csv:6)`,
+    `2: reading: "St" sub "Street" (list.csv:4)`,
+    `3: reading: "-4" sub "minus 4" (list.csv:5)`,
+  ]
+
+  with_tool(() => expect_marking(rows, lines, printed, columns: format_heading))
+}
+
+// --- Finding terms, and which reason wins ---
+
+test "a term is judged whole, and apart from an unlisted name beside it" with scenarios {
+  rows = [
+    "Mount Victoria|Victoria Pass,,,,,plain,",
+    "Albert,,,,,sub,AL-bert",
+    "Port Albert,Mallee,,,,plain,",
+    "Moe,Gippsland,,,,sub,MO-ee",
+    "A&E,,,,,sub,A and E",
+  ]
+  lines = [
+    "Avoid Mount Victoria Pass and Port Albert.",
+    "Go to Moe Hospital or Moe's hall.",
+    `<audio src="a.wav"><desc>Orbost A&E siren, < 5 seconds</desc></audio> Go to A&E.`,
+  ]
+  printed = [
+    `2: ambiguous: "Mount Victoria Pass" can be divided into listed terms in more than one way`,
+    `2: unknown: "Port Albert" is only listed for other districts`,
+    `3: reading: "Moe" sub "MO-ee" (list.csv:5)`,
+    `3: unknown: "Hospital" isn't in the approved list`,
+    `3: unknown: "Moe's" isn't in the approved list`,
+    `4: invalid: "A&E" isn't allowed in SSML, so write it as a word`,
+    `4: invalid: "<" isn't allowed in SSML, so write it as a word`,
+    `4: reading: "A&E" sub "A and E" (list.csv:6)`,
+  ]
+  with_tool(() => expect_marking(rows, lines, printed))
+}
+
+test "separate words aren't read as a term that has no space" with scenarios {
+  rows = [
+    `{n}in,,,,,sub,{n} inches`,
+    "S.A,,,,,sub,South Australia",
+    "B&B,,,,,sub,bed and breakfast",
+    `{n} km,,,,,sub,{n} kilometres`,
+  ]
+  lines = [
+    "There is no power in 1 in 5 homes after 3in of rain.",
+    "The fire is heading S. A crew is there from S.A today.",
+    "Leave the B&B and the B & B, and go 5km.",
+    "Expect 2",
+    "in of rain.",
+  ]
+  printed = [
+    `2: reading: "3in" sub "3 inches" (list.csv:2)`,
+    `3: unknown: "S" isn't in the approved list`,
+    `3: reading: "S.A" sub "South Australia" (list.csv:3)`,
+    `4: reading: "B&B" sub "bed and breakfast" (list.csv:4)`,
+    `4: unknown: "B" isn't in the approved list`,
+    `4: unknown: "B" isn't in the approved list`,
+    `4: reading: "5km" sub "5 kilometres" (list.csv:5)`,
+    `5: ambiguous: "2 in" is split by a tag or a line break`,
+  ]
+  with_tool(() => expect_marking(rows, lines, printed))
+}
+
+test "a term that the rows don't settle keeps that reason" with scenarios {
+  rows = [
+    "Omeo,,,,,sub,Oh-may-oh",
+    "Omeo,,,,,sub,Om-ee-oh",
+    "OMEO,Gippsland,,,,sub,Oh-mee-oh",
+    "DARGO,Gippsland,,,,sub,Dar-go",
+    "000,,,,call,sub,triple zero",
+  ]
+
+  lines = ["Leave Omeo now.", "Leave Dargo now.", "There are over10 000 homes."]
+  printed = [
+    `2: ambiguous: "Omeo" fits rows that disagree`,
+    `3: unknown: "Dargo" is only listed with other capitals`,
+    `4: unknown: "over10" isn't in the approved list`,
+    `4: ambiguous: "000" isn't settled by the words around it`,
+  ]
+
+  with_tool(() => expect_marking(rows, lines, printed))
+}
+
+test "being split comes before a local row's capitals, but a tag doesn't split a plain term"
+    with scenarios {
+  rows = [
+    "Wy Yung,,,,,sub,why young",
+    "WY YUNG|MOE SOUTH,Gippsland,,,,sub,local",
+    "Moe South|Port Albert|Watch and Act,,,,,plain,",
+  ]
+  lines = [
+    "Leave Wy Yung now.",
+    "Leave Wy <break/>Yung and Wy",
+    "Yung now.",
+    "Leave Moe <break/>South and Moe",
+    "South now.",
+    "Go to Port <emphasis>Albert</emphasis>. Watch and",
+    "Act.",
+  ]
+  printed = [
+    `2: ambiguous: "Wy Yung" has a row for this district with other capitals`,
+    `3: ambiguous: "Wy <break/>Yung" is split by a tag or a line break`,
+    `3: ambiguous: "Wy Yung" is split by a tag or a line break`,
+    `5: ambiguous: "Moe <break/>South" has a row for this district with other capitals`,
+    `5: ambiguous: "Moe South" is split by a tag or a line break`,
+  ]
+  with_tool(() => expect_marking(rows, lines, printed))
+}
+
+// --- Capitals ---
 
 test "a local row with other capitals doesn't give way to a general one" with scenarios {
   rows = [
@@ -202,6 +457,31 @@ test "a local row with other capitals doesn't give way to a general one" with sc
   with_tool(() => {
     expect_marking(rows, lines, printed)
     expect_marking(rows, ["Avoid Omeo, McKay and Ouyen."], printed_elsewhere, district: "Mallee")
+  })
+}
+
+test "other capitals don't hide a local row from a misspelled district, or in everyday words"
+    with scenarios {
+  rows = [
+    "Omeo,,,,,sub,oh may oh",
+    "OMEO,Gippsland,,,,sub,oh me oh",
+    "WIND CREEK,Gippsland,,,,sub,wined creek",
+    "Wind,,,,,sub,winned",
+    "Creek,,,,,plain,",
+  ]
+
+  with_tool(() => {
+    expect_marking(
+      rows,
+      ["Leave Omeo now."],
+      [`2: ambiguous: "Omeo" depends on the district, and no row names this one`],
+      district: "Gipsland",
+    )
+    expect_marking(
+      rows,
+      ["Leave Wind Creek now. Avoid the wind creek area."],
+      [`2: unknown: "Wind Creek" is only listed with other capitals`],
+    )
   })
 }
 
@@ -241,22 +521,17 @@ test "a person's hint, or a local row that does apply, leaves nothing to list" w
   with_tool(() => expect_marking(rows, [line], printed))
 }
 
-test "money isn't read as a distance" with scenarios {
-  rows = ["m,,@number,,,sub,metres", "$##m,,,,,say-as,currency"]
-  lines = [
-    "The damage is $5m.",
-    "The damage is A$5m.",
-    "The damage is $25m.",
-    "The river is at 5m.",
-  ]
+test "a cue with an accent matches in capitals" with scenarios {
+  rows = ["Café,,,,,plain,", "St,,café,,,sub,Street"]
+  lines = ["CAFÉ ST IS CLOSED.", "Café St is closed."]
   printed = [
-    `2: ambiguous: "m" isn't settled by the words around it`,
-    `3: ambiguous: "m" isn't settled by the words around it`,
-    `4: reading: "$25m" say-as "currency" (list.csv:3)`,
-    `5: reading: "m" sub "metres" (list.csv:2)`,
+    `2: reading: "ST" sub "Street" (list.csv:3)`,
+    `3: reading: "St" sub "Street" (list.csv:3)`,
   ]
   with_tool(() => expect_marking(rows, lines, printed))
 }
+
+// --- Numbers, money and dashes ---
 
 test "the end of a number that has run into a word isn't read as a phone number" with scenarios {
   rows = [
@@ -287,87 +562,95 @@ test "the end of a number that has run into a word isn't read as a phone number"
   with_tool(() => expect_marking(rows, lines, printed))
 }
 
-test "a term that the rows don't settle keeps that reason" with scenarios {
+test "money isn't read as a distance" with scenarios {
+  rows = ["m,,@number,,,sub,metres", "$##m,,,,,say-as,currency"]
+  lines = [
+    "The damage is $5m.",
+    "The damage is A$5m.",
+    "The damage is $25m.",
+    "The river is at 5m.",
+  ]
+  printed = [
+    `2: ambiguous: "m" isn't settled by the words around it`,
+    `3: ambiguous: "m" isn't settled by the words around it`,
+    `4: reading: "$25m" say-as "currency" (list.csv:3)`,
+    `5: reading: "m" sub "metres" (list.csv:2)`,
+  ]
+  with_tool(() => expect_marking(rows, lines, printed))
+}
+
+test "money, a plain number and a cue count though a tag cuts them, but a <p/> parts a cue"
+    with scenarios {
+  rows = ["m,,@number,,,sub,metres", "5##,,,,,plain,", "000,,,,call,sub,triple zero"]
+  lines = [
+    "It cost $<emphasis>5</emphasis>m.",
+    "It cost in 2019 $5m.",
+    "About <emphasis>10</emphasis>,500 homes are lost.",
+    "Keep <emphasis>call</emphasis>ing 000.",
+    "Do not call<p/>000 is the code.",
+  ]
+  printed = [
+    `2: ambiguous: "m" isn't settled by the words around it`,
+    `3: unknown: "2019 $5" fits no number in the approved list`,
+    `3: ambiguous: "m" isn't settled by the words around it`,
+    `5: reading: "000" sub "triple zero" (list.csv:4)`,
+    `6: ambiguous: "000" isn't settled by the words around it`,
+  ]
+  with_tool(() => expect_marking(rows, lines, printed))
+}
+
+test "the dash of a range isn't read as a minus" with scenarios {
   rows = [
-    "Omeo,,,,,sub,Oh-may-oh",
-    "Omeo,,,,,sub,Om-ee-oh",
-    "OMEO,Gippsland,,,,sub,Oh-mee-oh",
-    "DARGO,Gippsland,,,,sub,Dar-go",
-    "000,,,,call,sub,triple zero",
+    `{n}°,,,,,sub,{n} degrees`,
+    `-{n}°,,,,,sub,minus {n} degrees`,
+    `-{n},,,,,sub,minus {n}`,
+    `{a:50-99}%-{b}%,,,,,sub,{a} to {b} per cent`,
   ]
-
-  lines = ["Leave Omeo now.", "Leave Dargo now.", "There are over10 000 homes."]
-  printed = [
-    `2: ambiguous: "Omeo" fits rows that disagree`,
-    `3: unknown: "Dargo" is only listed with other capitals`,
-    `4: unknown: "over10" isn't in the approved list`,
-    `4: ambiguous: "000" isn't settled by the words around it`,
+  lines = [
+    "Expect 35°-40° today.",
+    "Expect 10%–20% or 60%-70%, and 8℃-9℃.",
+    "Expect 5°/-3° or 5° -3° or -5°--3°.",
   ]
-
-  with_tool(() => expect_marking(rows, lines, printed))
-}
-
-test "every finding is printed" with scenarios {
-  towns = """
-    Sarsfield Bruthen Ensay Benambra Dargo Orbost Marlo Genoa Metung Lindenow Stratford Maffra
-    Heyfield Licola Walhalla Erica Yarram Toora Foster Mirboo Boolarra Yinnar Rosedale Seaspray
-    Briagolong
-    """.words()
-    .list()
-  lines = towns.map(town => "Leave {town} now.")
-  printed =
-    List.filled_by(25, at => "{at + 2}: unknown: \"{towns[at]}\" isn't in the approved list")
-  with_tool(
-    () => expect_marking(
-      ["Moe,Gippsland,,,,sub,Mow-ee"],
-      lines.map(each => each[..]),
-      printed.map(each => each[..]),
-    )
-  )
-}
-
-test "a cue with an accent matches in capitals" with scenarios {
-  rows = ["Café,,,,,plain,", "St,,café,,,sub,Street"]
-  lines = ["CAFÉ ST IS CLOSED.", "Café St is closed."]
   printed = [
-    `2: reading: "ST" sub "Street" (list.csv:3)`,
-    `3: reading: "St" sub "Street" (list.csv:3)`,
+    `2: reading: "35°" sub "35 degrees" (list.csv:2)`,
+    `2: reading: "40°" sub "40 degrees" (list.csv:2)`,
+    `3: reading: "60%-70%" sub "60 to 70 per cent" (list.csv:5)`,
+    `4: reading: "5°" sub "5 degrees" (list.csv:2)`,
+    `4: reading: "-3°" sub "minus 3 degrees" (list.csv:3)`,
+    `4: reading: "5°" sub "5 degrees" (list.csv:2)`,
+    `4: reading: "-3°" sub "minus 3 degrees" (list.csv:3)`,
+    `4: reading: "-5°" sub "minus 5 degrees" (list.csv:3)`,
+    `4: reading: "-3°" sub "minus 3 degrees" (list.csv:3)`,
   ]
   with_tool(() => expect_marking(rows, lines, printed))
 }
 
-test "--readings only adds a line for each tag, even one that an earlier run inserted"
-    with scenarios {
-  with_tool(() => {
-    printed =
-      ["plain", "marked"].map(name => "{name}:2: reading: \"St\" sub \"Street\" (./list:2)\n")
-    expected = CommandResult { stdout: printed.join("") }
-    expect run_command("mark --list ./list --readings --dry-run plain marked") == expected
-    expect read_file("plain") == plain
-    expect run_command("mark --list ./list --readings plain marked") == expected
-    expect read_file("plain") == marked and read_file("marked") == marked
-  })
+test "a range's dash can have a row of its own, and a range that wraps is split" with scenarios {
+  rows = [
+    `{n}°,,,,,sub,{n} degrees`,
+    `-{n}°,,,,,sub,minus {n} degrees`,
+    `{a:30-50}°-{b}°,,,,,sub,{a} to {b} degrees`,
+    "-,,%|°,@number,,sub,to",
+  ]
+  lines = [
+    "Expect 35°",
+    "-40° today.",
+    "Expect 5°<!-- checked -->-8° and 10%-20% humidity.",
+    "Expect 5° <break/>-3° tonight.",
+  ]
+  printed = [
+    `2: ambiguous: "35° -40°" is split by a tag or a line break`,
+    `4: reading: "5°" sub "5 degrees" (list.csv:2)`,
+    `4: reading: "-" sub "to" (list.csv:5)`,
+    `4: reading: "8°" sub "8 degrees" (list.csv:2)`,
+    `4: reading: "-" sub "to" (list.csv:5)`,
+    `5: reading: "5°" sub "5 degrees" (list.csv:2)`,
+    `5: reading: "-3°" sub "minus 3 degrees" (list.csv:3)`,
+  ]
+  with_tool(() => expect_marking(rows, lines, printed))
 }
 
-test "a reading shows words as a finding does, and counts the list's lines as an error does"
-    with scenarios {
-  rows = """
-    written,district,previous,next,nearby,tag,value,note
-    Sale,,,,,plain,,"two
-    lines"
-
-    Wy Yung,,,,,sub,why  young,"and
-    two more"
-    """
-  with_tool(() => {
-    write_file("list", rows)
-    write_file("a", "District: East\r\n\r\nWy \t Yung")
-    expect run_command("mark --list list --readings a").stdout
-      == "a:3: reading: \"Wy Yung\" sub \"why  young\" (list:5)\n"
-    write_file("list", rows.replace("sub", "bus"))
-    expect run_command("mark --list list --readings a").stderr.starts_with("saymark: list:5: ")
-  })
-}
+// --- Slots and formats ---
 
 test "ranges, money and routes are read from rows with slots" with scenarios {
   rows = [
@@ -460,29 +743,6 @@ test "slots don't affect which rows win, and winners agree once they're filled i
   with_tool(() => expect_marking(rows, lines, printed, columns: format_heading))
 }
 
-test "a plain row and a person's hint get no reading" with scenarios {
-  rows = [
-    `{n:1-9999},,at,@name,,plain,,`,
-    "Main,,,,,plain,,",
-    "St,,@name,,,sub,Street,",
-    `-{n},,,degrees,,sub,minus {n},`,
-    "SES,,,,,say-as,characters,",
-  ]
-
-  lines = [
-    "The SES is at 1200 Main St.",
-    `Expect -4 degrees, then <sub alias="six below">-6</sub> degrees.`,
-  ]
-
-  printed = [
-    `2: reading: "SES" say-as "characters" (list.csv:6)`,
-    `2: reading: "St" sub "Street" (list.csv:4)`,
-    `3: reading: "-4" sub "minus 4" (list.csv:5)`,
-  ]
-
-  with_tool(() => expect_marking(rows, lines, printed, columns: format_heading))
-}
-
 test "dates and times get formats, unless a person has corrected theirs" with scenarios {
   rows = [
     `{day:1-31}/{month:1-12}/####,,,,,say-as,date,dmy`,
@@ -523,40 +783,7 @@ test "dates and times get formats, unless a person has corrected theirs" with sc
   })
 }
 
-test "a value that leaves out a slot stops the run" with scenarios {
-  with_tool(() => {
-    write_file("list", list + `{low}-{high},,,km,,sub,{low} to {low}`)
-    write_file("a", plain + "It is 80-100 km away.\n")
-    expect run_command("mark --list list a")
-      == CommandResult { exit_code: 2, stderr: "saymark: list:3: the value leaves out \{high}\n" }
-    expect read_file("a") == plain + "It is 80-100 km away.\n"
-  })
-}
-
-test "other capitals don't hide a local row from a misspelled district, or in everyday words"
-    with scenarios {
-  rows = [
-    "Omeo,,,,,sub,oh may oh",
-    "OMEO,Gippsland,,,,sub,oh me oh",
-    "WIND CREEK,Gippsland,,,,sub,wined creek",
-    "Wind,,,,,sub,winned",
-    "Creek,,,,,plain,",
-  ]
-
-  with_tool(() => {
-    expect_marking(
-      rows,
-      ["Leave Omeo now."],
-      [`2: ambiguous: "Omeo" depends on the district, and no row names this one`],
-      district: "Gipsland",
-    )
-    expect_marking(
-      rows,
-      ["Leave Wind Creek now. Avoid the wind creek area."],
-      [`2: unknown: "Wind Creek" is only listed with other capitals`],
-    )
-  })
-}
+// --- Ampersands ---
 
 const ampersand_rows = """
   Watch & Act|Sale,,,,,plain,
@@ -651,58 +878,7 @@ test "an & is left in the district's line, a comment, a tag and a person's hint"
   with_tool(() => expect_marking(rows, lines, printed, saved, district: "Bass & Latrobe"))
 }
 
-test "the dash of a range isn't read as a minus" with scenarios {
-  rows = [
-    `{n}°,,,,,sub,{n} degrees`,
-    `-{n}°,,,,,sub,minus {n} degrees`,
-    `-{n},,,,,sub,minus {n}`,
-    `{a:50-99}%-{b}%,,,,,sub,{a} to {b} per cent`,
-  ]
-  lines = [
-    "Expect 35°-40° today.",
-    "Expect 10%–20% or 60%-70%, and 8℃-9℃.",
-    "Expect 5°/-3° or 5° -3° or -5°--3°.",
-  ]
-  printed = [
-    `2: reading: "35°" sub "35 degrees" (list.csv:2)`,
-    `2: reading: "40°" sub "40 degrees" (list.csv:2)`,
-    `3: reading: "60%-70%" sub "60 to 70 per cent" (list.csv:5)`,
-    `4: reading: "5°" sub "5 degrees" (list.csv:2)`,
-    `4: reading: "-3°" sub "minus 3 degrees" (list.csv:3)`,
-    `4: reading: "5°" sub "5 degrees" (list.csv:2)`,
-    `4: reading: "-3°" sub "minus 3 degrees" (list.csv:3)`,
-    `4: reading: "-5°" sub "minus 5 degrees" (list.csv:3)`,
-    `4: reading: "-3°" sub "minus 3 degrees" (list.csv:3)`,
-  ]
-  with_tool(() => expect_marking(rows, lines, printed))
-}
-
-test "separate words aren't read as a term that has no space" with scenarios {
-  rows = [
-    `{n}in,,,,,sub,{n} inches`,
-    "S.A,,,,,sub,South Australia",
-    "B&B,,,,,sub,bed and breakfast",
-    `{n} km,,,,,sub,{n} kilometres`,
-  ]
-  lines = [
-    "There is no power in 1 in 5 homes after 3in of rain.",
-    "The fire is heading S. A crew is there from S.A today.",
-    "Leave the B&B and the B & B, and go 5km.",
-    "Expect 2",
-    "in of rain.",
-  ]
-  printed = [
-    `2: reading: "3in" sub "3 inches" (list.csv:2)`,
-    `3: unknown: "S" isn't in the approved list`,
-    `3: reading: "S.A" sub "South Australia" (list.csv:3)`,
-    `4: reading: "B&B" sub "bed and breakfast" (list.csv:4)`,
-    `4: unknown: "B" isn't in the approved list`,
-    `4: unknown: "B" isn't in the approved list`,
-    `4: reading: "5km" sub "5 kilometres" (list.csv:5)`,
-    `5: ambiguous: "2 in" is split by a tag or a line break`,
-  ]
-  with_tool(() => expect_marking(rows, lines, printed))
-}
+// --- Tags and comments among the words ---
 
 const context_rows = """
   Moe,Gippsland,,,,phoneme,ˈmoʊi
@@ -812,162 +988,4 @@ test "a whole word is still tagged beside a tag or a comment" with scenarios {
     `4: reading: "Moe" phoneme "ˈmoʊi" (list.csv:2)`,
   ]
   with_tool(() => expect_marking(rows, lines, printed))
-}
-
-test "each script gets its own district's readings, though one between them is refused"
-    with scenarios {
-  rows = heading + """
-    Derby,Kimberley,,,,sub,DER-bee
-    Derby,North East Tasmania,,,,sub,DAR-bee
-    Moe,Gippsland,,,,sub,MO-ee
-    """
-  bad = "District: Kimberley\nLeave Derby for <TOWN> now.\n"
-  with_tool(() => {
-    write_file("list.csv", rows)
-    write_file("a.txt", "District: Kimberley\nLeave Derby now.\n")
-    write_file("bad.txt", bad)
-    write_file("b.txt", "District: north east  TASMANIA\nLeave Derby now.\n")
-    write_file("c.txt", "District: Gippsland\nLeave Derby now.\n")
-    expect run_command("mark --list list.csv --readings a.txt bad.txt b.txt c.txt")
-      == CommandResult {
-        exit_code: 2,
-        stdout: """
-          a.txt:2: reading: "Derby" sub "DER-bee" (list.csv:2)
-          b.txt:2: reading: "Derby" sub "DAR-bee" (list.csv:3)
-          c.txt:2: unknown: "Derby" is only listed for other districts
-
-          """,
-        stderr: "saymark: bad.txt:2: a tag is never closed\n",
-      }
-
-    expect read_file("bad.txt") == bad
-  })
-}
-
-test "a term is judged whole, and apart from an unlisted name beside it" with scenarios {
-  rows = [
-    "Mount Victoria|Victoria Pass,,,,,plain,",
-    "Albert,,,,,sub,AL-bert",
-    "Port Albert,Mallee,,,,plain,",
-    "Moe,Gippsland,,,,sub,MO-ee",
-    "A&E,,,,,sub,A and E",
-  ]
-  lines = [
-    "Avoid Mount Victoria Pass and Port Albert.",
-    "Go to Moe Hospital or Moe's hall.",
-    `<audio src="a.wav"><desc>Orbost A&E siren, < 5 seconds</desc></audio> Go to A&E.`,
-  ]
-  printed = [
-    `2: ambiguous: "Mount Victoria Pass" can be divided into listed terms in more than one way`,
-    `2: unknown: "Port Albert" is only listed for other districts`,
-    `3: reading: "Moe" sub "MO-ee" (list.csv:5)`,
-    `3: unknown: "Hospital" isn't in the approved list`,
-    `3: unknown: "Moe's" isn't in the approved list`,
-    `4: invalid: "A&E" isn't allowed in SSML, so write it as a word`,
-    `4: invalid: "<" isn't allowed in SSML, so write it as a word`,
-    `4: reading: "A&E" sub "A and E" (list.csv:6)`,
-  ]
-  with_tool(() => expect_marking(rows, lines, printed))
-}
-
-test "being split comes before a local row's capitals, but a tag doesn't split a plain term"
-    with scenarios {
-  rows = [
-    "Wy Yung,,,,,sub,why young",
-    "WY YUNG|MOE SOUTH,Gippsland,,,,sub,local",
-    "Moe South|Port Albert|Watch and Act,,,,,plain,",
-  ]
-  lines = [
-    "Leave Wy Yung now.",
-    "Leave Wy <break/>Yung and Wy",
-    "Yung now.",
-    "Leave Moe <break/>South and Moe",
-    "South now.",
-    "Go to Port <emphasis>Albert</emphasis>. Watch and",
-    "Act.",
-  ]
-  printed = [
-    `2: ambiguous: "Wy Yung" has a row for this district with other capitals`,
-    `3: ambiguous: "Wy <break/>Yung" is split by a tag or a line break`,
-    `3: ambiguous: "Wy Yung" is split by a tag or a line break`,
-    `5: ambiguous: "Moe <break/>South" has a row for this district with other capitals`,
-    `5: ambiguous: "Moe South" is split by a tag or a line break`,
-  ]
-  with_tool(() => expect_marking(rows, lines, printed))
-}
-
-test "a range's dash can have a row of its own, and a range that wraps is split" with scenarios {
-  rows = [
-    `{n}°,,,,,sub,{n} degrees`,
-    `-{n}°,,,,,sub,minus {n} degrees`,
-    `{a:30-50}°-{b}°,,,,,sub,{a} to {b} degrees`,
-    "-,,%|°,@number,,sub,to",
-  ]
-  lines = [
-    "Expect 35°",
-    "-40° today.",
-    "Expect 5°<!-- checked -->-8° and 10%-20% humidity.",
-    "Expect 5° <break/>-3° tonight.",
-  ]
-  printed = [
-    `2: ambiguous: "35° -40°" is split by a tag or a line break`,
-    `4: reading: "5°" sub "5 degrees" (list.csv:2)`,
-    `4: reading: "-" sub "to" (list.csv:5)`,
-    `4: reading: "8°" sub "8 degrees" (list.csv:2)`,
-    `4: reading: "-" sub "to" (list.csv:5)`,
-    `5: reading: "5°" sub "5 degrees" (list.csv:2)`,
-    `5: reading: "-3°" sub "minus 3 degrees" (list.csv:3)`,
-  ]
-  with_tool(() => expect_marking(rows, lines, printed))
-}
-
-test "money, a plain number and a cue count though a tag cuts them, but a <p/> parts a cue"
-    with scenarios {
-  rows = ["m,,@number,,,sub,metres", "5##,,,,,plain,", "000,,,,call,sub,triple zero"]
-  lines = [
-    "It cost $<emphasis>5</emphasis>m.",
-    "It cost in 2019 $5m.",
-    "About <emphasis>10</emphasis>,500 homes are lost.",
-    "Keep <emphasis>call</emphasis>ing 000.",
-    "Do not call<p/>000 is the code.",
-  ]
-  printed = [
-    `2: ambiguous: "m" isn't settled by the words around it`,
-    `3: unknown: "2019 $5" fits no number in the approved list`,
-    `3: ambiguous: "m" isn't settled by the words around it`,
-    `5: reading: "000" sub "triple zero" (list.csv:4)`,
-    `6: ambiguous: "000" isn't settled by the words around it`,
-  ]
-  with_tool(() => expect_marking(rows, lines, printed))
-}
-
-test "strip keeps a corrected tag, and gives back the bare & in a person's hint" with scenarios {
-  rows = heading + """
-    St,,@name,@word,,sub,Street
-    Main|Helens,,,,,plain,
-    """
-  edited = """
-    District: Gippsland
-    Main <!--auto:bce61c91--><sub alias="Street">St</sub> is closed.
-    Leave for <!--auto:bce61c91--><sub alias="Saint">St</sub> Helens.
-    Avoid the <sub alias="P and O">P<!--auto:amp-->&amp;O</sub> wharf.
-
-    """
-  stripped = """
-    District: Gippsland
-    Main St is closed.
-    Leave for <!--auto:bce61c91--><sub alias="Saint">St</sub> Helens.
-    Avoid the <sub alias="P and O">P&O</sub> wharf.
-
-    """
-  reading = "a.txt:2: reading: \"St\" sub \"Street\" (list.csv:2)\n"
-  finding = "a.txt:4: invalid: \"&\" isn't allowed in SSML, so write it as a word\n"
-  with_tool(() => {
-    write_file("list.csv", rows)
-    write_file("a.txt", edited)
-    expect run_command("mark --list list.csv --readings a.txt") == CommandResult { stdout: reading }
-    expect run_command("strip a.txt") == CommandResult {} and read_file("a.txt") == stripped
-    expect run_command("mark --list list.csv --readings --dry-run a.txt")
-      == CommandResult { exit_code: 1, stdout: reading + finding }
-  })
 }
