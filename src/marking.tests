@@ -112,7 +112,7 @@ test "a misspelled district doesn't get the general reading of a town that has a
     == [`ambiguous: "Moe" depends on the district, and no row names this one`]
 }
 
-test "nor does it get that reading if the local row has other capitals" {
+test "a misspelled district doesn't get the general reading if the local row has other capitals" {
   town = each("Omeo", "McKay", "Émeo", "Wy Yung", "Weißdorf", "Warning", "Wind Creek")
   local = "{each(unicode.upper(town), unicode.lower(town))},East,{each("", "in")},,,sub,local"
   list = list_csv.parse("{list_text}\n{local}\n{town},,,,,{each("sub,general", "plain,")}")
