@@ -137,7 +137,7 @@ fn is_split(text: [u8], message: [Token], start: Size, end: Size, reading: Tag?)
   // An inserted tag can't hold another tag, a line break, hinted words or part of a number.
   written = text[message[start].start..message[end - 1].end]
   written.has('<') or has_line_break(written) or any at in start..end {
-    message[at].is_hinted or tokens.is_part_of_number(message, at)
+    message[at].is_hinted or tokens.is_in_cut_number(message, at)
   }
 }
 

@@ -206,7 +206,7 @@ fn joined_to(message: [Token], at: Size) -> Size? {
 }
 
 // A tag can cut a number into several tokens, as in `<emphasis>10</emphasis>,000`.
-pub fn is_part_of_number(message: [Token], at: Size) -> Bool {
+pub fn is_in_cut_number(message: [Token], at: Size) -> Bool {
   joined_to(message, at) is not none
     or joined_to(message, at + 1) == at
     or joined_to(message, at + 2) == at

@@ -58,7 +58,7 @@ test "a number has parts if a tag cuts it, and none if there's no tag" {
     ]
 
     message = split("{text[..cut]}<w>{text[cut..]}", passages)
-    has_part = any at in 0..message.size { is_part_of_number(message, at) }
+    has_part = any at in 0..message.size { is_in_cut_number(message, at) }
     cut_token = whole.first_where(token => token.start < cut < token.end)
     if cut_token?.kind == :number { expect has_part }
     if cut == 0 { expect not has_part }

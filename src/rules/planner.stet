@@ -119,7 +119,7 @@ spec fn is_whole_term(list: ApprovedList, message: [Token], start: Int, end: Int
 // None of these words is in a person's hint, or is part of a number that a tag has cut.
 spec fn is_unbroken(message: [Token], start: Int, end: Int) -> Bool {
   0 <= start and end <= message.size and every at in start..end {
-    not message[at].is_hinted and not tokens.is_part_of_number(message, at)
+    not message[at].is_hinted and not tokens.is_in_cut_number(message, at)
   }
 }
 
