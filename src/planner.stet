@@ -363,6 +363,12 @@ fn with_unspoken(
 ) -> List<Unresolved> {
   proved require script.lie_between_tags(source.text, source.passages)
   claim every each in findings { result.has(each) }
+  claim every passage in source.passages {
+    if has_ampersands_listed(source.text, passage, escapes, findings) {
+      has_ampersands_listed(source.text, passage, escapes, result)
+    }
+  }
+
   claim every each in result { findings.has(each) or is_unspoken(each, source.passages) }
   claim every passage in source.passages {
     passage.is_spoken or has_invalid_symbols_listed(source.text, passage, escapes, result)
