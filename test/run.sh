@@ -18,9 +18,10 @@ expect_text() {
   grep -qF -- "$2" "$1" || { echo "expected '$2' in $1, but got: $(cat "$1")"; exit 1; }
 }
 
-example=$(dirname "$0")/../example
-cp "$example/flood.txt" .
-expect_exit 1 "$PROGRAM" mark --list "$example/list.csv" flood.txt
+# These are the examples in README.md.
+cp -R "$(dirname "$0")/../example" .
+cp example/flood.txt .
+expect_exit 1 "$PROGRAM" mark --list example/list.csv flood.txt
 diff - out <<'END'
 flood.txt:6: ambiguous: "St" isn't settled by the words around it
 flood.txt:6: unknown: "Branxholm" isn't in the approved list
@@ -36,18 +37,38 @@ expect_text flood.txt '<sub alias="80 to 100">80-100</sub>'
 expect_text flood.txt '<say-as interpret-as="time" format="hms24">14:30</say-as>'
 expect_text flood.txt '<say-as interpret-as="date" format="dmy">7/1/2027</say-as>'
 
+expect_exit 1 "$PROGRAM" mark --list example/list.csv --readings --dry-run flood.txt
+diff - out <<'END'
+flood.txt:3: reading: "Ringarooma" phoneme "ˌɹɪŋəˈɹuːmə" (example/list.csv:5)
+flood.txt:3: reading: "Derby" phoneme "ˈdɑːbi" (example/list.csv:3)
+flood.txt:4: reading: "St" sub "Street" (example/list.csv:10)
+flood.txt:4: reading: "112" say-as "cardinal" (example/list.csv:23)
+flood.txt:4: reading: "m" sub "metres" (example/list.csv:20)
+flood.txt:5: reading: "St" sub "Saint" (example/list.csv:11)
+flood.txt:6: ambiguous: "St" isn't settled by the words around it
+flood.txt:6: unknown: "Branxholm" isn't in the approved list
+flood.txt:7: reading: "SES" say-as "characters" (example/list.csv:17)
+flood.txt:7: reading: "132 500" say-as "telephone" (example/list.csv:22)
+flood.txt:7: reading: "000" sub "triple zero" (example/list.csv:21)
+flood.txt:7: reading: "112" say-as "telephone" (example/list.csv:22)
+flood.txt:8: reading: "80-100" sub "80 to 100" (example/list.csv:25)
+flood.txt:8: reading: "km/h" sub "kilometres per hour" (example/list.csv:19)
+flood.txt:8: reading: "14:30" say-as "time" format "hms24" (example/list.csv:26)
+flood.txt:8: reading: "7/1/2027" say-as "date" format "dmy" (example/list.csv:27)
+END
+
 expect_exit 0 "$PROGRAM" strip flood.txt
-cmp "$example/flood.txt" flood.txt
+cmp example/flood.txt flood.txt
 
 # A finding stays on one line, whatever its script is called.
 odd_name=$(printf 'two\nlines')
 cp flood.txt "$odd_name"
-expect_exit 1 "$PROGRAM" mark --list "$example/list.csv" "$odd_name"
+expect_exit 1 "$PROGRAM" mark --list example/list.csv "$odd_name"
 [ "$(wc -l < out)" -eq 2 ]
 
 # Findings that can't be printed are an error.
 if [ -w /dev/full ]; then
-  expect_exit 2 sh -c '"$@" > /dev/full' sh "$PROGRAM" mark --list "$example/list.csv" flood.txt
+  expect_exit 2 sh -c '"$@" > /dev/full' sh "$PROGRAM" mark --list example/list.csv flood.txt
   expect_text err 'output was lost'
 fi
 
@@ -61,13 +82,13 @@ for n in $(seq 100 399); do
 done
 
 for dry_run in --dry-run ''; do
-  expect_exit 1 "$PROGRAM" mark --list "$example/list.csv" $dry_run unknown short*
+  expect_exit 1 "$PROGRAM" mark --list example/list.csv $dry_run unknown short*
   cmp expected out
 done
 
 # A reader that stops early doesn't hold up the next script. These findings overfill a pipe.
-cp "$example/flood.txt" next
-{ "$PROGRAM" mark --list "$example/list.csv" unknown next 2> err || echo $? > code; } | head -1 > out
+cp example/flood.txt next
+{ "$PROGRAM" mark --list example/list.csv unknown next 2> err || echo $? > code; } | head -1 > out
 cmp flood.txt next
 [ "$(cat code)" -eq 2 ]
 expect_text err 'output was lost'
