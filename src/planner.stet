@@ -331,10 +331,6 @@ fn judge_all(
     }
 
     invariant every index in 0..at {
-      has_its_tag(insertions, list, district, text, message, escapes, index)
-    }
-
-    invariant every index in 0..at {
       if is_invalid_symbol(message[index], escapes) { is_reported(message[index], unresolved) }
     }
 
